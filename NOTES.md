@@ -1,0 +1,38 @@
+# Notes
+
+## Open questions about the spec
+- **Does an unknown factor count as mildest in the earlier case too?** We say yes: in both cases, and at both ends of the range. So a factor that is added later counts as mildest in every case before it.
+- **Does a ruling that is milder than precedent need a reason?** The spec asks only for harsher ones, so it doesn't. The moderator is warned, and the ruling goes to the administrator for review.
+- **Is a reason enough if it was written before a colleague's ruling arrived?** We say yes. It is a written reason, and the ruling goes for review anyway.
+- **Can overturning be undone?** No, since later rulings were made without that precedent. The report can be ruled on again, as a new case.
+- **What if the administrator reorders levels or responses?** All cases are compared in today's order. Each case still shows the words and the range that its moderator saw.
+
+## Rules that always hold
+### Who may do what
+- A visitor sees nothing of the guide, the cases or the team. Nobody joins without an administrator's invitation.
+- A moderator reads the guide and every case, records rulings, adds notes, and asks for reviews.
+- An administrator does all that too. Only an administrator changes the guide, upholds or overturns a ruling, sees email addresses, and invites or disables people.
+- Nobody records a ruling or writes a note in someone else's name.
+
+### Rulings
+- Nobody is treated more harshly than in a case that was at least as bad on every factor, unless the moderator writes down why.
+- That comparison is with every ruling that stands at the moment of saving, including those that colleagues saved after the screen was opened.
+- An unknown factor counts as its mildest level.
+- An overturned ruling never guides a later case, and stays overturned.
+- A ruling, its report and its notes are never rewritten or deleted.
+- A ruling uses only the factors, levels and responses that the guide offers when it is saved.
+
+### The guide
+- A published guide has a factor to rate, two levels for each factor, and two responses to choose from.
+- Nothing that a ruling has used is ever removed from the guide.
+- Each change to the guide is a new edition, and earlier editions never change.
+
+## Other rules that a user would notice
+- The range starts at the harshest response for a case that was no worse, and ends at the mildest response for one that was at least as bad. A case that is rated the same counts on both sides.
+- If the start is above the end, earlier rulings disagree, and the app says so. Anything above the end still needs a reason.
+- A reason has to have a letter or a digit in it, in any script.
+- A factor or a response can be retired, and brought back. A retired factor isn't rated or compared. A retired response can't be chosen, but the cases that got it still guide.
+- If the guide changes while a moderator is writing, her ruling is stopped once, so that she can check it against the new edition.
+- A ruling outside its range waits for review, and so does one that a moderator asks about. It goes on guiding until it is overturned.
+- Overturning needs a written reason, and so does asking for a review. An administrator may review their own ruling.
+- An overturned report can be ruled on again once, and the two cases link to each other.
