@@ -1,0 +1,20 @@
+// The kinds of text that people type. A form shows the message that follows each `where`.
+import unicode
+
+// Spaces, punctuation and invisible characters alone don't count as writing.
+pub fn is_written(text: Str) -> Bool {
+  for character in text.chars {
+    is_letter_or_digit = unicode.is_letter(character) or unicode.is_digit(character)
+    if is_letter_or_digit and not unicode.is_default_ignorable(character) { return true }
+  }
+
+  false
+}
+
+expect is_written("Third time") and is_written("再犯") and is_written("3")
+expect not is_written(each("", " \n\t", "...", "\u{a0}\u{200b}", "\u{200e}\u{ad}", "\u{3164}"))
+
+pub type Name = Text
+  where is_written(it) and it.char_count() <= 60, "Enter a name of up to 60 characters."
+
+pub type Hint = Text where it.char_count() <= 300, "Keep this to 300 characters."
