@@ -2,6 +2,8 @@ import server/access_test { Customer }
 import server/scenarios { anonymous }
 import server/two_worlds
 import ./account { joined, signed_in }
+import ./editions { revise }
+import ../share/suggested { suggested_guide }
 import ./main { play }
 import ./people { invited }
 
@@ -40,13 +42,14 @@ const only_for_the_team = """
 // This is called for each of two moderators, on one server.
 fn set_up_users(name: Str) -> Customer {
   (moderator, admin) = (joined(name), signed_in("admin"))
+  revise(admin, it => { it = suggested_guide })
   (signed_out, (disabled, disabled_id)) = (joined("old-{name}"), invited("left-{name}"))
   expect signed_out.post("/_calls/sign_out", "").status() == 204
   admin.send(Server.people.set_disabled(disabled_id, true))
   Customer {
     people: [copy moderator],
     staff: [admin],
-    staff_only: ["/_calls/people/*"],
+    staff_only: ["/_calls/people/*", "/_calls/editions/publish"],
     refused: [
       (moderator, only_for_administrators),
       (signed_out, only_for_the_team),

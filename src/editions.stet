@@ -1,8 +1,9 @@
 // Reading the guide, and publishing a new edition of it.
-import server/backend { User }
+import calls { Edit }
+import server/backend { Staff, Tx, User }
 import ../share/guide { Guide }
 import ./account
-import ./state { State }
+import ./state { Edition, State }
 
 // `edition` is 0, and `published` is none, until there's a guide.
 pub data CurrentGuide { edition: Int, guide: Guide, published: Published? }
@@ -16,4 +17,16 @@ export query current(_: User, db: State) -> CurrentGuide {
   })
 
   CurrentGuide { edition, guide: db.guide(), published }
+}
+
+// Refuses if another administrator has published since this one began to edit.
+export mutation publish(_: Staff, edit db: State, edit tx: Tx, change: Edit<Guide>) -> Guide {
+  in_force = db.guide()
+  guide = change.over(in_force)
+  if guide.problem() is some(problem) { fail calls.invalid(problem) }
+  if guide == in_force { return guide }
+
+  edition = Edition { guide, author_id: tx.user_id, published_at: tx.now }
+  db.editions.insert(db.editions.size() + 1, edition)
+  guide
 }

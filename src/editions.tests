@@ -1,13 +1,75 @@
-import test_tabs
-import server/scenarios { anonymous }
-import ./account { joined }
+import test_tabs { css }
+import server/scenarios { TestClient, anonymous }
+import ./account { joined, signed_in }
+import ../share/suggested { suggested_guide }
 import ./main { play }
 
 with scenarios
+
+// Publishes the suggested guide, and returns the administrator.
+pub fn admin_with_guide() -> TestClient {
+  admin = signed_in("admin")
+  _ = admin.send(Server.editions.publish(Edit.of(Guide {}, suggested_guide)))
+  admin
+}
+
+// Publishes an edit of the guide that's in force.
+pub fn revise(admin: TestClient, make_edit: fn(edit Guide)) {
+  in_force = admin.send(Server.editions.current()).guide
+  var edited = copy in_force
+  make_edit(edit edited)
+  _ = admin.send(Server.editions.publish(Edit.of(in_force, edited)))
+}
 
 test "a new server has no guide, and a visitor can't ask for it" with test_tabs {
   play(() => {
     expect joined("ann").open_tab("/guide").is_visible("There's no guide yet")
     expect anonymous().send(Server.editions.current()) fails e and e.kind is :signed_out
+  })
+}
+
+test "only a real change by an administrator makes a new edition" {
+  play(() => {
+    (admin, ann) = (admin_with_guide(), joined("ann"))
+    expect revise(ann, it => it.ladder.reverse()) fails e and e.kind is :forbidden
+    expect revise(admin, it => it.factors.clear()) fails e
+      and e.message == "The guide needs a factor to rate."
+    revise(admin, _ => {})
+    expect ann.send(Server.editions.current()).edition == 1
+    revise(admin, it => it.ladder.truncate(3))
+    expect ann.send(Server.editions.current()).edition == 2
+  })
+}
+
+test "an edit that began from an older edition is refused" {
+  play(() => {
+    admin = admin_with_guide()
+    revise(admin, it => it.ladder.truncate(3))
+    late =
+      Edit.of(suggested_guide, Guide { ..suggested_guide, ladder: suggested_guide.ladder[1..] })
+    expect admin.send(Server.editions.publish(late)) fails e and e.code == "changed_elsewhere"
+  })
+}
+
+test "the guide's screen lists the factors, their levels and the ladder in order" with test_tabs {
+  play(() => {
+    revise(admin_with_guide(), it => {
+      it.factors[3].is_retired = true
+      it.ladder[4].is_retired = true
+    })
+
+    tab = joined("ann").open_tab("/guide")
+    expect tab.has_text(css("main > header"), "Edition 2, published by Admin on Mar 1, 2027")
+    expect tab.texts(css(".factor h3")) == ["Harm", "Intent", "History", "Targeting Retired"]
+    expect tab.texts(css(".factor:nth-child(2) .levels li"))
+      == ["Accidental", "Careless", "Deliberate"]
+    expect tab.texts(css(".steps h3")) == [
+      "Warning",
+      "Post removed",
+      "One-day mute",
+      "One-week suspension",
+      "One-month suspension Retired",
+      "Ban",
+    ]
   })
 }

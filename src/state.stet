@@ -42,7 +42,7 @@ pub State is saved_state.Stored {
 
   // This runs after every change, whatever made it. If a rule is broken, nothing is saved.
   fn rules(before: State, after: State, edit tx: saved_state.Tx) {
-    State { names, editions: _ } = after
+    State { names, editions } = after
     is_administrator = tx.role >= Role.administrator.rank()
 
     only_own_name = names.all_changes(before.names, (member_id, _, _) => member_id == tx.user_id)
@@ -50,5 +50,14 @@ pub State is saved_state.Stored {
       "only an administrator can set someone else's name",
       only_own_name or is_administrator,
     )
+
+    editions_are_fixed = editions.all_old_rows(before.editions, _ => false)
+    tx.guard_rule("an edition is never changed or removed", editions_are_fixed)
+
+    may_publish = editions.all_changes(before.editions, (_, _, _) => is_administrator)
+    tx.guard_rule("only an administrator changes the guide", may_publish)
+
+    is_usable = editions.all_new_values(before.editions, it => it.guide, it => it.problem() is none)
+    tx.guard_rule("a published guide can be ruled by", is_usable)
   }
 }
