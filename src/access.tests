@@ -49,7 +49,7 @@ fn set_up_users(name: Str) -> Customer {
   Customer {
     people: [copy moderator],
     staff: [admin],
-    staff_only: ["/_calls/people/*", "/_calls/editions/publish"],
+    staff_only: ["/_calls/people/*", "/_calls/editions/to_edit", "/_calls/editions/publish"],
     refused: [
       (moderator, only_for_administrators),
       (signed_out, only_for_the_team),

@@ -19,6 +19,10 @@ export query current(_: User, db: State) -> CurrentGuide {
   CurrentGuide { edition, guide: db.guide(), published }
 }
 
+pub data Editable { guide: Guide }
+
+export query to_edit(_: Staff, db: State) -> Editable { Editable { guide: db.guide() } }
+
 // Refuses if another administrator has published since this one began to edit.
 export mutation publish(_: Staff, edit db: State, edit tx: Tx, change: Edit<Guide>) -> Guide {
   in_force = db.guide()

@@ -1,6 +1,7 @@
 // The guide that's in force, for everyone to read.
 import icons { Icon }
 import locale
+import ../../src/account { Me }
 import ../../src/editions
 import ../../share/guide { Factor }
 import ./marks { Pips }
@@ -8,6 +9,7 @@ import ./layout { Shell }
 
 view GuideScreen() at "/guide" in Shell {
   live current = await Server.editions.current()
+  live me = await Server.account.me()
 
   <title>"The guide"</title>
   if @current.published is some(published) {
@@ -19,9 +21,12 @@ view GuideScreen() at "/guide" in Shell {
           {locale.moment_date(published.at)}
         </p>
       </hgroup>
+      if @me.role is :administrator {
+        <a class="button" href="/guide/edit"><Icon name={icons.pencil}/>"Edit the guide"</a>
+      }
     </header>
     <div class="columns">
-      <section class="wide stack">
+      <section class="stack">
         <hgroup><h2>"Factors"</h2><p>"What makes misconduct more serious."</p></hgroup>
         <div class="stack">
           for factor in @current.guide.factors { <FactorCard factor={factor}/> }
@@ -41,7 +46,7 @@ view GuideScreen() at "/guide" in Shell {
     </div>
     <HowItWorks/>
   } else {
-    <NoGuide/>
+    <NoGuide me={@me}/>
   }
 }
 
@@ -88,11 +93,18 @@ view HowItWorks() {
   </section>
 }
 
-pub view NoGuide() {
+pub view NoGuide(me: Me) {
   <div class="empty">
     <Icon name={icons.list_ordered}/>
     <h1>"There's no guide yet"</h1>
-    <p>"Rulings can begin once your administrator has set out the factors and the responses."</p>
+    if me.role is :administrator {
+      <p>
+        "Set out what makes misconduct more serious, and the responses that your team can give."
+      </p>
+      <a class="button primary" href="/guide/edit">"Set up the guide"</a>
+    } else {
+      <p>"Rulings can begin once your administrator has set out the factors and the responses."</p>
+    }
   </div>
 }
 

@@ -1,0 +1,85 @@
+import test_tabs { css }
+import server/scenarios { TestClient }
+import ../../share/guide { Guide }
+import ../../share/suggested { suggested_guide }
+import ../account { joined, signed_in }
+import ../editions { admin_with_guide, revise }
+import ../main { play }
+
+with scenarios, test_tabs
+
+fn in_force(reader: TestClient) -> Guide { reader.send(Server.editions.current()).guide }
+
+test "the first guide starts from the suggestion" {
+  play(() => {
+    admin = signed_in("admin")
+    tab = admin.open_tab("/guide")
+    tab.click("Set up the guide")
+    tab.click("Publish")
+    expect tab.address() == "/guide" and in_force(admin) == suggested_guide
+  })
+}
+
+test "an administrator adds, removes, retires and reorders the guide's parts" {
+  play(() => {
+    admin = admin_with_guide()
+    tab = admin.open_tab("/guide")
+    tab.click("Edit the guide")
+    tab.click("Remove Intent")
+    tab.click("Remove Frightening")
+    tab.click("Retire One-month suspension")
+    tab.click("Add a factor")
+    tab.type("Name of factor 4", "Reach")
+    tab.type("Level 1 of factor 4", "Public")
+    tab.type("Level 2 of factor 4", "Private")
+    tab.focus("Move Private")
+    for key in ["space", "up", "space"] { tab.press(key) }
+    tab.focus("Move Warning")
+    for key in ["space", "down", "space"] { tab.press(key) }
+    tab.click("Publish")
+
+    Guide { factors, ladder } = in_force(admin)
+    expect factors.map(it => it.name) == ["Harm", "History", "Targeting", "Reach"]
+    expect factors[0].levels.map(it => it.id) == [11, 12, 14]
+    expect factors[3].levels.map(it => it.name) == ["Private", "Public"]
+    expect ladder.map(it => it.id) == [102, 101, 103, 104, 105, 106]
+    expect ladder.filter(it => it.is_retired).map(it => it.id) == [105]
+  })
+}
+
+test "a mistake in the guide is explained, and what was typed stays" {
+  play(() => {
+    tab = admin_with_guide().open_tab("/guide/edit")
+    tab.click("Add a response")
+    tab.click("Publish")
+    expect tab.is_visible("Enter a name of up to 60 characters.")
+    tab.type("Name of response 7", "Ban")
+    tab.click("Publish")
+    expect tab.is_visible("Two responses are called “Ban”.")
+    expect tab.value("Name of response 7") == "Ban"
+  })
+}
+
+test "two administrators' edits are both kept" {
+  play(() => {
+    admin = admin_with_guide()
+    tab = admin.open_tab("/guide/edit")
+    tab.type("Name of response 1", "Quiet word")
+    revise(admin, it => { it.factors[0].name = "Damage" })
+    tab.click("Publish")
+    expect tab.address() == "/guide/edit"
+    tab.click("Publish")
+    guide = in_force(admin)
+    expect guide.ladder[0].name == "Quiet word" and guide.factors[0].name == "Damage"
+  })
+}
+
+test "a moderator isn't offered the editor, and can't open it" {
+  play(() => {
+    _ = admin_with_guide()
+    tab = joined("ann").open_tab("/guide")
+    expect not tab.is_visible("Edit the guide")
+    tab.visit("/guide/edit")
+    expect tab.count(css("form")) == 0 and tab.is_visible("Go to the first page")
+  })
+}
