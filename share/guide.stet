@@ -20,6 +20,9 @@ pub data Guide {
   ladder: List<Response> = [],  // from the mildest to the harshest
 }
 
+// The id of the level that each factor was given, by the factor's id. An unknown one is left out.
+pub type Ratings = Map<Int, Int>
+
 pub fn Guide.active_factors(self) -> List<Factor> {
   @factors.filter(factor => not factor.is_retired)
 }
@@ -27,6 +30,38 @@ pub fn Guide.active_factors(self) -> List<Factor> {
 pub fn Guide.active_responses(self) -> List<Response> {
   @ladder.filter(response => not response.is_retired)
 }
+
+// ## Comparing
+
+// How far up this factor's levels a case is. The mildest is 0, and so is an unknown.
+pub fn Factor.severity(self, ratings: Ratings) -> Int {
+  claim result >= 0
+  claim if not ratings.has(@id) { result == 0 }
+  claim if ratings.get(@id) is some(rated) and @levels.any(level => level.id == rated) {
+    result < @levels.size and @levels[result].id == rated
+  }
+
+  level_id = ratings.get(@id) else return 0
+  @levels.find_where(level => level.id == level_id) else 0
+}
+
+// Whether the first case is no worse than the second on every factor that's in use.
+pub fn Guide.is_no_worse(self, first: Ratings, second: Ratings) -> Bool {
+  claim result == every factor in @factors {
+    if not factor.is_retired { factor.severity(first) <= factor.severity(second) }
+  }
+
+  not @factors.any(it => not it.is_retired and it.severity(first) > it.severity(second))
+}
+
+// How far up the ladder a response is, from 0. One that has been given never leaves the ladder.
+pub fn Guide.rung(self, response_id: Int) -> Int {
+  claim 0 <= result < @ladder.size and @ladder[result].id == response_id
+
+  @ladder.find_where(response => response.id == response_id) else panic("it's on the ladder")
+}
+
+// ## Checking
 
 // Says why a moderator couldn't rule by this guide, or gives none if she could.
 pub fn Guide.problem(self) -> Text? {

@@ -1,0 +1,110 @@
+// Rulings, and the range of responses that they imply for a new report.
+import ../share/guide { Guide, Ratings }
+import ../share/range { Bound, Range }
+
+pub type Status = standing | in_review | upheld | overturned
+
+// The part of a case that later ones are compared with. What people wrote about it is kept apart.
+pub data Ruling {
+  number: Int,
+  ratings: Ratings,
+  response_id: Int,
+  status: Status,
+  moderator_id: Text,
+  ruled_at: Moment,
+  edition: Int,  // of the guide, when it was saved
+  range: Range,  // what earlier cases implied then, on that edition's ladder
+}
+
+pub fn Ruling.guides(self) -> Bool {
+  claim result == (@status != :overturned)
+
+  @status is :standing | :in_review | :upheld
+}
+
+// Of several cases that tie for an end of the range, it cites the last.
+pub fn range_for(guide: Guide, rulings: [Ruling], ratings: Ratings) -> Range {
+  // No case that counts is outside an end, and each end is the response to such a case.
+  claim every it in rulings {
+    if it.guides() and guide.is_no_worse(it.ratings, ratings) {
+      result.floor is some(floor) and floor.rung >= guide.rung(it.response_id)
+    }
+  }
+
+  claim every it in rulings {
+    if it.guides() and guide.is_no_worse(ratings, it.ratings) {
+      result.ceiling is some(ceiling) and ceiling.rung <= guide.rung(it.response_id)
+    }
+  }
+
+  claim if result.floor is some(floor) {
+    any it in rulings {
+      it.guides() and guide.is_no_worse(it.ratings, ratings) and cites(guide, floor, it)
+    }
+  }
+
+  claim if result.ceiling is some(ceiling) {
+    any it in rulings {
+      it.guides() and guide.is_no_worse(ratings, it.ratings) and cites(guide, ceiling, it)
+    }
+  }
+
+  var range = Range {}
+  for earlier in rulings {
+    if not earlier.guides() { continue }
+    rung = guide.rung(earlier.response_id)
+    bound = Bound { rung, case_number: earlier.number }
+    if guide.is_no_worse(earlier.ratings, ratings) and rung >= (range.floor?.rung else rung) {
+      range.floor = bound
+    }
+
+    if guide.is_no_worse(ratings, earlier.ratings) and rung <= (range.ceiling?.rung else rung) {
+      range.ceiling = bound
+    }
+  }
+
+  range
+}
+
+spec fn cites(guide: Guide, bound: Bound, ruling: Ruling) -> Bool {
+  bound.case_number == ruling.number and bound.rung == guide.rung(ruling.response_id)
+}
+
+// ## What must never happen to a member
+
+// A response that needs no reason while some factors are unknown is fair whatever they turn out to
+// be.
+pub proof fn doubt_never_hurts(
+  guide: Guide,
+  rulings: [Ruling],
+  known: Ratings,
+  fewer: Ratings,
+  rung: Int,
+) {
+  require every factor_id: Int {
+    if fewer.has(factor_id) { fewer.get(factor_id) == known.get(factor_id) }
+  }
+
+  require range_for(guide, rulings, fewer).fit(rung) is not :harsher
+  claim every it in rulings {
+    if it.status != :overturned and guide.is_no_worse(known, it.ratings) {
+      rung <= guide.rung(it.response_id)
+    }
+  }
+}
+
+// Following the range never gives a milder case more than a worse one, whichever came first.
+pub proof fn following_the_range_is_fair(
+  guide: Guide,
+  rulings: [Ruling],
+  ratings: Ratings,
+  rung: Int,
+) {
+  require not range_for(guide, rulings, ratings).fit(rung).is_departure()
+  claim every it in rulings {
+    if it.status != :overturned {
+      (if guide.is_no_worse(ratings, it.ratings) { rung <= guide.rung(it.response_id) })
+        and (if guide.is_no_worse(it.ratings, ratings) { guide.rung(it.response_id) <= rung })
+    }
+  }
+}
