@@ -63,6 +63,22 @@ pub fn Guide.rung(self, response_id: Int) -> Int {
 
 // ## Checking
 
+// Whether a moderator may give these ratings and this response.
+pub fn Guide.offers(self, ratings: Ratings, response_id: Int) -> Bool {
+  active = Guide { factors: @active_factors(), ladder: @active_responses() }
+  active.missing_part(ratings, response_id) is none
+}
+
+// Returns the id of a factor, level or response that a ruling uses and this guide lacks.
+pub fn Guide.missing_part(self, ratings: Ratings, response_id: Int) -> Int? {
+  for factor_id, level_id in ratings {
+    factor = @factors.first_where(it => it.id == factor_id) else return factor_id
+    if not factor.levels.any(it => it.id == level_id) { return level_id }
+  }
+
+  if @ladder.any(it => it.id == response_id) { none } else { response_id }
+}
+
 // Says why a moderator couldn't rule by this guide, or gives none if she could.
 pub fn Guide.problem(self) -> Text? {
   if @active_factors().is_empty() { return "The guide needs a factor to rate." }
@@ -83,14 +99,23 @@ pub fn Guide.problem(self) -> Text? {
     return "Two responses are called “{name}”."
   }
 
-  ids = @ids()
-  if Set.of(ids).size < ids.size { return "Two parts of the guide have the same id." }
+  parts = @parts()
+  if Set.of(parts.map(part => part.0)).size < parts.size {
+    return "Two parts of the guide have the same id."
+  }
+
   none
 }
 
-fn Guide.ids(self) -> List<Int> {
-  levels = @factors.flat_map(factor => factor.levels.map(level => level.id))
-  levels + @factors.map(factor => factor.id) + @ladder.map(response => response.id)
+// The name of the factor, level or response that has this id.
+pub fn Guide.name_of(self, id: Int) -> Text? {
+  @parts().first_where(part => part.0 == id).map(part => Text(part.1))
+}
+
+fn Guide.parts(self) -> List<(Int, Name)> {
+  @factors.map(it => (it.id, it.name))
+    + @factors.flat_map(factor => factor.levels.map(it => (it.id, it.name)))
+    + @ladder.map(it => (it.id, it.name))
 }
 
 // Finds a name that a reader couldn't tell from an earlier one.

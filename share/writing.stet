@@ -18,3 +18,13 @@ pub type Name = Text
   where is_written(it) and it.char_count() <= 60, "Enter a name of up to 60 characters."
 
 pub type Hint = Text where it.char_count() <= 300, "Keep this to 300 characters."
+
+pub type Title = Text
+  where is_written(it) and it.char_count() <= 120, "Sum up the report in up to 120 characters."
+
+pub type Details = Text where it.char_count() <= 5_000, "Keep the details to 5,000 characters."
+
+// A reason for a decision, or a note on a case.
+pub type Statement = Text
+  where is_written(it) and it.char_count() <= 2_000,
+    "Write this in words, in up to 2,000 characters."

@@ -30,6 +30,12 @@ export mutation publish(_: Staff, edit db: State, edit tx: Tx, change: Edit<Guid
   if guide.problem() is some(problem) { fail calls.invalid(problem) }
   if guide == in_force { return guide }
 
+  for ruling in db.rulings.all().values() {
+    missing = guide.missing_part(ruling.ratings, ruling.response_id) else continue
+    name = in_force.name_of(missing) else panic("the guide in force has all that rulings use")
+    fail calls.invalid("A ruling has used “{name}”, so it has to stay in the guide.")
+  }
+
   edition = Edition { guide, author_id: tx.user_id, published_at: tx.now }
   db.editions.insert(db.editions.size() + 1, edition)
   guide

@@ -1,15 +1,25 @@
-// What the server saves, and the rules that it follows. Rows are held in memory, and each change is
-// synced to a log on disk before the reply is sent.
+// What the server saves. Rows are held in memory, and each change is synced to a log on disk before
+// the reply is sent.
 import server/members
+import server/private_rows { Private }
 import server/saved_state
 import server/store
 import ../share/guide { Guide }
+import ../share/writing { Details, Statement, Title }
+import ./precedent { Ruling }
 import ./roles { Role }
+import ./rules
 
 pub type UserName = Text
   where not it.is_blank() and it.char_count() <= 100, "Enter a name of up to 100 characters."
 
 pub data Edition { guide: Guide, author_id: Text, published_at: Moment }
+
+// What a moderator wrote about a case. It may name members, so it's saved as a private row.
+pub data Report { title: Title, details: Details, reason: Statement? }
+
+// The owner of every private row.
+pub const team = "team"
 
 pub type State {
   // By user id. Show these to others, and not email addresses.
@@ -17,6 +27,10 @@ pub type State {
 
   // By number, from 1. The last one is in force.
   pub editions: store.Table<Int, Edition> = store.Table(),
+
+  // Both by the case's number, from 1.
+  pub rulings: store.Table<Int, Ruling> = store.Table(),
+  pub reports: store.Table<Int, Private<Report>> = store.Table(),
 }
 
 pub State is store.Tables
@@ -40,24 +54,53 @@ pub State is saved_state.Stored {
   keeps_jobs = true
   staff_role = Role.administrator.rank()
 
-  // This runs after every change, whatever made it. If a rule is broken, nothing is saved.
+  // This runs after every change, whatever made it. If a rule is broken, nothing is saved. Each
+  // `proved require` shows that no mutation ever breaks that one.
   fn rules(before: State, after: State, edit tx: saved_state.Tx) {
-    State { names, editions } = after
-    is_administrator = tx.role >= Role.administrator.rank()
+    // A new table won't compile until it's listed here. Give it a rule too.
+    State { names: _, editions: _, rulings: _, reports: _ } = after
 
-    only_own_name = names.all_changes(before.names, (member_id, _, _) => member_id == tx.user_id)
     tx.guard_rule(
       "only an administrator can set someone else's name",
-      only_own_name or is_administrator,
+      rules.names_are_own(before, after, tx),
     )
 
-    editions_are_fixed = editions.all_old_rows(before.editions, _ => false)
-    tx.guard_rule("an edition is never changed or removed", editions_are_fixed)
+    kept_editions = tx.keeps_rule(
+      "only an administrator adds an edition, and none is ever changed",
+      rules.editions_are_added_by_administrators(before, after, tx),
+    )
+    proved require kept_editions
 
-    may_publish = editions.all_changes(before.editions, (_, _, _) => is_administrator)
-    tx.guard_rule("only an administrator changes the guide", may_publish)
+    kept_usable =
+      tx.keeps_rule("a published guide can be ruled by", rules.guide_is_usable(before, after))
+    proved require kept_usable
 
-    is_usable = editions.all_new_values(before.editions, it => it.guide, it => it.problem() is none)
-    tx.guard_rule("a published guide can be ruled by", is_usable)
+    kept_parts = tx.keeps_rule(
+      "nothing that a ruling has used leaves the guide",
+      rules.guide_keeps_used_parts(before, after),
+    )
+    proved require kept_parts
+
+    kept_order = tx.keeps_rule(
+      "a ruling is the next case, in its moderator's own name",
+      rules.ruling_is_next_and_own(before, after, tx),
+    )
+    proved require kept_order
+
+    kept_offered = tx.keeps_rule(
+      "a ruling uses only what the guide offers",
+      rules.ruling_is_offered(before, after),
+    )
+    proved require kept_offered
+
+    kept_reasons = tx.keeps_rule(
+      "a ruling that's harsher than precedent has a reason",
+      rules.harsher_ruling_has_reason(before, after),
+    )
+    proved require kept_reasons
+
+    kept_cases =
+      tx.keeps_rule("a case is never rewritten or removed", rules.cases_are_fixed(before, after))
+    proved require kept_cases
   }
 }

@@ -1,0 +1,83 @@
+// These tests break each rule on purpose. The mutations never do, so nothing else
+// would notice if a rule were weakened or removed.
+
+import server/private_rows { Private }
+import server/saved_state
+import ./precedent { ruling_of }
+import ./state { Edition, Report }
+import ../share/writing { Statement }
+import ../share/suggested { suggested_guide }
+
+fn edition_of(guide: Guide) -> Edition {
+  Edition { guide, author_id: "ada", published_at: Moment.epoch() }
+}
+
+// Saves a case without any of the mutation's checks.
+fn force(edit db: State, ruling: Ruling, reason: Statement? = none) {
+  db.rulings.put(ruling.number, ruling)
+  db.reports.put(ruling.number, Private(team, Report { title: "A report", details: "", reason }))
+}
+
+// Ann has given a one-day mute in case 1, and a warning in case 2, which is overturned.
+fn sample_state() -> State {
+  var sample = State {}
+  sample.editions.insert(1, edition_of(suggested_guide))
+  force(edit sample, ruling_of(1, "21??", 2))
+  force(edit sample, ruling_of(2, "32??", 0, :overturned))
+  sample
+}
+
+// Returns whether the rules let someone make this edit. "ada" is an administrator.
+fn is_allowed(user_id: Str, make_edit: fn(edit State)) -> Bool {
+  before = sample_state()
+  role: Role = if user_id == "ada" { :administrator } else { :moderator }
+  var after = copy before, tx = saved_state.fake_tx(user_id, Moment.epoch(), role.rank())
+  make_edit(edit after)
+  saved_state.run_rules(before, after, edit tx)
+  tx.broken_rule is none
+}
+
+test "only an administrator can set someone else's name" {
+  expect is_allowed(each("ann", "ada"), db => db.names.put("ann", "Ann"))
+  expect not is_allowed("bo", db => db.names.put("ann", "Ann"))
+}
+
+test "only an administrator changes the guide, by adding an edition that can be ruled by" {
+  shorter = edition_of(Guide { ..suggested_guide, factors: suggested_guide.factors[..2] })
+  expect is_allowed("ada", db => db.editions.put(2, shorter))
+  expect not is_allowed("ann", db => db.editions.put(2, shorter))
+  expect not is_allowed("ada", db => db.editions.put(each(1, 3), shorter))
+  expect not is_allowed("ada", db => db.editions.remove(1))
+  expect not is_allowed("ada", db => db.editions.put(2, edition_of(Guide {})))
+}
+
+test "nothing that a ruling has used leaves the guide" {
+  without_warning = Guide { ..suggested_guide, ladder: suggested_guide.ladder[1..] }
+  without_harm = Guide { ..suggested_guide, factors: suggested_guide.factors[1..] }
+  edition = edition_of(each(without_warning, without_harm))
+  expect not is_allowed("ada", db => db.editions.put(2, edition))
+}
+
+test "a ruling is the next case, in its moderator's own name, with what the guide offers" {
+  next = ruling_of(3, "21??", 2)
+  expect is_allowed("ann", db => force(edit db, next))
+  expect not is_allowed("bo", db => force(edit db, next))
+  expect not is_allowed("ann", db => db.rulings.put(3, next))
+  expect not is_allowed("ann", db => force(edit db, ruling_of(4, "21??", 2)))
+  expect not is_allowed("ann", db => force(edit db, Ruling { ..next, response_id: 7 }, "Because."))
+}
+
+test "a ruling that's harsher than precedent has a reason" {
+  harsher = ruling_of(3, each("21??", "2100", "1???"), 3)
+  expect not is_allowed("ann", db => force(edit db, harsher))
+  expect is_allowed("ann", db => force(edit db, harsher, "Because."))
+  expect is_allowed("ann", db => force(edit db, ruling_of(3, "22??", 3)))
+}
+
+test "a case is never rewritten or removed" {
+  who = each("ann", "ada")
+  expect not is_allowed(who, db => force(edit db, ruling_of(1, "21??", 1)))
+  expect not is_allowed(who, db => force(edit db, ruling_of(1, "21??", 2), "An afterthought."))
+  expect not is_allowed(who, db => db.rulings.remove(1))
+  expect not is_allowed(who, db => db.reports.remove(1))
+}
