@@ -18,6 +18,8 @@ pub fn Range.fit(self, rung: Int) -> Fit {
   if @floor is none and @ceiling is none { :unprecedented } else { :consistent }
 }
 
+pub fn Range.rungs(self) -> (Int?, Int?) { (@floor?.rung, @ceiling?.rung) }
+
 pub fn Fit.is_departure(self) -> Bool { self is :milder | :harsher }
 
 // Whether earlier cases disagree, so that no response is consistent with them all.

@@ -25,8 +25,7 @@ pub fn ruling_of(number: Int, places: Str, rung: Int, status: Status = :standing
 }
 
 fn ends(rulings: [Ruling], places: Str, guide: Guide = suggested_guide) -> (Int?, Int?) {
-  range = range_for(guide, rulings, rated(places))
-  (range.floor?.rung, range.ceiling?.rung)
+  range_for(guide, rulings, rated(places)).rungs()
 }
 
 test "the range runs from the harshest milder case to the mildest worse one" {

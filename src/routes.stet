@@ -4,6 +4,7 @@ import server/http
 import ./account
 import ./account_mail
 import ./editions
+import ./guidance
 import ./people
 import ./reset
 import ./rulings
@@ -20,6 +21,7 @@ pub fn config() -> http.Config {
 pub fn add(edit router: backend.Router) {
   account.add_routes(edit router)
   editions.add_routes(edit router)
+  guidance.add_routes(edit router)
   people.add_routes(edit router)
   reset.add_routes(edit router)
   rulings.add_routes(edit router)

@@ -4,6 +4,7 @@ import server/backend { Tx, User }
 import server/private_rows { Private }
 import ../share/guide { Ratings }
 import ../share/writing { Details, Statement, Title }
+import ./access
 import ./precedent { Ruling, range_for }
 import ./state { Report, State, team }
 
@@ -14,7 +15,7 @@ const guide_changed = "The guide has changed since you opened this. Check your r
 // Returns the case's number. The range is worked out here, in the change that saves the ruling, so
 // it includes whatever colleagues have saved since the moderator's screen was drawn.
 export mutation record(
-  _: User,
+  user: User,
   edit db: State,
   edit tx: Tx,
   edition: Seen<Int>,
@@ -28,7 +29,7 @@ export mutation record(
     fail calls.invalid("Choose a response and levels that the guide offers.")
   }
 
-  range = range_for(guide, db.rulings.all().values(), ratings)
+  range = range_for(guide, access.rulings(db, user), ratings)
   fit = range.fit(guide.rung(response_id))
   if fit is :harsher and reason is none and range.ceiling is some(ceiling) {
     fail calls.invalid(

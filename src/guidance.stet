@@ -1,0 +1,82 @@
+// What earlier cases say about a report that a moderator is rating.
+import server/backend { User }
+import ../share/guide { Guide, Ratings }
+import ../share/range { Range }
+import ./access
+import ./cases { Summary }
+import ./precedent { Ruling, range_for }
+import ./state { State }
+
+// How an earlier case compares with the report, on every factor.
+pub type Relation = worse | same | milder
+
+pub data Precedent { summary: Summary, ratings: Ratings, details: Text, reason: Text? }
+
+// `closest` begins with the cases that bear most on the range. `by_rung` counts all of them.
+pub data Group { key relation: Relation, by_rung: List<Int>, closest: List<Precedent> }
+
+// What the range would be if an unknown factor turned out to be at its worst.
+pub data Doubt { key factor_id: Int, range: Range }
+
+// Each rung is a place on the ladder of `guide`. It's sent along so that the two always agree.
+pub data Guidance { guide: Guide, range: Range, groups: List<Group>, doubts: List<Doubt> }
+
+// Each group lists at most `limit` cases.
+export query for_report(user: User, db: State, ratings: Ratings, limit: Size) -> Guidance {
+  (guide, rulings) = (db.guide(), access.rulings(db, user))
+  range = range_for(guide, rulings, ratings)
+  groups = Relation.all.map(relation => {
+    related = closest_first(guide, rulings, ratings, relation)
+    var by_rung = List.filled(guide.ladder.size, 0)
+    for ruling in related { by_rung[guide.rung(ruling.response_id)] += 1 }
+    closest = related[..min(limit, related.size)].map(ruling => precedent_of(db, user, ruling))
+    Group { relation, by_rung, closest }
+  })
+
+  Guidance { range, groups, doubts: doubts(guide, rulings, ratings, range), guide }
+}
+
+// Gives none for a case that's worse on one factor and milder on another.
+fn relation_of(guide: Guide, earlier: Ratings, report: Ratings) -> Relation? {
+  match (guide.is_no_worse(earlier, report), guide.is_no_worse(report, earlier)) {
+    (true, true) => :same
+    (true, false) => :milder
+    (false, true) => :worse
+    (false, false) => none
+  }
+}
+
+// Worse cases bear on the range by their mildest response, and milder ones by their harshest.
+fn closest_first(
+  guide: Guide,
+  rulings: [Ruling],
+  ratings: Ratings,
+  relation: Relation,
+) -> List<Ruling> {
+  var related =
+    rulings.filter(it => it.guides() and relation_of(guide, it.ratings, ratings) == relation)
+  direction = if relation is :milder { -1 } else { 1 }
+  related.sort_by(it => (direction * guide.rung(it.response_id), -it.number))
+  related
+}
+
+fn precedent_of(db: State, user: User, ruling: Ruling) -> Precedent {
+  report = access.report(db, user, ruling)
+  Precedent {
+    summary: cases.summary(db, user, ruling),
+    ratings: ruling.ratings,
+    details: report.details,
+    reason: report.reason.map(reason => Text(reason)),
+  }
+}
+
+// Lists just the unknown factors that could move the range.
+fn doubts(guide: Guide, rulings: [Ruling], ratings: Ratings, range: Range) -> List<Doubt> {
+  guide.active_factors().filter_map(factor => {
+    if ratings.has(factor.id) { return none }
+    var at_worst = copy ratings
+    at_worst[factor.id] = (try factor.levels.last()).id
+    moved = range_for(guide, rulings, at_worst)
+    if moved.rungs() == range.rungs() { none } else { Doubt { factor_id: factor.id, range: moved } }
+  })
+}
