@@ -3,7 +3,19 @@
 /* Ink blue on warm paper, with the headings of a law book. */
 @palette { color: #34499b; gray: warm }
 
-:root { --font-heading: Charter, "Bitstream Charter", "Sitka Text", Cambria, Georgia, serif }
+:root {
+  --font-heading: Charter, "Bitstream Charter", "Sitka Text", Cambria, Georgia, serif;
+  --consistent: light-dark(#17713f, #6fd39a);
+  --harsher: light-dark(#9a4a00, #f3b562);
+}
+
+/* A case's papers on the left, and its ruling beside them. */
+.desk { display: grid; gap: 1.25rem; align-items: start }
+.desk > * { min-width: 0 }
+@media (min-width: 60rem) { .desk { grid-template-columns: minmax(0, 1fr) 25rem } }
+
+.eyebrow { margin: 0 0 0.3rem; font: 600 0.75rem var(--font-sans); letter-spacing: 0.06em; text-transform: uppercase; color: var(--muted-foreground) }
+.written { white-space: pre-wrap; overflow-wrap: anywhere }
 
 .brand { font-family: var(--font-heading); font-size: 1.15rem }
 

@@ -31,7 +31,7 @@ test "only an administrator can tell what a member's email address is" with scen
 // A route that's added later has to refuse moderators too, unless it's listed after `except`.
 const only_for_administrators = """
   /_calls/* except /_calls/account/* /_calls/reset/* /_calls/session /_calls/sign_out
-  /_calls/editions/current /_calls/guidance/* /_calls/rulings/record
+  /_calls/editions/current /_calls/cases/* /_calls/guidance/* /_calls/rulings/record
   """
 
 const only_for_the_team = """

@@ -1,7 +1,7 @@
 // Cases, as the page shows them.
 import server/backend { User }
-import ../share/guide { Guide }
-import ../share/range { Fit }
+import ../share/guide { Guide, Ratings }
+import ../share/range { Fit, Range }
 import ./access
 import ./account
 import ./precedent { Ruling, Status }
@@ -23,7 +23,7 @@ pub fn summary(db: State, user: User, ruling: Ruling) -> Summary {
   rung = guide.rung(ruling.response_id)
   Summary {
     number: ruling.number,
-    title: access.report(db, user, ruling).title,
+    title: access.report(db, user, ruling.number).title,
     response: guide.ladder[rung].name,
     fit: ruling.range.fit(rung),
     status: ruling.status,
@@ -34,4 +34,33 @@ pub fn summary(db: State, user: User, ruling: Ruling) -> Summary {
 
 fn guide_of(db: State, ruling: Ruling) -> Guide {
   db.editions.get(ruling.edition)?.guide else panic("an edition is never removed")
+}
+
+// `guide` is the edition that the case was ruled by.
+pub data Case {
+  summary: Summary,
+  details: Text,
+  reason: Text?,
+  ratings: Ratings,
+  response_id: Int,
+  range: Range,
+  guide: Guide,
+  edition: Int,
+  is_edition_current: Bool,
+}
+
+export query one(user: User, db: State, number: Int) -> Case {
+  ruling = access.ruling(db, user, number)
+  report = access.report(db, user, number)
+  Case {
+    summary: summary(db, user, ruling),
+    details: report.details,
+    reason: report.reason.map(reason => Text(reason)),
+    ratings: ruling.ratings,
+    response_id: ruling.response_id,
+    range: ruling.range,
+    guide: guide_of(db, ruling),
+    edition: ruling.edition,
+    is_edition_current: ruling.edition == db.editions.size(),
+  }
 }

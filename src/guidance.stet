@@ -61,7 +61,7 @@ fn closest_first(
 }
 
 fn precedent_of(db: State, user: User, ruling: Ruling) -> Precedent {
-  report = access.report(db, user, ruling)
+  report = access.report(db, user, ruling.number)
   Precedent {
     summary: cases.summary(db, user, ruling),
     ratings: ruling.ratings,

@@ -1,3 +1,5 @@
 .pips { display: inline-flex; flex: none; align-items: end; gap: 1.5px; height: 0.8em }
 .pips i { width: 3px; border-radius: 1px; background: currentColor; opacity: 0.2 }
 .pips .filled { opacity: 0.85 }
+.rating { display: inline-flex; align-items: center; gap: 0.45rem }
+.rating .pips { min-width: 17px }

@@ -1,4 +1,6 @@
 // Small marks that several screens use.
+import ../../share/guide { Factor, Ratings }
+import ../../share/range { Fit }
 
 // Rising bars that show how far up a factor's levels a rating is. The level's name always goes
 // beside them, so a screen reader skips them.
@@ -7,5 +9,37 @@ pub view Pips(filled: Int, total: Int) {
     for step in 1..=total {
       <i class.filled={step <= filled} style.height="{25 + 75 * step / total}%"></i>
     }
+  </span>
+}
+
+// The level that a case was given for one factor.
+pub view Rating(factor: Factor, ratings: Ratings) {
+  <span class="rating" class.muted={not ratings.has(factor.id)}>
+    if ratings.has(factor.id) {
+      severity = factor.severity(ratings)
+      <Pips filled={severity + 1} total={factor.levels.size}/>
+      {factor.levels[severity].name}
+    } else {
+      <Pips filled={0} total={factor.levels.size}/>
+      "Unknown"
+    }
+  </span>
+}
+
+pub table fit_label(fit: Fit) -> Str {
+  :unprecedented => "First of its kind"
+  :consistent    => "In range"
+  :milder        => "Milder"
+  :harsher       => "Harsher"
+}
+
+pub view FitBadge(fit: Fit) {
+  <span
+    class="badge"
+    class.success={fit is :consistent}
+    class.primary={fit is :milder}
+    class.warning={fit is :harsher}
+  >
+    {fit_label(fit)}
   </span>
 }

@@ -1,0 +1,66 @@
+// One case, in the words of the guide that its moderator ruled by.
+import locale
+import ../../src/cases { Case }
+import ./layout { Shell }
+import ./marks { FitBadge, Rating }
+import ./range_views { Ladder, RangeSummary }
+
+view CaseScreen(number: Int) at "/cases/{number}" in Shell {
+  live case = await Server.cases.one(number)
+  live summary = @case.summary
+
+  <title>"Case {number}"</title>
+  <header>
+    <hgroup>
+      <h1>{@summary.title}</h1>
+      <p>"Case {number}, ruled by {@summary.moderator} on {locale.date_time(@summary.ruled_at)}"</p>
+    </hgroup>
+  </header>
+  <div class="desk">
+    <div class="stack">
+      <Report case={@case}/>
+    </div>
+    <Ruling case={@case}/>
+  </div>
+}
+
+view Report(case: Case) {
+  <section class="card stack" aria-label="The report">
+    <h2>"The report"</h2>
+    if not case.details.is_blank() { <p class="written">{case.details}</p> }
+    <dl class="ratings">
+      for factor in case.guide.active_factors() {
+        <div><dt>{factor.name}</dt><dd><Rating factor={factor} ratings={case.ratings}/></dd></div>
+      }
+    </dl>
+    if case.reason is some(reason) {
+      <figure class="reason">
+        <figcaption>"{case.summary.moderator}'s reason"</figcaption>
+        <blockquote class="written">{reason}</blockquote>
+      </figure>
+    }
+  </section>
+}
+
+view Ruling(case: Case) {
+  <aside class="card stack" aria-label="The ruling">
+    <div>
+      <h2 class="eyebrow">"Ruling"</h2>
+      <p class="row verdict">
+        <strong>{case.summary.response}</strong><FitBadge fit={case.summary.fit}/>
+      </p>
+    </div>
+    <Ladder guide={case.guide} range={case.range} chosen_id={case.response_id}>
+      view row(rung) { <span>{case.guide.ladder[rung].name}</span> }
+    </Ladder>
+    <div class="earlier">
+      <h2 class="eyebrow">"The range at the time"</h2>
+      <RangeSummary guide={case.guide} range={case.range}/>
+    </div>
+    if not case.is_edition_current {
+      <small class="muted">
+        "This is shown by edition {case.edition} of the guide, which has since changed."
+      </small>
+    }
+  </aside>
+}

@@ -1,0 +1,71 @@
+// A range of responses, in words and on the ladder.
+import ../../share/guide { Guide }
+import ../../share/range { Bound, Range }
+
+pub fn range_words(guide: Guide, range: Range) -> Text {
+  if range.is_split() { return "Earlier rulings disagree" }
+
+  ladder = guide.ladder
+  match range.rungs() {
+    (none, none) => "No comparable case"
+    (some(low), none) if low < ladder.size - 1 => "{ladder[low].name} or harsher"
+    (none, some(high)) if high > 0 => "{ladder[high].name} or milder"
+    (some(low), some(high)) if low < high => "{ladder[low].name} to {ladder[high].name}"
+    (some(only), _) | (_, some(only)) => Text(ladder[only].name)
+  }
+}
+
+// The range, and the cases that set its ends. `target` says where their links open.
+pub view RangeSummary(guide: Guide, range: Range, target: Literal = "_self") {
+  <div class="range" class.disputed={range.is_split()}>
+    <strong role="status">{range_words(guide, range)}</strong>
+    <ul>
+      if range.floor is some(floor) and range.floor == range.ceiling {
+        <Citation guide={guide} target={target} bound={floor} how="rated the same"/>
+      } else {
+        if range.floor is some(floor) {
+          <Citation guide={guide} target={target} bound={floor} how="no worse"/>
+        }
+        if range.ceiling is some(ceiling) {
+          <Citation guide={guide} target={target} bound={ceiling} how="at least as bad"/>
+        }
+      }
+      if range == Range {} {
+        <li>"No earlier case was milder, the same or worse on every factor."</li>
+      }
+    </ul>
+  </div>
+}
+
+view Citation(guide: Guide, target: Literal, bound: Bound, how: Str) {
+  <li>
+    <a href="/cases/{bound.case_number}" target={target} rel="noopener">
+      "Case {bound.case_number}"
+    </a>
+    " was {how}, and got “{guide.ladder[bound.rung].name}”."
+  </li>
+}
+
+// The whole ladder, with a band beside the responses that are in the range. `row` draws what's on
+// each rung, or nothing.
+pub view Ladder(guide: Guide, range: Range, chosen_id: Int?, row: view(Int)) {
+  <ol class="ladder">
+    for rung, response in guide.ladder {
+      is_cited = range.floor?.rung == rung or range.ceiling?.rung == rung
+      if response.is_retired and not is_cited { continue }
+
+      fit = range.fit(rung)
+      <li class="fit-{fit.name}" class.chosen={chosen_id == response.id}>
+        row(rung)
+        <small class="zone">
+          match fit {
+            :unprecedented => ""
+            :consistent => "In range"
+            :milder => "Milder"
+            :harsher => "Needs a reason"
+          }
+        </small>
+      </li>
+    }
+  </ol>
+}
