@@ -69,6 +69,17 @@ pub fn Guide.offers(self, ratings: Ratings, response_id: Int) -> Bool {
   active.missing_part(ratings, response_id) is none
 }
 
+// The ratings that these levels give. It takes one for each factor, and none that isn't offered.
+pub fn Guide.ratings_of(self, level_ids: [Int]) -> Ratings {
+  var ratings = Ratings()
+  for factor in @active_factors() {
+    level = factor.levels.first_where(it => level_ids.has(it.id)) else continue
+    ratings[factor.id] = level.id
+  }
+
+  ratings
+}
+
 // Returns the id of a factor, level or response that a ruling uses and this guide lacks.
 pub fn Guide.missing_part(self, ratings: Ratings, response_id: Int) -> Int? {
   for factor_id, level_id in ratings {

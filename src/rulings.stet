@@ -2,13 +2,19 @@
 import calls { Seen }
 import server/backend { Tx, User }
 import server/private_rows { Private }
-import ../share/guide { Ratings }
 import ../share/writing { Details, Statement, Title }
 import ./access
 import ./precedent { Ruling, range_for }
 import ./state { Report, State, team }
 
-pub data Decision { title: Title, details: Details, response_id: Int, reason: Statement? }
+// `level_ids` has a level for each factor that's known.
+pub data Decision {
+  title: Title,
+  details: Details,
+  level_ids: List<Int>,
+  response_id: Int,
+  reason: Statement?,
+}
 
 const guide_changed = "The guide has changed since you opened this. Check your ratings and your response, and record it again."
 
@@ -19,13 +25,13 @@ export mutation record(
   edit db: State,
   edit tx: Tx,
   edition: Seen<Int>,
-  ratings: Ratings,
   decision: Decision,
 ) -> Int {
-  Decision { title, details, response_id, reason } = decision
+  Decision { title, details, level_ids, response_id, reason } = decision
   edition.check_unchanged(db.editions.size(), guide_changed)
   guide = db.guide()
-  if not guide.offers(ratings, response_id) {
+  ratings = guide.ratings_of(level_ids)
+  if ratings.size != level_ids.size or not guide.offers(ratings, response_id) {
     fail calls.invalid("Choose a response and levels that the guide offers.")
   }
 

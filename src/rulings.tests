@@ -18,8 +18,8 @@ pub fn ruling(
   edition: Int = 1,
 ) -> ExportCall<Int> {
   response_id = suggested_guide.ladder.first_where(it => it.name == response)?.id else -1
-  decision = Decision { title, details: "", response_id, reason }
-  Server.rulings.record(Seen.of(edition), rated(places), decision)
+  decision = Decision { title, details: "", level_ids: rated(places).values(), response_id, reason }
+  Server.rulings.record(Seen.of(edition), decision)
 }
 
 test "a ruling harsher than one for a case at least as bad needs a reason" {
@@ -68,11 +68,17 @@ test "a ruling can't use what the guide doesn't offer" {
         and e.message == "Choose a response and levels that the guide offers."
     }
 
-    var crossed = Ratings()
-    crossed[10] = 21  // a level of Intent, given for Harm
-    decision = Decision { title: "A report", details: "", response_id: 101, reason: none }
-    expect admin.send(Server.rulings.record(Seen.of(2), crossed, decision)) fails e
-      and e.kind is :invalid
+    // These are two levels of one factor, and a level that doesn't exist.
+    level_ids: List<Int> = each([11, 14], [11, 99])
+    decision = Decision {
+      title: "A report",
+      details: "",
+      level_ids,
+      response_id: 101,
+      reason: none,
+    }
+
+    expect admin.send(Server.rulings.record(Seen.of(2), decision)) fails e and e.kind is :invalid
     expect admin.send(ruling("111?", "Warning", edition: 2)) == 1
   })
 }

@@ -9,9 +9,11 @@ import ./guide_editor
 import ./guide_screen
 import ./people_screen
 import ./reset_screens
+import ./ruling_screen
 import ./sign_in { SignInForm }
 
-const config = site.Config {}
+// A half-written ruling may name a member, so it doesn't stay on the device after a sign-out.
+const config = site.Config { erase_unsent_at_sign_out: true }
 
 // This takes a screen's place if there's no such address, or if a query that the screen awaits is
 // refused.

@@ -107,5 +107,3 @@ pub view NoGuide(me: Me) {
     }
   </div>
 }
-
-view Home() at "/" in Shell { <a href="/guide">"Read the guide"</a> }

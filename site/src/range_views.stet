@@ -15,19 +15,19 @@ pub fn range_words(guide: Guide, range: Range) -> Text {
   }
 }
 
-// The range, and the cases that set its ends. `target` says where their links open.
-pub view RangeSummary(guide: Guide, range: Range, target: Literal = "_self") {
+// The range, and the cases that set its ends.
+pub view RangeSummary(guide: Guide, range: Range) {
   <div class="range" class.disputed={range.is_split()}>
     <strong role="status">{range_words(guide, range)}</strong>
     <ul>
       if range.floor is some(floor) and range.floor == range.ceiling {
-        <Citation guide={guide} target={target} bound={floor} how="rated the same"/>
+        <Citation guide={guide} bound={floor} how="rated the same"/>
       } else {
         if range.floor is some(floor) {
-          <Citation guide={guide} target={target} bound={floor} how="no worse"/>
+          <Citation guide={guide} bound={floor} how="no worse"/>
         }
         if range.ceiling is some(ceiling) {
-          <Citation guide={guide} target={target} bound={ceiling} how="at least as bad"/>
+          <Citation guide={guide} bound={ceiling} how="at least as bad"/>
         }
       }
       if range == Range {} {
@@ -37,11 +37,9 @@ pub view RangeSummary(guide: Guide, range: Range, target: Literal = "_self") {
   </div>
 }
 
-view Citation(guide: Guide, target: Literal, bound: Bound, how: Str) {
+view Citation(guide: Guide, bound: Bound, how: Str) {
   <li>
-    <a href="/cases/{bound.case_number}" target={target} rel="noopener">
-      "Case {bound.case_number}"
-    </a>
+    <a href="/cases/{bound.case_number}">"Case {bound.case_number}"</a>
     " was {how}, and got “{guide.ladder[bound.rung].name}”."
   </li>
 }

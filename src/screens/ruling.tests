@@ -1,0 +1,174 @@
+import test_tabs { BrowserTab, css }
+import server/scenarios { wait }
+import ../cases
+import ../editions { admin_with_guide, revise }
+import ../main { play }
+import ../rulings { ruling }
+import ../sample { sample_book }
+
+with scenarios, test_tabs
+
+// Fills in a report that's at the second level of every factor.
+pub fn describe(tab: BrowserTab) {
+  tab.type("What was reported?", "Name-calling")
+  for level in [
+    "Harm: Hurtful",
+    "Intent: Careless",
+    "History: Once before",
+    "Targeting: A person",
+  ] {
+    tab.click(level)
+  }
+}
+
+fn range_on(tab: BrowserTab) -> Text { tab.texts(css(".range strong")).join("|") }
+
+test "a moderator rates a report, sees the range, and records a ruling in it" {
+  play(() => {
+    tab = sample_book().ann.open_tab("/")
+    describe(tab)
+    tab.type("Details", "In the help channel.")
+    expect range_on(tab) == "Post removed to One-day mute"
+    expect tab.texts(css(".range li")) == [
+      "Case 2 was no worse, and got “Post removed”.",
+      "Case 3 was at least as bad, and got “One-day mute”.",
+    ]
+    expect tab.texts(css(".ladder li")) == [
+      "Warning 1 milder case Milder",
+      "Post removed 1 milder case In range",
+      "One-day mute 1 worse case In range",
+      "One-week suspension 1 worse case Needs a reason",
+      "One-month suspension Needs a reason",
+      "Ban 1 worse case Needs a reason",
+    ]
+
+    tab.click("One-day mute")
+    tab.click("Record the ruling")
+    expect tab.address() == "/cases/7" and tab.is_visible("In the help channel.")
+    expect tab.texts(css(".verdict")) == ["One-day mute In range"]
+    tab.click("New ruling")
+    expect tab.value("What was reported?") == "" and tab.is_checked("Harm: Unknown")
+  })
+}
+
+test "the range is put in words, whichever ends it has" {
+  play(() => {
+    admin = admin_with_guide()
+    tab = admin.open_tab("/")
+    expect range_on(tab) == "No comparable case"
+    _ = admin.send(ruling("1000", "One-day mute"))
+    wait(1s)
+    expect range_on(tab) == "One-day mute or milder"
+    tab.click("Harm: Hurtful")
+    expect range_on(tab) == "One-day mute"
+    tab.click("Harm: Frightening")
+    expect range_on(tab) == "One-day mute or harsher"
+    _ = admin.send(ruling("3000", "Warning"))
+    wait(1s)
+    expect range_on(tab) == "Earlier rulings disagree" and tab.count(css(".fit-consistent")) == 0
+  })
+}
+
+test "an unknown factor counts as mildest, and says what finding out could change" {
+  play(() => {
+    tab = sample_book().ann.open_tab("/")
+    describe(tab)
+    tab.click("History: Unknown")
+    expect range_on(tab) == "Post removed"
+    expect tab.texts(css(".doubt"))
+      == ["If History turns out to be “Repeatedly”: Post removed to Ban"]
+  })
+}
+
+test "a harsher ruling is recorded only once it has a reason" {
+  play(() => {
+    tab = sample_book().ann.open_tab("/")
+    describe(tab)
+    tab.click("Ban")
+    expect tab.has_text(css("aside"), "Reason (required)")
+    tab.click("Record the ruling")
+    expect tab.has_text(css(".field-error"), "Case 3 was at least as bad")
+    tab.type("Reason", "...")
+    tab.click("Record the ruling")
+    expect tab.has_text(css(".field-error"), "Write this in words")
+    tab.type("Reason", "They were evading a ban.")
+    tab.click("Record the ruling")
+    expect tab.texts(css(".verdict")) == ["Ban Harsher"]
+  })
+}
+
+test "a colleague's ruling counts, even if it overtakes one that's already on its way" {
+  play(() => {
+    team = sample_book()
+    tab = team.ann.open_tab("/")
+    describe(tab)
+    tab.click("One-day mute")
+    tab.set_network(:late_request(2s))
+    tab.click("Record the ruling")
+    _ = team.bo.send(ruling("2111", "Post removed"))
+    wait(5s)
+    expect tab.has_text(css(".field-error"), "Case 7 was at least as bad, and got “Post removed”.")
+    expect range_on(tab) == "Post removed" and tab.value("What was reported?") == "Name-calling"
+    tab.click("Post removed")
+    tab.click("Record the ruling")
+    expect tab.address() == "/cases/8"
+  })
+}
+
+test "a change to the guide stops a ruling once, and drops a rating that it took away" {
+  play(() => {
+    admin = admin_with_guide()
+    tab = admin.open_tab("/")
+    describe(tab)
+    tab.click("Warning")
+    revise(admin, it => { _ = it.factors[0].levels.remove(1) })
+    wait(1s)
+    tab.click("Record the ruling")
+    expect tab.address() == "/" and tab.has_text(css("body"), "changed")
+    expect tab.is_checked("Harm: Unknown") and tab.is_checked("Intent: Careless")
+    tab.click("Record the ruling")
+    expect tab.texts(css(".ratings dd")) == ["Unknown", "Careless", "Once before", "A person"]
+  })
+}
+
+test "a ruling is recorded once, whatever the network does" {
+  play(() => {
+    admin = admin_with_guide()
+    tab = admin.open_tab("/")
+    describe(tab)
+    tab.click("Warning")
+    tab.set_network(each(:lost_request(1), :lost_reply(1), :repeat(5s)))
+    tab.click("Record the ruling")
+    wait(45s)
+    expect tab.address() == "/cases/1"
+    expect admin.send(Server.cases.one(2)) fails e and e.kind is :not_found
+  })
+}
+
+test "a half-written ruling is still there after a look at the guide, or a reload" {
+  play(() => {
+    tab = sample_book().ann.open_tab("/")
+    describe(tab)
+    tab.click("Ban")
+    tab.type("Reason", "They were evading a ban.")
+    if each(true, false) {
+      tab.reload()
+    } else {
+      tab.click("Guide")
+      tab.click("New ruling")
+    }
+
+    expect tab.value("What was reported?") == "Name-calling" and tab.is_checked("Harm: Hurtful")
+    expect tab.is_checked("Ban") and tab.value("Reason") == "They were evading a ban."
+    expect range_on(tab) == "Post removed to One-day mute"
+  })
+}
+
+test "a ruling with no response chosen says so" {
+  play(() => {
+    tab = admin_with_guide().open_tab("/")
+    describe(tab)
+    tab.click("Record the ruling")
+    expect tab.address() == "/" and tab.texts(css(".field-error")) == ["This is required."]
+  })
+}
