@@ -64,3 +64,9 @@ export query one(user: User, db: State, number: Int) -> Case {
     is_edition_current: ruling.edition == db.editions.size(),
   }
 }
+
+pub data Counts { total: Int }
+
+export query counts(user: User, db: State) -> Counts {
+  Counts { total: access.rulings(db, user).size }
+}

@@ -6,9 +6,11 @@ import router
 import widgets/toasts
 import ../../share/writing { Details, Title }
 import ../../src/account
+import ../../src/cases
 import ../../src/editions { CurrentGuide }
 import ../../src/guidance
 import ../../src/rulings { Decision }
+import ./earlier_cases { EarlierCases }
 import ./factor_picker { Doubts, FactorPicker }
 import ./guide_screen { NoGuide }
 import ./layout { Field, Shell }
@@ -17,6 +19,7 @@ import ./response_picker { ResponsePicker }
 view NewRuling() at "/" in Shell {
   live current = await Server.editions.current()
   live me = await Server.account.me()
+  live counts = await Server.cases.counts()
 
   <title>"New ruling"</title>
   if @current.published is none {
@@ -28,13 +31,14 @@ view NewRuling() at "/" in Shell {
         <p>"Rate the report to see what like cases got. Nothing is saved until you record it."</p>
       </hgroup>
     </header>
-    <RulingForm current={@current}/>
+    <RulingForm current={@current} case_count={@counts.total}/>
   }
 }
 
-view RulingForm(current: CurrentGuide) {
+view RulingForm(current: CurrentGuide, case_count: Int) {
   var draft = Draft<Decision>.blank()
   var limit: Size = 4
+  var known_cases = case_count  // This stays as it was when the screen opened.
 
   // A new edition may take away a level that's in the draft, so this is what's shown and sent.
   live ratings = current.guide.ratings_of(@draft.level_ids.value() else [])
@@ -77,6 +81,14 @@ view RulingForm(current: CurrentGuide) {
           // On a blank form every factor is in doubt, which isn't worth saying.
           if @advice.value is some(shown) and not @ratings.is_empty() { <Doubts advice={shown}/> }
         </section>
+        if @advice.value is some(shown) {
+          <EarlierCases
+            advice={shown}
+            ratings={@ratings}
+            known_cases={@known_cases}
+            on.more={@limit += 10}
+          />
+        }
       </div>
       <aside class="card stack" aria-label="Your ruling" class.stale={@advice.is_stale}>
         if @latest.failure is some(failure) { <p class="alert danger">{failure.message}</p> }

@@ -172,3 +172,38 @@ test "a ruling with no response chosen says so" {
     expect tab.address() == "/" and tab.texts(css(".field-error")) == ["This is required."]
   })
 }
+
+test "the earlier cases are listed by how they compare, and each opens beside the report" {
+  play(() => {
+    tab = sample_book().ann.open_tab("/")
+    describe(tab)
+    expect tab.texts(css("[class^=group] h3"))
+      == ["Worse than this one (3)", "Milder than this one (2)"]
+    expect tab.texts(css(".group-milder summary")) == [
+      "Mocked a newcomer's first question Case 2 · Bo · Mar 1, 2027 Post removed",
+      "Spoilers in a thread's title Case 1 · Ann · Mar 1, 2027 Warning",
+    ]
+
+    tab.click(css("summary", showing: "Case 5"))
+    expect tab.texts(css("details[open] tr.differs"))
+      == ["Harm Frightening Hurtful", "Intent Deliberate Careless"]
+  })
+}
+
+test "a colleague's ruling appears, marked as new, and a long list is shown in parts" {
+  play(() => {
+    team = sample_book()
+    tab = team.ann.open_tab("/")
+    expect tab.is_visible("Worse than this one (5)") and tab.count(css(".group-worse details")) == 4
+    tab.click("Show more cases")
+    expect tab.count(css(".group-worse details")) == 5 and not tab.is_visible("Show more cases")
+
+    describe(tab)
+    tab.click("One-day mute")
+    _ = team.bo.send(ruling("1111", "Post removed", "Heckling"))
+    wait(1s)
+    expect tab.texts(css("summary", showing: "Just saved"))
+      == ["Heckling Case 7 · Bo · Mar 2, 2027 Just saved Post removed"]
+    expect tab.has_text(css("aside"), "Reason (required)")
+  })
+}

@@ -1,0 +1,84 @@
+// The earlier cases that bear on a report, each of which opens to a comparison with it.
+import locale
+import ../../share/guide { Guide, Ratings }
+import ../../src/guidance { Group, Guidance, Precedent, Relation }
+import ./marks { Rating }
+
+table heading(relation: Relation) -> Str {
+  :worse  => "Worse than this one"
+  :same   => "Rated the same"
+  :milder => "Milder than this one"
+}
+
+// A case whose number is over `known_cases` was saved after the screen was opened.
+pub view EarlierCases(advice: Guidance, ratings: Ratings, known_cases: Int, on.more) {
+  live groups = advice.groups.filter(group => not group.closest.is_empty())
+
+  <section class="card stack" aria-label="Earlier cases">
+    <hgroup>
+      <h2>"Earlier cases"</h2>
+      <p>
+        if @groups.is_empty() {
+          "None can be compared with this one, so your ruling will set the precedent."
+        } else {
+          "A case that was worse in one way and milder in another is left out."
+        }
+      </p>
+    </hgroup>
+    for group in @groups {
+      <div class="group-{group.relation.name}">
+        <h3 class="eyebrow">"{heading(group.relation)} ({total(group)})"</h3>
+        for earlier in group.closest key earlier.summary.number {
+          <EarlierCase
+            earlier={earlier}
+            guide={advice.guide}
+            ratings={ratings}
+            is_new={earlier.summary.number > known_cases}
+          />
+        }
+      </div>
+    }
+    if @groups.any(group => total(group) > group.closest.size) {
+      <button type="button" on.click={on.more()}>"Show more cases"</button>
+    }
+  </section>
+}
+
+fn total(group: Group) -> Int { group.by_rung.sum() }
+
+view EarlierCase(earlier: Precedent, guide: Guide, ratings: Ratings, is_new: Bool) {
+  live summary = earlier.summary
+
+  <details>
+    <summary>
+      <span class="about">
+        <span class="title">{@summary.title}</span>
+        <small>
+          "Case {@summary.number} · {@summary.moderator} · {locale.moment_date(@summary.ruled_at)}"
+        </small>
+      </span>
+      if is_new { <span class="badge primary">"Just saved"</span> }
+      if @summary.status is :in_review { <span class="badge">"In review"</span> }
+      <strong>{@summary.response}</strong>
+    </summary>
+    <div class="stack body">
+      if not earlier.details.is_blank() { <p class="written">{earlier.details}</p> }
+      if earlier.reason is some(reason) { <p class="written"><b>"Reason: "</b>{reason}</p> }
+      <table>
+        <thead>
+          <tr><th>"Factor"</th><th>"Case {@summary.number}"</th><th>"This report"</th></tr>
+        </thead>
+        <tbody>
+          for factor in guide.active_factors() {
+            <tr class.differs={factor.severity(earlier.ratings) != factor.severity(ratings)}>
+              <th scope="row">{factor.name}</th>
+              <td><Rating factor={factor} ratings={earlier.ratings}/></td>
+              <td><Rating factor={factor} ratings={ratings}/></td>
+            </tr>
+          }
+        </tbody>
+      </table>
+      <a href="/cases/{@summary.number}">"Open case {@summary.number}"</a>
+    </div>
+  </details>
+}
