@@ -3,14 +3,19 @@
 import calls
 import server/backend { User }
 import server/private_rows { Private }
-import ./precedent { Ruling }
-import ./state { Report, State, team }
+import ./precedent { Ruling, Status }
+import ./roles { Role }
+import ./state { Action, Remark, Report, State, whole_team }
+
+const no_such_case = "There's no case with that number."
+
+// ## Reading
 
 // Oldest first.
 pub fn rulings(db: State, _: User) -> List<Ruling> { db.rulings.all().values() }
 
 pub fn ruling(db: State, _: User, number: Int) -> Ruling {
-  db.rulings.get(number) else fail calls.not_found("There's no case with that number.")
+  db.rulings.get(number) else fail calls.not_found(no_such_case)
 }
 
 pub fn report(db: State, user: User, number: Int) -> Report {
@@ -18,7 +23,41 @@ pub fn report(db: State, user: User, number: Int) -> Report {
   open(user, stored)
 }
 
+// Oldest first.
+pub fn remarks(db: State, user: User, number: Int) -> List<Remark> {
+  db.remarks.all().under(number).map(row => open(user, row.value()))
+}
+
 // This is the only way for a query to look inside a private row.
 pub fn open<T: Copy + Owned>(_: User, stored: Private<T>) -> T {
-  copy (stored.read(private_rows.read_as(team)) else panic("every private row is the team's"))
+  copy (stored.read(private_rows.read_as(whole_team)) else panic("every private row is the team's"))
+}
+
+// ## Acting on a case
+
+// Says why someone may not do this to a case, or gives none if they may. The first match wins.
+table refusal(role: Role, action: Action, status: Status) -> Str? {
+  _          | :note                | _           => none
+  :moderator | :uphold or :overturn | _           => "Only an administrator can decide that."
+  _          | _                    | :overturned => "This ruling has already been overturned."
+  _          | :ask_for_review      | :in_review  => "This ruling is already waiting for review."
+  _          | :uphold              | :in_review  => none
+  _          | :uphold              | _           => "This ruling isn't waiting for review."
+  _          | _                    | _           => none
+}
+
+// No ruling is beyond an administrator's reach.
+claim every status: Status {
+  status is :overturned or refusal(:administrator, :overturn, status) is none
+}
+
+// The page offers just these.
+pub fn actions(user: User, ruling: Ruling) -> List<Action> {
+  Action.all.filter(action => refusal(roles.with_rank(user.role), action, ruling.status) is none)
+}
+
+// Refuses unless someone of this rank may do `action` to the case.
+pub fn permit(db: State, rank: Int, number: Int, action: Action) {
+  status = db.rulings.get(number)?.status else fail calls.not_found(no_such_case)
+  if refusal(roles.with_rank(rank), action, status) is some(why) { fail calls.forbidden(why) }
 }

@@ -6,6 +6,8 @@ import ./editions { revise }
 import ../share/suggested { suggested_guide }
 import ./main { play }
 import ./people { invited }
+import ./reviews
+import ./rulings
 
 // The whole team shares one book, so this tests the roles. It finds each export by itself.
 test "each route refuses those who may not use it" with scenarios {
@@ -32,6 +34,7 @@ test "only an administrator can tell what a member's email address is" with scen
 const only_for_administrators = """
   /_calls/* except /_calls/account/* /_calls/reset/* /_calls/session /_calls/sign_out
   /_calls/editions/current /_calls/cases/* /_calls/guidance/* /_calls/rulings/record
+  /_calls/reviews/add_note /_calls/reviews/ask
   """
 
 const only_for_the_team = """
@@ -46,10 +49,15 @@ fn set_up_users(name: Str) -> Customer {
   (signed_out, (disabled, disabled_id)) = (joined("old-{name}"), invited("left-{name}"))
   expect signed_out.post("/_calls/sign_out", "").status() == 204
   admin.send(Server.people.set_disabled(disabled_id, true))
+  number = moderator.send(rulings.ruling("1111", "Warning", "A report by {name}"))
+  moderator.send(Server.reviews.ask(number, "A doubt of {name}'s"))
   Customer {
     people: [copy moderator],
     staff: [admin],
-    staff_only: ["/_calls/people/*", "/_calls/editions/to_edit", "/_calls/editions/publish"],
+    staff_only: [
+      "/_calls/people/*", "/_calls/editions/to_edit", "/_calls/editions/publish",
+      "/_calls/reviews/uphold", "/_calls/reviews/overturn",
+    ],
     refused: [
       (moderator, only_for_administrators),
       (signed_out, only_for_the_team),

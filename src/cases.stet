@@ -5,7 +5,7 @@ import ../share/range { Fit, Range }
 import ./access
 import ./account
 import ./precedent { Ruling, Status }
-import ./state { State }
+import ./state { Action, State }
 
 // `response` and `fit` are as they were when the ruling was saved.
 pub data Summary {
@@ -36,6 +36,8 @@ fn guide_of(db: State, ruling: Ruling) -> Guide {
   db.editions.get(ruling.edition)?.guide else panic("an edition is never removed")
 }
 
+pub data Remark { action: Action, text: Text?, author: Text, at: Moment }
+
 // `guide` is the edition that the case was ruled by.
 pub data Case {
   summary: Summary,
@@ -47,6 +49,8 @@ pub data Case {
   guide: Guide,
   edition: Int,
   is_edition_current: Bool,
+  remarks: List<Remark>,
+  actions: List<Action>,  // that this user may take
 }
 
 export query one(user: User, db: State, number: Int) -> Case {
@@ -62,6 +66,13 @@ export query one(user: User, db: State, number: Int) -> Case {
     guide: guide_of(db, ruling),
     edition: ruling.edition,
     is_edition_current: ruling.edition == db.editions.size(),
+    remarks: access.remarks(db, user, number).map(saved => Remark {
+      action: saved.action,
+      text: saved.text.map(text => Text(text)),
+      author: account.name_of(db, saved.author_id),
+      at: saved.at,
+    }),
+    actions: access.actions(user, ruling),
   }
 }
 

@@ -4,7 +4,7 @@ import server/saved_state { Tx }
 import ../share/guide { Guide }
 import ./precedent { Ruling }
 import ./roles { Role }
-import ./state { State, team }
+import ./state { State, whole_team }
 
 fn is_administrator(tx: Tx) -> Bool { tx.role >= Role.administrator.rank() }
 
@@ -75,12 +75,35 @@ fn is_harsher_than_any(guide: Guide, ruling: Ruling, earlier: [Ruling]) -> Bool 
 
 fn has_reason(db: State, number: Int) -> Bool {
   stored = db.reports.get(number) else return false
-  stored.read(private_rows.read_as(team)) is some(report) and report.reason is not none
+  stored.read(private_rows.read_as(whole_team)) is some(report) and report.reason is not none
 }
 
 // ## Saved cases
 
+// Only a ruling's status can change.
 pub fn cases_are_fixed(before: State, after: State) -> Bool {
-  after.rulings.all_old_rows(before.rulings, _ => false)
-    and after.reports.all_old_rows(before.reports, _ => false)
+  rulings_are_fixed = after.rulings.all_changes(before.rulings, (_, old_ruling, new_ruling) => {
+    was = old_ruling else return true
+    new_ruling is some(ruling) and ruling == Ruling { ..was, status: ruling.status }
+  })
+
+  rulings_are_fixed and after.reports.all_old_rows(before.reports, _ => false)
+}
+
+pub fn status_changes_rightly(before: State, after: State, tx: Tx) -> Bool {
+  after.rulings.all_changes(before.rulings, (_, old_ruling, new_ruling) => {
+    match (old_ruling?.status, new_ruling?.status) {
+      (none, status) => status is some(:standing | :in_review)
+      (was, status) if was == status => true
+      (some(:overturned), _) => false
+      (_, status) => status is some(:in_review) or is_administrator(tx)
+    }
+  })
+}
+
+pub fn remarks_are_own_and_fixed(before: State, after: State, tx: Tx) -> Bool {
+  after.remarks.all_changes(before.remarks, (_, old_remark, new_remark) => {
+    stored = new_remark else return false
+    old_remark is none and stored.read(private_rows.read_as(whole_team))?.author_id == tx.user_id
+  })
 }

@@ -3,8 +3,8 @@
 
 import server/private_rows { Private }
 import server/saved_state
-import ./precedent { ruling_of }
-import ./state { Edition, Report }
+import ./precedent { Status, ruling_of }
+import ./state { Edition, Remark, Report }
 import ../share/writing { Statement }
 import ../share/suggested { suggested_guide }
 
@@ -15,7 +15,15 @@ fn edition_of(guide: Guide) -> Edition {
 // Saves a case without any of the mutation's checks.
 fn force(edit db: State, ruling: Ruling, reason: Statement? = none) {
   db.rulings.put(ruling.number, ruling)
-  db.reports.put(ruling.number, Private(team, Report { title: "A report", details: "", reason }))
+  db.reports.put(ruling.number, Private(whole_team, Report {
+    title: "A report",
+    details: "",
+    reason,
+  }))
+}
+
+fn note_by(author_id: Str, text: Statement) -> Private<Remark> {
+  Private(whole_team, Remark { action: :note, text, author_id, at: Moment.epoch() })
 }
 
 // Ann has given a one-day mute in case 1, and a warning in case 2, which is overturned.
@@ -24,6 +32,7 @@ fn sample_state() -> State {
   sample.editions.insert(1, edition_of(suggested_guide))
   force(edit sample, ruling_of(1, "21??", 2))
   force(edit sample, ruling_of(2, "32??", 0, :overturned))
+  sample.remarks.insert((1, 0), note_by("ann", "A note."))
   sample
 }
 
@@ -80,4 +89,25 @@ test "a case is never rewritten or removed" {
   expect not is_allowed(who, db => force(edit db, ruling_of(1, "21??", 2), "An afterthought."))
   expect not is_allowed(who, db => db.rulings.remove(1))
   expect not is_allowed(who, db => db.reports.remove(1))
+}
+
+fn may_set(user_id: Str, number: Int, status: Status) -> Bool {
+  is_allowed(user_id, db => {
+    _ = db.rulings.update(number, it => { it.status = status })
+  })
+}
+
+test "only an administrator upholds or overturns, and overturning is final" {
+  decision: Status = each(:upheld, :overturned)
+  expect may_set("ada", 1, decision) and not may_set("ann", 1, decision)
+  expect not is_allowed("ann", db => force(edit db, ruling_of(3, "21??", 2, decision)))
+  expect may_set("bo", 1, :in_review)
+  expect not may_set("ada", 2, each(:standing, :in_review, :upheld))
+}
+
+test "a remark is in its author's own name, and is never changed" {
+  expect is_allowed("bo", db => db.remarks.put((1, 1), note_by("bo", "Mine.")))
+  expect not is_allowed("bo", db => db.remarks.put((1, 1), note_by("ann", "Hers.")))
+  expect not is_allowed("ann", db => db.remarks.put((1, 0), note_by("ann", "Reworded.")))
+  expect not is_allowed("ada", db => db.remarks.remove((1, 0)))
 }

@@ -5,7 +5,7 @@ import server/private_rows { Private }
 import ../share/writing { Details, Statement, Title }
 import ./access
 import ./precedent { Ruling, range_for }
-import ./state { Report, State, team }
+import ./state { Report, State, whole_team }
 
 // `level_ids` has a level for each factor that's known.
 pub data Decision {
@@ -45,7 +45,7 @@ export mutation record(
   }
 
   number = db.rulings.size() + 1
-  db.reports.insert(number, Private(team, Report { title, details, reason }))
+  db.reports.insert(number, Private(whole_team, Report { title, details, reason }))
   db.rulings.insert(number, Ruling {
     number,
     ratings,

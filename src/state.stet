@@ -18,8 +18,14 @@ pub data Edition { guide: Guide, author_id: Text, published_at: Moment }
 // What a moderator wrote about a case. It may name members, so it's saved as a private row.
 pub data Report { title: Title, details: Details, reason: Statement? }
 
+pub type Action = note | ask_for_review | uphold | overturn
+
+// Something that was said or done about a case after it was ruled on.
+pub data Remark { action: Action, text: Statement?, author_id: Text, at: Moment }
+  where action is :uphold or text is not none
+
 // The owner of every private row.
-pub const team = "team"
+pub const whole_team = "team"
 
 pub type State {
   // By user id. Show these to others, and not email addresses.
@@ -31,6 +37,9 @@ pub type State {
   // Both by the case's number, from 1.
   pub rulings: store.Table<Int, Ruling> = store.Table(),
   pub reports: store.Table<Int, Private<Report>> = store.Table(),
+
+  // By the case's number, and then in order from 0.
+  pub remarks: store.Table<(Int, Int), Private<Remark>> = store.Table(),
 }
 
 pub State is store.Tables
@@ -58,7 +67,7 @@ pub State is saved_state.Stored {
   // `proved require` shows that no mutation ever breaks that one.
   fn rules(before: State, after: State, edit tx: saved_state.Tx) {
     // A new table won't compile until it's listed here. Give it a rule too.
-    State { names: _, editions: _, rulings: _, reports: _ } = after
+    State { names: _, editions: _, rulings: _, reports: _, remarks: _ } = after
 
     tx.guard_rule(
       "only an administrator can set someone else's name",
@@ -102,5 +111,17 @@ pub State is saved_state.Stored {
     kept_cases =
       tx.keeps_rule("a case is never rewritten or removed", rules.cases_are_fixed(before, after))
     proved require kept_cases
+
+    kept_status = tx.keeps_rule(
+      "only an administrator upholds or overturns, and overturning is final",
+      rules.status_changes_rightly(before, after, tx),
+    )
+    proved require kept_status
+
+    kept_remarks = tx.keeps_rule(
+      "a remark is in its author's own name, and is never changed",
+      rules.remarks_are_own_and_fixed(before, after, tx),
+    )
+    proved require kept_remarks
   }
 }

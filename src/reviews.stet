@@ -1,0 +1,66 @@
+// What happens to a case after it's ruled on: notes, requests for review, and decisions.
+import calls { Seen }
+import server/backend { Staff, Tx, User }
+import server/private_rows { Private }
+import ../share/writing { Statement }
+import ./access
+import ./state { Action, Remark, State, whole_team }
+
+// A case as an administrator saw it. Everything that can happen to a case adds a remark, so if the
+// count is the same, they've read it all.
+pub data Reading { number: Int, remark_count: Int }
+
+export mutation add_note(user: User, edit db: State, edit tx: Tx, number: Int, text: Statement) {
+  access.permit(db, user.role, number, :note)
+  act(edit db, tx, number, :note, text)
+}
+
+export mutation ask(user: User, edit db: State, edit tx: Tx, number: Int, text: Statement) {
+  access.permit(db, user.role, number, :ask_for_review)
+  act(edit db, tx, number, :ask_for_review, text)
+}
+
+export mutation uphold(
+  staff: Staff,
+  edit db: State,
+  edit tx: Tx,
+  seen: Seen<Reading>,
+  text: Statement?,
+) {
+  access.permit(db, staff.role, seen.value.number, :uphold)
+  check_read(db, seen)
+  act(edit db, tx, seen.value.number, :uphold, text)
+}
+
+export mutation overturn(
+  staff: Staff,
+  edit db: State,
+  edit tx: Tx,
+  seen: Seen<Reading>,
+  text: Statement,
+) {
+  access.permit(db, staff.role, seen.value.number, :overturn)
+  check_read(db, seen)
+  act(edit db, tx, seen.value.number, :overturn, text)
+}
+
+fn check_read(db: State, seen: Seen<Reading>) {
+  number = seen.value.number
+  seen.check_unchanged(
+    Reading { number, remark_count: db.remarks.count_under(number) },
+    "Someone has just written on this case. Read that, and then decide.",
+  )
+}
+
+fn act(edit db: State, tx: Tx, number: Int, action: Action, text: Statement?) {
+  remark = Remark { action, text, author_id: tx.user_id, at: tx.now }
+  db.remarks.insert((number, db.remarks.count_under(number)), Private(whole_team, remark))
+  _ = db.rulings.update(number, ruling => {
+    ruling.status = match action {
+      :note => ruling.status
+      :ask_for_review => :in_review
+      :uphold => :upheld
+      :overturn => :overturned
+    }
+  })
+}
