@@ -4,8 +4,11 @@ import ../share/guide { Guide, Ratings }
 import ../share/range { Fit, Range }
 import ./access
 import ./account
-import ./precedent { Ruling, Status }
-import ./state { Action, State }
+import ./precedent { Ruling }
+import ./state { State }
+
+pub type Action = state.Action
+pub type Status = precedent.Status
 
 // `response` and `fit` are as they were when the ruling was saved.
 pub data Summary {

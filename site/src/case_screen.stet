@@ -1,8 +1,9 @@
 // One case, in the words of the guide that its moderator ruled by.
 import locale
 import ../../src/cases { Case }
+import ./discussion { Discussion }
 import ./layout { Shell }
-import ./marks { FitBadge, Rating }
+import ./marks { FitBadge, Rating, StatusMark }
 import ./range_views { Ladder, RangeSummary }
 
 view CaseScreen(number: Int) at "/cases/{number}" in Shell {
@@ -15,12 +16,21 @@ view CaseScreen(number: Int) at "/cases/{number}" in Shell {
       <h1>{@summary.title}</h1>
       <p>"Case {number}, ruled by {@summary.moderator} on {locale.date_time(@summary.ruled_at)}"</p>
     </hgroup>
+    <StatusMark status={@summary.status}/>
   </header>
+  match @summary.status {
+    :overturned => <p class="alert danger">
+      "This ruling was overturned, so it no longer guides other cases."
+    </p>
+    :in_review => <p class="alert warning">
+      "This ruling is waiting for an administrator's review. It still guides other cases meanwhile."
+    </p>
+    else => {}
+  }
   <div class="desk">
-    <div class="stack">
-      <Report case={@case}/>
-    </div>
+    <Report case={@case}/>
     <Ruling case={@case}/>
+    <Discussion case={@case}/>
   </div>
 }
 
@@ -47,7 +57,8 @@ view Ruling(case: Case) {
     <div>
       <h2 class="eyebrow">"Ruling"</h2>
       <p class="row verdict">
-        <strong>{case.summary.response}</strong><FitBadge fit={case.summary.fit}/>
+        <strong class.struck={case.summary.status is :overturned}>{case.summary.response}</strong>
+        <FitBadge fit={case.summary.fit}/>
       </p>
     </div>
     <Ladder guide={case.guide} range={case.range} chosen_id={case.response_id}>

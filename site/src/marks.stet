@@ -1,6 +1,7 @@
 // Small marks that several screens use.
 import ../../share/guide { Factor, Ratings }
 import ../../share/range { Fit }
+import ../../src/cases { Status }
 
 // Rising bars that show how far up a factor's levels a rating is. The level's name always goes
 // beside them, so a screen reader skips them.
@@ -41,5 +42,23 @@ pub view FitBadge(fit: Fit) {
     class.warning={fit is :harsher}
   >
     {fit_label(fit)}
+  </span>
+}
+
+pub table status_label(status: Status) -> Str {
+  :standing   => "Stands"
+  :in_review  => "In review"
+  :upheld     => "Upheld"
+  :overturned => "Overturned"
+}
+
+pub view StatusMark(status: Status) {
+  <span
+    class="status"
+    class.warning={status is :in_review}
+    class.success={status is :upheld}
+    class.danger={status is :overturned}
+  >
+    {status_label(status)}
   </span>
 }

@@ -1,7 +1,8 @@
 import test_tabs { css }
-import server/scenarios
+import server/scenarios { wait }
 import ../editions { revise }
 import ../main { play }
+import ../reviews
 import ../rulings { ruling }
 import ../sample { sample_book }
 
@@ -43,5 +44,62 @@ test "a case keeps the words and the range that its moderator saw" {
 test "an address with no case says so" {
   play(() => {
     expect sample_book().ann.open_tab("/cases/7").is_visible("There's no case with that number.")
+  })
+}
+
+test "a moderator asks for a review, and the administrator upholds the ruling" {
+  play(() => {
+    team = sample_book()
+    (bo, admin) = (team.bo.open_tab("/cases/3"), team.admin.open_tab("/cases/3"))
+    expect bo.texts(css("form button")) == ["Add a note", "Ask for a review"]
+    bo.click("Ask for a review")
+    expect bo.is_visible("Say what should be looked at.")
+    bo.type("Your note or reason", "This seems mild.")
+    bo.click("Ask for a review")
+    expect bo.texts(css(".status")) == ["In review"] and bo.value("Your note or reason") == ""
+
+    wait(1s)
+    admin.click("Uphold")
+    wait(1s)
+    expect bo.texts(css(".status")) == ["Upheld"]
+    expect bo.texts(css(".remarks .heading > span"))
+      == ["Bo asked for a review", "Admin upheld the ruling"]
+    expect bo.texts(css(".remarks .written")) == ["This seems mild."]
+  })
+}
+
+test "overturning takes a reason and a confirmation, and changes an open form's range" {
+  play(() => {
+    team = sample_book()
+    (ann, admin) = (team.ann.open_tab("/"), team.admin.open_tab("/cases/1"))
+    admin.click("Overturn")
+    expect admin.is_visible("Say why you're overturning it.")
+    admin.type("Your note or reason", "No rule was broken.")
+    admin.click("Overturn")
+    admin.click("Cancel")
+    expect admin.texts(css(".status")) == ["Stands"]
+      and ann.texts(css(".range strong")) == ["Warning"]
+
+    admin.click("Overturn")
+    admin.click("Overturn it")
+    wait(1s)
+    expect admin.texts(css(".status")) == ["Overturned"]
+    expect admin.texts(css(".remarks .written")) == ["No rule was broken."]
+    expect admin.texts(css("form button")) == ["Add a note"]
+    expect ann.texts(css(".range strong")) == ["Post removed or milder"]
+  })
+}
+
+test "a note that arrives while the administrator is deciding stops her once" {
+  play(() => {
+    team = sample_book()
+    team.bo.send(Server.reviews.ask(3, "This seems mild."))
+    admin = team.admin.open_tab("/cases/3")
+    team.bo.send(Server.reviews.add_note(3, "They've done it again."))
+    wait(1s)
+    admin.click("Uphold")
+    expect admin.texts(css(".status")) == ["In review"] and admin.has_text(css("body"), "changed")
+    admin.click("Uphold")
+    expect admin.texts(css(".status")) == ["Upheld"]
   })
 }

@@ -1,0 +1,102 @@
+// What has been said and decided about a case, and the form that adds to that.
+import avatar { Avatar }
+import calls
+import widgets/dialog
+import widgets/relative_time { RelativeTime }
+import ../../share/writing { Statement }
+import ../../src/cases { Action, Case }
+import ../../src/reviews { Reading }
+
+data Wording { button: Str, done: Str }
+
+table wording(action: Action) -> Wording {
+  :note           => Wording { button: "Add a note", done: "added a note" }
+  :ask_for_review => Wording { button: "Ask for a review", done: "asked for a review" }
+  :uphold         => Wording { button: "Uphold", done: "upheld the ruling" }
+  :overturn       => Wording { button: "Overturn", done: "overturned the ruling" }
+}
+
+pub view Discussion(case: Case) {
+  <section class="card stack" aria-label="Notes and review">
+    <h2>"Notes and review"</h2>
+    if not case.remarks.is_empty() {
+      <ol class="remarks">
+        for i, remark in case.remarks key i {
+          <li>
+            <Avatar name={remark.author}/>
+            <div>
+              <p class="heading">
+                <span
+                  class.danger={remark.action is :overturn}
+                  class.success={remark.action is :uphold}
+                >
+                  <strong>{remark.author}</strong> " {wording(remark.action).done}"
+                </span>
+                <RelativeTime at={remark.at} is_past={true} class="muted"/>
+              </p>
+              if remark.text is some(text) { <p class="written">{text}</p> }
+            </div>
+          </li>
+        }
+      </ol>
+    }
+    <RemarkForm case={case}/>
+  </section>
+}
+
+view RemarkForm(case: Case) {
+  live number = case.summary.number
+  live reading = calls.deciding_on(Reading { number: @number, remark_count: case.remarks.size })
+
+  // Returns false if the administrator thinks better of it.
+  fn send(choice: Action, text: Statement?) -> Bool {
+    match choice {
+      :note => await Server.reviews.add_note(@number, required(text, "Write your note first."))
+      :ask_for_review =>
+        await Server.reviews.ask(@number, required(text, "Say what should be looked at."))
+      :uphold => await Server.reviews.uphold(@reading.seen, text)
+      :overturn => {
+        reason = required(text, "Say why you're overturning it.")
+        if not await confirm_overturning(@number) { return false }
+        await Server.reviews.overturn(@reading.seen, reason)
+      }
+    }
+
+    true
+  }
+
+  <form key={@number} on.submit={if await send(form) { form.reset() }}>
+    <div>
+      <textarea
+        name="text"
+        aria-label="Your note or reason"
+        placeholder="Your note or reason"
+      ></textarea>
+    </div>
+    <div class="row">
+      for choice in case.actions key choice {
+        <button
+          name="choice"
+          value={choice.name}
+          class.primary={choice is :uphold}
+          class.danger={choice is :overturn}
+        >
+          {wording(choice).button}
+        </button>
+      }
+    </div>
+  </form>
+}
+
+fn required(text: Statement?, prompt: Str) -> Statement {
+  text else fail calls.invalid(prompt, field: "text")
+}
+
+fn confirm_overturning(number: Int) -> Bool {
+  await dialog.confirm(
+    "Overturn case {number}?",
+    detail: "It will stay in the book, but will never guide another case. This can't be undone.",
+    accept: "Overturn it",
+    is_destructive: true,
+  )
+}
