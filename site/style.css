@@ -15,6 +15,7 @@
 @media (min-width: 60rem) { .desk { grid-template-columns: minmax(0, 1fr) 25rem } }
 
 .eyebrow { margin: 0 0 0.3rem; font: 600 0.75rem var(--font-sans); letter-spacing: 0.06em; text-transform: uppercase; color: var(--muted-foreground) }
+.struck { text-decoration: line-through; color: var(--muted-foreground) }
 .written { white-space: pre-wrap; overflow-wrap: anywhere }
 
 .brand { font-family: var(--font-heading); font-size: 1.15rem }

@@ -1,4 +1,5 @@
 // Cases, as the page shows them.
+import fields
 import server/backend { User }
 import ../share/guide { Guide, Ratings }
 import ../share/range { Fit, Range }
@@ -21,14 +22,15 @@ pub data Summary {
   ruled_at: Moment,
 }
 
+pub Summary is fields.Fields
+
 pub fn summary(db: State, user: User, ruling: Ruling) -> Summary {
   guide = guide_of(db, ruling)
-  rung = guide.rung(ruling.response_id)
   Summary {
     number: ruling.number,
     title: access.report(db, user, ruling.number).title,
-    response: guide.ladder[rung].name,
-    fit: ruling.range.fit(rung),
+    response: guide.ladder[guide.rung(ruling.response_id)].name,
+    fit: ruling.fit,
     status: ruling.status,
     moderator: account.name_of(db, ruling.moderator_id),
     ruled_at: ruling.ruled_at,

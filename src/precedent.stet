@@ -1,6 +1,6 @@
 // Rulings, and the range of responses that they imply for a new report.
 import ../share/guide { Guide, Ratings }
-import ../share/range { Bound, Range }
+import ../share/range { Bound, Fit, Range }
 
 pub type Status = standing | in_review | upheld | overturned
 
@@ -14,6 +14,7 @@ pub data Ruling {
   ruled_at: Moment,
   edition: Int,  // of the guide, when it was saved
   range: Range,  // what earlier cases implied then, on that edition's ladder
+  fit: Fit,      // with that range
 }
 
 pub fn Ruling.guides(self) -> Bool {

@@ -21,6 +21,7 @@ pub fn ruling_of(number: Int, places: Str, rung: Int, status: Status = :standing
     ruled_at: Moment.epoch(),
     edition: 1,
     range: Range {},
+    fit: :unprecedented,
   }
 }
 

@@ -3,6 +3,7 @@ import server/backend
 import server/http
 import ./account
 import ./account_mail
+import ./book
 import ./cases
 import ./editions
 import ./guidance
@@ -22,6 +23,7 @@ pub fn config() -> http.Config {
 // A file's add_routes serves its queries and mutations.
 pub fn add(edit router: backend.Router) {
   account.add_routes(edit router)
+  book.add_routes(edit router)
   cases.add_routes(edit router)
   editions.add_routes(edit router)
   guidance.add_routes(edit router)

@@ -55,6 +55,7 @@ export mutation record(
     ruled_at: tx.now,
     edition: db.editions.size(),
     range,
+    fit,
   })
 
   number

@@ -4,6 +4,7 @@ import calls { CallError }
 import site
 import ./layout { Doorway, Layout }
 import ./account_screen
+import ./book_screen
 import ./case_screen
 import ./guide_editor
 import ./guide_screen

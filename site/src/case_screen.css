@@ -5,5 +5,4 @@
 .reason { margin: 0; padding: 0.75rem 1rem; border-radius: var(--radius); background: var(--muted) }
 .reason figcaption { margin: 0 0 0.2rem; font-weight: 600; color: inherit }
 .reason blockquote { margin: 0; padding: 0; border: 0; color: inherit }
-.struck { text-decoration: line-through; color: var(--muted-foreground) }
 @media (min-width: 60rem) { .desk { grid-template-rows: auto 1fr } aside { grid-row: span 2 } }

@@ -32,6 +32,7 @@ pub view Shell(children: view()) in Layout {
       <a class="brand" href="/"><Icon name={icons.scale}/>"Precedent Guide"</a>
       <nav>
         <a href="/" aria-current={if_in("")}><Icon name={icons.gavel}/>"New ruling"</a>
+        <a href="/cases" aria-current={if_in("cases")}><Icon name={icons.book_open}/>"Case book"</a>
         <a href="/guide" aria-current={if_in("guide")}><Icon name={icons.list_ordered}/>"Guide"</a>
         if @me.role is :administrator {
           <a href="/people" aria-current={if_in("people")}><Icon name={icons.users}/>"People"</a>
