@@ -14,6 +14,10 @@ const no_such_case = "There's no case with that number."
 // Oldest first.
 pub fn rulings(db: State, _: User) -> List<Ruling> { db.rulings.all().values() }
 
+pub fn rulings_in_review(db: State, _: User) -> List<Ruling> {
+  db.rulings.all_with_key(it => it.status, Int(Status.in_review)).values()
+}
+
 pub fn ruling(db: State, _: User, number: Int) -> Ruling {
   db.rulings.get(number) else fail calls.not_found(no_such_case)
 }

@@ -81,8 +81,10 @@ export query one(user: User, db: State, number: Int) -> Case {
   }
 }
 
-pub data Counts { total: Int }
+pub data Counts { total: Int, in_review: Int }
 
-export query counts(user: User, db: State) -> Counts {
-  Counts { total: access.rulings(db, user).size }
+// Every open page asks for this after each change, so it doesn't read any rows.
+export query counts(_: User, db: State) -> Counts {
+  in_review = db.rulings.count_by(it => it.status, Int(Status.in_review))
+  Counts { total: db.rulings.size(), in_review }
 }

@@ -9,6 +9,7 @@ import ./editions
 import ./guidance
 import ./people
 import ./reset
+import ./review_queue
 import ./reviews
 import ./rulings
 import ./state { database }
@@ -29,6 +30,7 @@ pub fn add(edit router: backend.Router) {
   guidance.add_routes(edit router)
   people.add_routes(edit router)
   reset.add_routes(edit router)
+  review_queue.add_routes(edit router)
   reviews.add_routes(edit router)
   rulings.add_routes(edit router)
   backend.add_sign_out(edit router, database)

@@ -18,6 +18,12 @@ pub data Edition { guide: Guide, author_id: Text, published_at: Moment }
 // What a moderator wrote about a case. It may name members, so it's saved as a private row.
 pub data Report { title: Title, details: Details, reason: Statement? }
 
+pub data RulingIndexes { status: store.Index<Int> }
+
+pub RulingIndexes is store.Indexes<Int, Ruling> {
+  fn add_keys(edit self, _number: Int, ruling: Ruling) { @status.add(Int(ruling.status)) }
+}
+
 pub type Action = note | ask_for_review | uphold | overturn
 
 // Something that was said or done about a case after it was ruled on.
@@ -35,7 +41,7 @@ pub type State {
   pub editions: store.Table<Int, Edition> = store.Table(),
 
   // Both by the case's number, from 1.
-  pub rulings: store.Table<Int, Ruling> = store.Table(),
+  pub rulings: store.Table<Int, Ruling, store.InMemory, RulingIndexes> = store.Table(),
   pub reports: store.Table<Int, Private<Report>> = store.Table(),
 
   // By the case's number, and then in order from 0.

@@ -10,6 +10,7 @@ import ./guide_editor
 import ./guide_screen
 import ./people_screen
 import ./reset_screens
+import ./review_screen
 import ./ruling_screen
 import ./sign_in { SignInForm }
 

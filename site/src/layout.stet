@@ -6,6 +6,7 @@ import router
 import widgets/dialog
 import widgets/toasts
 import ../../src/account
+import ../../src/cases
 import ./sign_in { SignInAgain }
 
 // Goes around every screen.
@@ -23,6 +24,7 @@ pub view Layout(children: view()) {
 // Goes around the screens that need an account.
 pub view Shell(children: view()) in Layout {
   live me = await Server.account.me()
+  live counts = await Server.cases.counts()
 
   // Colleagues' rulings show up as they're saved.
   task live { await Server.follow_changes() }
@@ -33,6 +35,10 @@ pub view Shell(children: view()) in Layout {
       <nav>
         <a href="/" aria-current={if_in("")}><Icon name={icons.gavel}/>"New ruling"</a>
         <a href="/cases" aria-current={if_in("cases")}><Icon name={icons.book_open}/>"Case book"</a>
+        <a href="/review" aria-current={if_in("review")}>
+          <Icon name={icons.inbox}/>"Review"
+          if @counts.in_review > 0 { <span class="badge warning">"{@counts.in_review}"</span> }
+        </a>
         <a href="/guide" aria-current={if_in("guide")}><Icon name={icons.list_ordered}/>"Guide"</a>
         if @me.role is :administrator {
           <a href="/people" aria-current={if_in("people")}><Icon name={icons.users}/>"People"</a>

@@ -1,0 +1,44 @@
+import test_tabs { css }
+import server/scenarios { wait }
+import ../main { play }
+import ../reviews { overturned }
+import ../rulings { ruling }
+import ../sample { sample_book }
+
+with scenarios, test_tabs
+
+test "the queue says why each ruling is waiting, oldest first, until it's decided" {
+  play(() => {
+    team = sample_book()
+    tab = team.admin.open_tab("/review")
+    expect tab.is_visible("Nothing is waiting") and tab.count(css("nav .badge")) == 0
+
+    _ = team.ann.send(ruling("1111", "Ban", "Spam", reason: "It's a bot."))
+    _ = team.bo.send(ruling("3222", "Warning", "Stalking"))
+    team.bo.send(Server.reviews.ask(3, "This seems mild."))
+    wait(1s)
+    expect tab.texts(css(".queue .outcome")) == [
+      "One-day mute Bo asked for a review",
+      "Ban Harsher than case 3",
+      "Warning Milder than case 7",
+    ]
+    expect tab.texts(css(".queue blockquote")) == ["This seems mild.", "It's a bot."]
+    expect tab.texts(css("nav .badge")) == ["3"]
+
+    overturned(team.admin, 8)
+    tab.click("Spam")
+    tab.click("Uphold")
+    tab.back()
+    expect tab.texts(css(".queue h2")) == ["Insults after being asked to stop"]
+    expect tab.texts(css("nav .badge")) == ["1"]
+  })
+}
+
+test "a long queue says how much of it is shown" {
+  play(() => {
+    team = sample_book()
+    for _ in 0..52 { _ = team.bo.send(ruling("3222", "Warning")) }
+    tab = team.bo.open_tab("/review")
+    expect tab.count(css(".queue li")) == 50 and tab.is_visible("These are the oldest 50 of 52.")
+  })
+}
