@@ -54,6 +54,8 @@ pub data Case {
   guide: Guide,
   edition: Int,
   is_edition_current: Bool,
+  replaces: Int?,
+  replaced_by: Int?,
   remarks: List<Remark>,
   actions: List<Action>,  // that this user may take
 }
@@ -71,6 +73,8 @@ export query one(user: User, db: State, number: Int) -> Case {
     guide: guide_of(db, ruling),
     edition: ruling.edition,
     is_edition_current: ruling.edition == db.editions.size(),
+    replaces: ruling.replaces,
+    replaced_by: db.replacement_of(number),
     remarks: access.remarks(db, user, number).map(saved => Remark {
       action: saved.action,
       text: saved.text.map(text => Text(text)),

@@ -12,9 +12,10 @@ pub data Ruling {
   status: Status,
   moderator_id: Text,
   ruled_at: Moment,
-  edition: Int,  // of the guide, when it was saved
-  range: Range,  // what earlier cases implied then, on that edition's ladder
-  fit: Fit,      // with that range
+  edition: Int,           // of the guide, when it was saved
+  range: Range,           // what earlier cases implied then, on that edition's ladder
+  fit: Fit,               // with that range
+  replaces: Int? = none,  // an overturned case about the same report
 }
 
 pub fn Ruling.guides(self) -> Bool {

@@ -112,3 +112,15 @@ test "of two administrators who decide at once, only one is heard" {
     })
   })
 }
+
+test "only an overturned report is ruled on again, and only once" {
+  play(() => {
+    team = sample_book()
+    again = ruling("1211", "One-week suspension", replaces: 3)
+    expect team.ann.send(again) fails e and e.message.starts_with("Case 3 still stands")
+    overturned(team.admin, 3)
+    expect team.ann.send(again) == 7
+    expect team.bo.send(again) fails e
+      and e.message == "This report has already been ruled on again, as case 7."
+  })
+}

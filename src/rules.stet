@@ -57,6 +57,13 @@ pub fn ruling_is_offered(before: State, after: State) -> Bool {
   all_new_rulings(before, after, (_, it) => after.guide().offers(it.ratings, it.response_id))
 }
 
+pub fn ruling_replaces_only_overturned(before: State, after: State) -> Bool {
+  all_new_rulings(before, after, (_, ruling) => {
+    replaced = ruling.replaces else return true
+    before.rulings.get(replaced)?.status == :overturned
+  })
+}
+
 pub fn harsher_ruling_has_reason(before: State, after: State) -> Bool {
   all_new_rulings(before, after, (number, ruling) => {
     has_reason(after, number)

@@ -83,6 +83,12 @@ test "a ruling that's harsher than precedent has a reason" {
   expect is_allowed("ann", db => force(edit db, ruling_of(3, "22??", 3)))
 }
 
+test "only an overturned case is ruled on again" {
+  next = ruling_of(3, "21??", 2)
+  expect is_allowed("ann", db => force(edit db, Ruling { ..next, replaces: 2 }))
+  expect not is_allowed("ann", db => force(edit db, Ruling { ..next, replaces: each(1, 9) }))
+}
+
 test "a case is never rewritten or removed" {
   who = each("ann", "ada")
   expect not is_allowed(who, db => force(edit db, ruling_of(1, "21??", 1)))

@@ -25,10 +25,13 @@ export mutation record(
   edit db: State,
   edit tx: Tx,
   edition: Seen<Int>,
+  replaces: Int?,
   decision: Decision,
 ) -> Int {
   Decision { title, details, level_ids, response_id, reason } = decision
   edition.check_unchanged(db.editions.size(), guide_changed)
+  if replaces is some(replaced) { check_can_replace(db, user, replaced) }
+
   guide = db.guide()
   ratings = guide.ratings_of(level_ids)
   if ratings.size != level_ids.size or not guide.offers(ratings, response_id) {
@@ -56,7 +59,18 @@ export mutation record(
     edition: db.editions.size(),
     range,
     fit,
+    replaces,
   })
 
   number
+}
+
+fn check_can_replace(db: State, user: User, number: Int) {
+  if access.ruling(db, user, number).status != :overturned {
+    fail calls.invalid("Case {number} still stands, so it can't be ruled on again.")
+  }
+
+  if db.replacement_of(number) is some(replacement) {
+    fail calls.invalid("This report has already been ruled on again, as case {replacement}.")
+  }
 }

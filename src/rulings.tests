@@ -16,10 +16,11 @@ pub fn ruling(
   title: Title = "A report",
   reason: Statement? = none,
   edition: Int = 1,
+  replaces: Int? = none,
 ) -> ExportCall<Int> {
   response_id = suggested_guide.ladder.first_where(it => it.name == response)?.id else -1
   decision = Decision { title, details: "", level_ids: rated(places).values(), response_id, reason }
-  Server.rulings.record(Seen.of(edition), decision)
+  Server.rulings.record(Seen.of(edition), replaces, decision)
 }
 
 test "a ruling harsher than one for a case at least as bad needs a reason" {
@@ -78,7 +79,8 @@ test "a ruling can't use what the guide doesn't offer" {
       reason: none,
     }
 
-    expect admin.send(Server.rulings.record(Seen.of(2), decision)) fails e and e.kind is :invalid
+    expect admin.send(Server.rulings.record(Seen.of(2), none, decision)) fails e
+      and e.kind is :invalid
     expect admin.send(ruling("111?", "Warning", edition: 2)) == 1
   })
 }

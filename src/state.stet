@@ -18,10 +18,13 @@ pub data Edition { guide: Guide, author_id: Text, published_at: Moment }
 // What a moderator wrote about a case. It may name members, so it's saved as a private row.
 pub data Report { title: Title, details: Details, reason: Statement? }
 
-pub data RulingIndexes { status: store.Index<Int> }
+pub data RulingIndexes { status: store.Index<Int>, replaces: store.Index<Int> }
 
 pub RulingIndexes is store.Indexes<Int, Ruling> {
-  fn add_keys(edit self, _number: Int, ruling: Ruling) { @status.add(Int(ruling.status)) }
+  fn add_keys(edit self, _number: Int, ruling: Ruling) {
+    @status.add(Int(ruling.status))
+    if ruling.replaces is some(replaced) { @replaces.add_unique(replaced) }
+  }
 }
 
 pub type Action = note | ask_for_review | uphold | overturn
@@ -52,6 +55,11 @@ pub State is store.Tables
 
 // The guide that's in force. It's empty until the first edition is published.
 pub fn State.guide(self) -> Guide { @editions.get(@editions.size())?.guide else Guide {} }
+
+// The number of the case in which an overturned one was ruled on again.
+pub fn State.replacement_of(self, number: Int) -> Int? {
+  @rulings.find(it => it.replaces, number).map(found => found.0)
+}
 
 pub const database = saved_state.Database<State>.new()
 
@@ -107,6 +115,12 @@ pub State is saved_state.Stored {
       rules.ruling_is_offered(before, after),
     )
     proved require kept_offered
+
+    kept_replacing = tx.keeps_rule(
+      "only an overturned case is ruled on again",
+      rules.ruling_replaces_only_overturned(before, after),
+    )
+    proved require kept_replacing
 
     kept_reasons = tx.keeps_rule(
       "a ruling that's harsher than precedent has a reason",

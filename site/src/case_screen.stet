@@ -14,24 +14,38 @@ view CaseScreen(number: Int) at "/cases/{number}" in Shell {
   <header>
     <hgroup>
       <h1>{@summary.title}</h1>
-      <p>"Case {number}, ruled by {@summary.moderator} on {locale.date_time(@summary.ruled_at)}"</p>
+      <p>
+        "Case {number}, ruled by {@summary.moderator} on {locale.date_time(@summary.ruled_at)}"
+        if @case.replaces is some(replaced) {
+          ", in place of " <a href="/cases/{replaced}">"case {replaced}"</a>
+        }
+      </p>
     </hgroup>
     <StatusMark status={@summary.status}/>
   </header>
-  match @summary.status {
-    :overturned => <p class="alert danger">
-      "This ruling was overturned, so it no longer guides other cases."
-    </p>
-    :in_review => <p class="alert warning">
-      "This ruling is waiting for an administrator's review. It still guides other cases meanwhile."
-    </p>
-    else => {}
-  }
+  <Notice case={@case}/>
   <div class="desk">
     <Report case={@case}/>
     <Ruling case={@case}/>
     <Discussion case={@case}/>
   </div>
+}
+
+view Notice(case: Case) {
+  if case.summary.status is :overturned {
+    <div class="alert danger notice">
+      <span>"This ruling was overturned, so it no longer guides other cases."</span>
+      if case.replaced_by is some(replacement) {
+        <a href="/cases/{replacement}">"Ruled on again as case {replacement}"</a>
+      } else {
+        <a class="button small" href="/cases/{case.summary.number}/again">"Rule on it again"</a>
+      }
+    </div>
+  } else if case.summary.status is :in_review {
+    <p class="alert warning">
+      "This ruling is waiting for an administrator's review. It still guides other cases meanwhile."
+    </p>
+  }
 }
 
 view Report(case: Case) {

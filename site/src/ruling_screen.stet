@@ -1,20 +1,10 @@
-// Where a moderator describes a report, rates it, sees the range and records her ruling.
-import calls
-import drafts
-import editing { Draft }
-import router
-import widgets/toasts
-import ../../share/writing { Details, Title }
+// The screens for ruling on a new report, and on one whose ruling was overturned.
 import ../../src/account
 import ../../src/cases
-import ../../src/editions { CurrentGuide }
-import ../../src/guidance
-import ../../src/rulings { Decision }
-import ./earlier_cases { EarlierCases }
-import ./factor_picker { Doubts, FactorPicker }
+import ../../src/editions
 import ./guide_screen { NoGuide }
-import ./layout { Field, Shell }
-import ./response_picker { ResponsePicker }
+import ./layout { Shell }
+import ./ruling_form { RulingForm }
 
 view NewRuling() at "/" in Shell {
   live current = await Server.editions.current()
@@ -35,95 +25,28 @@ view NewRuling() at "/" in Shell {
   }
 }
 
-view RulingForm(current: CurrentGuide, case_count: Int) {
-  var draft = Draft<Decision>.blank()
-  var limit: Size = 4
-  var known_cases = case_count  // This stays as it was when the screen opened.
+view RuleAgain(number: Int) at "/cases/{number}/again" in Shell {
+  live current = await Server.editions.current()
+  live counts = await Server.cases.counts()
+  live case = await Server.cases.one(number)
 
-  // A new edition may take away a level that's in the draft, so this is what's shown and sent.
-  live ratings = current.guide.ratings_of(@draft.level_ids.value() else [])
-  live edition = calls.deciding_on(current.edition)
-  live latest = Server.guidance.for_report(@ratings, @limit)
-  live advice = calls.keep_previous(@latest)
-
-  fn rate(factor_id: Int, level_id: Int?) {
-    others = @ratings.values().filter(id => id != @ratings.get(factor_id))
-    @draft.level_ids.set(if level_id is some(id) { others + [id] } else { others })
-  }
-
-  <form
-    edits={edit @draft}
-    key={1}
-    on.submit={
-      @draft.level_ids.set(@ratings.values())
-      number = await Server.rulings.record(@edition.seen, form)
-      toasts.show("Recorded as case {number}.", kind: :success)
-      router.push("/cases/{number}")
+  <title>"Rule again on case {number}"</title>
+  <header>
+    <hgroup>
+      <h1>"Rule again"</h1>
+      <p>
+        "This starts from "
+        <a href="/cases/{number}">"case {number}"</a>
+        ". Check its ratings before you rule."
+      </p>
+    </hgroup>
+  </header>
+  if @case.summary.status is not :overturned {
+    <p class="alert">"Case {number} still stands, so it can't be ruled on again."</p>
+  } else {
+    if @case.replaced_by is some(replacement) {
+      <p class="alert warning">"This report has been ruled on again, as case {replacement}."</p>
     }
-  >
-    <drafts.Autosave name="ruling"/>
-    <div class="desk">
-      <div class="stack">
-        <ReportFields title={edit @draft.title} details={edit @draft.details}/>
-        <section class="card stack">
-          <hgroup>
-            <h2>"How serious was it?"</h2>
-            <p>"Leave a factor unknown if you can't tell. It then counts as its mildest level."</p>
-          </hgroup>
-          for factor in current.guide.active_factors() {
-            <FactorPicker
-              factor={factor}
-              level_id={@ratings.get(factor.id)}
-              on.pick={rate(factor.id, value)}
-            />
-          }
-
-          // On a blank form every factor is in doubt, which isn't worth saying.
-          if @advice.value is some(shown) and not @ratings.is_empty() { <Doubts advice={shown}/> }
-        </section>
-        if @advice.value is some(shown) {
-          <EarlierCases
-            advice={shown}
-            ratings={@ratings}
-            known_cases={@known_cases}
-            on.more={@limit += 10}
-          />
-        }
-      </div>
-      <aside class="card stack" aria-label="Your ruling" class.stale={@advice.is_stale}>
-        if @latest.failure is some(failure) { <p class="alert danger">{failure.message}</p> }
-        if @advice.value is some(shown) {
-          <ResponsePicker
-            advice={shown}
-            response_id={edit @draft.response_id}
-            reason={edit @draft.reason}
-          />
-          <div class="row">
-            <button class="primary">"Record the ruling"</button>
-            <button type="button" class="ghost" on.click={form.reset()}>"Start over"</button>
-          </div>
-        }
-      </aside>
-    </div>
-  </form>
-}
-
-view ReportFields(edit title: Draft<Title>, edit details: Draft<Details>) {
-  <section class="card stack">
-    <Field
-      label="What was reported?"
-      value={edit @title}
-      placeholder="One line, to find it by later"
-      autocomplete="off"
-    />
-    <div>
-      <label>
-        "Details"
-        <textarea
-          value={edit @details}
-          placeholder="Quotes, links and context. The whole team can read this, and it can't be changed later."
-        ></textarea>
-      </label>
-    </div>
-  </section>
+    <RulingForm current={@current} case_count={@counts.total} overturned={@case}/>
+  }
 }

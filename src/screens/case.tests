@@ -2,7 +2,7 @@ import test_tabs { css }
 import server/scenarios { wait }
 import ../editions { revise }
 import ../main { play }
-import ../reviews
+import ../reviews { overturned }
 import ../rulings { ruling }
 import ../sample { sample_book }
 
@@ -101,5 +101,21 @@ test "a note that arrives while the administrator is deciding stops her once" {
     expect admin.texts(css(".status")) == ["In review"] and admin.has_text(css("body"), "changed")
     admin.click("Uphold")
     expect admin.texts(css(".status")) == ["Upheld"]
+  })
+}
+
+test "an overturned report is ruled on again, starting from what it said" {
+  play(() => {
+    team = sample_book()
+    overturned(team.admin, 3)
+    tab = team.bo.open_tab("/cases/3")
+    tab.click("Rule on it again")
+    expect tab.value("What was reported?") == "Insults after being asked to stop"
+    expect tab.texts(css(".range strong")) == ["Post removed to One-week suspension"]
+    tab.click("One-week suspension")
+    tab.click("Record the ruling")
+    expect tab.texts(css(".ratings dd")) == ["Hurtful", "Deliberate", "Once before", "A person"]
+    tab.click("case 3")
+    expect tab.is_visible("Ruled on again as case 7") and not tab.is_visible("Rule on it again")
   })
 }

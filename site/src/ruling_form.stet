@@ -1,0 +1,115 @@
+// The form in which a moderator describes a report, rates it, sees the range and records a ruling.
+import calls
+import drafts
+import editing { Draft }
+import router
+import widgets/toasts
+import ../../share/writing { Details, Title }
+import ../../src/cases { Case }
+import ../../src/editions { CurrentGuide }
+import ../../src/guidance
+import ../../src/rulings { Decision }
+import ./earlier_cases { EarlierCases }
+import ./factor_picker { Doubts, FactorPicker }
+import ./layout { Field }
+import ./response_picker { ResponsePicker }
+
+// To rule on a report again, pass the case that was `overturned`.
+pub view RulingForm(current: CurrentGuide, case_count: Int, overturned: Case? = none) {
+  var draft = Draft<Decision>.blank().preset((edit new) => {
+    case = overturned else return
+    new.title.set(Title.of(case.summary.title) else panic("it was saved as a title"))
+    new.details.set(Details.of(case.details) else panic("they were saved as details"))
+    new.level_ids.set(case.ratings.values())
+  })
+
+  var limit: Size = 4
+  var known_cases = case_count  // This stays as it was when the screen opened.
+
+  // A new edition may take away a level that's in the draft, so this is what's shown and sent.
+  live ratings = current.guide.ratings_of(@draft.level_ids.value() else [])
+  live edition = calls.deciding_on(current.edition)
+  live latest = Server.guidance.for_report(@ratings, @limit)
+  live advice = calls.keep_previous(@latest)
+
+  fn rate(factor_id: Int, level_id: Int?) {
+    others = @ratings.values().filter(id => id != @ratings.get(factor_id))
+    @draft.level_ids.set(if level_id is some(id) { others + [id] } else { others })
+  }
+
+  <form
+    edits={edit @draft}
+    key={1}
+    on.submit={
+      @draft.level_ids.set(@ratings.values())
+      number = await Server.rulings.record(@edition.seen, overturned?.summary.number, form)
+      toasts.show("Recorded as case {number}.", kind: :success)
+      router.push("/cases/{number}")
+    }
+  >
+    <drafts.Autosave name="ruling"/>
+    <div class="desk">
+      <div class="stack">
+        <ReportFields title={edit @draft.title} details={edit @draft.details}/>
+        <section class="card stack">
+          <hgroup>
+            <h2>"How serious was it?"</h2>
+            <p>"Leave a factor unknown if you can't tell. It then counts as its mildest level."</p>
+          </hgroup>
+          for factor in current.guide.active_factors() {
+            <FactorPicker
+              factor={factor}
+              level_id={@ratings.get(factor.id)}
+              on.pick={rate(factor.id, value)}
+            />
+          }
+
+          // On a blank form every factor is in doubt, which isn't worth saying.
+          if @advice.value is some(shown) and not @ratings.is_empty() { <Doubts advice={shown}/> }
+        </section>
+        if @advice.value is some(shown) {
+          <EarlierCases
+            advice={shown}
+            ratings={@ratings}
+            known_cases={@known_cases}
+            on.more={@limit += 10}
+          />
+        }
+      </div>
+      <aside class="card stack" aria-label="Your ruling" class.stale={@advice.is_stale}>
+        if @latest.failure is some(failure) { <p class="alert danger">{failure.message}</p> }
+        if @advice.value is some(shown) {
+          <ResponsePicker
+            advice={shown}
+            response_id={edit @draft.response_id}
+            reason={edit @draft.reason}
+          />
+          <div class="row">
+            <button class="primary">"Record the ruling"</button>
+            <button type="button" class="ghost" on.click={form.reset()}>"Start over"</button>
+          </div>
+        }
+      </aside>
+    </div>
+  </form>
+}
+
+view ReportFields(edit title: Draft<Title>, edit details: Draft<Details>) {
+  <section class="card stack">
+    <Field
+      label="What was reported?"
+      value={edit @title}
+      placeholder="One line, to find it by later"
+      autocomplete="off"
+    />
+    <div>
+      <label>
+        "Details"
+        <textarea
+          value={edit @details}
+          placeholder="Quotes, links and context. The whole team can read this, and it can't be changed later."
+        ></textarea>
+      </label>
+    </div>
+  </section>
+}
