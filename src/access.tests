@@ -34,7 +34,7 @@ test "only an administrator can tell what a member's email address is" with scen
 const only_for_administrators = """
   /_calls/* except /_calls/account/* /_calls/reset/* /_calls/session /_calls/sign_out
   /_calls/editions/current /_calls/cases/* /_calls/guidance/* /_calls/rulings/record
-  /_calls/book/* /_calls/review_queue/* /_calls/reviews/add_note /_calls/reviews/ask
+  /_calls/book/* /_calls/related/* /_calls/review_queue/* /_calls/reviews/add_note /_calls/reviews/ask
   """
 
 const only_for_the_team = """

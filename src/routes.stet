@@ -8,6 +8,7 @@ import ./cases
 import ./editions
 import ./guidance
 import ./people
+import ./related
 import ./reset
 import ./review_queue
 import ./reviews
@@ -29,6 +30,7 @@ pub fn add(edit router: backend.Router) {
   editions.add_routes(edit router)
   guidance.add_routes(edit router)
   people.add_routes(edit router)
+  related.add_routes(edit router)
   reset.add_routes(edit router)
   review_queue.add_routes(edit router)
   reviews.add_routes(edit router)

@@ -1,6 +1,8 @@
 // One case, in the words of the guide that its moderator ruled by.
 import locale
 import ../../src/cases { Case }
+import ../../src/related
+import ./related_cases { RelatedCases }
 import ./discussion { Discussion }
 import ./layout { Shell }
 import ./marks { FitBadge, Rating, StatusMark }
@@ -8,6 +10,7 @@ import ./range_views { Ladder, RangeSummary }
 
 view CaseScreen(number: Int) at "/cases/{number}" in Shell {
   live case = await Server.cases.one(number)
+  live related_cases = await Server.related.to_case(number)
   live summary = @case.summary
 
   <title>"Case {number}"</title>
@@ -27,7 +30,7 @@ view CaseScreen(number: Int) at "/cases/{number}" in Shell {
   <div class="desk">
     <Report case={@case}/>
     <Ruling case={@case}/>
-    <Discussion case={@case}/>
+    <div class="stack"><Discussion case={@case}/><RelatedCases cases={@related_cases}/></div>
   </div>
 }
 

@@ -1,4 +1,4 @@
-import test_tabs { css }
+import test_tabs { BrowserTab, css }
 import server/scenarios { wait }
 import ../editions { revise }
 import ../main { play }
@@ -117,5 +117,29 @@ test "an overturned report is ruled on again, starting from what it said" {
     expect tab.texts(css(".ratings dd")) == ["Hurtful", "Deliberate", "Once before", "A person"]
     tab.click("case 3")
     expect tab.is_visible("Ruled on again as case 7") and not tab.is_visible("Rule on it again")
+  })
+}
+
+fn listed(tab: BrowserTab, heading: Str) -> List<Text> {
+  tab.texts(css("[aria-label^='{heading}'] small"))
+}
+
+test "a case lists the rulings that disagree with it, and those whose range it set" {
+  play(() => {
+    team = sample_book()
+    _ = team.bo.send(ruling("1111", "One-month suspension", reason: "They run several accounts."))
+    tab = team.ann.open_tab("/cases/7")
+    expect listed(tab, "Rulings that disagree") == ["Case 5 · Ann", "Case 3 · Ann"]
+
+    tab.visit("/cases/3")
+    expect listed(tab, "Rulings that disagree") == ["Case 7 · Bo"]
+    expect listed(tab, "Later rulings") == ["Case 7 · Bo", "Case 5 · Ann", "Case 4 · Bo"]
+
+    overturned(team.admin, 7)
+    wait(1s)
+    expect listed(tab, "Rulings that disagree").is_empty()
+    expect tab.is_visible("Later rulings whose range it set (2)")
+    tab.visit("/cases/7")
+    expect not tab.is_visible("Related cases")
   })
 }
