@@ -19,9 +19,19 @@ export query current(_: User, db: State) -> CurrentGuide {
   CurrentGuide { edition, guide: db.guide(), published }
 }
 
-pub data Editable { guide: Guide }
+// `used_ids` are the parts that can't be removed, since a ruling has used them.
+pub data Editable { guide: Guide, used_ids: Set<Int> }
 
-export query to_edit(_: Staff, db: State) -> Editable { Editable { guide: db.guide() } }
+export query to_edit(_: Staff, db: State) -> Editable {
+  var used_ids = Set<Int>()
+  for ruling in db.rulings.all().values() {
+    for id in ruling.ratings.keys() + ruling.ratings.values() + [ruling.response_id] {
+      used_ids.add(id)
+    }
+  }
+
+  Editable { guide: db.guide(), used_ids }
+}
 
 // Refuses if another administrator has published since this one began to edit.
 export mutation publish(_: Staff, edit db: State, edit tx: Tx, change: Edit<Guide>) -> Guide {

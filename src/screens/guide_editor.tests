@@ -1,10 +1,11 @@
-import test_tabs { css }
+import test_tabs { css, role }
 import server/scenarios { TestClient }
 import ../../share/guide { Guide }
 import ../../share/suggested { suggested_guide }
 import ../account { joined, signed_in }
 import ../editions { admin_with_guide, revise }
 import ../main { play }
+import ../rulings { ruling }
 
 with scenarios, test_tabs
 
@@ -81,5 +82,17 @@ test "a moderator isn't offered the editor, and can't open it" {
     expect not tab.is_visible("Edit the guide")
     tab.visit("/guide/edit")
     expect tab.count(css("form")) == 0 and tab.is_visible("Go to the first page")
+  })
+}
+
+test "what a ruling has used is locked" {
+  play(() => {
+    admin = admin_with_guide()
+    _ = admin.send(ruling("?2??", "Ban"))
+    tab = admin.open_tab("/guide/edit")
+    expect tab.count(css(".locked")) == 3
+    for name in ["Intent", "Deliberate", "Ban"] {
+      expect tab.is_visible(role(:img, "{name} is in use")) and not tab.is_visible("Remove {name}")
+    }
   })
 }
