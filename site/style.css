@@ -14,6 +14,8 @@
 .desk > * { min-width: 0 }
 @media (min-width: 60rem) { .desk { grid-template-columns: minmax(0, 1fr) 25rem } }
 
+/* A title or a name may be one long link. */
+h1, .list li { overflow-wrap: anywhere }
 .eyebrow { margin: 0 0 0.3rem; font: 600 0.75rem var(--font-sans); letter-spacing: 0.06em; text-transform: uppercase; color: var(--muted-foreground) }
 .struck { text-decoration: line-through; color: var(--muted-foreground) }
 .written { white-space: pre-wrap; overflow-wrap: anywhere }

@@ -6,4 +6,4 @@
 .reason figcaption { margin: 0 0 0.2rem; font-weight: 600; color: inherit }
 .reason blockquote { margin: 0; padding: 0; border: 0; color: inherit }
 @media (min-width: 60rem) { .desk { grid-template-rows: auto 1fr } aside { grid-row: span 2 } }
-.notice { display: flex; flex-wrap: wrap; align-items: center; justify-content: space-between; gap: 0.5rem 1rem }
+.notice { max-width: none; display: flex; flex-wrap: wrap; align-items: center; justify-content: space-between; gap: 0.5rem 1rem }

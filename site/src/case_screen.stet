@@ -45,7 +45,7 @@ view Notice(case: Case) {
       }
     </div>
   } else if case.summary.status is :in_review {
-    <p class="alert warning">
+    <p class="alert warning notice">
       "This ruling is waiting for an administrator's review. It still guides other cases meanwhile."
     </p>
   }
@@ -78,7 +78,12 @@ view Ruling(case: Case) {
         <FitBadge fit={case.summary.fit}/>
       </p>
     </div>
-    <Ladder guide={case.guide} range={case.range} chosen_id={case.response_id}>
+    <Ladder
+      guide={case.guide}
+      range={case.range}
+      chosen_id={case.response_id}
+      harsher_label="Harsher"
+    >
       view row(rung) { <span>{case.guide.ladder[rung].name}</span> }
     </Ladder>
     <div class="earlier">

@@ -45,8 +45,8 @@ view Citation(guide: Guide, bound: Bound, how: Str) {
 }
 
 // The whole ladder, with a band beside the responses that are in the range. `row` draws what's on
-// each rung, or nothing.
-pub view Ladder(guide: Guide, range: Range, chosen_id: Int?, row: view(Int)) {
+// each rung.
+pub view Ladder(guide: Guide, range: Range, chosen_id: Int?, harsher_label: Str, row: view(Int)) {
   <ol class="ladder">
     for rung, response in guide.ladder {
       is_cited = range.floor?.rung == rung or range.ceiling?.rung == rung
@@ -60,7 +60,7 @@ pub view Ladder(guide: Guide, range: Range, chosen_id: Int?, row: view(Int)) {
             :unprecedented => ""
             :consistent => "In range"
             :milder => "Milder"
-            :harsher => "Needs a reason"
+            :harsher => "{harsher_label}"
           }
         </small>
       </li>

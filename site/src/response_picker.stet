@@ -16,11 +16,16 @@ pub view ResponsePicker(
   live fit = @chosen_rung.map(rung => advice.range.fit(rung))
 
   <div>
-    <h2 class="eyebrow">"Consistent with earlier cases"</h2>
+    <h2 class="eyebrow">"What precedent suggests"</h2>
     <RangeSummary guide={advice.guide} range={advice.range}/>
   </div>
   <fieldset aria-label="Your response">
-    <Ladder guide={advice.guide} range={advice.range} chosen_id={@chosen_id}>
+    <Ladder
+      guide={advice.guide}
+      range={advice.range}
+      chosen_id={@chosen_id}
+      harsher_label="Needs a reason"
+    >
       view row(rung) {
         response = @ladder[rung]
         <label>

@@ -7,6 +7,6 @@ li:hover { border-color: var(--primary-text) }
 
 /* The whole card is the link. */
 .about a::after { content: ""; position: absolute; inset: 0 }
-blockquote { margin: 0.6rem 0 0 }
+blockquote { margin: 0.6rem 0 0; padding-inline-start: 0.75rem; border-inline-start: 3px solid var(--border); color: inherit }
 .outcome { display: grid; flex: 0 0 14rem; gap: 0.3rem; align-content: start; justify-items: start }
 .outcome strong { font: 700 1.15rem var(--font-heading) }

@@ -3,6 +3,7 @@ import calls
 import drafts
 import editing { Draft }
 import router
+import widgets/dialog
 import widgets/toasts
 import ../../share/writing { Details, Title }
 import ../../src/cases { Case }
@@ -86,7 +87,15 @@ pub view RulingForm(current: CurrentGuide, case_count: Int, overturned: Case? = 
           />
           <div class="row">
             <button class="primary">"Record the ruling"</button>
-            <button type="button" class="ghost" on.click={form.reset()}>"Start over"</button>
+            <button
+              type="button"
+              class="ghost"
+              on.click={
+                if await dialog.confirm("Clear this form?", accept: "Clear it") { form.reset() }
+              }
+            >
+              "Start over"
+            </button>
           </div>
         }
       </aside>
@@ -101,6 +110,7 @@ view ReportFields(edit title: Draft<Title>, edit details: Draft<Details>) {
       value={edit @title}
       placeholder="One line, to find it by later"
       autocomplete="off"
+      on.keydown.enter={event.prevent_default()}  // A ruling is for good, so Enter doesn't send it.
     />
     <div>
       <label>

@@ -20,7 +20,7 @@ test "a case shows its ratings, its reason, and where it fell in the range" {
     expect tab.texts(css(".verdict")) == ["Ban Harsher"]
     expect tab.texts(css(".reason")) == ["Bo's reason A third account this week."]
     expect tab.texts(css(".ladder .fit-consistent")) == ["Post removed In range"]
-    expect tab.texts(css(".ladder .chosen")) == ["Ban Needs a reason"]
+    expect tab.texts(css(".ladder .chosen")) == ["Ban Harsher"]
     expect tab.texts(css(".range li")) == ["Case 2 was rated the same, and got “Post removed”."]
   })
 }

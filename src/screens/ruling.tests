@@ -207,3 +207,31 @@ test "a colleague's ruling appears, marked as new, and a long list is shown in p
     expect tab.has_text(css("aside"), "Reason (required)")
   })
 }
+
+test "a slip doesn't record or clear a ruling" {
+  play(() => {
+    tab = admin_with_guide().open_tab("/")
+    describe(tab)
+    tab.click("Ban")
+    tab.press_in("What was reported?", "enter")
+    tab.click("Start over")
+    tab.click("Cancel")
+    expect tab.address() == "/" and tab.is_checked("Ban")
+    tab.click("Start over")
+    tab.click("Clear it")
+    expect tab.value("What was reported?") == "" and tab.is_checked("Harm: Unknown")
+  })
+}
+
+test "a range that couldn't be brought up to date is marked, until the network is back" {
+  play(() => {
+    tab = sample_book().ann.open_tab("/")
+    tab.set_network(:offline)
+    tab.click("Harm: Dangerous")
+    wait(1m)
+    expect tab.count(css("aside.stale")) == 1
+    tab.set_network(:ok)
+    wait(1m)
+    expect tab.count(css("aside.stale")) == 0 and range_on(tab) == "Warning to Ban"
+  })
+}
