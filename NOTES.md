@@ -36,3 +36,4 @@
 - A ruling outside its range waits for review, and so does one that a moderator asks about. It goes on guiding until it is overturned.
 - Overturning needs a written reason, and so does asking for a review. An administrator may review their own ruling.
 - An overturned report can be ruled on again once, and the two cases link to each other.
+- People can change their own name, but not to one that a colleague has.

@@ -1,7 +1,6 @@
 // The guide is what the administrator defines: the factors that make misconduct more serious, and
 // the ladder of responses. Rulings refer to its parts by id, so they survive a change of wording.
-import unicode
-import ./writing { Hint, Name }
+import ./writing { Hint, Name, name_key }
 
 pub data Level { key id: Int, name: Name }
 
@@ -133,7 +132,7 @@ fn Guide.parts(self) -> List<(Int, Name)> {
 fn repeated(names: [Name]) -> Text? {
   var seen = Set<Text>()
   for name in names {
-    plain = unicode.name_key(name)
+    plain = name_key(name)
     if seen.has(plain) { return Text(name) }
     seen.add(plain)
   }

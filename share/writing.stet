@@ -14,6 +14,19 @@ pub fn is_written(text: Str) -> Bool {
 expect is_written("Third time") and is_written("再犯") and is_written("3")
 expect not is_written(each("", " \n\t", "...", "\u{a0}\u{200b}", "\u{200e}\u{ad}", "\u{3164}"))
 
+// Names that differ only in case, spacing or invisible characters have the same key.
+pub fn name_key(name: Str) -> Text {
+  var visible = ""
+  for character in name.chars {
+    if character.is_space() or unicode.is_default_ignorable(character) { continue }
+    visible.push_char(character)
+  }
+
+  unicode.name_key(visible)
+}
+
+expect name_key(each("Ann Lee", " ANN  lee", "A\u{200b}nn Lee")) == name_key("ann lee")
+
 pub type Name = Text
   where is_written(it) and it.char_count() <= 60, "Enter a name of up to 60 characters."
 

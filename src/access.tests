@@ -1,12 +1,17 @@
+import calls { Edit }
 import server/access_test { Customer }
-import server/scenarios { anonymous }
+import server/request_search
+import server/scenarios { TestClient, anonymous }
 import server/two_worlds
 import ./account { joined, signed_in }
-import ./editions { revise }
+import ../share/writing { Statement, Title }
+import ./cases
+import ./editions { admin_with_guide, revise }
+import ../share/guide { Guide }
 import ../share/suggested { suggested_guide }
 import ./main { play }
 import ./people { invited }
-import ./reviews
+import ./reviews { overturned }
 import ./rulings
 
 // The whole team shares one book, so this tests the roles. It finds each export by itself.
@@ -15,7 +20,7 @@ test "each route refuses those who may not use it" with scenarios {
   access_test.run(play, set_up_users, [:shared("/*")])
 }
 
-// This plays a scene twice, changing only a secret, and fails if any route then sends an outsider
+// These play a scene twice, changing only a secret, and fail if any route then sends an outsider
 // something different.
 test "only an administrator can tell what a member's email address is" with scenarios {
   set_time_limit(5m)
@@ -27,14 +32,39 @@ test "only an administrator can tell what a member's email address is" with scen
       () => admin.post_call(Server.people.invite("Ann", "ann@example.com", :moderator)),
       () => admin.post_call(Server.people.invite("Ann", "amy@example.com", :moderator)),
     )
+    expect bo.send(publishing()) fails e and e.kind is :forbidden
   })
+}
+
+test "a visitor, or someone who has left, can't tell that there's been a ruling" with scenarios {
+  set_time_limit(5m)
+  two_worlds.run(play, worlds => {
+    (admin, (leaver, leaver_id)) = (admin_with_guide(), invited("bo"))
+    admin.send(Server.people.set_disabled(leaver_id, true))
+    _ = worlds.secretly(owner: admin, outsiders: [leaver, anonymous()], () => {
+      admin.post_call(rulings.ruling("1111", "Ban", "Harassment", reason: "It went on for weeks."))
+    })
+
+    expect leaver.send(publishing()) fails e and e.kind is :signed_out
+  })
+}
+
+// `two_worlds` can't make this call up by itself.
+fn publishing() -> calls.ExportCall<Guide> {
+  Server.editions.publish(Edit.of(Guide {}, suggested_guide))
+}
+
+test "no request breaks a rule or crashes" (seed: request_search.Seed) with scenarios {
+  set_time_limit(5m)
+  request_search.run(play, seed, set_up_users)
 }
 
 // A route that's added later has to refuse moderators too, unless it's listed after `except`.
 const only_for_administrators = """
   /_calls/* except /_calls/account/* /_calls/reset/* /_calls/session /_calls/sign_out
-  /_calls/editions/current /_calls/cases/* /_calls/guidance/* /_calls/rulings/record
-  /_calls/book/* /_calls/related/* /_calls/review_queue/* /_calls/reviews/add_note /_calls/reviews/ask
+  /_calls/editions/current /_calls/book/search /_calls/book/overview /_calls/cases/one
+  /_calls/cases/counts /_calls/guidance/for_report /_calls/related/to_case
+  /_calls/review_queue/oldest /_calls/rulings/record /_calls/reviews/add_note /_calls/reviews/ask
   """
 
 const only_for_the_team = """
@@ -49,8 +79,7 @@ fn set_up_users(name: Str) -> Customer {
   (signed_out, (disabled, disabled_id)) = (joined("old-{name}"), invited("left-{name}"))
   expect signed_out.post("/_calls/sign_out", "").status() == 204
   admin.send(Server.people.set_disabled(disabled_id, true))
-  number = moderator.send(rulings.ruling("1111", "Warning", "A report by {name}"))
-  moderator.send(Server.reviews.ask(number, "A doubt of {name}'s"))
+  add_cases(admin, moderator, name)
   Customer {
     people: [copy moderator],
     staff: [admin],
@@ -64,4 +93,19 @@ fn set_up_users(name: Str) -> Customer {
       (disabled, only_for_the_team),
     ],
   }
+}
+
+// Leaves a case that's in review, one that's overturned, and one that has been ruled on again. The
+// test may have recorded rulings of its own first, so each of these has a reason.
+fn add_cases(admin: TestClient, moderator: TestClient, name: Str) {
+  title = Title.of("A report by {name}") else never
+  reason = Statement.of("A reason of {name}'s")
+  first = moderator.send(rulings.ruling("1111", "Warning", title, reason))
+  overturned(admin, first)
+  again = moderator.send(rulings.ruling("1111", "Post removed", title, reason, replaces: first))
+  if moderator.send(Server.cases.one(again)).summary.status is :standing {
+    moderator.send(Server.reviews.ask(again, "Please look at this."))
+  }
+
+  overturned(admin, moderator.send(rulings.ruling("0000", "Ban", title, reason)))
 }

@@ -2,6 +2,7 @@
 import calls { Edit }
 import server/backend { Password, Session, User }
 import ../share/joining { anyone_may_join }
+import ../share/writing { name_key }
 import ./account_mail
 import ./roles { Role }
 import ./state { database, State }
@@ -20,10 +21,22 @@ export query me(user: User, db: State) -> Me {
   Me { name: own_name(db, user), role: roles.with_rank(user.role) }
 }
 
+// Rulings and notes are shown by name alone, so nobody may take a colleague's.
+pub fn set_name(edit db: State, user_id: Str, name: UserName) {
+  wanted = name_key(name)
+  for row in db.names.all() {
+    if row.key() != user_id and name_key(row.value()) == wanted {
+      fail calls.invalid("Someone on the team already has that name.")
+    }
+  }
+
+  db.names.put(user_id, name)
+}
+
 // This changes the name on all of their cases, past ones too.
 export mutation rename(user: User, edit db: State, name: Edit<UserName>) -> UserName {
   renamed = name.over(own_name(db, user))
-  db.names.put(user.id, renamed)
+  set_name(edit db, user.id, renamed)
   renamed
 }
 

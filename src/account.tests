@@ -90,3 +90,14 @@ test "someone changes the name that the team sees" with scenarios, test_tabs {
     expect admin.send(Server.account.me()).name == "Ada"
   })
 }
+
+test "nobody takes a colleague's name, or is invited under it" with scenarios {
+  play(() => {
+    (admin, _, bo) = (signed_in("admin"), joined("ann"), joined("bo"))
+    expect bo.send(Server.account.rename(Edit.of("bo", each("ann", "ANN ", "a\u{200b}nn")))) fails e
+      and e.message == "Someone on the team already has that name."
+    expect admin.send(Server.people.invite("Ann", "another@example.com", :moderator)) fails e
+      and e.message == "Someone on the team already has that name."
+    expect bo.send(Server.account.rename(Edit.of("bo", "Bo"))) == "Bo"
+  })
+}

@@ -72,7 +72,7 @@ spec fn cites(guide: Guide, bound: Bound, ruling: Ruling) -> Bool {
   bound.case_number == ruling.number and bound.rung == guide.rung(ruling.response_id)
 }
 
-// ## What must never happen to a member
+// ## What must never happen
 
 // A response that needs no reason while some factors are unknown is fair whatever they turn out to
 // be.
@@ -92,6 +92,21 @@ pub proof fn doubt_never_hurts(
     if it.status != :overturned and guide.is_no_worse(known, it.ratings) {
       rung <= guide.rung(it.response_id)
     }
+  }
+}
+
+// A moderator is only asked for a reason when a case that was at least as bad really got less.
+pub proof fn reason_is_asked_only_when_due(
+  guide: Guide,
+  rulings: [Ruling],
+  ratings: Ratings,
+  rung: Int,
+) {
+  require range_for(guide, rulings, ratings).fit(rung) is :harsher
+  claim any it in rulings {
+    it.status != :overturned
+      and guide.is_no_worse(ratings, it.ratings)
+      and guide.rung(it.response_id) < rung
   }
 }
 
