@@ -101,9 +101,9 @@ test "nothing that a ruling has used can be removed from the guide" {
 
 test "of moderators who rule on like cases at once, none is harsher than one who was first" {
   play(() => {
+    _ = admin_with_guide()
+    moderators = ["ann", "bo", "cy", "di"].map(name => joined(name))
     simulate(only: [], () => {
-      _ = admin_with_guide()
-      moderators = ["ann", "bo", "cy", "di"].map(name => joined(name))
       numbers = tasks.map_index(4, rung => {
         some(moderators[rung].send(ruling("1111", suggested_guide.ladder[rung].name)) catch e {
           expect e.field == "reason"

@@ -1,0 +1,118 @@
+#!/usr/bin/env node
+// Has eight moderators' tabs fill the built server with a large book at once, with no reasons given.
+// It then checks every saved ruling against those before it, and times what each screen asks for.
+// The number of cases is the first argument.
+import assert from "node:assert/strict";
+import { spawn } from "node:child_process";
+import { randomUUID } from "node:crypto";
+import { setTimeout as sleep } from "node:timers/promises";
+
+const caseCount = Number(process.argv[2] ?? 2000);
+const [factorCount, levelCount, responseCount] = [6, 4, 8];
+const account = { email: "admin@example.com", password: "a-long-password" };
+const server = spawn(process.env.PROGRAM, [], {
+  env: { ...process.env, ADMIN_EMAIL: account.email, ADMIN_PASSWORD: account.password },
+  stdio: "ignore",
+});
+
+let cookie = "";
+async function call(name, body) {
+  const reply = await fetch(`${process.env.URL}/_calls/${name}`, {
+    method: "POST",
+    headers: {
+      "content-type": "application/json",
+      "idempotency-key": randomUUID(),
+      origin: process.env.URL,
+      cookie,
+    },
+    body: JSON.stringify(body),
+  });
+  cookie ||= reply.headers.getSetCookie().map((line) => line.split(";")[0]).join("; ");
+  return { status: reply.status, text: await reply.text() };
+}
+
+async function succeed(name, body) {
+  const { status, text } = await call(name, body);
+  assert.equal(status, 200, `${name}: ${text}`);
+  return text;
+}
+
+async function waitForServer() {
+  for (let tries = 0; tries < 300; tries++) {
+    if (await fetch(`${process.env.URL}/healthz`).then((reply) => reply.ok, () => false)) return;
+    await sleep(100);
+  }
+  assert.fail("the server didn't start");
+}
+
+const times = (count, make) => Array.from({ length: count }, (_, i) => make(i));
+const levelId = (factor, level) => 100 * (factor + 1) + level;
+const guide = {
+  factors: times(factorCount, (factor) => ({
+    id: 10 + factor,
+    name: `Factor ${factor}`,
+    levels: times(levelCount, (level) => ({ id: levelId(factor, level), name: `Level ${level}` })),
+  })),
+  ladder: times(responseCount, (rung) => ({ id: 1000 + rung, name: `Response ${rung}` })),
+};
+
+let seed = 1;
+const below = (limit) => (seed = (seed * 48271) % 2147483647) % limit;
+
+// A level of -1 is unknown. The response follows the ratings loosely, so some are too harsh.
+async function tryRuling(saved) {
+  const levels = times(factorCount, () => below(levelCount + 1) - 1);
+  const severity = levels.map((level) => Math.max(level, 0));
+  const rung = Math.floor(severity.reduce((a, b) => a + b) / 3) + below(2);
+  const decision = {
+    title: "A report",
+    details: "Some words about what happened. ".repeat(30),
+    level_ids: levels.flatMap((level, factor) => (level < 0 ? [] : [levelId(factor, level)])),
+    response_id: 1000 + rung,
+  };
+  const { status, text } = await call("rulings/record", { edition: 1, decision });
+  if (status !== 200) return assert.match(text, /was at least as bad/);
+  saved.push({ number: JSON.parse(text), severity, rung });
+}
+
+function checkFairness(saved) {
+  saved.sort((a, b) => a.number - b.number);
+  saved.forEach((ruling, i) => {
+    assert.equal(ruling.number, i + 1);
+    for (const earlier of saved.slice(0, i)) {
+      const isAsBad = earlier.severity.every((level, factor) => level >= ruling.severity[factor]);
+      assert(!isAsBad || earlier.rung >= ruling.rung, `case ${ruling.number} needed a reason`);
+    }
+  });
+}
+
+async function timeScreens() {
+  for (const [name, body] of [
+    ["guidance/for_report", { ratings: [[10, levelId(0, 1)]], limit: 4 }],
+    ["book/search", { query: { search: "happened nowhere" } }],
+    ["book/overview", {}],
+    ["related/to_case", { number: 1 }],
+    ["review_queue/oldest", {}],
+    ["editions/to_edit", {}],
+  ]) {
+    const start = performance.now();
+    await succeed(name, body);
+    const elapsed = Math.round(performance.now() - start);
+    console.log(`${name}: ${elapsed} ms`);
+    assert(elapsed < 5000, `${name} is too slow`);
+  }
+}
+
+try {
+  await waitForServer();
+  await succeed("account/sign_in", account);
+  await succeed("editions/publish", { change: { was: {}, now: guide } });
+  const saved = [];
+  await Promise.all(times(8, async () => {
+    while (saved.length < caseCount) await tryRuling(saved);
+  }));
+  checkFairness(saved);
+  await timeScreens();
+} finally {
+  server.kill();
+}
