@@ -17,6 +17,8 @@ test "a case shows its ratings, its reason, and where it fell in the range" {
     expect tab.has_text(css("main > header"), "Case 7, ruled by Bo on Mar 2, 2027")
     expect tab.texts(css(".ratings > div"))
       == ["Harm Hurtful", "Intent Careless", "History Unknown", "Targeting A person"]
+    expect [1, 2, 3, 4].map(it => tab.count(css(".ratings > :nth-child({it}) .filled")))
+      == [2, 2, 0, 2]
     expect tab.texts(css(".verdict")) == ["Ban Harsher"]
     expect tab.texts(css(".reason")) == ["Bo's reason A third account this week."]
     expect tab.texts(css(".ladder .fit-consistent")) == ["Post removed In range"]
@@ -141,5 +143,16 @@ test "a case lists the rulings that disagree with it, and those whose range it s
     expect tab.is_visible("Later rulings whose range it set (2)")
     tab.visit("/cases/7")
     expect not tab.is_visible("Related cases")
+  })
+}
+
+test "of many related cases, the newest five are listed" {
+  play(() => {
+    team = sample_book()
+    for _ in 7..=13 { _ = team.bo.send(ruling("3222", "Warning")) }
+    tab = team.ann.open_tab("/cases/4")
+    expect listed(tab, "Rulings that disagree") == [13, 12, 11, 10, 9].map(it => "Case {it} · Bo")
+    expect tab.is_visible("Rulings that disagree with this one (7)")
+      and tab.is_visible("And 2 older.")
   })
 }

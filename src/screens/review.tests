@@ -42,3 +42,15 @@ test "a long queue says how much of it is shown" {
     expect tab.count(css(".queue li")) == 50 and tab.is_visible("These are the oldest 50 of 52.")
   })
 }
+
+test "an upheld ruling can be asked about again, and the queue shows the new request" {
+  play(() => {
+    team = sample_book()
+    team.bo.send(Server.reviews.ask(3, "This seems mild."))
+    tab = team.admin.open_tab("/cases/3")
+    tab.click("Uphold")
+    team.ann.send(Server.reviews.ask(3, "I've learned more."))
+    tab.visit("/review")
+    expect tab.is_visible("Ann asked for a review") and tab.is_visible("I've learned more.")
+  })
+}

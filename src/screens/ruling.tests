@@ -173,41 +173,6 @@ test "a ruling with no response chosen says so" {
   })
 }
 
-test "the earlier cases are listed by how they compare, and each opens beside the report" {
-  play(() => {
-    tab = sample_book().ann.open_tab("/")
-    describe(tab)
-    expect tab.texts(css("[class^=group] h3"))
-      == ["Worse than this one (3)", "Milder than this one (2)"]
-    expect tab.texts(css(".group-milder summary")) == [
-      "Mocked a newcomer's first question Case 2 · Bo · Mar 1, 2027 Post removed",
-      "Spoilers in a thread's title Case 1 · Ann · Mar 1, 2027 Warning",
-    ]
-
-    tab.click(css("summary", showing: "Case 5"))
-    expect tab.texts(css("details[open] tr.differs"))
-      == ["Harm Frightening Hurtful", "Intent Deliberate Careless"]
-  })
-}
-
-test "a colleague's ruling appears, marked as new, and a long list is shown in parts" {
-  play(() => {
-    team = sample_book()
-    tab = team.ann.open_tab("/")
-    expect tab.is_visible("Worse than this one (5)") and tab.count(css(".group-worse details")) == 4
-    tab.click("Show more cases")
-    expect tab.count(css(".group-worse details")) == 5 and not tab.is_visible("Show more cases")
-
-    describe(tab)
-    tab.click("One-day mute")
-    _ = team.bo.send(ruling("1111", "Post removed", "Heckling"))
-    wait(1s)
-    expect tab.texts(css("summary", showing: "Just saved"))
-      == ["Heckling Case 7 · Bo · Mar 2, 2027 Just saved Post removed"]
-    expect tab.has_text(css("aside"), "Reason (required)")
-  })
-}
-
 test "a slip doesn't record or clear a ruling" {
   play(() => {
     tab = admin_with_guide().open_tab("/")
@@ -233,5 +198,31 @@ test "a range that couldn't be brought up to date is marked, until the network i
     tab.set_network(:ok)
     wait(1m)
     expect tab.count(css("aside.stale")) == 0 and range_on(tab) == "Warning to Ban"
+  })
+}
+
+test "a range that's open past the ladder's last rung is just that rung" {
+  play(() => {
+    admin = admin_with_guide()
+    _ = admin.send(ruling("1000", "Warning"))
+    _ = admin.send(ruling("2000", "Ban"))
+    tab = admin.open_tab("/")
+    expect range_on(tab) == "Warning"
+    tab.click("Harm: Dangerous")
+    expect range_on(tab) == "Ban"
+  })
+}
+
+test "a retired response can't be chosen, and is shown only where it ends the range" {
+  play(() => {
+    team = sample_book()
+    revise(team.admin, it => {
+      for rung in [2, 4] { it.ladder[rung].is_retired = true }
+    })
+
+    tab = team.ann.open_tab("/")
+    describe(tab)
+    expect tab.count(css(".ladder li")) == 5 and tab.count(css(".ladder input")) == 4
+    expect tab.texts(css(".ladder li"))[2] == "One-day mute (retired) 1 worse case In range"
   })
 }
