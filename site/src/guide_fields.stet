@@ -155,7 +155,8 @@ view Remove(name: Str, is_used: Bool, on.click) {
       class="locked"
       role="img"
       aria-label="{name} is in use"
-      title="A ruling has used this, so it can't be removed."
+      tabindex="0"
+      data-tip="A ruling has used this, so it can't be removed."
     >
       <Icon name={icons.lock}/>
     </span>

@@ -1,5 +1,5 @@
 import test_tabs { css, role }
-import server/scenarios { TestClient }
+import server/scenarios { TestClient, wait }
 import ../../share/guide { Guide }
 import ../../share/suggested { suggested_guide }
 import ../account { joined, signed_in }
@@ -91,6 +91,9 @@ test "what a ruling has used is locked" {
     _ = admin.send(ruling("?2??", "Ban"))
     tab = admin.open_tab("/guide/edit")
     expect tab.count(css(".locked")) == 3
+    tab.hover(role(:img, "Ban is in use"))
+    wait(1s)
+    expect tab.is_visible("A ruling has used this, so it can't be removed.")
     for name in ["Intent", "Deliberate", "Ban"] {
       expect tab.is_visible(role(:img, "{name} is in use")) and not tab.is_visible("Remove {name}")
     }

@@ -226,3 +226,17 @@ test "a retired response can't be chosen, and is shown only where it ends the ra
     expect tab.texts(css(".ladder li"))[2] == "One-day mute (retired) 1 worse case In range"
   })
 }
+
+test "a ruling whose reply was lost isn't offered again after a reload" {
+  play(() => {
+    admin = admin_with_guide()
+    tab = admin.open_tab("/")
+    describe(tab)
+    tab.click("Warning")
+    tab.set_network(:lost_reply(1))
+    tab.click("Record the ruling")
+    tab.reload()
+    wait(45s)
+    expect tab.value("What was reported?") == "" and admin.send(Server.cases.counts()).total == 1
+  })
+}
