@@ -5,6 +5,7 @@
 - **Does a ruling that is milder than precedent need a reason?** The spec asks only for harsher ones, so it doesn't. The moderator is warned, and the ruling goes to the administrator for review.
 - **Is a reason enough if it was written before a colleague's ruling arrived?** We say yes. It is a written reason, and the ruling goes for review anyway.
 - **Can overturning be undone?** No, since later rulings were made without that precedent. The report can be ruled on again, as a new case.
+- **Should anyone be able to erase a report?** Nobody can today, even if it has a member's personal details in it. The form warns of that.
 - **What if the administrator reorders levels or responses?** All cases are compared in today's order. Each case still shows the words and the range that its moderator saw.
 
 ## Rules that always hold
@@ -19,7 +20,7 @@
 - That comparison is with every ruling that stands at the moment of saving, including those that colleagues saved after the screen was opened.
 - An unknown factor counts as its mildest level.
 - An overturned ruling never guides a later case, and stays overturned.
-- A ruling, its report and its notes are never rewritten or deleted.
+- A ruling, its report and its notes are never rewritten or deleted. Only its status changes.
 - A ruling uses only the factors, levels and responses that the guide offers when it is saved.
 
 ### The guide
@@ -32,8 +33,12 @@
 - If the start is above the end, earlier rulings disagree, and the app says so. Anything above the end still needs a reason.
 - A reason has to have a letter or a digit in it, in any script.
 - A factor or a response can be retired, and brought back. A retired factor isn't rated or compared. A retired response can't be chosen, but the cases that got it still guide.
+- A case is shown in the words of its own edition, but the range and the ladder use today's.
+- Two factors, two responses, or two levels of one factor can't have the same name.
+- A half-written ruling stays on the moderator's device until she records it, clears it or signs out.
 - If the guide changes while a moderator is writing, her ruling is stopped once, so that she can check it against the new edition.
 - A ruling outside its range waits for review, and so does one that a moderator asks about. It goes on guiding until it is overturned.
+- An administrator's decision is stopped once if someone has written on the case since she read it. An upheld ruling can be asked about again, or overturned.
 - Overturning needs a written reason, and so does asking for a review. An administrator may review their own ruling.
 - An overturned report can be ruled on again once, and the two cases link to each other.
 - People can change their own name, but not to one that a colleague has.
