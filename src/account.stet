@@ -53,9 +53,13 @@ export mutation join(
 ) by anyone {
   safe to repeat
 
+  claim fails  // Every account can read every case, so nobody may join by themselves.
+
   if not anyone_may_join { fail calls.forbidden("You need an invitation to join.") }
   account_mail.check_can_send()
   backend.sign_up_with_code(edit session, email, password, code, database, (draft, user) => {
+    // The proofs of the store's rules only see what's tested inside the transaction.
+    if not anyone_may_join { panic("joining was refused above") }
     draft.state.names.insert(user.id, name)
   })
 }

@@ -22,7 +22,10 @@ pub fn add_first_admin() {
     "ADMIN_PASSWORD",
     database,
     Role.administrator.rank(),
-    (draft, admin) => { draft.state.names.insert(admin.id, "Admin") },
+    (draft, admin) => {
+      if draft.tx.role < Role.administrator.rank() { panic("this change is the new admin's own") }
+      draft.state.names.insert(admin.id, "Admin")
+    },
   )
 }
 

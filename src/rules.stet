@@ -8,6 +8,15 @@ import ./state { State, whole_team }
 
 fn is_administrator(tx: Tx) -> Bool { tx.role >= Role.administrator.rank() }
 
+// ## The team
+
+// Every account is given its name as it's made. A stranger who signs up does that as a moderator.
+pub fn team_is_chosen_by_administrators(before: State, after: State, tx: Tx) -> Bool {
+  after.names.all_changes(before.names, (_, old_name, new_name) => {
+    is_administrator(tx) or (old_name is not none and new_name is not none)
+  })
+}
+
 pub fn names_are_own(before: State, after: State, tx: Tx) -> Bool {
   is_administrator(tx) or after.names.all_changes(before.names, (id, _, _) => id == tx.user_id)
 }

@@ -29,6 +29,7 @@ fn note_by(author_id: Str, text: Statement) -> Private<Remark> {
 // Ann has given a one-day mute in case 1, and a warning in case 2, which is overturned.
 fn sample_state() -> State {
   var sample = State {}
+  sample.names.insert("ann", "Annie")
   sample.editions.insert(1, edition_of(suggested_guide))
   force(edit sample, ruling_of(1, "21??", 2))
   force(edit sample, ruling_of(2, "32??", 0, :overturned))
@@ -44,6 +45,13 @@ fn is_allowed(user_id: Str, make_edit: fn(edit State)) -> Bool {
   make_edit(edit after)
   saved_state.run_rules(before, after, edit tx)
   tx.broken_rule is none
+}
+
+test "only an administrator adds someone to the team, or removes them" {
+  expect is_allowed("ada", db => db.names.put("cy", "Cy"))
+  expect not is_allowed(each("cy", "ann", ""), db => db.names.put("cy", "Cy"))
+  expect is_allowed("ada", db => db.names.remove("ann"))
+  expect not is_allowed("ann", db => db.names.remove("ann"))
 }
 
 test "only an administrator can set someone else's name" {

@@ -83,10 +83,17 @@ pub State is saved_state.Stored {
     // A new table won't compile until it's listed here. Give it a rule too.
     State { names: _, editions: _, rulings: _, reports: _, remarks: _ } = after
 
-    tx.guard_rule(
+    kept_team = tx.keeps_rule(
+      "only an administrator adds someone to the team, or removes them",
+      rules.team_is_chosen_by_administrators(before, after, tx),
+    )
+    proved require kept_team
+
+    kept_names = tx.keeps_rule(
       "only an administrator can set someone else's name",
       rules.names_are_own(before, after, tx),
     )
+    proved require kept_names
 
     kept_editions = tx.keeps_rule(
       "only an administrator adds an edition, and none is ever changed",
