@@ -21,13 +21,27 @@ export query me(user: User, db: State) -> Me {
   Me { name: own_name(db, user), role: roles.with_rank(user.role) }
 }
 
+// Whether anyone else has a name that a reader couldn't tell from this one.
+fn is_taken(db: State, user_id: Str, name: Str) -> Bool {
+  wanted = name_key(name)
+  db.names.all().to_list().any(((id, other)) => id != user_id and name_key(other) == wanted)
+}
+
 // Rulings and notes are shown by name alone, so nobody may take a colleague's.
 pub fn set_name(edit db: State, user_id: Str, name: UserName) {
-  wanted = name_key(name)
-  for row in db.names.all() {
-    if row.key() != user_id and name_key(row.value()) == wanted {
-      fail calls.invalid("Someone on the team already has that name.")
-    }
+  if is_taken(db, user_id, name) {
+    fail calls.invalid("Someone on the team already has that name.")
+  }
+
+  db.names.put(user_id, name)
+}
+
+// Calls an administrator who has come from the settings "Admin", or "Admin 2" if that's taken.
+pub fn name_admin(edit db: State, user_id: Str) {
+  var name: UserName = "Admin", number = 1
+  while is_taken(db, user_id, name) {
+    number += 1
+    name = UserName.of("Admin {number}") else panic("it's short")
   }
 
   db.names.put(user_id, name)

@@ -24,7 +24,7 @@ pub fn add_first_admin() {
     Role.administrator.rank(),
     (draft, admin) => {
       if draft.tx.role < Role.administrator.rank() { panic("this change is the new admin's own") }
-      draft.state.names.insert(admin.id, "Admin")
+      account.name_admin(edit draft.state, admin.id)
     },
   )
 }

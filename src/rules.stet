@@ -2,6 +2,7 @@
 import server/private_rows
 import server/saved_state { Tx }
 import ../share/guide { Guide }
+import ../share/writing { name_key }
 import ./precedent { Ruling }
 import ./roles { Role }
 import ./state { State, whole_team }
@@ -19,6 +20,15 @@ pub fn team_is_chosen_by_administrators(before: State, after: State, tx: Tx) -> 
 
 pub fn names_are_own(before: State, after: State, tx: Tx) -> Bool {
   is_administrator(tx) or after.names.all_changes(before.names, (id, _, _) => id == tx.user_id)
+}
+
+pub fn names_are_distinct(before: State, after: State) -> Bool {
+  after.names.all_changes(before.names, (id, _, new_name) => {
+    name = new_name else return true
+    after.names.all()
+      .to_list()
+      .all(((other_id, other)) => { other_id == id or name_key(other) != name_key(name) })
+  })
 }
 
 // ## The guide

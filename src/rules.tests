@@ -59,6 +59,11 @@ test "only an administrator can set someone else's name" {
   expect not is_allowed("bo", db => db.names.put("ann", "Ann"))
 }
 
+test "nobody is given a colleague's name" {
+  expect not is_allowed("ada", db => db.names.put("cy", each("Annie", " ANNIE")))
+  expect is_allowed("ann", db => db.names.put("ann", "ANNIE"))
+}
+
 test "only an administrator changes the guide, by adding an edition that can be ruled by" {
   shorter = edition_of(Guide { ..suggested_guide, factors: suggested_guide.factors[..2] })
   expect is_allowed("ada", db => db.editions.put(2, shorter))

@@ -95,6 +95,10 @@ pub State is saved_state.Stored {
     )
     proved require kept_names
 
+    kept_distinct =
+      tx.keeps_rule("nobody is given a colleague's name", rules.names_are_distinct(before, after))
+    proved require kept_distinct
+
     kept_editions = tx.keeps_rule(
       "only an administrator adds an edition, and none is ever changed",
       rules.editions_are_added_by_administrators(before, after, tx),
