@@ -1,5 +1,6 @@
-import test_tabs { BrowserTab, css }
+import test_tabs { BrowserTab, TabStorageArea, css }
 import server/scenarios { wait }
+import ../account { sign_in_by_form }
 import ../cases
 import ../editions { admin_with_guide, revise }
 import ../main { play }
@@ -161,6 +162,58 @@ test "a half-written ruling is still there after a look at the guide, or a reloa
     expect tab.value("What was reported?") == "Name-calling" and tab.is_checked("Harm: Hurtful")
     expect tab.is_checked("Ban") and tab.value("Reason") == "They were evading a ban."
     expect range_on(tab) == "Post removed to One-day mute"
+  })
+}
+
+fn is_on_device(tab: BrowserTab, text: Str) -> Bool {
+  TabStorageArea.all.any(area => {
+    tab.stored_keys(area).any(key => (tab.stored(area, key) else "").contains(text))
+  })
+}
+
+type Ending = record | clear | sign_out | sign_out_in_another_tab
+
+test "a half-written ruling leaves the device when it's recorded or cleared, or at a sign-out" {
+  play(() => {
+    admin = admin_with_guide()
+    tab = admin.open_tab("/")
+    describe(tab)
+    tab.click("Warning")
+    wait(5s)
+    expect is_on_device(tab, "Name-calling")
+
+    ending = each(Ending.record, :clear, :sign_out, :sign_out_in_another_tab)
+    match ending {
+      :record => tab.click("Record the ruling")
+      :clear => for button in ["Start over", "Clear it"] { tab.click(button) }
+      :sign_out => tab.click("Sign out")
+      :sign_out_in_another_tab => admin.open_tab("/guide").click("Sign out")
+    }
+
+    wait(5s)
+    expect not is_on_device(tab, "Name-calling")
+    tab.visit("/")
+    if ending is :sign_out | :sign_out_in_another_tab {
+      sign_in_by_form(tab, "admin", "a-password")
+    }
+
+    expect tab.value("What was reported?") == ""
+
+    // One that was recorded is now listed among the earlier cases.
+    expect tab.screen().contains("Name-calling") == (ending is :record)
+  })
+}
+
+test "a half-written ruling outlasts its tab" {
+  play(() => {
+    admin = admin_with_guide()
+    first = admin.open_tab("/")
+    describe(first)
+    first.close()
+    wait(48h, jumps: 4)
+    second = admin.open_tab("/")
+    expect second.value("What was reported?") == "Name-calling"
+      and second.is_checked("Harm: Hurtful")
   })
 }
 
