@@ -13,6 +13,12 @@ pub type Fit = unprecedented | consistent | milder | harsher
 // If earlier cases disagree, a response can be past both ends. It's then harsher, since that's the
 // one that needs a reason.
 pub fn Range.fit(self, rung: Int) -> Fit {
+  spec is_above = @ceiling is some(top) and rung > top.rung
+  spec is_below = @floor is some(bottom) and rung < bottom.rung
+  claim (result is :harsher) == is_above
+  claim (result is :milder) == (is_below and not is_above)
+  claim (result is :unprecedented) == (@floor is none and @ceiling is none)
+
   if @ceiling is some(ceiling) and rung > ceiling.rung { return :harsher }
   if @floor is some(floor) and rung < floor.rung { return :milder }
   if @floor is none and @ceiling is none { :unprecedented } else { :consistent }

@@ -12,3 +12,7 @@ pub table Role.rank(self) -> Int {
 pub fn with_rank(rank: Int) -> Role {
   if rank >= Role.administrator.rank() { :administrator } else { :moderator }
 }
+
+// The store's rules and the server both go by rank, so neither would notice if the roles shared
+// one.
+claim every role: Role { with_rank(role.rank()) == role }

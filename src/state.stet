@@ -54,7 +54,16 @@ pub type State {
 pub State is store.Tables
 
 // The guide that's in force. It's empty until the first edition is published.
-pub fn State.guide(self) -> Guide { @editions.get(@editions.size())?.guide else Guide {} }
+pub fn State.guide(self) -> Guide {
+  // The rules and the mutations both call this, so only this claim would notice a mistake in it.
+  claim if @editions.get(@editions.size()) is some(latest) {
+    result == latest.guide
+  } else {
+    result.factors.is_empty() and result.ladder.is_empty()
+  }
+
+  @editions.get(@editions.size())?.guide else Guide {}
+}
 
 // The number of the case in which an overturned one was ruled on again.
 pub fn State.replacement_of(self, number: Int) -> Int? {
