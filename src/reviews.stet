@@ -4,6 +4,8 @@ import server/backend { Staff, Tx, User }
 import server/private_rows { Private }
 import ../share/writing { Statement }
 import ./access
+import ./precedent { Status }
+import ./roles { Role }
 import ./state { Action, Remark, State, whole_team }
 
 // A case as an administrator saw it. Everything that can happen to a case adds a remark, so if the
@@ -11,11 +13,17 @@ import ./state { Action, Remark, State, whole_team }
 pub data Reading { number: Int, remark_count: Int }
 
 export mutation add_note(user: User, edit db: State, edit tx: Tx, number: Int, text: Statement) {
+  claim succeeds == (old db).rulings.has(number)
+  claim if succeeds { has_added(old db, db, number, :note, text) }
+
   access.permit(db, user.role, number, :note)
   act(edit db, tx, number, :note, text)
 }
 
 export mutation ask(user: User, edit db: State, edit tx: Tx, number: Int, text: Statement) {
+  claim succeeds == (status_of(old db, number) is some(:standing | :upheld))
+  claim if succeeds { has_added(old db, db, number, :ask_for_review, text) }
+
   access.permit(db, user.role, number, :ask_for_review)
   act(edit db, tx, number, :ask_for_review, text)
 }
@@ -27,6 +35,10 @@ export mutation uphold(
   seen: Seen<Reading>,
   text: Statement?,
 ) {
+  spec is_open = status_of(old db, seen.value.number) is some(:in_review)
+  claim succeeds == (is_administrator(staff) and is_open and is_latest(old db, seen.value))
+  claim if succeeds { has_added(old db, db, seen.value.number, :uphold, text) }
+
   access.permit(db, staff.role, seen.value.number, :uphold)
   check_read(db, seen)
   act(edit db, tx, seen.value.number, :uphold, text)
@@ -39,6 +51,10 @@ export mutation overturn(
   seen: Seen<Reading>,
   text: Statement,
 ) {
+  spec is_open = status_of(old db, seen.value.number) is some(:standing | :in_review | :upheld)
+  claim succeeds == (is_administrator(staff) and is_open and is_latest(old db, seen.value))
+  claim if succeeds { has_added(old db, db, seen.value.number, :overturn, text) }
+
   access.permit(db, staff.role, seen.value.number, :overturn)
   check_read(db, seen)
   act(edit db, tx, seen.value.number, :overturn, text)
@@ -63,4 +79,27 @@ fn act(edit db: State, tx: Tx, number: Int, action: Action, text: Statement?) {
       :overturn => :overturned
     }
   })
+}
+
+// ## For the claims
+
+spec fn status_of(db: State, number: Int) -> Status? { db.rulings.get(number)?.status }
+
+spec fn is_administrator(staff: Staff) -> Bool { staff.role >= Role.administrator.rank() }
+
+spec fn is_latest(db: State, reading: Reading) -> Bool {
+  reading.remark_count == db.remarks.count_under(reading.number)
+}
+
+spec fn has_added(
+  before: State,
+  after: State,
+  number: Int,
+  action: Action,
+  text: Statement?,
+) -> Bool {
+  after.remarks.get((number, before.remarks.count_under(number))) is some(stored)
+    and stored.read(private_rows.read_as(whole_team)) is some(remark)
+    and remark.action == action
+    and remark.text == text
 }

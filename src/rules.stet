@@ -3,9 +3,9 @@ import server/private_rows
 import server/saved_state { Tx }
 import ../share/guide { Guide }
 import ../share/writing { name_key }
-import ./precedent { Ruling }
+import ./precedent { Ruling, Status }
 import ./roles { Role }
-import ./state { State, whole_team }
+import ./state { Remark, State, whole_team }
 
 fn is_administrator(tx: Tx) -> Bool { tx.role >= Role.administrator.rank() }
 
@@ -127,9 +127,49 @@ pub fn status_changes_rightly(before: State, after: State, tx: Tx) -> Bool {
   })
 }
 
-pub fn remarks_are_own_and_fixed(before: State, after: State, tx: Tx) -> Bool {
-  after.remarks.all_changes(before.remarks, (_, old_remark, new_remark) => {
+// ## Remarks
+
+// Only a saved case has remarks, and they're numbered with no gap. So their count says whether
+// there's a new one.
+pub fn remarks_are_next_own_and_fixed(before: State, after: State, tx: Tx) -> Bool {
+  after.remarks.all_changes(before.remarks, ((number, place), old_remark, new_remark) => {
     stored = new_remark else return false
-    old_remark is none and stored.read(private_rows.read_as(whole_team))?.author_id == tx.user_id
+    remark = stored.read(private_rows.read_as(whole_team)) else return false
+    old_remark is none
+      and before.rulings.has(number)
+      and place == before.remarks.count_under(number)
+      and remark.author_id == tx.user_id
+      and remark.at == tx.now
   })
+}
+
+// The next rule sees that the remark is the right one.
+pub fn status_changes_with_a_remark(before: State, after: State) -> Bool {
+  after.rulings.all_changes(before.rulings, (number, old_ruling, new_ruling) => {
+    was = old_ruling else return true
+    key = (number, before.remarks.count_under(number))
+    new_ruling?.status == was.status or (after.remarks.has(key) and not before.remarks.has(key))
+  })
+}
+
+pub fn remarks_say_what_happened(before: State, after: State, tx: Tx) -> Bool {
+  after.remarks.all_changes(before.remarks, ((number, _), _, new_remark) => {
+    stored = new_remark else return true
+    remark = stored.read(private_rows.read_as(whole_team)) else return false
+    was = before.rulings.get(number)?.status else return false
+    now = after.rulings.get(number)?.status else return false
+    is_true_of(remark, was, now, tx)
+  })
+}
+
+// This is kept apart from `access.refusal` and `reviews.act`, which it checks.
+fn is_true_of(remark: Remark, was: Status, now: Status, tx: Tx) -> Bool {
+  has_words = remark.text is not none
+  match remark.action {
+    :note => has_words and now == was
+    :ask_for_review => has_words and was is :standing | :upheld and now is :in_review
+    :uphold => is_administrator(tx) and was is :in_review and now is :upheld
+    :overturn =>
+      is_administrator(tx) and has_words and was is not :overturned and now is :overturned
+  }
 }

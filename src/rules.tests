@@ -4,7 +4,7 @@
 import server/private_rows { Private }
 import server/saved_state
 import ./precedent { Status, ruling_of }
-import ./state { Edition, Remark, Report }
+import ./state { Action, Edition, Report }
 import ../share/writing { Statement }
 import ../share/suggested { suggested_guide }
 
@@ -22,8 +22,12 @@ fn force(edit db: State, ruling: Ruling, reason: Statement? = none) {
   }))
 }
 
-fn note_by(author_id: Str, text: Statement) -> Private<Remark> {
-  Private(whole_team, Remark { action: :note, text, author_id, at: Moment.epoch() })
+fn remark_by(
+  author_id: Str,
+  action: Action = :note,
+  text: Statement = "Words.",
+) -> Private<Remark> {
+  Private(whole_team, Remark { action, text, author_id, at: Moment.epoch() })
 }
 
 // Ann has given a one-day mute in case 1, and a warning in case 2, which is overturned.
@@ -33,13 +37,12 @@ fn sample_state() -> State {
   sample.editions.insert(1, edition_of(suggested_guide))
   force(edit sample, ruling_of(1, "21??", 2))
   force(edit sample, ruling_of(2, "32??", 0, :overturned))
-  sample.remarks.insert((1, 0), note_by("ann", "A note."))
+  sample.remarks.insert((1, 0), remark_by("ann"))
   sample
 }
 
 // Returns whether the rules let someone make this edit. "ada" is an administrator.
-fn is_allowed(user_id: Str, make_edit: fn(edit State)) -> Bool {
-  before = sample_state()
+fn is_allowed(user_id: Str, make_edit: fn(edit State), before: State = sample_state()) -> Bool {
   role: Role = if user_id == "ada" { :administrator } else { :moderator }
   var after = copy before, tx = saved_state.fake_tx(user_id, Moment.epoch(), role.rank())
   make_edit(edit after)
@@ -110,23 +113,74 @@ test "a case is never rewritten or removed" {
   expect not is_allowed(who, db => db.reports.remove(1))
 }
 
-fn may_set(user_id: Str, number: Int, status: Status) -> Bool {
-  is_allowed(user_id, db => {
-    _ = db.rulings.update(number, it => { it.status = status })
+fn set_status(edit db: State, number: Int, status: Status) {
+  _ = db.rulings.update(number, it => { it.status = status })
+}
+
+test "a new ruling isn't already upheld or overturned" {
+  ruling = ruling_of(3, "21??", 2, each(:upheld, :overturned))
+  expect not is_allowed("ann", db => force(edit db, ruling))
+}
+
+// Lists every way in which the rules let someone take case 1 from one status to another.
+fn moves_allowed(user_id: Str) -> List<Text> {
+  var moves = List<Text>()
+  for was in Status.all {
+    var before = sample_state()
+    set_status(edit before, 1, was)
+    for now in Status.all {
+      if now != was and is_allowed(user_id, db => set_status(edit db, 1, now), before: before) {
+        moves.push("no remark: {was.name} to {now.name}")
+      }
+
+      for action in Action.all {
+        is_let_through = is_allowed(user_id, db => {
+          set_status(edit db, 1, now)
+          db.remarks.put((1, 1), remark_by(user_id, action))
+        }, before: before)
+
+        if is_let_through { moves.push("{action.name}: {was.name} to {now.name}") }
+      }
+    }
+  }
+
+  moves.sorted()
+}
+
+test "a status changes only with its remark, only an administrator decides, and overturning is final" {
+  anyones: List<Text> = [
+    "ask_for_review: standing to in_review",
+    "ask_for_review: upheld to in_review",
+    "note: in_review to in_review",
+    "note: overturned to overturned",
+    "note: standing to standing",
+    "note: upheld to upheld",
+  ]
+
+  expect moves_allowed("ann") == anyones
+  expect moves_allowed("ada")
+    == anyones + [
+      "overturn: in_review to overturned",
+      "overturn: standing to overturned",
+      "overturn: upheld to overturned",
+      "uphold: in_review to upheld",
+    ]
+}
+
+test "a remark on one case doesn't explain a change to another" {
+  expect not is_allowed("ada", db => {
+    set_status(edit db, 1, :overturned)
+    db.remarks.put((2, 0), remark_by("ada", each(:note, :overturn)))
   })
 }
 
-test "only an administrator upholds or overturns, and overturning is final" {
-  decision: Status = each(:upheld, :overturned)
-  expect may_set("ada", 1, decision) and not may_set("ann", 1, decision)
-  expect not is_allowed("ann", db => force(edit db, ruling_of(3, "21??", 2, decision)))
-  expect may_set("bo", 1, :in_review)
-  expect not may_set("ada", 2, each(:standing, :in_review, :upheld))
-}
-
-test "a remark is in its author's own name, and is never changed" {
-  expect is_allowed("bo", db => db.remarks.put((1, 1), note_by("bo", "Mine.")))
-  expect not is_allowed("bo", db => db.remarks.put((1, 1), note_by("ann", "Hers.")))
-  expect not is_allowed("ann", db => db.remarks.put((1, 0), note_by("ann", "Reworded.")))
+test "a remark is its case's next, in its author's own name, and is never changed" {
+  expect is_allowed("bo", db => db.remarks.put(each((1, 1), (2, 0)), remark_by("bo")))
+  expect not is_allowed("bo", db => db.remarks.put(each((1, 2), (1, -1), (3, 0)), remark_by("bo")))
+  expect not is_allowed("bo", db => db.remarks.put((1, 1), remark_by("ann")))
+  expect not is_allowed("ann", db => db.remarks.put((1, 0), remark_by("ann", text: "Reworded.")))
   expect not is_allowed("ada", db => db.remarks.remove((1, 0)))
+
+  backdated = Remark { action: :note, text: "Words.", author_id: "bo", at: Moment.epoch() - 1h }
+  expect not is_allowed("bo", db => db.remarks.put((1, 1), Private(whole_team, backdated)))
 }

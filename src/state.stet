@@ -159,9 +159,21 @@ pub State is saved_state.Stored {
     proved require kept_status
 
     kept_remarks = tx.keeps_rule(
-      "a remark is in its author's own name, and is never changed",
-      rules.remarks_are_own_and_fixed(before, after, tx),
+      "a remark is its case's next, in its author's own name, and is never changed",
+      rules.remarks_are_next_own_and_fixed(before, after, tx),
     )
     proved require kept_remarks
+
+    kept_history = tx.keeps_rule(
+      "a ruling's status only changes along with a remark",
+      rules.status_changes_with_a_remark(before, after),
+    )
+    proved require kept_history
+
+    kept_truth = tx.keeps_rule(
+      "a remark says what really happened to its case",
+      rules.remarks_say_what_happened(before, after, tx),
+    )
+    proved require kept_truth
   }
 }
