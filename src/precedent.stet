@@ -56,11 +56,13 @@ pub fn range_for(guide: Guide, rulings: [Ruling], ratings: Ratings) -> Range {
     if not earlier.guides() { continue }
     rung = guide.rung(earlier.response_id)
     bound = Bound { rung, case_number: earlier.number }
-    if guide.is_no_worse(earlier.ratings, ratings) and rung >= (range.floor?.rung else rung) {
+
+    // Comparing the ratings is the slow part, so it comes last.
+    if rung >= (range.floor?.rung else rung) and guide.is_no_worse(earlier.ratings, ratings) {
       range.floor = bound
     }
 
-    if guide.is_no_worse(ratings, earlier.ratings) and rung <= (range.ceiling?.rung else rung) {
+    if rung <= (range.ceiling?.rung else rung) and guide.is_no_worse(ratings, earlier.ratings) {
       range.ceiling = bound
     }
   }

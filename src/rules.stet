@@ -3,7 +3,7 @@ import server/private_rows
 import server/saved_state { Tx }
 import ../share/guide { Guide }
 import ../share/writing { name_key }
-import ./precedent { Ruling, Status }
+import ./precedent { Ruling, Status, range_for }
 import ./roles { Role }
 import ./state { Remark, State, whole_team }
 
@@ -34,8 +34,13 @@ pub fn names_are_distinct(before: State, after: State) -> Bool {
 // ## The guide
 
 pub fn editions_are_added_by_administrators(before: State, after: State, tx: Tx) -> Bool {
-  after.editions.all_changes(before.editions, (number, old_edition, _) => {
-    is_administrator(tx) and old_edition is none and number == before.editions.size() + 1
+  after.editions.all_changes(before.editions, (number, old_edition, new_edition) => {
+    edition = new_edition else return false
+    is_administrator(tx)
+      and old_edition is none
+      and number == before.editions.size() + 1
+      and edition.author_id == tx.user_id
+      and edition.published_at == tx.now
   })
 }
 
@@ -68,12 +73,44 @@ pub fn ruling_is_next_and_own(before: State, after: State, tx: Tx) -> Bool {
     number == before.rulings.size() + 1
       and ruling.number == number
       and ruling.moderator_id == tx.user_id
+      and ruling.ruled_at == tx.now
       and after.reports.has(number)
+  })
+}
+
+// A report that was saved early would take its case's place, and only the team's can be opened.
+pub fn report_comes_with_its_ruling(before: State, after: State) -> Bool {
+  after.reports.all_changes(before.reports, (number, _, new_report) => {
+    stored = new_report else return true
+    stored.owner == whole_team and after.rulings.has(number)
   })
 }
 
 pub fn ruling_is_offered(before: State, after: State) -> Bool {
   all_new_rulings(before, after, (_, it) => after.guide().offers(it.ratings, it.response_id))
+}
+
+// A case is shown in the words of its edition, and its range is a pair of places on that ladder. So
+// the change that saves it can't publish another.
+pub fn ruling_is_by_latest_edition(before: State, after: State) -> Bool {
+  all_new_rulings(before, after, (_, ruling) => {
+    ruling.edition == before.editions.size() and ruling.edition == after.editions.size()
+  })
+}
+
+// `range_for` and `fit` have claims that say what they return.
+pub fn ruling_has_true_range(before: State, after: State) -> Bool {
+  all_new_rulings(before, after, (_, ruling) => {
+    guide = before.guide()
+    ruling.range == range_for(guide, before.rulings.all().values(), ruling.ratings)
+      and ruling.fit == ruling.range.fit(guide.rung(ruling.response_id))
+  })
+}
+
+pub fn only_departure_begins_in_review(before: State, after: State) -> Bool {
+  all_new_rulings(before, after, (_, ruling) => {
+    ruling.status == if ruling.fit is :milder | :harsher { :in_review } else { :standing }
+  })
 }
 
 pub fn ruling_replaces_only_overturned(before: State, after: State) -> Bool {
@@ -94,8 +131,8 @@ pub fn harsher_ruling_has_reason(before: State, after: State) -> Bool {
 fn is_harsher_than_any(guide: Guide, ruling: Ruling, earlier: [Ruling]) -> Bool {
   earlier.any(other => {
     other.status != :overturned
-      and guide.is_no_worse(ruling.ratings, other.ratings)
       and guide.rung(ruling.response_id) > guide.rung(other.response_id)
+      and guide.is_no_worse(ruling.ratings, other.ratings)
   })
 }
 

@@ -5,6 +5,7 @@ import server/private_rows { Private }
 import server/saved_state
 import ./precedent { Status, ruling_of }
 import ./state { Action, Edition, Report }
+import ../share/range { Bound, Range }
 import ../share/writing { Statement }
 import ../share/suggested { suggested_guide }
 
@@ -41,13 +42,46 @@ fn sample_state() -> State {
   sample
 }
 
-// Returns whether the rules let someone make this edit. "ada" is an administrator.
-fn is_allowed(user_id: Str, make_edit: fn(edit State), before: State = sample_state()) -> Bool {
+// Returns the name of the first rule that this edit breaks, or "". "ada" is an administrator.
+fn broken_rule(user_id: Str, make_edit: fn(edit State), before: State = sample_state()) -> Text {
   role: Role = if user_id == "ada" { :administrator } else { :moderator }
   var after = copy before, tx = saved_state.fake_tx(user_id, Moment.epoch(), role.rank())
   make_edit(edit after)
   saved_state.run_rules(before, after, edit tx)
-  tx.broken_rule is none
+  tx.broken_rule.map(rule => "{rule.text()}") else ""
+}
+
+fn is_allowed(user_id: Str, make_edit: fn(edit State), before: State = sample_state()) -> Bool {
+  broken_rule(user_id, make_edit, before: before) == ""
+}
+
+// An edit may break several rules, so this takes some words from the name of the one that's meant.
+fn breaks(words: Str, user_id: Str, make_edit: fn(edit State)) -> Bool {
+  broken_rule(user_id, make_edit).contains(words)
+}
+
+const case_1 = Bound { rung: 2, case_number: 1 }
+
+// Each of these is a true case 3, as it would be saved after the sample's two.
+fn consistent() -> Ruling {
+  Ruling {
+    ..ruling_of(3, "21??", 2),
+    range: Range { floor: case_1, ceiling: case_1 },
+    fit: :consistent,
+  }
+}
+
+fn harsher(places: Str = "1???") -> Ruling {
+  floor: Bound? = if places.starts_with("21") { case_1 } else { none }
+  Ruling {
+    ..ruling_of(3, places, 3, :in_review),
+    range: Range { floor, ceiling: case_1 },
+    fit: :harsher,
+  }
+}
+
+fn milder() -> Ruling {
+  Ruling { ..ruling_of(3, "22??", 1, :in_review), range: Range { floor: case_1 }, fit: :milder }
 }
 
 test "only an administrator adds someone to the team, or removes them" {
@@ -59,7 +93,7 @@ test "only an administrator adds someone to the team, or removes them" {
 
 test "only an administrator can set someone else's name" {
   expect is_allowed(each("ann", "ada"), db => db.names.put("ann", "Ann"))
-  expect not is_allowed("bo", db => db.names.put("ann", "Ann"))
+  expect breaks("someone else's name", "bo", db => db.names.put("ann", "Ann"))
 }
 
 test "nobody is given a colleague's name" {
@@ -70,10 +104,13 @@ test "nobody is given a colleague's name" {
 test "only an administrator changes the guide, by adding an edition that can be ruled by" {
   shorter = edition_of(Guide { ..suggested_guide, factors: suggested_guide.factors[..2] })
   expect is_allowed("ada", db => db.editions.put(2, shorter))
-  expect not is_allowed("ann", db => db.editions.put(2, shorter))
+  expect not is_allowed("ann", db => db.editions.put(2, Edition { ..shorter, author_id: "ann" }))
+  expect not is_allowed("ada", db => db.editions.put(2, Edition { ..shorter, author_id: "ann" }))
+  backdated = Edition { ..shorter, published_at: Moment.epoch() - 1h }
+  expect not is_allowed("ada", db => db.editions.put(2, backdated))
   expect not is_allowed("ada", db => db.editions.put(each(1, 3), shorter))
   expect not is_allowed("ada", db => db.editions.remove(1))
-  expect not is_allowed("ada", db => db.editions.put(2, edition_of(Guide {})))
+  expect breaks("can be ruled by", "ada", db => db.editions.put(2, edition_of(Guide {})))
 }
 
 test "nothing that a ruling has used leaves the guide" {
@@ -83,43 +120,102 @@ test "nothing that a ruling has used leaves the guide" {
   expect not is_allowed("ada", db => db.editions.put(2, edition))
 }
 
-test "a ruling is the next case, in its moderator's own name, with what the guide offers" {
-  next = ruling_of(3, "21??", 2)
+test "a ruling is the next case, in its moderator's own name, and comes with its report" {
+  next = consistent()
   expect is_allowed("ann", db => force(edit db, next))
-  expect not is_allowed("bo", db => force(edit db, next))
-  expect not is_allowed("ann", db => db.rulings.put(3, next))
-  expect not is_allowed("ann", db => force(edit db, ruling_of(4, "21??", 2)))
-  expect not is_allowed("ann", db => force(edit db, Ruling { ..next, response_id: 7 }, "Because."))
+  expect breaks("the next case", "bo", db => force(edit db, next))
+  expect breaks("the next case", "ann", db => db.rulings.put(3, next))
+  wrong = each(Ruling { ..next, number: 4 }, Ruling { ..next, ruled_at: Moment.epoch() - 1h })
+  expect breaks("the next case", "ann", db => force(edit db, wrong))
+  expect breaks("the next case", "ann", db => {
+    force(edit db, next)
+    db.rulings.put(3, Ruling { ..next, number: 1 })
+  })
+}
+
+test "a report is saved with its ruling, for the whole team" {
+  report = Report { title: "A report", details: "", reason: none }
+  expect breaks("with its ruling", "ann", db => db.reports.put(3, Private(whole_team, report)))
+  expect breaks("with its ruling", "ann", db => {
+    db.rulings.put(3, consistent())
+    db.reports.put(3, Private("ann", report))
+  })
+}
+
+test "a ruling is by the latest edition, with what that offers" {
+  next = consistent()
+  expect breaks("latest edition", "ann", db => force(edit db, Ruling {
+    ..next,
+    edition: each(0, 2),
+  }))
+
+  expect breaks("latest edition", "ada", db => {
+    db.editions.put(2, edition_of(suggested_guide))
+    force(edit db, Ruling { ..next, moderator_id: "ada", edition: each(1, 2) })
+  })
+}
+
+test "a ruling can't use a part that's retired, or that isn't in the guide" {
+  var guide = copy suggested_guide, before = sample_state(), ruling = consistent()
+  match each("factor", "response", "level") {
+    "factor" => guide.factors[0].is_retired = true
+    "response" => guide.ladder[2].is_retired = true
+    else => ruling.ratings[30] = 11
+  }
+
+  before.editions.put(1, edition_of(guide))
+  expect broken_rule("ann", db => force(edit db, ruling), before: before)
+    .contains("the guide offers")
 }
 
 test "a ruling that's harsher than precedent has a reason" {
-  harsher = ruling_of(3, each("21??", "2100", "1???"), 3)
-  expect not is_allowed("ann", db => force(edit db, harsher))
-  expect is_allowed("ann", db => force(edit db, harsher, "Because."))
-  expect is_allowed("ann", db => force(edit db, ruling_of(3, "22??", 3)))
+  ruling = harsher(each("21??", "2100", "1???"))
+  expect breaks("has a reason", "ann", db => force(edit db, ruling))
+  expect is_allowed("ann", db => force(edit db, ruling, "Because."))
+
+  // Only case 2 was as bad as this, and that was overturned.
+  worse = Ruling { ..ruling_of(3, "22??", 3), range: Range { floor: case_1 }, fit: :consistent }
+  expect is_allowed("ann", db => force(edit db, worse))
+}
+
+test "a ruling is saved with its true range and fit" {
+  overturned = Bound { rung: 0, case_number: 2 }
+  ruling = each(
+    Ruling { ..harsher(), fit: :consistent, status: :standing },
+    Ruling { ..harsher(), range: Range {}, fit: :unprecedented, status: :standing },
+    Ruling { ..milder(), fit: :consistent, status: :standing },
+    Ruling { ..milder(), range: Range { floor: case_1, ceiling: overturned }, fit: :harsher },
+    Ruling { ..milder(), range: Range { floor: Bound { ..case_1, case_number: 2 } } },
+    Ruling { ..consistent(), fit: :unprecedented },
+  )
+  expect breaks("true range", "ann", db => force(edit db, ruling, "Because."))
+}
+
+test "a new ruling waits for review just if it's outside its range, and isn't already decided" {
+  (ruling, status) = (each(consistent(), harsher(), milder()), each(Status.all))
+  expect is_allowed("ann", db => force(edit db, Ruling { ..ruling, status }, "Because."))
+    == (status == ruling.status)
 }
 
 test "only an overturned case is ruled on again" {
-  next = ruling_of(3, "21??", 2)
+  next = consistent()
   expect is_allowed("ann", db => force(edit db, Ruling { ..next, replaces: 2 }))
-  expect not is_allowed("ann", db => force(edit db, Ruling { ..next, replaces: each(1, 9) }))
+  expect breaks("ruled on again", "ann", db => force(edit db, Ruling {
+    ..next,
+    replaces: each(1, 9),
+  }))
 }
 
 test "a case is never rewritten or removed" {
   who = each("ann", "ada")
-  expect not is_allowed(who, db => force(edit db, ruling_of(1, "21??", 1)))
+  expect not is_allowed(who, db => db.rulings.put(1, ruling_of(1, "21??", 1)))
   expect not is_allowed(who, db => force(edit db, ruling_of(1, "21??", 2), "An afterthought."))
-  expect not is_allowed(who, db => db.rulings.remove(1))
+  expect breaks("never rewritten", who, db => db.rulings.remove(1))
   expect not is_allowed(who, db => db.reports.remove(1))
 }
 
 fn set_status(edit db: State, number: Int, status: Status) {
   _ = db.rulings.update(number, it => { it.status = status })
-}
-
-test "a new ruling isn't already upheld or overturned" {
-  ruling = ruling_of(3, "21??", 2, each(:upheld, :overturned))
-  expect not is_allowed("ann", db => force(edit db, ruling))
 }
 
 // Lists every way in which the rules let someone take case 1 from one status to another.

@@ -109,7 +109,7 @@ pub State is saved_state.Stored {
     proved require kept_distinct
 
     kept_editions = tx.keeps_rule(
-      "only an administrator adds an edition, and none is ever changed",
+      "only an administrator adds an edition, in their own name, and none is ever changed",
       rules.editions_are_added_by_administrators(before, after, tx),
     )
     proved require kept_editions
@@ -130,6 +130,18 @@ pub State is saved_state.Stored {
     )
     proved require kept_order
 
+    kept_reports = tx.keeps_rule(
+      "a report is saved with its ruling, for the whole team",
+      rules.report_comes_with_its_ruling(before, after),
+    )
+    proved require kept_reports
+
+    kept_latest = tx.keeps_rule(
+      "a ruling is by the latest edition",
+      rules.ruling_is_by_latest_edition(before, after),
+    )
+    proved require kept_latest
+
     kept_offered = tx.keeps_rule(
       "a ruling uses only what the guide offers",
       rules.ruling_is_offered(before, after),
@@ -147,6 +159,18 @@ pub State is saved_state.Stored {
       rules.harsher_ruling_has_reason(before, after),
     )
     proved require kept_reasons
+
+    kept_range = tx.keeps_rule(
+      "a ruling is saved with its true range, and with how it fits that",
+      rules.ruling_has_true_range(before, after),
+    )
+    proved require kept_range
+
+    kept_review = tx.keeps_rule(
+      "a new ruling waits for review just if it's outside its range",
+      rules.only_departure_begins_in_review(before, after),
+    )
+    proved require kept_review
 
     kept_cases =
       tx.keeps_rule("a case is never rewritten or removed", rules.cases_are_fixed(before, after))
