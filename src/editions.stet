@@ -35,6 +35,8 @@ export query to_edit(_: Staff, db: State) -> Editable {
 
 // Refuses if another administrator has published since this one began to edit.
 export mutation publish(_: Staff, edit db: State, edit tx: Tx, change: Edit<Guide>) -> Guide {
+  claim if succeeds { db.guide() == result }
+
   in_force = db.guide()
   guide = change.over(in_force)
   if guide.problem() is some(problem) { fail calls.invalid(problem) }

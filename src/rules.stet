@@ -117,6 +117,7 @@ pub fn ruling_replaces_only_overturned(before: State, after: State) -> Bool {
   all_new_rulings(before, after, (_, ruling) => {
     replaced = ruling.replaces else return true
     before.rulings.get(replaced)?.status == :overturned
+      and before.rulings.all().values().all(other => other.replaces != replaced)
   })
 }
 

@@ -206,6 +206,13 @@ test "only an overturned case is ruled on again" {
   }))
 }
 
+test "an overturned case is ruled on again only once" {
+  var before = sample_state()
+  force(edit before, Ruling { ..consistent(), replaces: 2, status: :overturned })
+  second = Ruling { ..consistent(), number: 4, replaces: 2 }
+  expect broken_rule("ann", db => force(edit db, second), before: before).contains("only once")
+}
+
 test "a case is never rewritten or removed" {
   who = each("ann", "ada")
   expect not is_allowed(who, db => db.rulings.put(1, ruling_of(1, "21??", 1)))

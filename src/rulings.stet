@@ -2,6 +2,7 @@
 import calls { Seen }
 import server/backend { Tx, User }
 import server/private_rows { Private }
+import ../share/guide { Guide }
 import ../share/writing { Details, Statement, Title }
 import ./access
 import ./precedent { Ruling, range_for }
@@ -28,6 +29,20 @@ export mutation record(
   replaces: Int?,
   decision: Decision,
 ) -> Int {
+  spec may_replace = if replaces is some(replaced) { can_be_ruled_on_again(old db, replaced) }
+  claim succeeds
+    == (edition.value == (old db).editions.size()
+      and may_replace
+      and is_acceptable(old db, decision))
+  claim if succeeds { is_saved_as(db, result, decision, replaces) }
+
+  // The harm: nobody's ruling contradicts one that stands without an administrator being asked.
+  claim if succeeds and db.rulings.get(result) is some(saved) {
+    every earlier in (old db).rulings.all().values() {
+      if contradicts((old db).guide(), saved, earlier) { saved.status is :in_review }
+    }
+  }
+
   Decision { title, details, level_ids, response_id, reason } = decision
   edition.check_unchanged(db.editions.size(), guide_changed)
   if replaces is some(replaced) { check_can_replace(db, user, replaced) }
@@ -73,4 +88,42 @@ fn check_can_replace(db: State, user: User, number: Int) {
   if db.replacement_of(number) is some(replacement) {
     fail calls.invalid("This report has already been ruled on again, as case {replacement}.")
   }
+}
+
+// ## For the claims
+
+spec fn can_be_ruled_on_again(db: State, number: Int) -> Bool {
+  db.rulings.get(number)?.status == :overturned and db.replacement_of(number) is none
+}
+
+// It takes one level for each factor that's rated, and a reason only if it's harsher than
+// precedent.
+spec fn is_acceptable(db: State, decision: Decision) -> Bool {
+  guide = db.guide()
+  ratings = guide.ratings_of(decision.level_ids)
+  ratings.size == decision.level_ids.size
+    and guide.offers(ratings, decision.response_id)
+    and (decision.reason is not none or every earlier in db.rulings.all().values() {
+      if earlier.status != :overturned and guide.is_no_worse(ratings, earlier.ratings) {
+        guide.rung(decision.response_id) <= guide.rung(earlier.response_id)
+      }
+    })
+}
+
+spec fn is_saved_as(db: State, number: Int, decision: Decision, replaces: Int?) -> Bool {
+  ruling = db.rulings.get(number) else return false
+  stored = db.reports.get(number) else return false
+  report = stored.read(private_rows.read_as(whole_team)) else return false
+  ruling.ratings == db.guide().ratings_of(decision.level_ids)
+    and ruling.response_id == decision.response_id
+    and ruling.replaces == replaces
+    and report
+      == Report { title: decision.title, details: decision.details, reason: decision.reason }
+}
+
+spec fn contradicts(guide: Guide, ruling: Ruling, earlier: Ruling) -> Bool {
+  gap = guide.rung(ruling.response_id) - guide.rung(earlier.response_id)
+  earlier.status != :overturned
+    and ((gap > 0 and guide.is_no_worse(ruling.ratings, earlier.ratings))
+      or (gap < 0 and guide.is_no_worse(earlier.ratings, ruling.ratings)))
 }

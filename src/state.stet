@@ -67,6 +67,8 @@ pub fn State.guide(self) -> Guide {
 
 // The number of the case in which an overturned one was ruled on again.
 pub fn State.replacement_of(self, number: Int) -> Int? {
+  claim (result is none) == @rulings.all().values().all(ruling => ruling.replaces != number)
+
   @rulings.find(it => it.replaces, number).map(found => found.0)
 }
 
@@ -149,7 +151,7 @@ pub State is saved_state.Stored {
     proved require kept_offered
 
     kept_replacing = tx.keeps_rule(
-      "only an overturned case is ruled on again",
+      "only an overturned case is ruled on again, and only once",
       rules.ruling_replaces_only_overturned(before, after),
     )
     proved require kept_replacing
