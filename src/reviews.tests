@@ -11,7 +11,7 @@ import ./sample { sample_book }
 
 with scenarios
 
-fn reading(reader: TestClient, number: Int) -> Seen<Reading> {
+pub fn reading(reader: TestClient, number: Int) -> Seen<Reading> {
   Seen.of(Reading { number, remark_count: reader.send(Server.cases.one(number)).remarks.size })
 }
 
@@ -23,7 +23,7 @@ fn status_of(reader: TestClient, number: Int) -> Status {
   reader.send(Server.cases.one(number)).summary.status
 }
 
-fn call_for(admin: TestClient, action: Action, number: Int) -> ExportCall<()> {
+pub fn call_for(admin: TestClient, action: Action, number: Int) -> ExportCall<()> {
   match action {
     :note => Server.reviews.add_note(number, "A note.")
     :ask_for_review => Server.reviews.ask(number, "Please look.")
