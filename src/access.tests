@@ -1,18 +1,22 @@
 import calls { Edit }
+import test_tabs
 import server/access_test { Customer }
 import server/request_search
-import server/scenarios { TestClient, anonymous }
+import server/scenarios { TestClient, anonymous, checkpoint, wait }
 import server/two_worlds
 import ./account { joined, signed_in }
 import ../share/writing { Statement, Title }
 import ./cases
 import ./editions { admin_with_guide, revise }
+import ./guidance
 import ../share/guide { Guide }
 import ../share/suggested { suggested_guide }
 import ./main { play }
 import ./people { invited }
-import ./reviews { overturned }
+import ./precedent { rated }
+import ./reviews { overturned, reading }
 import ./rulings
+import ./sample { sample_book }
 
 // The whole team shares one book, so this tests the roles. It finds each export by itself.
 test "each route refuses those who may not use it" with scenarios {
@@ -46,6 +50,58 @@ test "a visitor, or someone who has left, can't tell that there's been a ruling"
     })
 
     expect leaver.send(publishing()) fails e and e.kind is :signed_out
+    for outsider in [leaver, anonymous()] {
+      expect outsider.send(Server.guidance.for_report(rated("1111"), 10)) fails e
+        and e.kind is :signed_out
+    }
+  })
+}
+
+// The first of those has no cases, so it wouldn't see an address that's sent along with one.
+test "no screen is sent the address of a case's or an edition's author" with scenarios, test_tabs {
+  play(() => {
+    team = sample_book()
+    team.ann.send(Server.reviews.ask(3, "This seems mild."))
+    overturned(team.admin, 1)
+    tab = team.bo.open_tab("/")
+    for path in ["/cases", "/cases/1", "/cases/3", "/review", "/guide", "/people"] {
+      tab.visit(path)
+    }
+
+    received = tab.received_text()
+    expect received.contains("This seems mild.") and not received.contains("@example.com")
+    expect team.admin.open_tab("/people").received_text().contains("ann@example.com")
+  })
+}
+
+test "what people write about a case isn't logged or mailed, even if it's refused" with scenarios {
+  play(() => {
+    (admin, since) = (admin_with_guide(), checkpoint())
+    (ann, secret) = (joined("ann"), Statement.of("Jo Bloggs of Elm Street") else never)
+    title = Title.of(secret) else never
+    _ = ann.send(rulings.ruling("1111", "Warning", title, secret))
+    expect ann.send(rulings.ruling("1111", "Ban", title)) fails e and e.field == "reason"
+    ann.send(Server.reviews.ask(1, secret))
+    expect ann.send(Server.reviews.add_note(2, secret)) fails e and e.kind is :not_found
+    admin.send(Server.reviews.overturn(reading(admin, 1), secret))
+    wait(1m)
+    expect since.places_reached(secret).is_empty()
+    expect since.places_reached("/reset#") == [:mail("ann@example.com")]
+  })
+}
+
+test "a page that's open learns nothing more once its account is disabled"
+    with scenarios, test_tabs {
+  play(() => {
+    (admin, (leaver, leaver_id)) = (admin_with_guide(), invited("bo"))
+    tab = leaver.open_tab("/cases")
+    _ = admin.send(rulings.ruling("1111", "Warning", "While Bo was here"))
+    wait(5s)
+    admin.send(Server.people.set_disabled(leaver_id, true))
+    _ = admin.send(rulings.ruling("1111", "Warning", "After Bo had left"))
+    wait(1m)
+    received = tab.received_text()
+    expect received.contains("While Bo was here") and not received.contains("After Bo had left")
   })
 }
 
