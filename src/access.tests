@@ -90,18 +90,21 @@ test "what people write about a case isn't logged or mailed, even if it's refuse
   })
 }
 
-test "a page that's open learns nothing more once its account is disabled"
+test "a page that's open is hidden, and learns nothing more, once its account is disabled"
     with scenarios, test_tabs {
   play(() => {
     (admin, (leaver, leaver_id)) = (admin_with_guide(), invited("bo"))
     tab = leaver.open_tab("/cases")
     _ = admin.send(rulings.ruling("1111", "Warning", "While Bo was here"))
     wait(5s)
+    expect tab.screen().contains("While Bo was here")
     admin.send(Server.people.set_disabled(leaver_id, true))
     _ = admin.send(rulings.ruling("1111", "Warning", "After Bo had left"))
     wait(1m)
     received = tab.received_text()
     expect received.contains("While Bo was here") and not received.contains("After Bo had left")
+    expect tab.is_visible("Your session has ended.")
+      and not tab.screen().contains("While Bo was here")
   })
 }
 

@@ -21,7 +21,8 @@ fn id_of(staff: TestClient, name: Str) -> Text {
   copy (everyone.first_where(it => it.email == "{name}@example.com") else panic("not listed")).id
 }
 
-test "an administrator invites another, demotes them, and disables them" with scenarios, test_tabs {
+test "an administrator invites another, demotes, disables and enables them"
+    with scenarios, test_tabs {
   play(() => {
     (office, since) = (signed_in("admin").open_tab("/guide"), checkpoint())
     office.click("People")
@@ -39,6 +40,10 @@ test "an administrator invites another, demotes them, and disables them" with sc
     office.click("Change ann@example.com")
     office.click("Disable")
     expect ann.send(Server.people.list()) fails e and e.kind is :signed_out
+    expect anonymous().send(Server.account.sign_in("ann@example.com", "a-password")) fails _
+    office.click("Change ann@example.com")
+    office.click("Enable")
+    expect signed_in("ann").send(Server.account.me()).role is :moderator
   })
 }
 

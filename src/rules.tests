@@ -270,6 +270,18 @@ test "a status changes only with its remark, only an administrator decides, and 
     ]
 }
 
+// The rules about remarks would refuse these too.
+test "one rule by itself keeps decisions for administrators, and overturning final" {
+  (who, number, status) = each(
+    ("ann", 1, Status.upheld),
+    ("ann", 1, Status.overturned),
+    ("ada", 2, Status.standing),
+    ("ada", 2, Status.in_review),
+    ("ada", 2, Status.upheld),
+  )
+  expect breaks("overturning is final", who, db => set_status(edit db, number, status))
+}
+
 test "a remark on one case doesn't explain a change to another" {
   expect not is_allowed("ada", db => {
     set_status(edit db, 1, :overturned)

@@ -17,9 +17,10 @@ pub fn ruling(
   reason: Statement? = none,
   edition: Int = 1,
   replaces: Int? = none,
+  details: Details = "",
 ) -> ExportCall<Int> {
   response_id = suggested_guide.ladder.first_where(it => it.name == response)?.id else -1
-  decision = Decision { title, details: "", level_ids: rated(places).values(), response_id, reason }
+  decision = Decision { title, details, level_ids: rated(places).values(), response_id, reason }
   Server.rulings.record(Seen.of(edition), replaces, decision)
 }
 
@@ -43,13 +44,13 @@ test "no reason is needed to match a case, go below it, or go above one that's m
   })
 }
 
-test "a reason that has no words in it is refused" {
+test "a reason or a title that has no words in it is refused" {
   play(() => {
     admin = admin_with_guide()
     _ = admin.send(ruling("2110", "Warning"))
-    call = ruling("2110", "Ban", reason: "REASON")
-    blank = ExportCall { ..call, body: call.body.replace("REASON", each("", " ", "-", "\u{200b}")) }
-    expect admin.send(blank) fails e and e.kind is :invalid
+    call = ruling("2110", "Ban", "TITLE", reason: "REASON")
+    body = call.body.replace(each("REASON", "TITLE"), each("", " ", "-", "\u{200b}"))
+    expect admin.send(ExportCall { ..call, body }) fails e and e.kind is :invalid
     expect admin.send(call) == 2
   })
 }

@@ -1,6 +1,6 @@
 import test_tabs { BrowserTab, css }
 import server/scenarios { wait }
-import ../editions { admin_with_guide }
+import ../editions { admin_with_guide, revise }
 import ../main { play }
 import ../reviews { overturned }
 import ../rulings { ruling }
@@ -51,6 +51,14 @@ test "the book is searched by words and numbers, filtered, sorted and paged" {
       tab.visit("/cases?{query}")
       expect numbers_on(tab) == expected
     }
+  })
+}
+
+test "the book is sorted by the ladder as it is today" {
+  play(() => {
+    team = sample_book()
+    revise(team.admin, it => it.ladder.reverse())
+    expect numbers_on(team.ann.open_tab("/cases?sort=response")) == "4 5 3 6 2 1"
   })
 }
 

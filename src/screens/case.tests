@@ -1,6 +1,8 @@
 import test_tabs { BrowserTab, css }
+import time
 import server/scenarios { wait }
-import ../editions { revise }
+import ../cases
+import ../editions { admin_with_guide, revise }
 import ../main { play }
 import ../reviews { overturned }
 import ../rulings { ruling }
@@ -61,12 +63,17 @@ test "a moderator asks for a review, and the administrator upholds the ruling" {
     expect bo.texts(css(".status")) == ["In review"] and bo.value("Your note or reason") == ""
 
     wait(1s)
+    admin.type("Your note or reason", "It's in range.")
     admin.click("Uphold")
     wait(1s)
     expect bo.texts(css(".status")) == ["Upheld"]
     expect bo.texts(css(".remarks .heading > span"))
       == ["Bo asked for a review", "Admin upheld the ruling"]
-    expect bo.texts(css(".remarks .written")) == ["This seems mild."]
+    expect bo.texts(css(".remarks .written")) == ["This seems mild.", "It's in range."]
+
+    // The case was ruled on the day before.
+    dates = team.bo.send(Server.cases.one(3)).remarks.map(remark => "{time.date(remark.at)}")
+    expect dates == ["2027-03-02", "2027-03-02"]
   })
 }
 
@@ -119,6 +126,14 @@ test "an overturned report is ruled on again, starting from what it said" {
     expect tab.texts(css(".ratings dd")) == ["Hurtful", "Deliberate", "Once before", "A person"]
     tab.click("case 3")
     expect tab.is_visible("Ruled on again as case 7") and not tab.is_visible("Rule on it again")
+  })
+}
+
+test "ruling again keeps the report's details" {
+  play(() => {
+    admin = admin_with_guide()
+    overturned(admin, admin.send(ruling("1111", "Ban", details: "In the help channel.")))
+    expect admin.open_tab("/cases/1/again").value("Details") == "In the help channel."
   })
 }
 

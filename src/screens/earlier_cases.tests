@@ -46,13 +46,15 @@ test "cases that got the same response are counted by kind, and listed newest fi
   play(() => {
     team = sample_book()
     _ = team.bo.send(rulings.ruling("1111", "Post removed"))
-    _ = team.bo.send(rulings.ruling("1111", "Post removed", reason: "They apologized."))
+    _ = team.bo.send(
+      rulings.ruling("1111", "Post removed", reason: "They apologized.", details: "In chat.")
+    )
     tab = team.ann.open_tab("/")
     describe(tab)
     expect tab.texts(css(".fit-consistent .tally")) == ["2 equal cases, 1 milder case"]
     expect tab.texts(css(".group-same small"))
       == ["Case 8 · Bo · Mar 2, 2027", "Case 7 · Bo · Mar 2, 2027"]
     tab.click(css("summary", showing: "Case 8"))
-    expect tab.is_visible("Reason: They apologized.")
+    expect tab.texts(css("details[open] .written")) == ["In chat.", "Reason: They apologized."]
   })
 }

@@ -98,6 +98,19 @@ test "a harsher ruling is recorded only once it has a reason" {
   })
 }
 
+test "a milder ruling gets a warning, needs no reason, and goes for review" {
+  play(() => {
+    tab = sample_book().ann.open_tab("/")
+    describe(tab)
+    tab.click("Warning")
+    expect tab.texts(css("aside .alert"))
+      == ["A case that was no worse got more. You may go ahead, and it will go for review."]
+    expect tab.has_text(css("aside"), "Reason (optional)")
+    tab.click("Record the ruling")
+    expect tab.texts(css(".verdict, .status")) == ["In review", "Warning Milder"]
+  })
+}
+
 test "a colleague's ruling counts, even if it overtakes one that's already on its way" {
   play(() => {
     team = sample_book()
