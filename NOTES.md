@@ -22,6 +22,8 @@
 - An overturned ruling never guides a later case, and stays overturned.
 - A ruling, its report and its notes are never rewritten or deleted. Only its status changes.
 - A ruling uses only the factors, levels and responses that the guide offers when it is saved.
+- A ruling is saved with its true range, by the latest edition. One outside that range always goes for review.
+- A ruling's status never changes without a remark that says who changed it, and no remark tells of a change that didn't happen.
 
 ### The guide
 - A published guide has a factor to rate, two levels for each factor, and two responses to choose from.
@@ -41,4 +43,5 @@
 - An administrator's decision is stopped once if someone has written on the case since she read it. An upheld ruling can be asked about again, or overturned.
 - Overturning needs a written reason, and so does asking for a review. An administrator may review their own ruling.
 - An overturned report can be ruled on again once, and the two cases link to each other.
-- People can change their own name, but not to one that a colleague has.
+- People can change their own name, but not to one that a colleague has. An administrator who is added by ADMIN_EMAIL is called "Admin", or "Admin 2" and so on if that's taken.
+- Withdrawing an invitation ends its link, and frees its name and its address. One that has been accepted can't be withdrawn.

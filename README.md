@@ -14,25 +14,41 @@ Open http://127.0.0.1:8081, sign in, and publish a guide, starting from the one 
 To check a change, run `stet prove --thorough` and `stet test --thorough --scripts`.
 
 ## What's proved
-For every change that the server can make:
+For every change that the server can make, and checked again as each one is saved:
 - No ruling is saved without a reason if it's harsher than one for a case that was at least as bad on every factor in use. That's by the rulings that stand at the moment of saving, with unknown factors as mildest.
-- Only an administrator changes the guide, or upholds or overturns a ruling. Overturning is final.
-- Each ruling and note is saved under the account that sent it. Neither is ever removed or changed, apart from a ruling's status. Nor is an edition of the guide.
+- A new ruling is by the latest edition, uses only what that offers, and is saved with its true range and fit. It starts out waiting for review just if it's outside that range.
+- Only an administrator upholds or overturns a ruling, and overturning is final. An overturned report is ruled on again at most once.
+- A ruling's status changes only along with a remark, and each remark says what really happened. Overturning and asking for a review each have a written reason.
+- Only an administrator changes the guide. A new edition has a factor to rate, two levels for each factor and two responses to choose from, repeats no name in a list and no id, and keeps all that rulings have used.
+- Each ruling, remark and edition is saved under the account that sent it, with the time of saving. None is ever removed or changed, apart from a ruling's status.
+- Only an administrator adds a name to the team, removes one, or changes someone else's. Nobody is given a name that a colleague has.
+
+For the calls that the page makes:
+- A ruling is accepted just if it's for the edition in force, has a response and at most one level for each factor from what that offers, has a reason if it needs one, and replaces nothing but an overturned case that hasn't been replaced. It's saved as it was sent. If it contradicts a ruling that stands, it goes for review.
+- A note, a request for a review, an upholding and an overturning are each accepted just when the case's status and the sender's role allow it, and their words are saved. A decision also needs the administrator's screen to have had all of the case's remarks.
+- The call to join without an invitation is always refused.
 
 For the function that works out the range:
 - It starts at the harshest response to a case that was no worse, and ends at the mildest to one that was at least as bad. It cites such cases, and never one that's overturned.
 - It calls a response harsher only when a case that was at least as bad really got less.
 - A response in the range never gives a milder case more than a worse one. One that needs no reason while factors are unknown would need none whatever they turned out to be.
 
-The compiler also checks that reports and notes are opened only by the rules, and by one function that takes a signed-in user.
+The compiler also checks that reports and notes are opened only by the rules, and by one function that takes a signed-in user. It checks that no change skips the rules' proofs, and that only the files for accounts and routes look up an account, which has its email address.
+
+### Where the proofs stop
+- They take the word of Stet's libraries for the store, and for who sent a call and in what role.
+- They're about changes. Rows that an earlier release saved aren't checked again.
+- They say nothing of a call that panics, which saves nothing. So "accepted" means that it isn't refused, and that it doesn't crash is only tested.
+- They rest on two checks of text that are only tested: what counts as written, and which names look the same.
 
 ## What's only tested
-- Everything on the page, and the lists, counts and searches that the server sends it.
-- That an acceptable ruling is saved, with the ratings that the moderator picked, by the latest edition, and goes for review if it's outside its range.
-- What counts as a written reason, what makes a guide usable, and which of its parts are offered or in use. Every change is proved to pass these checks, but the checks themselves are only tested.
-- That visitors and disabled accounts learn nothing, and that only administrators see email addresses.
-- Several people acting at once, stale screens, lost replies, crashes and restarts.
-- Size. Each comparison reads every ruling. With 20,000 cases, the slowest query took 55 ms. test/large_book.mjs tries 2,000, or the number that it's given.
+- Everything on the page, including that a half-written ruling leaves the device at a sign-out.
+- The lists, counts and searches that the server sends. src/model.tests compares most of them with a plain model.
+- That a usable guide is accepted, unless it was edited from an older edition.
+- Inviting, withdrawing, roles, disabling and passwords, and that no other call lets a stranger in.
+- That visitors and disabled accounts learn nothing, that only administrators see email addresses, and that reports stay out of the log.
+- Several people acting at once, mostly in src/races.tests, and lost replies, crashes and restarts.
+- Size. Each comparison reads every ruling. With 20,000 cases, the slowest query took under 60 ms. test/large_book.mjs tries 2,000, or the number that it's given.
 
 ## Finding your way
 - share/guide.stet compares two cases, and src/precedent.stet works out the range.
