@@ -86,3 +86,16 @@ test "nobody takes a colleague's name, or is invited under it" with scenarios {
     expect bo.send(Server.account.rename(Edit.of("bo", "Bo"))) == "Bo"
   })
 }
+
+test "nobody takes a name that's drawn as a colleague's, or as nothing" with scenarios {
+  play(() => {
+    (admin, _, bo) = (signed_in("admin"), joined("Ann"), joined("Bo"))
+
+    // The first is "nnA", written from right to left.
+    name: UserName =
+      each("\u{202e}nnA\u{202c}", "Ann\u{2800}", "Ann\u{1}", "𝖠𝗇𝗇", "\u{200e}", "\u{3164}")
+    expect bo.send(Server.account.rename(Edit.of("Bo", name))) fails e and e.kind is :invalid
+    expect admin.send(Server.people.invite(name, "another@example.com", :moderator)) fails e
+      and e.kind is :invalid
+  })
+}
