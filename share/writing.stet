@@ -27,6 +27,16 @@ pub fn name_key(name: Str) -> Text {
 
 expect name_key(each("Ann Lee", " ANN  lee", "A\u{200b}nn Lee")) == name_key("ann lee")
 
+// Whether a reader sees something of this name, and in the order that its key has it.
+pub fn is_legible(name: Str) -> Bool {
+  for character in name.chars {
+    changes_direction = character is '\u{202a}'..='\u{202e}' | '\u{2066}'..='\u{2069}'
+    if changes_direction { return false }
+  }
+
+  not name_key(name).is_empty()
+}
+
 pub type Name = Text
   where is_written(it) and it.char_count() <= 60, "Enter a name of up to 60 characters."
 

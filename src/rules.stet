@@ -2,7 +2,7 @@
 import server/private_rows
 import server/saved_state { Tx }
 import ../share/guide { Guide }
-import ../share/writing { name_key }
+import ../share/writing { is_legible, name_key }
 import ./precedent { Ruling, Status, range_for }
 import ./roles { Role }
 import ./state { Remark, State, whole_team }
@@ -20,6 +20,13 @@ pub fn team_is_chosen_by_administrators(before: State, after: State, tx: Tx) -> 
 
 pub fn names_are_own(before: State, after: State, tx: Tx) -> Bool {
   is_administrator(tx) or after.names.all_changes(before.names, (id, _, _) => id == tx.user_id)
+}
+
+pub fn names_are_legible(before: State, after: State) -> Bool {
+  after.names.all_changes(before.names, (_, _, new_name) => {
+    name = new_name else return true
+    is_legible(name)
+  })
 }
 
 pub fn names_are_distinct(before: State, after: State) -> Bool {

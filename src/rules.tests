@@ -96,6 +96,10 @@ test "only an administrator can set someone else's name" {
   expect breaks("someone else's name", "bo", db => db.names.put("ann", "Ann"))
 }
 
+test "a name is seen as it's saved" {
+  expect breaks("is seen as", "ann", db => db.names.put("ann", each("\u{200e}", "\u{202e}oB")))
+}
+
 test "nobody is given a colleague's name" {
   expect not is_allowed("ada", db => db.names.put("cy", each("Annie", " ANNIE")))
   expect is_allowed("ann", db => db.names.put("ann", "ANNIE"))

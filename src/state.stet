@@ -106,6 +106,10 @@ pub State is saved_state.Stored {
     )
     proved require kept_names
 
+    kept_legible =
+      tx.keeps_rule("a name is seen as it's saved", rules.names_are_legible(before, after))
+    proved require kept_legible
+
     kept_distinct =
       tx.keeps_rule("nobody is given a colleague's name", rules.names_are_distinct(before, after))
     proved require kept_distinct
