@@ -43,5 +43,5 @@
 - An administrator's decision is stopped once if someone has written on the case since she read it. An upheld ruling can be asked about again, or overturned.
 - Overturning needs a written reason, and so does asking for a review. An administrator may review their own ruling.
 - An overturned report can be ruled on again once, and the two cases link to each other.
-- People can change their own name, but not to one that a colleague has. An administrator who is added by ADMIN_EMAIL is called "Admin", or "Admin 2" and so on if that's taken.
+- People can change their own name, but not to one that a colleague has, even in another case, spacing or typeface. A name can't be invisible, or have a character that forces the direction of text. An administrator who is added by ADMIN_EMAIL is called "Admin", or "Admin 2" and so on if that's taken.
 - Withdrawing an invitation ends its link, and frees its name and its address. One that has been accepted can't be withdrawn.

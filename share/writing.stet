@@ -14,15 +14,23 @@ pub fn is_written(text: Str) -> Bool {
 expect is_written("Third time") and is_written("再犯") and is_written("3")
 expect not is_written(each("", " \n\t", "...", "\u{a0}\u{200b}", "\u{200e}\u{ad}", "\u{3164}"))
 
-// Names that differ only in case, spacing or invisible characters have the same key.
+// Names that differ only in case, spacing, typeface or invisible characters have the same key.
 pub fn name_key(name: Str) -> Text {
   var visible = ""
-  for character in name.chars {
-    if character.is_space() or unicode.is_default_ignorable(character) { continue }
-    visible.push_char(character)
+  for character in unicode.nfkd(name).chars {
+    if not is_invisible(character) { visible.push_char(character) }
   }
 
   unicode.name_key(visible)
+}
+
+const blank_braille: Char = '\u{2800}'
+
+fn is_invisible(character: Char) -> Bool {
+  character.is_space()
+    or character == blank_braille
+    or unicode.is_default_ignorable(character)
+    or unicode.category(character) is :control
 }
 
 expect name_key(each("Ann Lee", " ANN  lee", "A\u{200b}nn Lee")) == name_key("ann lee")

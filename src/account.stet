@@ -2,7 +2,7 @@
 import calls { Edit }
 import server/backend { Password, Session, User }
 import ../share/joining { anyone_may_join }
-import ../share/writing { name_key }
+import ../share/writing { is_legible, name_key }
 import ./account_mail
 import ./roles { Role }
 import ./state { database, State }
@@ -27,11 +27,19 @@ fn is_taken(db: State, user_id: Str, name: Str) -> Bool {
   db.names.all().to_list().any(((id, other)) => id != user_id and name_key(other) == wanted)
 }
 
-// Rulings and notes are shown by name alone, so nobody may take a colleague's.
-pub fn set_name(edit db: State, user_id: Str, name: UserName) {
-  if is_taken(db, user_id, name) {
-    fail calls.invalid("Someone on the team already has that name.")
+// Rulings and notes are shown by name alone, so a name has to say who wrote them.
+fn problem_with_name(db: State, user_id: Str, name: Str) -> Str? {
+  if not is_legible(name) {
+    return "That name has hidden characters in it. Type it afresh."
   }
+
+  if is_taken(db, user_id, name) { return "Someone on the team already has that name." }
+
+  none
+}
+
+pub fn set_name(edit db: State, user_id: Str, name: UserName) {
+  if problem_with_name(db, user_id, name) is some(problem) { fail calls.invalid(problem) }
 
   db.names.put(user_id, name)
 }
@@ -39,7 +47,7 @@ pub fn set_name(edit db: State, user_id: Str, name: UserName) {
 // Calls an administrator who has come from the settings "Admin", or "Admin 2" if that's taken.
 pub fn name_admin(edit db: State, user_id: Str) {
   var name: UserName = "Admin", number = 1
-  while is_taken(db, user_id, name) {
+  while problem_with_name(db, user_id, name) is not none {
     number += 1
     name = UserName.of("Admin {number}") else panic("it's short")
   }
