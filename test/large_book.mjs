@@ -1,13 +1,14 @@
 #!/usr/bin/env node
 // Has eight moderators' tabs fill the built server with a large book at once, with no reasons given.
-// It then checks every saved ruling against those before it, and times what each screen asks for.
-// The number of cases is the first argument.
+// It then checks every saved ruling against those before it, buries the first case in the largest
+// notes, and times what each screen asks for. The arguments are the numbers of cases and of notes.
 import assert from "node:assert/strict";
 import { spawn } from "node:child_process";
 import { randomUUID } from "node:crypto";
 import { setTimeout as sleep } from "node:timers/promises";
 
 const caseCount = Number(process.argv[2] ?? 2000);
+const noteCount = Number(process.argv[3] ?? 2000);
 const [factorCount, levelCount, responseCount] = [6, 4, 8];
 const account = { email: "admin@example.com", password: "a-long-password" };
 const server = spawn(process.env.PROGRAM, [], {
@@ -86,11 +87,22 @@ function checkFairness(saved) {
   });
 }
 
+// The request for a review puts the case in the queue, which has to find it again under the notes.
+async function buryFirstCase() {
+  await succeed("reviews/ask", { number: 1, text: "Please look." });
+  const text = "a" + "😀".repeat(1999);
+  let sent = 0;
+  await Promise.all(times(8, async () => {
+    while (sent++ < noteCount) await succeed("reviews/add_note", { number: 1, text });
+  }));
+}
+
 async function timeScreens() {
   for (const [name, body] of [
     ["guidance/for_report", { ratings: [[10, levelId(0, 1)]], limit: 4 }],
     ["book/search", { query: { search: "happened nowhere" } }],
     ["book/overview", {}],
+    ["cases/one", { number: 1 }],
     ["related/to_case", { number: 1 }],
     ["review_queue/oldest", {}],
     ["editions/to_edit", {}],
@@ -112,6 +124,7 @@ try {
     while (saved.length < caseCount) await tryRuling(saved);
   }));
   checkFairness(saved);
+  await buryFirstCase();
   await timeScreens();
 } finally {
   server.kill();
