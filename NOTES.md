@@ -41,6 +41,7 @@
 - If the guide changes while a moderator is writing, her ruling is stopped once, so that she can check it against the new edition.
 - A ruling outside its range waits for review, and so does one that a moderator asks about. It goes on guiding until it is overturned.
 - An administrator's decision is stopped once if someone has written on the case since she read it. An upheld ruling can be asked about again, or overturned.
+- A case shows its latest 50 notes and decisions, and earlier ones 50 more at a time.
 - Overturning needs a written reason, and so does asking for a review. An administrator may review their own ruling.
 - An overturned report can be ruled on again once, and the two cases link to each other.
 - People can change their own name, but not to one that a colleague has, even in another case, spacing or typeface. A name can't be invisible, or have a character that forces the direction of text. An administrator who is added by ADMIN_EMAIL is called "Admin", or "Admin 2" and so on if that's taken.

@@ -25,7 +25,7 @@ For every change that the server can make, and checked again as each one is save
 
 For the calls that the page makes:
 - A ruling is accepted just if it's for the edition in force, has a response and at most one level for each factor from what that offers, has a reason if it needs one, and replaces nothing but an overturned case that hasn't been replaced. It's saved as it was sent. If it contradicts a ruling that stands, it goes for review.
-- A note, a request for a review, an upholding and an overturning are each accepted just when the case's status and the sender's role allow it, and their words are saved. A decision also needs the administrator's screen to have had all of the case's remarks.
+- A note, a request for a review, an upholding and an overturning are each accepted just when the case's status and the sender's role allow it, and their words are saved. A decision also needs the administrator's screen to have had the case's latest count of remarks.
 - The call to join without an invitation is always refused.
 
 For the function that works out the range:
@@ -48,7 +48,7 @@ The compiler also checks that reports and notes are opened only by the rules, an
 - Inviting, withdrawing, roles, disabling and passwords, and that no other call lets a stranger in.
 - That visitors and disabled accounts learn nothing, that only administrators see email addresses, and that reports stay out of the log.
 - Several people acting at once, mostly in src/races.tests, and lost replies, crashes and restarts.
-- Size. Each comparison reads every ruling. With 20,000 cases, the slowest query took under 60 ms. test/large_book.mjs tries 2,000, or the number that it's given.
+- Size. Each comparison reads every ruling. With 20,000 cases, the slowest query took under 60 ms. test/large_book.mjs tries 2,000, or the number that it's given. slow/long_case.sh, which the checks above don't run, puts 40,000 notes on one case.
 
 ## Finding your way
 - share/guide.stet compares two cases, and src/precedent.stet works out the range.

@@ -27,9 +27,20 @@ pub fn report(db: State, user: User, number: Int) -> Report {
   open(user, stored)
 }
 
-// Oldest first.
-pub fn remarks(db: State, user: User, number: Int) -> List<Remark> {
-  db.remarks.all().under(number).map(row => open(user, row.value()))
+// Oldest first. A case can have more remarks than a request has memory for, so nothing reads them all
+// at once.
+pub fn latest_remarks(db: State, user: User, number: Int, limit: Size) -> List<Remark> {
+  newest_first = db.remarks.all().under(number).reversed().limit(limit)
+  newest_first.map(row => open(user, row.value())).reversed()
+}
+
+pub fn latest_request(db: State, user: User, number: Int) -> Remark? {
+  for row in db.remarks.all().under(number).reversed() {
+    remark = open(user, row.value())
+    if remark.action is :ask_for_review { return remark }
+  }
+
+  none
 }
 
 // This is the only way for a query to look inside a private row.

@@ -56,11 +56,12 @@ pub data Case {
   is_edition_current: Bool,
   replaces: Int?,
   replaced_by: Int?,
-  remarks: List<Remark>,
+  remarks: List<Remark>,  // the latest, oldest first
+  remark_count: Int,
   actions: List<Action>,  // that this user may take
 }
 
-export query one(user: User, db: State, number: Int) -> Case {
+export query one(user: User, db: State, number: Int, remark_limit: Size = 50) -> Case {
   ruling = access.ruling(db, user, number)
   report = access.report(db, user, number)
   Case {
@@ -75,12 +76,13 @@ export query one(user: User, db: State, number: Int) -> Case {
     is_edition_current: ruling.edition == db.editions.size(),
     replaces: ruling.replaces,
     replaced_by: db.replacement_of(number),
-    remarks: access.remarks(db, user, number).map(saved => Remark {
+    remarks: access.latest_remarks(db, user, number, remark_limit).map(saved => Remark {
       action: saved.action,
       text: saved.text.map(text => Text(text)),
       author: account.name_of(db, saved.author_id),
       at: saved.at,
     }),
+    remark_count: db.remarks.count_under(number),
     actions: access.actions(user, ruling),
   }
 }

@@ -22,8 +22,7 @@ export query oldest(user: User, db: State) -> List<Waiting> {
 
 fn waiting(db: State, user: User, ruling: Ruling) -> Waiting {
   summary = cases.summary(db, user, ruling)
-  remarks = access.remarks(db, user, ruling.number)
-  if remarks.last_where(it => it.action is :ask_for_review) is some(request) {
+  if access.latest_request(db, user, ruling.number) is some(request) {
     asker = account.name_of(db, request.author_id)
     return Waiting { summary, cause: :asked_by(asker), words: request.text.map(it => Text(it)) }
   }

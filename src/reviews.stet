@@ -9,7 +9,7 @@ import ./roles { Role }
 import ./state { Action, Remark, State, whole_team }
 
 // A case as an administrator saw it. Everything that can happen to a case adds a remark, so if the
-// count is the same, they've read it all.
+// count is the same, nothing has happened since.
 pub data Reading { number: Int, remark_count: Int }
 
 export mutation add_note(user: User, edit db: State, edit tx: Tx, number: Int, text: Statement) {

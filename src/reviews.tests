@@ -12,7 +12,7 @@ import ./sample { sample_book }
 with scenarios
 
 pub fn reading(reader: TestClient, number: Int) -> Seen<Reading> {
-  Seen.of(Reading { number, remark_count: reader.send(Server.cases.one(number)).remarks.size })
+  Seen.of(Reading { number, remark_count: reader.send(Server.cases.one(number)).remark_count })
 }
 
 pub fn overturned(admin: TestClient, number: Int) {

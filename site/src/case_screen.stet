@@ -8,8 +8,8 @@ import ./layout { Shell }
 import ./marks { FitBadge, Rating, StatusMark }
 import ./range_views { Ladder, RangeSummary }
 
-view CaseScreen(number: Int) at "/cases/{number}" in Shell {
-  live case = await Server.cases.one(number)
+view CaseScreen(number: Int, edit remarks: Size = 50) at "/cases/{number}" in Shell {
+  live case = await Server.cases.one(number, @remarks)
   live related_cases = await Server.related.to_case(number)
   live summary = @case.summary
 
@@ -30,7 +30,7 @@ view CaseScreen(number: Int) at "/cases/{number}" in Shell {
   <div class="desk">
     <Report case={@case}/>
     <Ruling case={@case}/>
-    <div class="stack"><Discussion case={@case}/><RelatedCases cases={@related_cases}/></div>
+    <div class="stack"><Discussion case={@case} on.more={@remarks += 50}/><RelatedCases cases={@related_cases}/></div>
   </div>
 }
 

@@ -16,12 +16,19 @@ table wording(action: Action) -> Wording {
   :overturn       => Wording { button: "Overturn", done: "overturned the ruling" }
 }
 
-pub view Discussion(case: Case) {
+pub view Discussion(case: Case, on.more) {
+  live hidden_count = case.remark_count - case.remarks.size
+
   <section class="card stack" aria-label="Notes and review">
     <h2>"Notes and review"</h2>
+    if @hidden_count > 0 {
+      <button type="button" on.click={on.more()}>
+        "Show earlier notes ({@hidden_count.with_commas()})"
+      </button>
+    }
     if not case.remarks.is_empty() {
       <ol class="remarks">
-        for i, remark in case.remarks key i {
+        for i, remark in case.remarks key @hidden_count + i {
           <li>
             <Avatar name={remark.author}/>
             <div>
@@ -46,7 +53,7 @@ pub view Discussion(case: Case) {
 
 view RemarkForm(case: Case) {
   live number = case.summary.number
-  live reading = calls.deciding_on(Reading { number: @number, remark_count: case.remarks.size })
+  live reading = calls.deciding_on(Reading { number: @number, remark_count: case.remark_count })
 
   // Returns false if the administrator thinks better of it.
   fn send(choice: Action, text: Statement?) -> Bool {

@@ -1,6 +1,7 @@
 import test_tabs { BrowserTab, css }
 import time
 import server/scenarios { wait }
+import ../../share/writing { Statement }
 import ../cases
 import ../editions { admin_with_guide, revise }
 import ../main { play }
@@ -169,5 +170,32 @@ test "of many related cases, the newest five are listed" {
     expect listed(tab, "Rulings that disagree") == [13, 12, 11, 10, 9].map(it => "Case {it} · Bo")
     expect tab.is_visible("Rulings that disagree with this one (7)")
       and tab.is_visible("And 2 older.")
+  })
+}
+
+test "a case with many notes shows the latest, and can still be overturned" {
+  play(() => {
+    admin = admin_with_guide()
+    admin.send(Server.reviews.ask(admin.send(ruling("1111", "Ban")), "Too harsh."))
+    notes = List.filled_by(60, at => "Note {at}")
+    for note in notes {
+      admin.send(Server.reviews.add_note(1, Statement.of(note) else never))
+    }
+
+    tab = admin.open_tab("/review")
+    expect tab.texts(css(".queue blockquote")) == ["Too harsh."]
+
+    tab.click("A report")
+    expect tab.texts(css(".remarks .written")) == notes[10..]
+    tab.type("Your note or reason", "Enough.")
+    if each(true, false) {
+      tab.click("Show earlier notes (11)")
+      expect tab.texts(css(".remarks .written")) == ["Too harsh."] + notes
+      expect not tab.screen().contains("Show earlier notes")
+    }
+
+    tab.click("Overturn")
+    tab.click("Overturn it")
+    expect tab.texts(css(".status")) == ["Overturned"]
   })
 }
