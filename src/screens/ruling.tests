@@ -145,6 +145,26 @@ test "a change to the guide stops a ruling once, and drops a rating that it took
   })
 }
 
+test "a change to the guide stops a ruling that was put aside, too" {
+  play(() => {
+    admin = admin_with_guide()
+    tab = admin.open_tab("/")
+    describe(tab)
+    tab.click("Warning")
+    tab.click("Case book")
+    revise(admin, it => { _ = it.factors[0].levels.remove(1) })
+    come_back(tab)
+    tab.click("Record the ruling")
+    expect admin.send(Server.cases.counts()).total == 0
+  })
+}
+
+// Returns to the half-written ruling, which may be waiting to be picked up.
+fn come_back(tab: BrowserTab) {
+  tab.click("New ruling")
+  if tab.is_visible("Continue here") { tab.click("Continue here") }
+}
+
 test "a ruling is recorded once, whatever the network does" {
   play(() => {
     admin = admin_with_guide()
