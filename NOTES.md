@@ -38,7 +38,7 @@
 - A case is shown in the words of its own edition, but the range and the ladder use today's.
 - Two factors, two responses, or two levels of one factor can't have the same name.
 - A half-written ruling stays on the moderator's device until she records it, clears it or signs out.
-- If the guide changes while a moderator is writing, her ruling is stopped once, so that she can check it against the new edition.
+- If the guide changes after a moderator has begun a ruling, even one that she has put aside, it is stopped once, so that she can check it against the new edition.
 - A ruling outside its range waits for review, and so does one that a moderator asks about. It goes on guiding until it is overturned.
 - An administrator's decision is stopped once if someone has written on the case since she read it. An upheld ruling can be asked about again, or overturned.
 - A case shows its latest 50 notes and decisions, and earlier ones 50 more at a time.

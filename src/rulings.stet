@@ -1,5 +1,5 @@
 // Recording a ruling.
-import calls { Seen }
+import calls
 import server/backend { Tx, User }
 import server/private_rows { Private }
 import ../share/guide { Guide }
@@ -8,8 +8,10 @@ import ./access
 import ./precedent { Ruling, range_for }
 import ./state { Report, State, whole_team }
 
-// `level_ids` has a level for each factor that's known.
+// `edition` is the one that the moderator wrote this by. It's part of her draft, so it lasts as
+// long as that does. `level_ids` has a level for each factor that's known.
 pub data Decision {
+  edition: Int = 0,
   title: Title,
   details: Details,
   level_ids: List<Int>,
@@ -17,7 +19,7 @@ pub data Decision {
   reason: Statement?,
 }
 
-const guide_changed = "The guide has changed since you opened this. Check your ratings and your response, and record it again."
+const guide_changed = "The guide has changed since you began this. Check your ratings and your response, and record it again."
 
 // Returns the case's number. The range is worked out here, in the change that saves the ruling, so
 // it includes whatever colleagues have saved since the moderator's screen was drawn.
@@ -25,13 +27,12 @@ export mutation record(
   user: User,
   edit db: State,
   edit tx: Tx,
-  edition: Seen<Int>,
   replaces: Int?,
   decision: Decision,
 ) -> Int {
   spec may_replace = if replaces is some(replaced) { can_be_ruled_on_again(old db, replaced) }
   claim succeeds
-    == (edition.value == (old db).editions.size()
+    == (decision.edition == (old db).editions.size()
       and may_replace
       and is_acceptable(old db, decision))
   claim if succeeds { is_saved_as(db, result, decision, replaces) }
@@ -43,8 +44,8 @@ export mutation record(
     }
   }
 
-  Decision { title, details, level_ids, response_id, reason } = decision
-  edition.check_unchanged(db.editions.size(), guide_changed)
+  Decision { edition, title, details, level_ids, response_id, reason } = decision
+  if edition != db.editions.size() { fail calls.invalid(guide_changed).with_code("guide_changed") }
   if replaces is some(replaced) { check_can_replace(db, user, replaced) }
 
   guide = db.guide()
@@ -71,7 +72,7 @@ export mutation record(
     status: if fit.is_departure() { :in_review } else { :standing },
     moderator_id: tx.user_id,
     ruled_at: tx.now,
-    edition: db.editions.size(),
+    edition,
     range,
     fit,
     replaces,

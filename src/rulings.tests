@@ -20,8 +20,9 @@ pub fn ruling(
   details: Details = "",
 ) -> ExportCall<Int> {
   response_id = suggested_guide.ladder.first_where(it => it.name == response)?.id else -1
-  decision = Decision { title, details, level_ids: rated(places).values(), response_id, reason }
-  Server.rulings.record(Seen.of(edition), replaces, decision)
+  level_ids = rated(places).values()
+  decision = Decision { edition, title, details, level_ids, response_id, reason }
+  Server.rulings.record(replaces, decision)
 }
 
 test "a ruling harsher than one for a case at least as bad needs a reason" {
@@ -73,6 +74,7 @@ test "a ruling can't use what the guide doesn't offer" {
     // These are two levels of one factor, and a level that doesn't exist.
     level_ids: List<Int> = each([11, 14], [11, 99])
     decision = Decision {
+      edition: 2,
       title: "A report",
       details: "",
       level_ids,
@@ -80,8 +82,7 @@ test "a ruling can't use what the guide doesn't offer" {
       reason: none,
     }
 
-    expect admin.send(Server.rulings.record(Seen.of(2), none, decision)) fails e
-      and e.kind is :invalid
+    expect admin.send(Server.rulings.record(none, decision)) fails e and e.kind is :invalid
     expect admin.send(ruling("111?", "Warning", edition: 2)) == 1
   })
 }

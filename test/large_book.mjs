@@ -66,12 +66,13 @@ async function tryRuling(saved) {
   const severity = levels.map((level) => Math.max(level, 0));
   const rung = Math.floor(severity.reduce((a, b) => a + b) / 3) + below(2);
   const decision = {
+    edition: 1,
     title: "A report",
     details: "Some words about what happened. ".repeat(30),
     level_ids: levels.flatMap((level, factor) => (level < 0 ? [] : [levelId(factor, level)])),
     response_id: 1000 + rung,
   };
-  const { status, text } = await call("rulings/record", { edition: 1, decision });
+  const { status, text } = await call("rulings/record", { decision });
   if (status !== 200) return assert.match(text, /was at least as bad/);
   saved.push({ number: JSON.parse(text), severity, rung });
 }

@@ -18,6 +18,7 @@ import ./response_picker { ResponsePicker }
 // To rule on a report again, pass the case that was `overturned`.
 pub view RulingForm(current: CurrentGuide, case_count: Int, overturned: Case? = none) {
   var draft = Draft<Decision>.blank().preset((edit new) => {
+    new.edition.set(current.edition)
     case = overturned else return
     new.title.set(Title.of(case.summary.title) else panic("it was saved as a title"))
     new.details.set(Details.of(case.details) else panic("they were saved as details"))
@@ -29,9 +30,11 @@ pub view RulingForm(current: CurrentGuide, case_count: Int, overturned: Case? = 
 
   // A new edition may take away a level that's in the draft, so this is what's shown and sent.
   live ratings = current.guide.ratings_of(@draft.level_ids.value() else [])
-  live edition = calls.deciding_on(current.edition)
   live latest = Server.guidance.for_report(@ratings, @limit)
   live advice = calls.keep_previous(@latest)
+
+  // A handler keeps the `current` that it began with, so after a wait it has to read this.
+  live refreshed = Server.editions.current()
 
   fn rate(factor_id: Int, level_id: Int?) {
     others = @ratings.values().filter(id => id != @ratings.get(factor_id))
@@ -43,7 +46,12 @@ pub view RulingForm(current: CurrentGuide, case_count: Int, overturned: Case? = 
     key={1}
     on.submit={
       @draft.level_ids.set(@ratings.values())
-      number = await Server.rulings.record(@edition.seen, overturned?.summary.number, form)
+      number = await Server.rulings.record(overturned?.summary.number, form) catch error {
+        // Now that she has been told, her next try is by the edition on her screen.
+        if error.code == "guide_changed" { @draft.edition.set(@refreshed?.edition else current.edition) }
+        fail error
+      }
+
       toasts.show("Recorded as case {number}.", kind: :success)
       router.push("/cases/{number}")
     }

@@ -67,3 +67,16 @@ test "a new edition that arrives while a ruling is on its way stops it once" {
     expect tab.address() == "/cases/1"
   })
 }
+
+test "a ruling that's begun after the change isn't stopped, even on a screen that was open" {
+  play(() => {
+    admin = admin_with_guide()
+    tab = admin.open_tab("/")
+    revise(admin, it => it.ladder.truncate(3))
+    wait(1s)
+    describe(tab)
+    tab.click("Warning")
+    tab.click("Record the ruling")
+    expect tab.address() == "/cases/1"
+  })
+}
