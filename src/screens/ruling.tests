@@ -264,7 +264,8 @@ test "a slip doesn't record or clear a ruling" {
     tab = admin_with_guide().open_tab("/")
     describe(tab)
     tab.click("Ban")
-    tab.press_in("What was reported?", "enter")
+    for field in ["What was reported?", "Ban"] { tab.press_in(field, "enter") }
+    expect tab.address() == "/"
     tab.click("Start over")
     tab.click("Cancel")
     expect tab.address() == "/" and tab.is_checked("Ban")
