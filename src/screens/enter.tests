@@ -1,0 +1,50 @@
+// A ruling and an edition are for good, so only their buttons save them.
+import test_tabs { BrowserTab, css }
+import server/scenarios { wait }
+import ../cases
+import ../editions { admin_with_guide }
+import ../main { play }
+import ./ruling { describe }
+
+with scenarios, test_tabs
+
+// Tabs through the whole screen, so that a field that's added later is tried too.
+fn press_enter_in_every_field(tab: BrowserTab) {
+  (path, field) = (tab.address(), css("input:focus"))
+  var tried = 0
+  for _ in 0..tab.count(css("a, button, input, textarea, summary, [tabindex]")) {
+    tab.press("tab")
+    if tab.count(field) == 0 { continue }
+    tab.press("enter")
+    tried += 1
+    expect tab.address() == path
+  }
+
+  expect tried >= tab.count(css("input:not([type=radio]), input:checked"))
+  wait(1s)
+}
+
+test "Enter records a ruling on its button, and in no field" {
+  play(() => {
+    admin = admin_with_guide()
+    tab = admin.open_tab("/")
+    describe(tab)
+    tab.click("Ban")
+    press_enter_in_every_field(tab)
+    expect admin.send(Server.cases.counts()).total == 0
+    tab.press_in("Record the ruling", "enter")
+    expect admin.send(Server.cases.counts()).total == 1
+  })
+}
+
+test "Enter publishes the guide on its button, and in no field" {
+  play(() => {
+    admin = admin_with_guide()
+    tab = admin.open_tab("/guide/edit")
+    tab.type("Name of response 1", "Quiet")
+    press_enter_in_every_field(tab)
+    expect admin.send(Server.editions.current()).edition == 1
+    tab.press_in("Publish", "enter")
+    expect admin.send(Server.editions.current()).edition == 2
+  })
+}
