@@ -37,6 +37,7 @@
 - A factor or a response can be retired, and brought back. A retired factor isn't rated or compared. A retired response can't be chosen, but the cases that got it still guide.
 - A case is shown in the words of its own edition, but the range and the ladder use today's.
 - Two factors, two responses, or two levels of one factor can't have the same name.
+- Enter in a field doesn't record a ruling or publish the guide. Only their buttons do.
 - A half-written ruling stays on the moderator's device until she records it, clears it or signs out.
 - If the guide changes after a moderator has begun a ruling, even one that she has put aside, it is stopped once, so that she can check it against the new edition.
 - A ruling outside its range waits for review, and so does one that a moderator asks about. It goes on guiding until it is overturned.

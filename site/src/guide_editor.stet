@@ -7,7 +7,7 @@ import ../../share/guide { Guide }
 import ../../share/suggested { suggested_guide }
 import ../../src/editions
 import ./guide_fields { FactorsEditor, LadderEditor }
-import ./layout { Shell }
+import ./layout { NoSubmitOnEnter, Shell }
 
 view GuideEditor() at "/guide/edit" in Shell {
   live editable = await Server.editions.to_edit()
@@ -41,6 +41,7 @@ view GuideEditor() at "/guide/edit" in Shell {
       router.push("/guide")
     }
   >
+    <NoSubmitOnEnter/>
     <drafts.Autosave name="guide"/>
     <div class="columns">
       <FactorsEditor used_ids={@editable.used_ids} factors={edit @draft.factors}/>

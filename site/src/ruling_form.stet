@@ -12,7 +12,7 @@ import ../../src/guidance
 import ../../src/rulings { Decision }
 import ./earlier_cases { EarlierCases }
 import ./factor_picker { Doubts, FactorPicker }
-import ./layout { Field }
+import ./layout { Field, NoSubmitOnEnter }
 import ./response_picker { ResponsePicker }
 
 // To rule on a report again, pass the case that was `overturned`.
@@ -56,6 +56,7 @@ pub view RulingForm(current: CurrentGuide, case_count: Int, overturned: Case? = 
       router.push("/cases/{number}")
     }
   >
+    <NoSubmitOnEnter/>
     <drafts.Autosave name="ruling"/>
     <div class="desk">
       <div class="stack">
@@ -118,7 +119,6 @@ view ReportFields(edit title: Draft<Title>, edit details: Draft<Details>) {
       value={edit @title}
       placeholder="One line, to find it by later"
       autocomplete="off"
-      on.keydown.enter={event.prevent_default()}  // A ruling is for good, so Enter doesn't send it.
     />
     <div>
       <label>

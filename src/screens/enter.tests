@@ -10,6 +10,10 @@ with scenarios, test_tabs
 
 // Tabs through the whole screen, so that a field that's added later is tried too.
 fn press_enter_in_every_field(tab: BrowserTab) {
+  // Measuring moves the test to Chromium, whose rules for Enter differ from the simulated
+  // browser's.
+  expect tab.bounding_box(css("form")).height > 0.0
+
   (path, field) = (tab.address(), css("input:focus"))
   var tried = 0
   for _ in 0..tab.count(css("a, button, input, textarea, summary, [tabindex]")) {
@@ -25,6 +29,7 @@ fn press_enter_in_every_field(tab: BrowserTab) {
 }
 
 test "Enter records a ruling on its button, and in no field" {
+  set_time_limit(2m)
   play(() => {
     admin = admin_with_guide()
     tab = admin.open_tab("/")
@@ -38,6 +43,7 @@ test "Enter records a ruling on its button, and in no field" {
 }
 
 test "Enter publishes the guide on its button, and in no field" {
+  set_time_limit(2m)
   play(() => {
     admin = admin_with_guide()
     tab = admin.open_tab("/guide/edit")
