@@ -99,3 +99,19 @@ test "what a ruling has used is locked" {
     }
   })
 }
+
+test "an edit can still be published if a ruling uses what it had removed" {
+  play(() => {
+    admin = admin_with_guide()
+    tab = admin.open_tab("/guide/edit")
+    tab.type("Name of response 1", "Quiet word")
+    tab.click("Remove Ban")
+    _ = admin.send(ruling("1111", "Ban"))
+    wait(1s)
+    tab.click("Publish")
+    expect tab.is_visible("A ruling has used “Ban”, so it has to stay in the guide.")
+    expect tab.is_visible(role(:img, "Ban is in use"))
+    tab.click("Publish")
+    expect in_force(admin).ladder[0].name == "Quiet word"
+  })
+}
