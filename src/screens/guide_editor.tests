@@ -115,3 +115,32 @@ test "an edit can still be published if a ruling uses what it had removed" {
     expect in_force(admin).ladder[0].name == "Quiet word"
   })
 }
+
+test "whatever a ruling uses during an edit comes back in its place, and nothing else does" {
+  set_time_limit(2m)
+  play(() => {
+    admin = admin_with_guide()
+    tab = admin.open_tab("/guide/edit")
+    tab.type("Name of response 2", "Taken down")
+    for name in ["Warning", "One-day mute", "Ban", "Nuisance", "Frightening", "Intent"] {
+      tab.click("Remove {name}")
+    }
+
+    // The ruling overtakes the edit, so the page hasn't heard of it.
+    (harm, intent) = each(("?", "?"), ("0", "?"), ("2", "1"))
+    response = each("Warning", "One-day mute", "Ban")
+    tab.set_network(:late_request(2s))
+    tab.click("Publish")
+    _ = admin.send(ruling("{harm}{intent}??", response))
+    wait(5s)
+    expect tab.address() == "/guide/edit"
+    tab.click("Publish")
+
+    var expected = copy suggested_guide
+    expected.ladder[1].name = "Taken down"
+    expected.ladder.retain(it => it.name == response or it.id is 102 | 104 | 105)
+    expected.factors[0].levels.retain(it => "{it.id - 11}" == harm or it.id is 12 | 14)
+    if intent == "?" { _ = expected.factors.remove(1) }
+    expect in_force(admin) == expected
+  })
+}
