@@ -36,6 +36,7 @@
 - A reason has to have a letter or a digit in it, in any script.
 - A factor or a response can be retired, and brought back. A retired factor isn't rated or compared. A retired response can't be chosen, but the cases that got it still guide.
 - A case is shown in the words of its own edition, but the range and the ladder use today's.
+- If a ruling uses something that an administrator has removed but not yet published, her edit is stopped once, and that part is put back in it.
 - Two factors, two responses, or two levels of one factor can't have the same name.
 - Enter in a field doesn't record a ruling or publish the guide. Only their buttons do.
 - A half-written ruling stays on the moderator's device until she records it, clears it or signs out.

@@ -46,6 +46,7 @@ export mutation publish(_: Staff, edit db: State, edit tx: Tx, change: Edit<Guid
     missing = guide.missing_part(ruling.ratings, ruling.response_id) else continue
     name = in_force.name_of(missing) else panic("the guide in force has all that rulings use")
     fail calls.invalid("A ruling has used “{name}”, so it has to stay in the guide.")
+      .with_code("part_in_use")
   }
 
   edition = Edition { guide, author_id: tx.user_id, published_at: tx.now }

@@ -5,7 +5,7 @@ import router
 import widgets/toasts
 import ../../share/guide { Guide }
 import ../../share/suggested { suggested_guide }
-import ../../src/editions
+import ../../src/editions { Editable }
 import ./guide_fields { FactorsEditor, LadderEditor }
 import ./layout { NoSubmitOnEnter, Shell }
 
@@ -36,7 +36,15 @@ view GuideEditor() at "/guide/edit" in Shell {
     edits={edit @draft}
     key={1}
     on.submit={
-      await Server.editions.publish(form)
+      await Server.editions.publish(form) catch error {
+        // She can't put it back herself, since a part that she adds gets a new id.
+        if error.code == "part_in_use" and @draft.value() is some(edited) {
+          @draft.set(with_used_parts(edited, @editable))
+        }
+
+        fail error
+      }
+
       toasts.show("The guide is published.", kind: :success)
       router.push("/guide")
     }
@@ -60,4 +68,35 @@ view GuideEditor() at "/guide/edit" in Shell {
       </button>
     </footer>
   </form>
+}
+
+// The edited guide, with whatever it had removed and a ruling has since used.
+fn with_used_parts(take edited: Guide, saved: Editable) -> Guide {
+  Editable { guide, used_ids } = saved
+  put_back(edit edited.ladder, guide.ladder, used_ids, it => it.id)
+  put_back(edit edited.factors, guide.factors, used_ids, it => it.id)
+  for edit factor in edited.factors {
+    was = guide.factors.first_where(it => it.id == factor.id) else continue
+    put_back(edit factor.levels, was.levels, used_ids, it => it.id)
+  }
+
+  edited
+}
+
+// Each missing part goes after the nearest of those that it used to follow.
+fn put_back<T: Copy + Owned>(
+  edit parts: List<T>,
+  saved: [T],
+  used_ids: Set<Int>,
+  id_of: fn(T) -> Int,
+) {
+  var next = 0
+  for part in saved {
+    if parts.find_where(it => id_of(it) == id_of(part)) is some(at) {
+      next = at + 1
+    } else if used_ids.has(id_of(part)) {
+      parts.insert(next, part)
+      next += 1
+    }
+  }
 }
