@@ -27,8 +27,8 @@ pub fn report(db: State, user: User, number: Int) -> Report {
   open(user, stored)
 }
 
-// Oldest first. A case can have more remarks than a request has memory for, so nothing reads them all
-// at once.
+// Oldest first. A case can have more remarks than a request has memory for, so nothing reads them
+// all at once.
 pub fn latest_remarks(db: State, user: User, number: Int, limit: Size) -> List<Remark> {
   newest_first = db.remarks.all().under(number).reversed().limit(limit)
   newest_first.map(row => open(user, row.value())).reversed()

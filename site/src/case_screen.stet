@@ -30,7 +30,9 @@ view CaseScreen(number: Int, edit remarks: Size = 50) at "/cases/{number}" in Sh
   <div class="desk">
     <Report case={@case}/>
     <Ruling case={@case}/>
-    <div class="stack"><Discussion case={@case} on.more={@remarks += 50}/><RelatedCases cases={@related_cases}/></div>
+    <div class="stack">
+      <Discussion case={@case} on.more={@remarks += 50}/><RelatedCases cases={@related_cases}/>
+    </div>
   </div>
 }
 

@@ -81,5 +81,8 @@ pub view Doorway(children: view()) {
 pub view Field(label: Str, ...input) {<div><label>{label} <input .../></label></div>}
 
 // Put this first in a form whose save can't be taken back. Enter in a field presses a form's first
-// button, and this one does nothing. Disabling it wouldn't do, since Chromium may then press the next.
-pub view NoSubmitOnEnter() { <button hidden on.click={event.prevent_default()}>"Nothing"</button> }
+// button, and this one does nothing. Disabling it wouldn't do, since Chromium may then press the
+// next.
+pub view NoSubmitOnEnter() {
+  <button hidden on.click={event.prevent_default()}>"Nothing"</button>
+}

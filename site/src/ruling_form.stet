@@ -48,7 +48,10 @@ pub view RulingForm(current: CurrentGuide, case_count: Int, overturned: Case? = 
       @draft.level_ids.set(@ratings.values())
       number = await Server.rulings.record(overturned?.summary.number, form) catch error {
         // Now that she has been told, her next try is by the edition on her screen.
-        if error.code == "guide_changed" { @draft.edition.set(@refreshed?.edition else current.edition) }
+        if error.code == "guide_changed" {
+          @draft.edition.set(@refreshed?.edition else current.edition)
+        }
+
         fail error
       }
 
