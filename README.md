@@ -24,8 +24,10 @@ For every change that the server can make, and checked again as each one is save
 - Only an administrator adds a name to the team, removes one, or changes someone else's. Nobody is given a name that a colleague has, or one that is invisible or drawn backwards.
 
 For the calls that the page makes:
-- A ruling is accepted just if it's for the edition in force, has a response and at most one level for each factor from what that offers, has a reason if it needs one, and replaces nothing but an overturned case that hasn't been replaced. It's saved as it was sent. If it contradicts a ruling that stands, it goes for review.
+- A ruling is accepted just if it's for the edition in force, has a response and at most one level for each factor from what that offers, has a reason if it needs one, and replaces nothing but an overturned case that hasn't been replaced. It's saved as it was sent, as a new case. If it contradicts a ruling that stands, it goes for review.
 - A note, a request for a review, an upholding and an overturning are each accepted just when the case's status and the sender's role allow it, and their words are saved. A decision also needs the administrator's screen to have had the case's latest count of remarks.
+- A guide is saved as it was sent. It's accepted if it's usable, keeps what rulings have used, and was edited from the one in force.
+- The range that a moderator is sent is the one below, by the guide in force and every saved ruling.
 - The call to join without an invitation is always refused.
 
 For the function that works out the range:
@@ -44,7 +46,6 @@ The compiler also checks that reports and notes are opened only by the rules, an
 ## What's only tested
 - Everything on the page, including that a half-written ruling leaves the device at a sign-out.
 - The lists, counts and searches that the server sends. src/model.tests compares most of them with a plain model.
-- That a usable guide is accepted, unless it was edited from an older edition.
 - Inviting, withdrawing, roles, disabling and passwords, and that no other call lets a stranger in.
 - That visitors and disabled accounts learn nothing, that only administrators see email addresses, and that reports stay out of the log.
 - Several people acting at once, mostly in src/races.tests, and lost replies, crashes and restarts.

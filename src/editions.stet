@@ -35,7 +35,9 @@ export query to_edit(_: Staff, db: State) -> Editable {
 
 // Refuses if another administrator has published since this one began to edit.
 export mutation publish(_: Staff, edit db: State, edit tx: Tx, change: Edit<Guide>) -> Guide {
-  claim if succeeds { db.guide() == result }
+  spec sent = edited_from(change, (old db).guide())
+  claim if succeeds { db.guide() == result and sent == result }
+  claim if sent is some(edited) and can_follow(old db, edited) { succeeds }
 
   in_force = db.guide()
   guide = change.over(in_force)
@@ -52,4 +54,17 @@ export mutation publish(_: Staff, edit db: State, edit tx: Tx, change: Edit<Guid
   edition = Edition { guide, author_id: tx.user_id, published_at: tx.now }
   db.editions.insert(db.editions.size() + 1, edition)
   guide
+}
+
+// ## For the claims
+
+// The guide that an administrator sent, or none if she began from another.
+spec fn edited_from(change: Edit<Guide>, in_force: Guide) -> Guide? {
+  some(change.over(in_force) catch _ { return none })
+}
+
+spec fn can_follow(db: State, guide: Guide) -> Bool {
+  guide.problem() is none and every ruling in db.rulings.all().values() {
+    guide.missing_part(ruling.ratings, ruling.response_id) is none
+  }
 }

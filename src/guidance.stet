@@ -23,6 +23,9 @@ pub data Guidance { guide: Guide, range: Range, groups: List<Group>, doubts: Lis
 
 // Each group lists at most `limit` cases.
 export query for_report(user: User, db: State, ratings: Ratings, limit: Size) -> Guidance {
+  claim succeeds and result.guide == db.guide()
+  claim succeeds and result.range == range_for(db.guide(), db.rulings.all().values(), ratings)
+
   (guide, rulings) = (db.guide(), access.rulings(db, user))
   range = range_for(guide, rulings, ratings)
   groups = Relation.all.map(relation => {

@@ -35,6 +35,7 @@ export mutation record(
     == (decision.edition == (old db).editions.size()
       and may_replace
       and is_acceptable(old db, decision))
+  claim if succeeds { not (old db).rulings.has(result) }
   claim if succeeds { is_saved_as(db, result, decision, replaces) }
 
   // The harm: nobody's ruling contradicts one that stands without an administrator being asked.
