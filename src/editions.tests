@@ -1,8 +1,14 @@
 import test_tabs { css }
 import server/scenarios { TestClient, anonymous }
 import ./account { joined, signed_in }
+import ../share/guide { Level }
 import ../share/suggested { suggested_guide }
+import ./cases
+import ./guidance
 import ./main { play }
+import ./precedent { rated }
+import ./related
+import ./sample { sample_book }
 
 with scenarios
 
@@ -71,5 +77,60 @@ test "the guide's screen lists the factors, their levels and the ladder in order
       "One-month suspension Retired",
       "Ban",
     ]
+  })
+}
+
+// Some of these are edits that only a hand-made call could send. Each number picks a part.
+type Change =
+  | remove_factor(u8)
+  | remove_level(u8, u8)
+  | remove_response(u8)
+  | move_level(from: u8, to: u8)
+  | swap_ids(factor: u8, response: u8)
+  | retire(factor: u8, response: u8)
+  | add_level(u8, id: Int)
+
+fn apply(edit guide: Guide, change: Change) {
+  (factors, rungs) = (guide.factors.size, guide.ladder.size)
+  match change {
+    :remove_factor(at) => _ = guide.factors.remove(Int(at) % factors)
+    :remove_level(at, level) => {
+      edit levels = guide.factors[Int(at) % factors].levels
+      _ = levels.remove(Int(level) % levels.size)
+    }
+    :remove_response(at) => _ = guide.ladder.remove(Int(at) % rungs)
+    :move_level(from, to) => {
+      moved = guide.factors[Int(from) % factors].levels.remove(0)
+      guide.factors[Int(to) % factors].levels.push(moved)
+    }
+    :swap_ids(factor, response) => {
+      id = guide.factors[Int(factor) % factors].id
+      guide.factors[Int(factor) % factors].id =
+        replace(edit guide.ladder[Int(response) % rungs].id, id)
+    }
+    :retire(factor, response) => {
+      guide.factors[Int(factor) % factors].is_retired = true
+      guide.ladder[Int(response) % rungs].is_retired = true
+    }
+    :add_level(at, id) =>
+      guide.factors[Int(at) % factors].levels.insert(0, Level { id, name: "Another" })
+  }
+}
+
+// The claims say nothing of a panic, and src/access.tests never gets this call to save.
+test "no edit of the guide crashes, or stops a case from being read" (changes: [Change; 5]) {
+  set_time_limit(2m)
+  play(() => {
+    admin = sample_book().admin
+    for change in changes {
+      revise(admin, it => apply(edit it, change)) catch e { expect e.kind is :invalid }
+      advice = admin.send(Server.guidance.for_report(rated("????"), 10))
+      expect advice.groups.sum(group => group.closest.size) == 6
+    }
+
+    for number in 1..=6 {
+      expect admin.send(Server.cases.one(number)).guide == suggested_guide
+      expect admin.send(Server.related.to_case(number)) succeeds
+    }
   })
 }
