@@ -9,16 +9,14 @@ import ./state { database, State }
 
 pub type UserName = state.UserName
 
-pub fn name_of(db: State, user_id: Str) -> Text { db.names.get(user_id) else "" }
-
-fn own_name(db: State, user: User) -> UserName {
-  db.names.get(user.id) else panic("every account is given a name")
+pub fn name_of(db: State, user_id: Str) -> UserName {
+  db.names.get(user_id) else panic("whoever has signed in keeps a name")
 }
 
 pub data Me { name: UserName, role: Role }
 
 export query me(user: User, db: State) -> Me {
-  Me { name: own_name(db, user), role: roles.with_rank(user.role) }
+  Me { name: name_of(db, user.id), role: roles.with_rank(user.role) }
 }
 
 // Whether anyone else has a name that a reader couldn't tell from this one.
@@ -57,7 +55,7 @@ pub fn name_admin(edit db: State, user_id: Str) {
 
 // This changes the name on all of their cases, past ones too.
 export mutation rename(user: User, edit db: State, name: Edit<UserName>) -> UserName {
-  renamed = name.over(own_name(db, user))
+  renamed = name.over(name_of(db, user.id))
   set_name(edit db, user.id, renamed)
   renamed
 }
