@@ -1,12 +1,18 @@
 # Notes
 
 ## Open questions about the spec
-- **Does an unknown factor count as mildest in the earlier case too?** We say yes: in both cases, and at both ends of the range. So a factor that is added later counts as mildest in every case before it.
-- **Does a ruling that is milder than precedent need a reason?** The spec asks only for harsher ones, so it doesn't. The moderator is warned, and the ruling goes to the administrator for review.
-- **Is a reason enough if it was written before a colleague's ruling arrived?** We say yes. It is a written reason, and the ruling goes for review anyway.
+The first three each allow a harm, so please answer them before a release.
+- **Is a reason enough if it was written before a colleague's ruling arrived?** We say yes. But Ann may write "Same as case 3" for a response that's in range, and be overtaken by Bo's milder ruling as she records it. Hers is then saved as harsher, and goes for review, with a reason that doesn't explain that. The alternative is to stop her once.
+- **Should ruling again on an overturned report always go for review?** It doesn't. A moderator can record the very ruling that was overturned, and if it's in range or the first of its kind, it stands and guides, and no administrator is told.
+- **Should an invitation end when its sender is disabled or demoted?** It doesn't. An administrator who has invited a second address of her own can come back with it for a week, as an administrator, unless it's withdrawn under People.
+- **Does an unknown factor count as mildest in the earlier case too?** We say yes: in both cases, and at both ends of the range. So a factor that is added later counts as mildest in every case before it. And a ban with every factor unknown starts every later range at a ban, until it's overturned.
+- **Does a ruling that is milder than precedent need a reason?** The spec asks only for harsher ones, so it doesn't. The moderator is warned, and the ruling goes to the administrator for review. Meanwhile it guides, so a warning for the worst case makes anything more need a reason.
 - **Can overturning be undone?** No, since later rulings were made without that precedent. The report can be ruled on again, as a new case.
 - **Should anyone be able to erase a report?** Nobody can today, even if it has a member's personal details in it. The form warns of that.
-- **What if the administrator reorders levels or responses?** All cases are compared in today's order. Each case still shows the words and the range that its moderator saw.
+- **What if the administrator reorders or renames levels or responses?** All cases are compared in today's order, and the range says what they got in today's words. Each case still shows the words and the range that its moderator saw.
+- **Should a half-written ruling outlast its session?** It doesn't, since it may name a member and the device may be shared. A session ends 30 days after its sign-in, and opening or reloading the page after that erases the draft.
+- **Should names be kept to one alphabet?** They aren't, so a moderator can call herself "Аnn", with a Cyrillic А, beside Ann. Only the addresses under People tell them apart.
+- **Should there be a limit on what one account can send?** There's none. A moderator with a script can fill the server with cases and notes, which are never deleted, or keep it computing for 30 seconds with each huge search. The remedy is to disable her.
 
 ## Rules that always hold
 ### Who may do what
@@ -33,13 +39,14 @@
 ## Other rules that a user would notice
 - The range starts at the harshest response for a case that was no worse, and ends at the mildest response for one that was at least as bad. A case that is rated the same counts on both sides.
 - If the start is above the end, earlier rulings disagree, and the app says so. Anything above the end still needs a reason.
+- An unknown factor is called worth finding out if it alone would move the range. Two that would only move it together aren't mentioned.
 - A reason has to have a letter or a digit in it, in any script.
 - A factor or a response can be retired, and brought back. A retired factor isn't rated or compared. A retired response can't be chosen, but the cases that got it still guide.
 - A case is shown in the words of its own edition, but the range and the ladder use today's.
 - If a ruling uses something that an administrator has removed but not yet published, her edit is stopped once, and that part is put back in it.
 - Two factors, two responses, or two levels of one factor can't have the same name.
 - Enter in a field doesn't record a ruling or publish the guide. Only their buttons do.
-- A half-written ruling stays on the moderator's device until she records it, clears it or signs out.
+- A half-written ruling stays on the moderator's device until she records it, clears it or signs out, or her session ends.
 - If the guide changes after a moderator has begun a ruling, even one that she has put aside, it is stopped once, so that she can check it against the new edition.
 - A ruling outside its range waits for review, and so does one that a moderator asks about. It goes on guiding until it is overturned.
 - An administrator's decision is stopped once if someone has written on the case since she read it. An upheld ruling can be asked about again, or overturned.
