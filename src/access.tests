@@ -53,6 +53,7 @@ test "a visitor, or someone who has left, can't tell that there's been a ruling"
     for outsider in [leaver, anonymous()] {
       expect outsider.send(Server.guidance.for_report(rated("1111"), 10)) fails e
         and e.kind is :signed_out
+      expect outsider.send(rulings.ruling("0000", "Ban")) fails e and e.kind is :signed_out
     }
   })
 }
