@@ -153,16 +153,18 @@ test "a change to the guide stops a ruling that was put aside, too" {
     tab.click("Warning")
     tab.click("Case book")
     revise(admin, it => { _ = it.factors[0].levels.remove(1) })
-    come_back(tab)
-    tab.click("Record the ruling")
-    expect admin.send(Server.cases.counts()).total == 0
-  })
-}
+    for control in ["New ruling", "Continue here"] { tab.click(control) }
 
-// Returns to the half-written ruling, which may be waiting to be picked up.
-fn come_back(tab: BrowserTab) {
-  tab.click("New ruling")
-  if tab.is_visible("Continue here") { tab.click("Continue here") }
+    // A reload neither skips the stop nor repeats it.
+    for total in [0, 1] {
+      wait(5s)
+      if each(false, true) { tab.reload() }
+      tab.click("Record the ruling")
+      expect admin.send(Server.cases.counts()).total == total
+    }
+
+    expect tab.texts(css(".ratings dd")) == ["Unknown", "Careless", "Once before", "A person"]
+  })
 }
 
 test "a ruling is recorded once, whatever the network does" {
