@@ -1,10 +1,9 @@
 # Notes
 
 ## Open questions about the spec
-The first three each allow a harm, so please answer them before a release.
+The first two each allow a harm, so please answer them before a release.
 - **Is a reason enough if it was written before a colleague's ruling arrived?** We say yes. But Ann may write "Same as case 3" for a response that's in range, and be overtaken by Bo's milder ruling as she records it. Hers is then saved as harsher, and goes for review, with a reason that doesn't explain that. The alternative is to stop her once.
 - **Should ruling again on an overturned report always go for review?** It doesn't. A moderator can record the very ruling that was overturned, and if it's in range or the first of its kind, it stands and guides, and no administrator is told.
-- **Should an invitation end when its sender is disabled or demoted?** It doesn't. An administrator who has invited a second address of her own can come back with it for a week, as an administrator, unless it's withdrawn under People.
 - **Does an unknown factor count as mildest in the earlier case too?** We say yes: in both cases, and at both ends of the range. So a factor that is added later counts as mildest in every case before it. And a ban with every factor unknown starts every later range at a ban, until it's overturned.
 - **Does a ruling that is milder than precedent need a reason?** The spec asks only for harsher ones, so it doesn't. The moderator is warned, and the ruling goes to the administrator for review. Meanwhile it guides, so a warning for the worst case makes anything more need a reason.
 - **Can overturning be undone?** No, since later rulings were made without that precedent. The report can be ruled on again, as a new case.
@@ -17,6 +16,7 @@ The first three each allow a harm, so please answer them before a release.
 ## Rules that always hold
 ### Who may do what
 - A visitor sees nothing of the guide, the cases or the team. Nobody joins without an administrator's invitation.
+- Nobody joins by an invitation whose sender has since been disabled or demoted.
 - A moderator reads the guide and every case, records rulings, adds notes, and asks for reviews.
 - An administrator does all that too. Only an administrator changes the guide, upholds or overturns a ruling, sees email addresses, and invites or disables people.
 - Nobody records a ruling or writes a note in someone else's name.
@@ -55,3 +55,5 @@ The first three each allow a harm, so please answer them before a release.
 - An overturned report can be ruled on again once, and the two cases link to each other.
 - People can change their own name, but not to one that a colleague has, even in another case, spacing or typeface. A name can't be invisible, or have a character that forces the direction of text. An administrator who is added by ADMIN_EMAIL is called "Admin", or "Admin 2" and so on if that's taken.
 - Withdrawing an invitation ends its link, and frees its name and its address. One that has been accepted can't be withdrawn.
+- Disabling or demoting an administrator withdraws all of her invitations that haven't been accepted, and People says whose, until that's dismissed. Enabling or promoting her brings none back.
+- An invitation belongs to whoever sent it last. One from before senders were saved ends the next time that any administrator is disabled or demoted. Someone who is invited as an administrator doesn't count as one until she has accepted.

@@ -9,7 +9,7 @@ It's a web page and its server, written in Stet, and needs Node 22.15 or later.
 
     ADMIN_EMAIL=you@example.com ADMIN_PASSWORD=a-long-password stet run --watch
 
-Open http://127.0.0.1:8081, sign in, and publish a guide, starting from the one that it suggests. Then invite moderators under People. With no mail settings, each invitation's link is printed in the terminal. The server starts without those two settings too, but nobody can sign in until it has been given an administrator. Administrators can demote or disable each other.
+Open http://127.0.0.1:8081, sign in, and publish a guide, starting from the one that it suggests. Then invite moderators under People. With no mail settings, each invitation's link is printed in the terminal. The server starts without those two settings too, but nobody can sign in until it has been given an administrator. Administrators can demote or disable each other, which withdraws the other's open invitations.
 
 To check a change, run `stet prove --thorough` and `stet test --thorough --scripts`.
 
@@ -22,6 +22,7 @@ For every change that the server can make, and checked again as each one is save
 - Only an administrator changes the guide. A new edition has a factor to rate, two levels for each factor and two responses to choose from, repeats no name in a list and no id, and keeps all that rulings have used.
 - Each ruling, remark and edition is saved under the account that sent it, with the time of saving. None is ever removed or changed, apart from a ruling's status.
 - Only an administrator adds a name to the team, removes one, or changes someone else's. Nobody is given a name that a colleague has, or one that is invisible or drawn backwards.
+- Whoever adds someone else to the team is saved as their inviter, and nobody is saved as an inviter by another's change.
 
 For the calls that the page makes:
 - A ruling is accepted just if it's for the edition in force, has a response and at most one level for each factor from what that offers, has a reason if it needs one, and replaces nothing but an overturned case that hasn't been replaced. It's saved as it was sent, as a new case. If it contradicts a ruling that stands, it goes for review.
@@ -46,7 +47,7 @@ The compiler also checks that reports and notes are opened only by the rules, an
 ## What's only tested
 - Everything on the page, including that a half-written ruling leaves the device at a sign-out.
 - The lists, counts and searches that the server sends. src/model.tests compares most of them with a plain model.
-- Inviting, withdrawing, roles, disabling and passwords, and that no other call lets a stranger in.
+- Inviting, withdrawing, roles, disabling and passwords, and that no other call lets a stranger in. That includes ending an administrator's invitations when she is disabled or demoted, which src/invitations.tests compares with a plain model.
 - That visitors and disabled accounts learn nothing, that only administrators see email addresses, and that reports stay out of the log.
 - Several people acting at once, mostly in src/races.tests, and lost replies, crashes and restarts.
 - Size. Each comparison reads every ruling. With 20,000 cases, the slowest query took under 60 ms. test/large_book.mjs tries 2,000, or the number that it's given. slow/long_case.sh, which the checks above don't run, puts 40,000 notes on one case.

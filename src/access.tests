@@ -44,7 +44,7 @@ test "a visitor, or someone who has left, can't tell that there's been a ruling"
   set_time_limit(5m)
   two_worlds.run(play, worlds => {
     (admin, (leaver, leaver_id)) = (admin_with_guide(), invited("bo"))
-    admin.send(Server.people.set_disabled(leaver_id, true))
+    _ = admin.send(Server.people.set_disabled(leaver_id, true))
     _ = worlds.secretly(owner: admin, outsiders: [leaver, anonymous()], () => {
       admin.post_call(rulings.ruling("1111", "Ban", "Harassment", reason: "It went on for weeks."))
     })
@@ -99,7 +99,7 @@ test "a page that's open is hidden, and learns nothing more, once its account is
     _ = admin.send(rulings.ruling("1111", "Warning", "While Bo was here"))
     wait(5s)
     expect tab.screen().contains("While Bo was here")
-    admin.send(Server.people.set_disabled(leaver_id, true))
+    _ = admin.send(Server.people.set_disabled(leaver_id, true))
     _ = admin.send(rulings.ruling("1111", "Warning", "After Bo had left"))
     wait(1m)
     received = tab.received_text()
@@ -138,7 +138,7 @@ fn set_up_users(name: Str) -> Customer {
   revise(admin, it => { it = suggested_guide })
   (signed_out, (disabled, disabled_id)) = (joined("old-{name}"), invited("left-{name}"))
   expect signed_out.post("/_calls/sign_out", "").status() == 204
-  admin.send(Server.people.set_disabled(disabled_id, true))
+  _ = admin.send(Server.people.set_disabled(disabled_id, true))
   add_cases(admin, moderator, name)
   Customer {
     people: [copy moderator],

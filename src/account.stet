@@ -10,7 +10,7 @@ import ./state { database, State }
 pub type UserName = state.UserName
 
 pub fn name_of(db: State, user_id: Str) -> UserName {
-  db.names.get(user_id) else panic("whoever has signed in keeps a name")
+  db.names.get(user_id) else panic("every account has a name")
 }
 
 pub data Me { name: UserName, role: Role }

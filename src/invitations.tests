@@ -1,12 +1,17 @@
 // An invitation that hasn't been accepted ends when its sender is disabled or demoted.
 import tasks
 import test_tabs { css }
-import server/scenarios { TestClient, anonymous, checkpoint, kill, start }
+import server/rules
+import server/saved_state
+import server/scenarios {
+  TestClient, anonymous, checkpoint, consistently, kill, main_host, start, wait,
+}
 import ./account { mailed_code, signed_in }
 import ./main { play }
 import ./people { id_of, invited }
 import ./reset
 import ./roles { Role }
+import ./state { database }
 
 with scenarios, test_tabs
 
@@ -24,6 +29,18 @@ fn accept(code: Str) -> Bool {
   }
 
   true
+}
+
+fn remove(admin: TestClient, id: Str, is_disabling: Bool) {
+  if is_disabling {
+    _ = admin.send(Server.people.set_disabled(id, true))
+  } else {
+    _ = admin.send(Server.people.set_role(id, :moderator))
+  }
+}
+
+fn names_listed(admin: TestClient) -> Text {
+  admin.send(Server.people.list()).map(it => it.name).sorted().join(" ")
 }
 
 test "an administrator's invitations end with her, and People says whose they were" {
@@ -60,19 +77,62 @@ test "an invitation belongs to whoever sent it last, even after a restart" {
   })
 }
 
+test "a withdrawn invitation only comes back if another administrator sends it again" {
+  play(() => {
+    (admin, (cy, cy_id)) = (signed_in("admin"), invited("Cy", :administrator))
+    _ = invite(cy, "Dee")
+    office = admin.open_tab("/people")
+    for control in ["Change cy@example.com", "Disable"] { office.click(control) }
+    wait(1m)
+    expect office.is_visible("The invitation to Dee was withdrawn.")
+
+    // Dee can't have a new link mailed to her, either.
+    since = checkpoint()
+    anonymous().send(Server.reset.send_link("dee@example.com"))
+    expect consistently(20s, () => since.outgoing_calls("MAIL").is_empty())
+
+    code = invite(admin, "Dee")
+    expect admin.send(Server.people.set_role(cy_id, :moderator)).is_empty() and accept(code)
+  })
+}
+
+// Leaves the data as a release that didn't save senders would have.
+fn forget_senders() {
+  kill()
+  main_host().run_function(() => {
+    with saved_state.Store = database.open(state.store_options) {
+      database.change(rules.no_caller(), (db, _) => {
+        for id in db.inviters.all().keys() { db.inviters.remove(id) }
+      })
+    }
+  })
+
+  start([])
+}
+
+test "an invitation with no known sender ends when any administrator is disabled or demoted" {
+  play(() => {
+    (admin, (_, cy_id)) = (signed_in("admin"), invited("Cy", :administrator))
+    (_, ann_id) = invited("Ann")
+    (dee, _) = (invite(admin, "Dee"), invite(admin, "Eve", :administrator))
+    (flo, _) = (invite(admin, "Flo"), invite(admin, "Gus"))
+    forget_senders()
+    gus = invite(admin, "Gus")
+
+    // None of these removes an administrator, since Eve hasn't accepted.
+    is_disabling = each(true, false)
+    for id in [ann_id, id_of(admin, "eve")] { remove(admin, id, is_disabling) }
+    _ = admin.send(Server.people.set_role(cy_id, :administrator))
+    _ = admin.send(Server.people.set_disabled(cy_id, false))
+    expect accept(flo) and names_listed(admin) == "Admin Ann Cy Dee Eve Flo Gus"
+
+    remove(admin, cy_id, is_disabling)
+    expect names_listed(admin) == "Admin Ann Cy Flo Gus"
+    expect not accept(dee) and accept(gus)
+  })
+}
+
 // ## At the same time
-
-fn remove(admin: TestClient, id: Str, is_disabling: Bool) {
-  if is_disabling {
-    _ = admin.send(Server.people.set_disabled(id, true))
-  } else {
-    _ = admin.send(Server.people.set_role(id, :moderator))
-  }
-}
-
-fn names_listed(admin: TestClient) -> Text {
-  admin.send(Server.people.list()).map(it => it.name).sorted().join(" ")
-}
 
 test "an invitation that's sent as its sender is removed doesn't outlast her" {
   play(() => {

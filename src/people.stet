@@ -68,30 +68,76 @@ Invitation is backend.Change {
     member = password_reset.invite(edit tx, @email, members.as_staff(staff), database)
     members.set_role(edit tx, member.id, @role.rank(), members.as_staff(staff), database)
     account.set_name(edit db, member.id, @name)
+    db.inviters.put(member.id, tx.user_id)
   }
 }
 
-// Removes someone who hasn't accepted, which ends their link and frees their address.
 export mutation withdraw(staff: Staff, edit db: State, edit tx: Tx, id: Text) {
+  remove_invitee(staff, edit db, edit tx, id)
+}
+
+// Removes someone who hasn't accepted, which ends their link and frees their name and address.
+fn remove_invitee(staff: Staff, edit db: State, edit tx: Tx, id: Str) {
   members.withdraw_invitation(edit tx, id, members.as_staff(staff), database)
   db.names.remove(id)
+  db.inviters.remove(id)
 }
 
-export mutation set_role(staff: Staff, edit _db: State, edit tx: Tx, id: Text, role: Role) {
+// Returns the names of those whose invitations this has withdrawn.
+export mutation set_role(
+  staff: Staff,
+  edit db: State,
+  edit tx: Tx,
+  id: Text,
+  role: Role,
+) -> List<Text> {
+  is_demotion = is_administrator(tx, id) and role is not :administrator
   members.set_role(edit tx, id, role.rank(), members.as_staff(staff), database)
+  if is_demotion { withdraw_all_from(staff, edit db, edit tx, id) } else { [] }
 }
 
-// For someone who has left. They're signed out and can't sign in, and their rows stay.
+// For someone who has left. They're signed out and can't sign in, and their rows stay. Returns the
+// names of those whose invitations this has withdrawn.
 export mutation set_disabled(
   staff: Staff,
-  edit _db: State,
+  edit db: State,
   edit tx: Tx,
   id: Text,
   is_disabled: Bool,
-) {
-  if is_disabled {
-    members.disable(edit tx, id, members.as_staff(staff), database)
-  } else {
+) -> List<Text> {
+  if not is_disabled {
     members.enable(edit tx, id, members.as_staff(staff), database)
+    return []
   }
+
+  members.disable(edit tx, id, members.as_staff(staff), database)
+  if is_administrator(tx, id) { withdraw_all_from(staff, edit db, edit tx, id) } else { [] }
+}
+
+// Someone who has only been invited as one isn't yet, and can't have invited anyone.
+fn is_administrator(tx: Tx, id: Str) -> Bool {
+  member = tx.members.get(id) else return false
+  roles.with_rank(member.role) is :administrator and not member.invited
+}
+
+// An administrator could otherwise come back through an address that she had invited. An invitation
+// with no known sender may be hers, so that goes too.
+fn withdraw_all_from(staff: Staff, edit db: State, edit tx: Tx, sender_id: Str) -> List<Text> {
+  var names = List<Text>()
+  for invitee in tx.members.list().items.filter(member => member.invited) {
+    // The loop only removes rows.
+    invariant every id: Text {
+      if db.names.has(id) { (old db).names.has(id) }
+    }
+
+    invariant every id: Text {
+      db.inviters.get(id) is none or db.inviters.get(id) == (old db).inviters.get(id)
+    }
+
+    if db.inviters.get(invitee.id) is some(inviter_id) and inviter_id != sender_id { continue }
+    names.push(account.name_of(db, invitee.id))
+    remove_invitee(staff, edit db, edit tx, invitee.id)
+  }
+
+  names
 }

@@ -38,6 +38,19 @@ pub fn names_are_distinct(before: State, after: State) -> Bool {
   })
 }
 
+// Whoever adds someone else is saved as their inviter, and nobody is saved in another's place.
+pub fn invitations_are_own(before: State, after: State, tx: Tx) -> Bool {
+  have_inviters = after.names.all_changes(before.names, (id, old_name, new_name) => {
+    is_added = old_name is none and new_name is not none
+    not is_added or id == tx.user_id or after.inviters.get(id) == tx.user_id
+  })
+
+  have_inviters and after.inviters.all_changes(before.inviters, (_, _, new_inviter) => {
+    inviter_id = new_inviter else return true
+    is_administrator(tx) and inviter_id == tx.user_id
+  })
+}
+
 // ## The guide
 
 pub fn editions_are_added_by_administrators(before: State, after: State, tx: Tx) -> Bool {

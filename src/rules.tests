@@ -4,7 +4,7 @@
 import server/private_rows { Private }
 import server/saved_state
 import ./precedent { Status, ruling_of }
-import ./state { Action, Edition, Report }
+import ./state { Action, Edition, Report, UserName }
 import ../share/range { Bound, Range }
 import ../share/writing { Statement }
 import ../share/suggested { suggested_guide }
@@ -84,9 +84,14 @@ fn milder() -> Ruling {
   Ruling { ..ruling_of(3, "22??", 1, :in_review), range: Range { floor: case_1 }, fit: :milder }
 }
 
+fn invite(edit db: State, name: UserName, inviter_id: Str = "ada") {
+  db.names.put("cy", name)
+  db.inviters.put("cy", inviter_id)
+}
+
 test "only an administrator adds someone to the team, or removes them" {
-  expect is_allowed("ada", db => db.names.put("cy", "Cy"))
-  expect not is_allowed(each("cy", "ann", ""), db => db.names.put("cy", "Cy"))
+  expect is_allowed("ada", db => invite(edit db, "Cy"))
+  expect breaks("adds someone", each("cy", "ann", ""), db => db.names.put("cy", "Cy"))
   expect is_allowed("ada", db => db.names.remove("ann"))
   expect not is_allowed("ann", db => db.names.remove("ann"))
 }
@@ -101,8 +106,18 @@ test "a name is seen as it's saved" {
 }
 
 test "nobody is given a colleague's name" {
-  expect not is_allowed("ada", db => db.names.put("cy", each("Annie", " ANNIE")))
+  expect breaks("colleague's name", "ada", db => invite(edit db, each("Annie", " ANNIE")))
   expect is_allowed("ann", db => db.names.put("ann", "ANNIE"))
+}
+
+test "an invitation is saved under the administrator who sent it" {
+  expect breaks("who sent it", "ada", db => db.names.put("cy", "Cy"))
+  expect breaks("who sent it", "ada", db => invite(edit db, "Cy", "ann"))
+
+  var before = sample_state()
+  invite(edit before, "Cy", "di")
+  expect is_allowed("ada", db => db.inviters.put("cy", "ada"), before: before)
+  expect not is_allowed(each("ada", "ann"), db => db.inviters.put("cy", "ann"), before: before)
 }
 
 test "only an administrator changes the guide, by adding an edition that can be ruled by" {

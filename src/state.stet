@@ -40,6 +40,10 @@ pub type State {
   // By user id. Show these to others, and not email addresses.
   pub names: store.Table<Text, UserName> = store.Table(),
 
+  // By user id, the id of the administrator who last invited them. Invitations from before this
+  // table was added have no row.
+  pub inviters: store.Table<Text, Text> = store.Table(),
+
   // By number, from 1. The last one is in force.
   pub editions: store.Table<Int, Edition> = store.Table(),
 
@@ -92,7 +96,7 @@ pub State is saved_state.Stored {
   // `proved require` shows that no mutation ever breaks that one.
   fn rules(before: State, after: State, edit tx: saved_state.Tx) {
     // A new table won't compile until it's listed here. Give it a rule too.
-    State { names: _, editions: _, rulings: _, reports: _, remarks: _ } = after
+    State { names: _, inviters: _, editions: _, rulings: _, reports: _, remarks: _ } = after
 
     kept_team = tx.keeps_rule(
       "only an administrator adds someone to the team, or removes them",
@@ -113,6 +117,12 @@ pub State is saved_state.Stored {
     kept_distinct =
       tx.keeps_rule("nobody is given a colleague's name", rules.names_are_distinct(before, after))
     proved require kept_distinct
+
+    kept_inviters = tx.keeps_rule(
+      "an invitation is saved under the administrator who sent it",
+      rules.invitations_are_own(before, after, tx),
+    )
+    proved require kept_inviters
 
     kept_editions = tx.keeps_rule(
       "only an administrator adds an edition, in their own name, and none is ever changed",

@@ -2,6 +2,7 @@
 // error page.
 import avatar { Avatar }
 import icons { Icon }
+import locale
 import extra/data_table { actions_column, column }
 import widgets/menus { Menu, MenuItem }
 import widgets/toasts
@@ -56,11 +57,13 @@ view PersonMenu(person: Person) {
   <Menu class="ghost icon" aria-label="Change {person.email}">
     view label() { <Icon name={icons.ellipsis}/> }
     for role in Role.all.filter(it => it != person.role) key role {
-      <MenuItem on.click={await Server.people.set_role(person.id, role)}>
+      <MenuItem on.click={tell_withdrawn(await Server.people.set_role(person.id, role))}>
         "Make {role.name}"
       </MenuItem>
     }
-    <MenuItem on.click={await Server.people.set_disabled(person.id, not person.is_disabled)}>
+    <MenuItem
+      on.click={tell_withdrawn(await Server.people.set_disabled(person.id, not person.is_disabled))}
+    >
       if person.is_disabled { "Enable" } else { "Disable" }
     </MenuItem>
     if person.is_invited {
@@ -69,6 +72,18 @@ view PersonMenu(person: Person) {
       </MenuItem>
     }
   </Menu>
+}
+
+// This stays until it's dismissed, since some of them may need to be invited again.
+fn tell_withdrawn(names: [Text]) {
+  if names.is_empty() { return }
+  words = if names.size == 1 {
+    "The invitation to {names[0]} was withdrawn."
+  } else {
+    "The invitations to {locale.list(names)} were withdrawn."
+  }
+
+  toasts.show(words, duration: 0s)
 }
 
 view InviteForm() {
