@@ -1,5 +1,7 @@
 import test_tabs { css }
 import server/scenarios { wait }
+import ../account { joined }
+import ../editions { admin_with_guide }
 import ../main { play }
 import ../reviews { overturned }
 import ../rulings { ruling }
@@ -52,5 +54,32 @@ test "an upheld ruling can be asked about again, and the queue shows the new req
     team.ann.send(Server.reviews.ask(3, "I've learned more."))
     tab.visit("/review")
     expect tab.is_visible("Ann asked for a review") and tab.is_visible("I've learned more.")
+  })
+}
+
+test "a ruling that replaces an overturned one waits for review, and guides meanwhile" {
+  play(() => {
+    (admin, ann) = (admin_with_guide(), joined("Ann"))
+    overturned(admin, ann.send(ruling("????", "Ban")))
+    (by, response) = (each(copy ann, copy admin), each("Ban", "Warning"))
+    tab = by.open_tab("/cases/1/again")
+    tab.click(response)
+    warnings = tab.texts(css("aside .alert"))
+    tab.click("Record the ruling")
+    expect tab.address() == "/cases/2"
+    expect tab.texts(css(".verdict, .status")) == ["In review", "{response} First of its kind"]
+    expect warnings == ["This replaces an overturned ruling, so it will go for review."]
+
+    tab.click("New ruling")
+    tab.click("Harm: Hurtful")
+    expect tab.texts(css(".range li")) == ["Case 2 was no worse, and got “{response}”."]
+    expect tab.count(css("aside .alert")) == 0
+
+    office = admin.open_tab("/review")
+    expect office.texts(css(".queue .outcome")) == ["{response} Rules again on case 1"]
+    office.click("A report")
+    office.click("Uphold")
+    office.back()
+    expect office.is_visible("Nothing is waiting")
   })
 }
