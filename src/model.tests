@@ -108,7 +108,8 @@ fn Model.rule(
 
   fit = @fit(report, response)
   if fit is :harsher and not has_reason { return false }
-  status: Status = if fit is :harsher | :milder { :in_review } else { :standing }
+  waits = fit is :harsher | :milder or replaces is not none
+  status: Status = if waits { :in_review } else { :standing }
   number = @entries.size + 1
   @entries.push(Entry { number, report, response, fit, status, edition: @edition, replaces })
   true

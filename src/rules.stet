@@ -127,9 +127,10 @@ pub fn ruling_has_true_range(before: State, after: State) -> Bool {
   })
 }
 
-pub fn only_departure_begins_in_review(before: State, after: State) -> Bool {
+pub fn ruling_begins_in_review_when_due(before: State, after: State) -> Bool {
   all_new_rulings(before, after, (_, ruling) => {
-    ruling.status == if ruling.fit is :milder | :harsher { :in_review } else { :standing }
+    is_due = ruling.fit is :milder | :harsher or ruling.replaces is not none
+    ruling.status == if is_due { :in_review } else { :standing }
   })
 }
 

@@ -210,14 +210,26 @@ test "a ruling is saved with its true range and fit" {
   expect breaks("true range", "ann", db => force(edit db, ruling, "Because."))
 }
 
-test "a new ruling waits for review just if it's outside its range, and isn't already decided" {
+test "a ruling that replaces another waits for review, however it fits and whoever records it" {
+  (who, status) = (each("ann", "ada"), each(Status.all))
+  ruling = Ruling {
+    ..each(consistent(), harsher(), milder()),
+    moderator_id: who,
+    replaces: 2,
+    status,
+  }
+
+  expect is_allowed(who, db => force(edit db, ruling, "Because.")) == (status is :in_review)
+}
+
+test "any other new ruling waits for review just if it's outside its range, and isn't already decided" {
   (ruling, status) = (each(consistent(), harsher(), milder()), each(Status.all))
   expect is_allowed("ann", db => force(edit db, Ruling { ..ruling, status }, "Because."))
     == (status == ruling.status)
 }
 
 test "only an overturned case is ruled on again" {
-  next = consistent()
+  next = Ruling { ..consistent(), status: :in_review }
   expect is_allowed("ann", db => force(edit db, Ruling { ..next, replaces: 2 }))
   expect breaks("ruled on again", "ann", db => force(edit db, Ruling {
     ..next,

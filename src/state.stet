@@ -183,8 +183,8 @@ pub State is saved_state.Stored {
     proved require kept_range
 
     kept_review = tx.keeps_rule(
-      "a new ruling waits for review just if it's outside its range",
-      rules.only_departure_begins_in_review(before, after),
+      "a new ruling waits for review just if it's outside its range or replaces another",
+      rules.ruling_begins_in_review_when_due(before, after),
     )
     proved require kept_review
 
