@@ -1,9 +1,8 @@
 # Notes
 
 ## Open questions about the spec
-The first two each allow a harm, so please answer them before a release.
+The first allows a harm, so please answer it before a release.
 - **Is a reason enough if it was written before a colleague's ruling arrived?** We say yes. But Ann may write "Same as case 3" for a response that's in range, and be overtaken by Bo's milder ruling as she records it. Hers is then saved as harsher, and goes for review, with a reason that doesn't explain that. The alternative is to stop her once.
-- **Should ruling again on an overturned report always go for review?** It doesn't. A moderator can record the very ruling that was overturned, and if it's in range or the first of its kind, it stands and guides, and no administrator is told.
 - **Does an unknown factor count as mildest in the earlier case too?** We say yes: in both cases, and at both ends of the range. So a factor that is added later counts as mildest in every case before it. And a ban with every factor unknown starts every later range at a ban, until it's overturned.
 - **Does a ruling that is milder than precedent need a reason?** The spec asks only for harsher ones, so it doesn't. The moderator is warned, and the ruling goes to the administrator for review. Meanwhile it guides, so a warning for the worst case makes anything more need a reason.
 - **Can overturning be undone?** No, since later rulings were made without that precedent. The report can be ruled on again, as a new case.
@@ -29,6 +28,7 @@ The first two each allow a harm, so please answer them before a release.
 - A ruling, its report and its notes are never rewritten or deleted. Only its status changes.
 - A ruling uses only the factors, levels and responses that the guide offers when it is saved.
 - A ruling is saved with its true range, by the latest edition. One outside that range always goes for review.
+- A ruling that replaces an overturned one always goes before an administrator, whoever records it.
 - A ruling's status never changes without a remark that says who changed it, and no remark tells of a change that didn't happen.
 
 ### The guide
@@ -48,11 +48,11 @@ The first two each allow a harm, so please answer them before a release.
 - Enter in a field doesn't record a ruling or publish the guide. Only their buttons do.
 - A half-written ruling stays on the moderator's device until she records it, clears it or signs out, or her session ends.
 - If the guide changes after a moderator has begun a ruling, even one that she has put aside, it is stopped once, so that she can check it against the new edition.
-- A ruling outside its range waits for review, and so does one that a moderator asks about. It goes on guiding until it is overturned.
+- A ruling waits for review if it's outside its range or replaces an overturned one, or if a moderator asks about it. It goes on guiding until it is overturned.
 - An administrator's decision is stopped once if someone has written on the case since she read it. An upheld ruling can be asked about again, or overturned.
 - A case shows its latest 50 notes and decisions, and earlier ones 50 more at a time.
 - Overturning needs a written reason, and so does asking for a review. An administrator may review their own ruling.
-- An overturned report can be ruled on again once, and the two cases link to each other.
+- An overturned report can be ruled on again once, and the two cases link to each other. The form says that it will go for review, and the queue says which case it rules on again. One that was saved as standing before this rule keeps its status.
 - People can change their own name, but not to one that a colleague has, even in another case, spacing or typeface. A name can't be invisible, or have a character that forces the direction of text. An administrator who is added by ADMIN_EMAIL is called "Admin", or "Admin 2" and so on if that's taken.
 - Withdrawing an invitation ends its link, and frees its name and its address. One that has been accepted can't be withdrawn.
 - Disabling or demoting an administrator withdraws all of her invitations that haven't been accepted, and People says whose, until that's dismissed. Enabling or promoting her brings none back.

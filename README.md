@@ -1,6 +1,6 @@
 # Precedent Guide
 
-A ruling book for a community's volunteer moderators. An administrator sets out the factors that make misconduct more serious, and a ladder of responses. A moderator rates a report, and sees the earlier cases that were no worse or no milder, the range of responses that they imply, and which unknown factors are worth finding out. A ruling above that range needs a written reason. One outside it goes to the administrator, who can uphold or overturn it.
+A ruling book for a community's volunteer moderators. An administrator sets out the factors that make misconduct more serious, and a ladder of responses. A moderator rates a report, and sees the earlier cases that were no worse or no milder, the range of responses that they imply, and which unknown factors are worth finding out. A ruling above that range needs a written reason. One that's outside it, or that replaces an overturned ruling, goes to the administrator, who can uphold or overturn it.
 
 SPEC.md is the brief, and NOTES.md has the rules and the open questions.
 
@@ -16,7 +16,7 @@ To check a change, run `stet prove --thorough` and `stet test --thorough --scrip
 ## What's proved
 For every change that the server can make, and checked again as each one is saved:
 - No ruling is saved without a reason if it's harsher than one for a case that was at least as bad on every factor in use. That's by the rulings that stand at the moment of saving, with unknown factors as mildest.
-- A new ruling is by the latest edition, uses only what that offers, and is saved with its true range and fit. It starts out waiting for review just if it's outside that range.
+- A new ruling is by the latest edition, uses only what that offers, and is saved with its true range and fit. It starts out waiting for review just if it's outside that range or replaces an overturned ruling.
 - Only an administrator upholds or overturns a ruling, and overturning is final. An overturned report is ruled on again at most once.
 - A ruling's status changes only along with a remark, and each remark says what really happened. Overturning and asking for a review each have a written reason.
 - Only an administrator changes the guide. A new edition has a factor to rate, two levels for each factor and two responses to choose from, repeats no name in a list and no id, and keeps all that rulings have used.

@@ -162,9 +162,10 @@ fn add_cases(admin: TestClient, moderator: TestClient, name: Str) {
   reason = Statement.of("A reason of {name}'s")
   first = moderator.send(rulings.ruling("1111", "Warning", title, reason))
   overturned(admin, first)
-  again = moderator.send(rulings.ruling("1111", "Post removed", title, reason, replaces: first))
-  if moderator.send(Server.cases.one(again)).summary.status is :standing {
-    moderator.send(Server.reviews.ask(again, "Please look at this."))
+  _ = moderator.send(rulings.ruling("1111", "Post removed", title, reason, replaces: first))
+  asked = moderator.send(rulings.ruling("1111", "Post removed", title, reason))
+  if moderator.send(Server.cases.one(asked)).summary.status is :standing {
+    moderator.send(Server.reviews.ask(asked, "Please look at this."))
   }
 
   overturned(admin, moderator.send(rulings.ruling("0000", "Ban", title, reason)))

@@ -70,7 +70,7 @@ export mutation record(
     number,
     ratings,
     response_id,
-    status: if fit.is_departure() { :in_review } else { :standing },
+    status: if fit.is_departure() or replaces is not none { :in_review } else { :standing },
     moderator_id: tx.user_id,
     ruled_at: tx.now,
     edition,

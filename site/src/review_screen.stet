@@ -22,7 +22,7 @@ view ReviewScreen() at "/review" in Shell {
     <div class="empty">
       <Icon name={icons.check_check}/>
       <h2>"Nothing is waiting"</h2>
-      <p>"A ruling comes here if it's outside its range, or if a moderator asks for a review."</p>
+      <p>"A ruling comes here if it's outside its range or replaces an overturned one, or if a moderator asks for a review."</p>
     </div>
   }
   <ol class="queue">
@@ -46,10 +46,13 @@ view WaitingCase(waiting: Waiting) {
     </div>
     <div class="outcome">
       <strong>{@summary.response}</strong>
-      match waiting.cause {
-        :harsher(number) => <span class="badge warning">"Harsher than case {number}"</span>
-        :milder(number) => <span class="badge primary">"Milder than case {number}"</span>
-        :asked_by(name) => <span class="badge">"{name} asked for a review"</span>
+      for i, cause in waiting.causes key i {
+        match cause {
+          :replaces(number) => <span class="badge danger">"Rules again on case {number}"</span>
+          :harsher(number) => <span class="badge warning">"Harsher than case {number}"</span>
+          :milder(number) => <span class="badge primary">"Milder than case {number}"</span>
+          :asked_by(name) => <span class="badge">"{name} asked for a review"</span>
+        }
       }
     </div>
   </li>

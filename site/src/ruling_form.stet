@@ -97,6 +97,9 @@ pub view RulingForm(current: CurrentGuide, case_count: Int, overturned: Case? = 
             response_id={edit @draft.response_id}
             reason={edit @draft.reason}
           />
+          if overturned is not none {
+            <p class="alert">"This replaces an overturned ruling, so it will go for review."</p>
+          }
           <div class="row">
             <button class="primary">"Record the ruling"</button>
             <button

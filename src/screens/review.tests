@@ -3,7 +3,7 @@ import server/scenarios { wait }
 import ../account { joined }
 import ../editions { admin_with_guide }
 import ../main { play }
-import ../reviews { overturned }
+import ../reviews { call_for, overturned }
 import ../rulings { ruling }
 import ../sample { sample_book }
 
@@ -81,5 +81,29 @@ test "a ruling that replaces an overturned one waits for review, and guides mean
     office.click("Uphold")
     office.back()
     expect office.is_visible("Nothing is waiting")
+  })
+}
+
+test "the queue says what a ruling replaces, as well as how it departs or who has asked about it" {
+  play(() => {
+    team = sample_book()
+    for number in [2, 3, 6] { overturned(team.admin, number) }
+    expect team.ann.send(ruling("1101", "Ban", replaces: 2)) fails e and e.field == "reason"
+    _ = team.ann.send(ruling("1101", "Ban", reason: "It's a bot.", replaces: 2))
+    _ = team.ann.send(ruling("1211", "One-day mute", replaces: 3))
+    _ = team.ann.send(ruling("022?", "One-day mute", replaces: 6))
+    tab = team.admin.open_tab("/review")
+    expect tab.texts(css(".queue .outcome")) == [
+      "Ban Rules again on case 2 Harsher than case 5",
+      "One-day mute Rules again on case 3 Milder than case 7",
+      "One-day mute Rules again on case 6",
+    ]
+    expect tab.texts(css(".queue blockquote")) == ["It's a bot."]
+
+    team.admin.send(call_for(team.admin, :uphold, 9))
+    team.bo.send(Server.reviews.ask(9, "It's the same as before."))
+    wait(1s)
+    expect tab.texts(css(".queue .outcome"))[2]
+      == "One-day mute Rules again on case 6 Bo asked for a review"
   })
 }
