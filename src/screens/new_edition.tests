@@ -11,7 +11,7 @@ import ./ruling { describe }
 
 with scenarios, test_tabs
 
-type Whereabouts = watching | on_another_screen | reloading | tab_closed
+pub type Whereabouts = watching | on_another_screen | reloading | tab_closed
 
 // Has the guide change under a half-written ruling, and returns the tab that then shows it.
 fn change_guide(admin: TestClient, first: BrowserTab, whereabouts: Whereabouts) -> BrowserTab {

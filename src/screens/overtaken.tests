@@ -2,13 +2,15 @@
 // begun.
 import test_tabs { BrowserTab, css }
 import server/scenarios { wait }
-import ../../share/writing { Statement }
+import ../../share/suggested { suggested_guide }
 import ../account { joined }
 import ../cases
-import ../editions { admin_with_guide }
+import ../editions { admin_with_guide, revise }
 import ../main { play }
+import ../reviews { overturned }
 import ../rulings { ruling }
 import ../sample { Team }
+import ./new_edition { Whereabouts }
 
 with scenarios, test_tabs
 
@@ -90,5 +92,147 @@ test "a ruling that's begun after a colleague's isn't stopped, even on a screen 
     overtake(team)
     write(tab)
     expect record(tab) == saved_as_harsher
+  })
+}
+
+// ## Wherever its moderator was
+
+// Returns the tab that shows her ruling once she is back.
+fn while_away(team: Team, tab: BrowserTab, whereabouts: Whereabouts, happen: fn()) -> BrowserTab {
+  path = tab.address()
+  match whereabouts {
+    :on_another_screen => tab.click("Case book")
+    :tab_closed => tab.close()
+    :watching | :reloading => {}
+  }
+
+  happen()
+  if whereabouts is :on_another_screen { tab.back() }
+  if whereabouts is :reloading { tab.reload() }
+  if whereabouts is :tab_closed { team.ann.open_tab(path) } else { tab }
+}
+
+test "putting a ruling aside neither skips the stop nor repeats it, and loses nothing" {
+  set_time_limit(2m)
+  play(() => {
+    team = book_of_one()
+    overturned(team.admin, team.bo.send(ruling("????", "Warning")))
+    first = team.ann.open_tab(each("/", "/cases/2/again"))
+    write(first)
+    second = while_away(team, first, each(Whereabouts.all), () => overtake(team))
+    expect second.value("What was reported?") == "Name-calling"
+    expect record(second) == stop_for(3, "Post removed")
+
+    third = while_away(team, second, each(Whereabouts.all), () => overtake(team, "0???", "Warning"))
+    expect record(third) == saved_as_harsher
+    saved = team.ann.send(Server.cases.one(5))
+    expect saved.summary.title == "Name-calling" and saved.ratings.values() == [12]
+    expect saved.reason == "Same as case 1"
+  })
+}
+
+test "a colleague's ruling that arrives while hers is on its way stops it once" {
+  play(() => {
+    team = book_of_one()
+    tab = team.ann.open_tab("/")
+    write(tab)
+    tab.set_network(each(:late_request(2s), :lost_request(1)))
+    tab.click("Record the ruling")
+    overtake(team)
+    wait(30s)
+    tab.set_network(:ok)
+    expect tab.texts(css(".field-error")) == [stop_for(2, "Post removed")]
+    expect record(tab) == saved_as_harsher
+  })
+}
+
+test "a stop for something else doesn't count, since it didn't tell her of the case" {
+  play(() => {
+    team = book_of_one()
+    tab = team.ann.open_tab("/")
+    if each(true, false) {
+      write(tab, "Ban", reason: "")
+      expect record(tab).starts_with("Case 1 was at least as bad")
+      write(tab)
+      overtake(team)
+    } else {
+      write(tab)
+      overtake(team)
+      revise(team.admin, it => it.ladder.truncate(5))
+      wait(1s)
+      _ = record(tab)
+      expect tab.screen().contains("The guide has changed")
+    }
+
+    expect record(tab) == stop_for(2, "Post removed")
+    expect record(tab) == saved_as_harsher
+  })
+}
+
+test "a ruling that's cleared is begun afresh" {
+  play(() => {
+    team = book_of_one()
+    tab = team.ann.open_tab("/")
+    if each(true, false) {
+      write(tab)
+      for button in ["Start over", "Clear it"] { tab.click(button) }
+    } else {
+      for title in ["Name", ""] { tab.type("What was reported?", title) }
+    }
+
+    overtake(team)
+    write(tab)
+    expect record(tab) == saved_as_harsher
+  })
+}
+
+// ## Whatever colleagues do
+
+type Harm = Int where 0 <= it <= 3
+type Rung = Int where 0 <= it <= 3
+data Other { harm: Harm, rung: Rung }
+
+fn save_all(team: Team, others: [Other]) {
+  for Other { harm, rung } in others {
+    _ = team.bo.send(ruling("{harm}???", suggested_guide.ladder[rung].name, reason: "Because."))
+  }
+
+  wait(1s)
+}
+
+test "a ruling is stopped just if every case that makes it harsher is newer, and names one of them" (
+  earlier: [Other; 2],
+  later: [Other; 3],
+  whereabouts: Whereabouts,
+) {
+  set_time_limit(2m)
+  play(() => {
+    team = Team { admin: admin_with_guide(), ann: joined("Ann"), bo: joined("Bo") }
+    first = team.ann.open_tab("/")
+    save_all(team, earlier)
+    write(first)
+
+    // The cases that are overturned meanwhile.
+    gone: List<Int> = each([], [1], [1, 2], [1, 2, 5])
+    tab = while_away(team, first, whereabouts, () => {
+      for number in gone.filter(it => it <= 2) { overturned(team.admin, number) }
+      save_all(team, later)
+      if gone.has(5) { overturned(team.admin, 5) }
+    })
+
+    // Hers is at the second level of harm, and on the third rung.
+    others = earlier[..] + later[..]
+    against = [1, 2, 3, 4, 5].filter(
+      it => not gone.has(it) and others[it - 1].harm >= 1 and others[it - 1].rung < 2
+    )
+    if not against.is_empty() and against.all(it => it > earlier.size) {
+      stop = record(tab)
+      expect against.any(
+        it => stop == stop_for(it, suggested_guide.ladder[others[it - 1].rung].name)
+      )
+    }
+
+    expect record(tab).ends_with("Harsher") == not against.is_empty()
+    expect tab.address() == "/cases/6"
   })
 }
