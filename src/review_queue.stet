@@ -33,7 +33,9 @@ fn waiting(db: State, user: User, ruling: Ruling) -> Waiting {
   match (ruling.fit, ruling.range.floor, ruling.range.ceiling) {
     (:harsher, _, some(ceiling)) => causes.push(:harsher(ceiling.case_number))
     (:milder, some(floor), _) => causes.push(:milder(floor.case_number))
-    else => if causes.is_empty() { panic("only a departure or a replacement waits without a request") }
+    else => if causes.is_empty() {
+      panic("only a departure or a replacement waits without a request")
+    }
   }
 
   Waiting {

@@ -22,7 +22,9 @@ view ReviewScreen() at "/review" in Shell {
     <div class="empty">
       <Icon name={icons.check_check}/>
       <h2>"Nothing is waiting"</h2>
-      <p>"A ruling comes here if it's outside its range or replaces an overturned one, or if a moderator asks for a review."</p>
+      <p>
+        "A ruling comes here if it's outside its range or replaces an overturned one, or if a moderator asks for a review."
+      </p>
     </div>
   }
   <ol class="queue">
