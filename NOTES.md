@@ -1,8 +1,6 @@
 # Notes
 
 ## Open questions about the spec
-The first allows a harm, so please answer it before a release.
-- **Is a reason enough if it was written before a colleague's ruling arrived?** We say yes. But Ann may write "Same as case 3" for a response that's in range, and be overtaken by Bo's milder ruling as she records it. Hers is then saved as harsher, and goes for review, with a reason that doesn't explain that. The alternative is to stop her once.
 - **Does an unknown factor count as mildest in the earlier case too?** We say yes: in both cases, and at both ends of the range. So a factor that is added later counts as mildest in every case before it. And a ban with every factor unknown starts every later range at a ban, until it's overturned.
 - **Does a ruling that is milder than precedent need a reason?** The spec asks only for harsher ones, so it doesn't. The moderator is warned, and the ruling goes to the administrator for review. Meanwhile it guides, so a warning for the worst case makes anything more need a reason.
 - **Can overturning be undone?** No, since later rulings were made without that precedent. The report can be ruled on again, as a new case.
@@ -23,6 +21,7 @@ The first allows a harm, so please answer it before a release.
 ### Rulings
 - Nobody is treated more harshly than in a case that was at least as bad on every factor, unless the moderator writes down why.
 - That comparison is with every ruling that stands at the moment of saving, including those that colleagues saved after the screen was opened.
+- No ruling is saved as harsher only because of cases that arrived after it was begun, unless its moderator has been stopped and told.
 - An unknown factor counts as its mildest level.
 - An overturned ruling never guides a later case, and stays overturned.
 - A ruling, its report and its notes are never rewritten or deleted. Only its status changes.
@@ -48,6 +47,8 @@ The first allows a harm, so please answer it before a release.
 - Enter in a field doesn't record a ruling or publish the guide. Only their buttons do.
 - A half-written ruling stays on the moderator's device until she records it, clears it or signs out, or her session ends.
 - If the guide changes after a moderator has begun a ruling, even one that she has put aside, it is stopped once, so that she can check it against the new edition.
+- A ruling is begun by its first edit. If every case that makes it harsher was saved after that, it is stopped once, even if it has a reason, and the message names the mildest of them. Being refused for a missing reason counts as that stop for the case that it names.
+- After such a stop, a still newer case stops her again only if no case that she knew of makes her ruling harsher, as when she has changed her response. A draft from before this rule counts as begun before every case.
 - A ruling waits for review if it's outside its range or replaces an overturned one, or if a moderator asks about it. It goes on guiding until it is overturned.
 - An administrator's decision is stopped once if someone has written on the case since she read it. An upheld ruling can be asked about again, or overturned.
 - A case shows its latest 50 notes and decisions, and earlier ones 50 more at a time.

@@ -25,7 +25,7 @@ For every change that the server can make, and checked again as each one is save
 - Whoever adds someone else to the team is saved as their inviter, and nobody is saved as an inviter by another's change.
 
 For the calls that the page makes:
-- A ruling is accepted just if it's for the edition in force, has a response and at most one level for each factor from what that offers, has a reason if it needs one, and replaces nothing but an overturned case that hasn't been replaced. It's saved as it was sent, as a new case. If it contradicts a ruling that stands, it goes for review.
+- A ruling is accepted just if it's for the edition in force, has a response and at most one level for each factor from what that offers, and replaces nothing but an overturned case that hasn't been replaced. If it's harsher than precedent, it also needs a reason, and one of the cases that make it so has to be no newer than the last that the page says its moderator knew of. It's saved as it was sent, as a new case. If it contradicts a ruling that stands, it goes for review.
 - A note, a request for a review, an upholding and an overturning are each accepted just when the case's status and the sender's role allow it, and their words are saved. A decision also needs the administrator's screen to have had the case's latest count of remarks.
 - A guide is saved as it was sent. It's accepted if it's usable, keeps what rulings have used, and was edited from the one in force.
 - The range that a moderator is sent is the one below, by the guide in force and every saved ruling.
@@ -46,6 +46,7 @@ The compiler also checks that reports and notes are opened only by the rules, an
 
 ## What's only tested
 - Everything on the page, including that a half-written ruling leaves the device at a sign-out.
+- Which case a moderator last knew of, and what she is told when a newer one stops her. The page notes it as she begins and at each stop, and the server takes its word, so a hand-made call can skip that stop. Its ruling still needs a reason, and goes for review.
 - The lists, counts and searches that the server sends. src/model.tests compares most of them with a plain model.
 - Inviting, withdrawing, roles, disabling and passwords, and that no other call lets a stranger in. That includes ending an administrator's invitations when she is disabled or demoted, which src/invitations.tests compares with a plain model.
 - That visitors and disabled accounts learn nothing, that only administrators see email addresses, and that reports stay out of the log.

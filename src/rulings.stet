@@ -1,17 +1,20 @@
 // Recording a ruling.
-import calls
+import calls { CallError }
 import server/backend { Tx, User }
 import server/private_rows { Private }
-import ../share/guide { Guide }
+import ../share/guide { Guide, Ratings }
+import ../share/range { Bound }
 import ../share/writing { Details, Statement, Title }
 import ./access
 import ./precedent { Ruling, range_for }
 import ./state { Report, State, whole_team }
 
-// `edition` is the one that the moderator wrote this by. It's part of her draft, so it lasts as
-// long as that does. `level_ids` has a level for each factor that's known.
+// `edition` is the one that the moderator wrote this by, and `last_known_case` is the latest that
+// was saved when she began, or that she has since been stopped for. They're part of her draft, so
+// they last as long as that does. `level_ids` has a level for each factor that's known.
 pub data Decision {
   edition: Int = 0,
+  last_known_case: Int? = none,
   title: Title,
   details: Details,
   level_ids: List<Int>,
@@ -45,7 +48,15 @@ export mutation record(
     }
   }
 
-  Decision { edition, title, details, level_ids, response_id, reason } = decision
+  // Nor is it harsher only because of cases that its moderator didn't know of.
+  claim if succeeds and db.rulings.get(result) is some(saved) and saved.fit is :harsher {
+    any earlier in (old db).rulings.all().values() {
+      earlier.number <= (decision.last_known_case else 0)
+        and got_less((old db).guide(), earlier, saved.ratings, saved.response_id)
+    }
+  }
+
+  Decision { edition, last_known_case, title, details, level_ids, response_id, reason } = decision
   if edition != db.editions.size() { fail calls.invalid(guide_changed).with_code("guide_changed") }
   if replaces is some(replaced) { check_can_replace(db, user, replaced) }
 
@@ -55,13 +66,25 @@ export mutation record(
     fail calls.invalid("Choose a response and levels that the guide offers.")
   }
 
-  range = range_for(guide, access.rulings(db, user), ratings)
-  fit = range.fit(guide.rung(response_id))
-  if fit is :harsher and reason is none and range.ceiling is some(ceiling) {
-    fail calls.invalid(
-      "Case {ceiling.case_number} was at least as bad, and got “{guide.ladder[ceiling.rung].name}”. Write why this one calls for more, or choose a milder response.",
-      field: "reason",
-    )
+  (rulings, rung) = (access.rulings(db, user), guide.rung(response_id))
+  range = range_for(guide, rulings, ratings)
+  fit = range.fit(rung)
+  if fit is :harsher and range.ceiling is some(ceiling) {
+    (case, milder) = (ceiling.case_number, guide.ladder[ceiling.rung].name)
+    if reason is none {
+      fail stop_for(
+        ceiling,
+        "Case {case} was at least as bad, and got “{milder}”. Write why this one calls for more, or choose a milder response.",
+      )
+    }
+
+    known = rulings.filter(it => it.number <= (last_known_case else 0))
+    if range_for(guide, known, ratings).fit(rung) is not :harsher {
+      fail stop_for(
+        ceiling,
+        "Case {case} was saved after you began this. It was at least as bad, and got “{milder}”. Check that your reason says why this one calls for more, and record it again.",
+      )
+    }
   }
 
   number = db.rulings.size() + 1
@@ -82,6 +105,11 @@ export mutation record(
   number
 }
 
+// The code tells the page which case its moderator has now been told of.
+fn stop_for(ceiling: Bound, message: Str) -> CallError {
+  calls.invalid(message, field: "reason").with_code("harsher_than_{ceiling.case_number}")
+}
+
 fn check_can_replace(db: State, user: User, number: Int) {
   if access.ruling(db, user, number).status != :overturned {
     fail calls.invalid("Case {number} still stands, so it can't be ruled on again.")
@@ -98,18 +126,27 @@ spec fn can_be_ruled_on_again(db: State, number: Int) -> Bool {
   db.rulings.get(number)?.status == :overturned and db.replacement_of(number) is none
 }
 
-// It takes one level for each factor that's rated, and a reason only if it's harsher than
-// precedent.
+// It takes one level for each factor that's rated. If it's harsher than precedent, it also takes a
+// reason, and a case that makes it so and that its moderator knew of.
 spec fn is_acceptable(db: State, decision: Decision) -> Bool {
   guide = db.guide()
   ratings = guide.ratings_of(decision.level_ids)
+  rulings = db.rulings.all().values()
   ratings.size == decision.level_ids.size
     and guide.offers(ratings, decision.response_id)
-    and (decision.reason is not none or every earlier in db.rulings.all().values() {
-      if earlier.status != :overturned and guide.is_no_worse(ratings, earlier.ratings) {
-        guide.rung(decision.response_id) <= guide.rung(earlier.response_id)
+    and (if rulings.any(it => got_less(guide, it, ratings, decision.response_id)) {
+      decision.reason is not none and any it in rulings {
+        it.number <= (decision.last_known_case else 0)
+          and got_less(guide, it, ratings, decision.response_id)
       }
     })
+}
+
+// Whether an earlier case makes this response to these ratings harsher than precedent.
+spec fn got_less(guide: Guide, earlier: Ruling, ratings: Ratings, response_id: Int) -> Bool {
+  earlier.status != :overturned
+    and guide.is_no_worse(ratings, earlier.ratings)
+    and guide.rung(earlier.response_id) < guide.rung(response_id)
 }
 
 spec fn is_saved_as(db: State, number: Int, decision: Decision, replaces: Int?) -> Bool {

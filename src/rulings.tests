@@ -18,10 +18,11 @@ pub fn ruling(
   edition: Int = 1,
   replaces: Int? = none,
   details: Details = "",
+  last_known_case: Int? = Int.max_value(),
 ) -> ExportCall<Int> {
   response_id = suggested_guide.ladder.first_where(it => it.name == response)?.id else -1
   level_ids = rated(places).values()
-  decision = Decision { edition, title, details, level_ids, response_id, reason }
+  decision = Decision { edition, last_known_case, title, details, level_ids, response_id, reason }
   Server.rulings.record(replaces, decision)
 }
 
@@ -42,6 +43,16 @@ test "no reason is needed to match a case, go below it, or go above one that's m
     _ = admin.send(ruling("2110", "One-day mute"))
     (places, response) = each(("2110", "One-day mute"), ("3222", "Warning"), ("0001", "Ban"))
     expect admin.send(ruling(places, response)) == 2
+  })
+}
+
+test "a ruling that doesn't say when it was begun counts as knowing of no case" {
+  play(() => {
+    admin = admin_with_guide()
+    _ = admin.send(ruling("2110", "Warning"))
+    late = ruling("2110", "Ban", reason: "Because.", last_known_case: each(none, some(0), some(-1)))
+    expect admin.send(late) fails e and e.message.starts_with("Case 1 was saved after you began")
+    expect admin.send(ruling("2110", "Ban", reason: "Because.", last_known_case: 1)) == 2
   })
 }
 

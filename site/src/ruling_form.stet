@@ -1,5 +1,5 @@
 // The form in which a moderator describes a report, rates it, sees the range and records a ruling.
-import calls
+import calls { CallError }
 import drafts
 import editing { Draft }
 import router
@@ -19,11 +19,26 @@ import ./response_picker { ResponsePicker }
 pub view RulingForm(current: CurrentGuide, case_count: Int, overturned: Case? = none) {
   var draft = Draft<Decision>.blank().preset((edit new) => {
     new.edition.set(current.edition)
-    case = overturned else return
-    new.title.set(Title.of(case.summary.title) else panic("it was saved as a title"))
-    new.details.set(Details.of(case.details) else panic("they were saved as details"))
-    new.level_ids.set(case.ratings.values())
+    start_from(edit new, overturned)
   })
+
+  live is_edited = has_edits(@draft, overturned)
+  var last_case_when_begun: Int? = none
+
+  // As a preset, the last known case would put a draft behind "Continue here" whenever a colleague
+  // had ruled. So it's an edit, and is kept out of a draft that has no others. A draft that comes
+  // back without one is left so, since there's no telling when it was begun.
+  task keep_last_known_case {
+    restart on @is_edited
+
+    known = @draft.last_known_case.value()
+    if @is_edited {
+      @draft.last_known_case.set(if known is none { @last_case_when_begun } else { known })
+    } else {
+      @last_case_when_begun = known
+      @draft.last_known_case.set(none)
+    }
+  }
 
   var limit: Size = 4
   var known_cases = case_count  // This stays as it was when the screen opened.
@@ -44,12 +59,17 @@ pub view RulingForm(current: CurrentGuide, case_count: Int, overturned: Case? = 
   <form
     edits={edit @draft}
     key={1}
+    on.input={@last_case_when_begun = @last_case_when_begun else case_count}
     on.submit={
       @draft.level_ids.set(@ratings.values())
       number = await Server.rulings.record(overturned?.summary.number, form) catch error {
         // Now that she has been told, her next try is by the edition on her screen.
         if error.code == "guide_changed" {
           @draft.edition.set(@refreshed?.edition else current.edition)
+        }
+
+        if cited_case(error) is some(told) {
+          @draft.last_known_case.set(max(told, @draft.last_known_case.value() else 0))
         }
 
         fail error
@@ -116,6 +136,25 @@ pub view RulingForm(current: CurrentGuide, case_count: Int, overturned: Case? = 
       </aside>
     </div>
   </form>
+}
+
+fn start_from(edit new: Draft<Decision>, overturned: Case?) {
+  case = overturned else return
+  new.title.set(Title.of(case.summary.title) else panic("it was saved as a title"))
+  new.details.set(Details.of(case.details) else panic("they were saved as details"))
+  new.level_ids.set(case.ratings.values())
+}
+
+// Whether the moderator has changed anything that the form started with.
+fn has_edits(draft: Draft<Decision>, overturned: Case?) -> Bool {
+  var start = Draft<Decision>.blank()
+  start_from(edit start, overturned)
+  (start.edition, start.last_known_case) = (draft.edition, draft.last_known_case)
+  draft != start
+}
+
+fn cited_case(error: CallError) -> Int? {
+  (try (try error.code).strip_prefix("harsher_than_")).to_int()
 }
 
 view ReportFields(edit title: Draft<Title>, edit details: Draft<Details>) {

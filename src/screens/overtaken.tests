@@ -169,20 +169,102 @@ test "a stop for something else doesn't count, since it didn't tell her of the c
   })
 }
 
+test "a new edition and a new case each stop a ruling that was put aside once" {
+  play(() => {
+    team = book_of_one()
+    first = team.ann.open_tab("/")
+    write(first)
+    tab = while_away(team, first, :tab_closed, () => {
+      overtake(team)
+      revise(team.admin, it => it.ladder.truncate(5))
+    })
+
+    for control in ["Continue here", "Record the ruling"] { tab.click(control) }
+    expect tab.screen().contains("The guide has changed")
+    expect record(tab) == stop_for(2, "Post removed")
+    expect record(tab) == saved_as_harsher
+  })
+}
+
+test "after a stop, a still newer case stops her only if it alone makes her ruling harsher" {
+  play(() => {
+    team = book_of_one()
+    tab = team.ann.open_tab("/")
+    write(tab)
+    overtake(team)
+    expect record(tab) == stop_for(2, "Post removed")
+    is_softened = each(false, true)
+    if is_softened { tab.click("Post removed") }
+    overtake(team, "2???", "Warning")
+    if is_softened { expect record(tab) == stop_for(3, "Warning") }
+    expect record(tab).ends_with("Harsher") and tab.address() == "/cases/4"
+  })
+}
+
 test "a ruling that's cleared is begun afresh" {
   play(() => {
     team = book_of_one()
     tab = team.ann.open_tab("/")
-    if each(true, false) {
-      write(tab)
-      for button in ["Start over", "Clear it"] { tab.click(button) }
-    } else {
-      for title in ["Name", ""] { tab.type("What was reported?", title) }
-    }
-
+    write(tab)
+    for button in ["Start over", "Clear it"] { tab.click(button) }
     overtake(team)
     write(tab)
     expect record(tab) == saved_as_harsher
+  })
+}
+
+test "any first edit begins a ruling, and pressing Record on a form with none doesn't" {
+  play(() => {
+    team = book_of_one()
+    overturned(team.admin, team.bo.send(ruling("?11?", "Ban")))
+    tab = team.ann.open_tab(each("/", "/cases/2/again"))
+    first_move = each("Harm: Hurtful", "One-day mute", "Record the ruling")
+    tab.click(first_move)
+    overtake(team, "222?")
+    write(tab)
+    expect record(tab)
+      == if first_move == "Record the ruling" {
+        saved_as_harsher
+      } else {
+        stop_for(3, "Post removed")
+      }
+  })
+}
+
+test "a draft from a release that didn't note when it was begun is stopped too" {
+  play(() => {
+    team = book_of_one()
+    tab = team.ann.open_tab("/")
+    write(tab)
+    wait(5s)
+    tab.click("Case book")
+    for key in tab.stored_keys(:unsent) {
+      draft = tab.stored(:unsent, key) else never
+      from = draft.find_bytes(`[["last_known_case"]`) else panic("it's among the draft's edits")
+      to = draft.find_bytes(`[["title"]`) else panic("that's the next edit")
+      tab.store(:unsent, key, draft[..from] + draft[to..])
+    }
+
+    overtake(team)
+    tab.visit("/")
+    tab.type("Details", "In the help channel.")
+    expect record(tab) == stop_for(2, "Post removed")
+    expect record(tab) == saved_as_harsher
+  })
+}
+
+// That's how it is for a change to the guide, too.
+test "a ruling is begun by its first edit, and if that's erased, lasts only as long as its screen" {
+  play(() => {
+    team = book_of_one()
+    tab = team.ann.open_tab("/")
+    for title in ["Name", ""] { tab.type("What was reported?", title) }
+    overtake(team)
+    is_reloaded = each(false, true)
+    if is_reloaded { tab.reload() }
+    expect not tab.screen().contains("You typed this earlier")
+    write(tab)
+    expect record(tab) == if is_reloaded { saved_as_harsher } else { stop_for(2, "Post removed") }
   })
 }
 
