@@ -4,6 +4,7 @@ import server/scenarios {
   Checkpoint, Reply, TestClient, anonymous, as_user, becomes_true, checkpoint, consistently,
   last_as_reply,
 }
+import ./editions { admin_with_guide, revise }
 import ./main { play }
 import ./people { invited }
 import ./reset
@@ -97,5 +98,32 @@ test "nobody takes a name that's drawn as a colleague's, or as nothing" with sce
     expect bo.send(Server.account.rename(Edit.of("Bo", name))) fails e and e.kind is :invalid
     expect admin.send(Server.people.invite(name, "another@example.com", :moderator)) fails e
       and e.kind is :invalid
+  })
+}
+
+test "nobody takes a name that mixes alphabets, or is invited under it" with scenarios, test_tabs {
+  play(() => {
+    (admin, _, bo) = (signed_in("admin"), joined("Ann"), joined("Bo"))
+    name: UserName = each("\u{410}nn", "\u{391}nn", "Анна Lee")
+    why = "A name can have letters from only one of the Latin, Greek and Cyrillic alphabets."
+    tab = bo.open_tab("/account")
+    tab.type("Your name", name)
+    tab.click("Change name")
+    expect bo.send(Server.account.me()).name == "Bo" and tab.is_visible(why)
+    expect admin.send(Server.people.invite(name, "another@example.com", :moderator)) fails e
+      and e.message == why
+    expect admin.send(Server.people.list()).size == 3
+  })
+}
+
+test "a name may be in any one alphabet, with other scripts, and the guide's names may mix them"
+    with scenarios {
+  play(() => {
+    (admin, bo) = (admin_with_guide(), joined("Bo"))
+    name: UserName = each("Анна", "Zoë 2", "Νίκος", "山田 Taro")
+    expect bo.send(Server.account.rename(Edit.of("Bo", name))) == name
+    _ = bo.send(Server.account.rename(Edit.of(name, "Bo")))
+    expect admin.send(Server.people.invite(name, "another@example.com", :moderator)) succeeds
+    expect revise(admin, it => { it.factors[0].name = "Harm (вред)" }) succeeds
   })
 }
