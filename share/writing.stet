@@ -45,6 +45,30 @@ pub fn is_legible(name: Str) -> Bool {
   not name_key(name).is_empty()
 }
 
+// Whether this has letters from more than one of the three alphabets that look most alike. A letter
+// in another typeface has no script of its own, so its plain form is looked at too.
+pub fn mixes_alphabets(name: Str) -> Bool {
+  var alphabets = Set<Int>()
+  for character in name.chars {
+    plain = unicode.nfkd("{character}")
+
+    // as № is
+
+    // A sign such as № or ™ is spelled with letters, but isn't one.
+    if unicode.is_punctuation_or_symbol(character) and plain.char_count() > 1 { continue }
+
+    forms: Text = "{character}{plain}"
+    for form in forms.chars {
+      script = unicode.script(form)
+      if unicode.is_letter(form) and script is :latin | :greek | :cyrillic {
+        alphabets.add(Int(script))
+      }
+    }
+  }
+
+  alphabets.size > 1
+}
+
 pub type Name = Text
   where is_written(it) and it.char_count() <= 60, "Enter a name of up to 60 characters."
 

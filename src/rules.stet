@@ -2,7 +2,7 @@
 import server/private_rows
 import server/saved_state { Tx }
 import ../share/guide { Guide }
-import ../share/writing { is_legible, name_key }
+import ../share/writing { is_legible, mixes_alphabets, name_key }
 import ./precedent { Ruling, Status, range_for }
 import ./roles { Role }
 import ./state { Remark, State, whole_team }
@@ -27,6 +27,10 @@ pub fn names_are_legible(before: State, after: State) -> Bool {
     name = new_name else return true
     is_legible(name)
   })
+}
+
+pub fn names_keep_to_one_alphabet(before: State, after: State) -> Bool {
+  after.names.all_new_values(before.names, name => name, name => not mixes_alphabets(name))
 }
 
 pub fn names_are_distinct(before: State, after: State) -> Bool {

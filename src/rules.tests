@@ -105,6 +105,17 @@ test "a name is seen as it's saved" {
   expect breaks("is seen as", "ann", db => db.names.put("ann", each("\u{200e}", "\u{202e}oB")))
 }
 
+test "a new name doesn't mix alphabets, and one that was already saved stays" {
+  mixed: UserName = "\u{410}nn"
+  expect breaks("doesn't mix", "ann", db => db.names.put("ann", mixed))
+  expect breaks("doesn't mix", "ada", db => invite(edit db, mixed))
+
+  var before = sample_state()
+  before.names.put("bo", mixed)
+  expect is_allowed("ann", db => db.names.put("ann", "Анна"), before: before)
+  expect is_allowed("bo", db => db.remarks.put((1, 1), remark_by("bo")), before: before)
+}
+
 test "nobody is given a colleague's name" {
   expect breaks("colleague's name", "ada", db => invite(edit db, each("Annie", " ANNIE")))
   expect is_allowed("ann", db => db.names.put("ann", "ANNIE"))

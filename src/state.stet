@@ -114,6 +114,12 @@ pub State is saved_state.Stored {
       tx.keeps_rule("a name is seen as it's saved", rules.names_are_legible(before, after))
     proved require kept_legible
 
+    kept_alphabet = tx.keeps_rule(
+      "a new name doesn't mix Latin, Greek and Cyrillic letters",
+      rules.names_keep_to_one_alphabet(before, after),
+    )
+    proved require kept_alphabet
+
     kept_distinct =
       tx.keeps_rule("nobody is given a colleague's name", rules.names_are_distinct(before, after))
     proved require kept_distinct
