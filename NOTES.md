@@ -7,7 +7,6 @@
 - **Should anyone be able to erase a report?** Nobody can today, even if it has a member's personal details in it. The form warns of that.
 - **What if the administrator reorders or renames levels or responses?** All cases are compared in today's order, and the range says what they got in today's words. Each case still shows the words and the range that its moderator saw.
 - **Should a half-written ruling outlast its session?** It doesn't, since it may name a member and the device may be shared. A session ends 30 days after its sign-in, and opening or reloading the page after that erases the draft.
-- **Should names be kept to one alphabet?** They aren't, so a moderator can call herself "Аnn", with a Cyrillic А, beside Ann. Only the addresses under People tell them apart.
 - **Should there be a limit on what one account can send?** There's none. A moderator with a script can fill the server with cases and notes, which are never deleted, or keep it computing for 30 seconds with each huge search. The remedy is to disable her.
 
 ## Rules that always hold
@@ -55,6 +54,7 @@
 - Overturning needs a written reason, and so does asking for a review. An administrator may review their own ruling.
 - An overturned report can be ruled on again once, and the two cases link to each other. The form says that it will go for review, and the queue says which case it rules on again. One that was saved as standing before this rule keeps its status.
 - People can change their own name, but not to one that a colleague has, even in another case, spacing or typeface. A name can't be invisible, or have a character that forces the direction of text. An administrator who is added by ADMIN_EMAIL is called "Admin", or "Admin 2" and so on if that's taken.
+- At a renaming or an invitation, a person's name may have letters from only one of the Latin, Greek and Cyrillic alphabets, in any typeface. Other scripts, digits and signs such as № mix freely. Saved names stay, and the guide's names may mix.
 - Withdrawing an invitation ends its link, and frees its name and its address. One that has been accepted can't be withdrawn.
 - Disabling or demoting an administrator withdraws all of her invitations that haven't been accepted, and People says whose, until that's dismissed. Enabling or promoting her brings none back.
 - An invitation belongs to whoever sent it last. One from before senders were saved ends the next time that any administrator is disabled or demoted. Someone who is invited as an administrator doesn't count as one until she has accepted.

@@ -21,7 +21,7 @@ For every change that the server can make, and checked again as each one is save
 - A ruling's status changes only along with a remark, and each remark says what really happened. Overturning and asking for a review each have a written reason.
 - Only an administrator changes the guide. A new edition has a factor to rate, two levels for each factor and two responses to choose from, repeats no name in a list and no id, and keeps all that rulings have used.
 - Each ruling, remark and edition is saved under the account that sent it, with the time of saving. None is ever removed or changed, apart from a ruling's status.
-- Only an administrator adds a name to the team, removes one, or changes someone else's. Nobody is given a name that a colleague has, or one that is invisible or drawn backwards.
+- Only an administrator adds a name to the team, removes one, or changes someone else's. Nobody is given a name that a colleague has, one that is invisible or drawn backwards, or one that mixes Latin, Greek and Cyrillic letters.
 - Whoever adds someone else to the team is saved as their inviter, and nobody is saved as an inviter by another's change.
 
 For the calls that the page makes:
@@ -42,7 +42,8 @@ The compiler also checks that reports and notes are opened only by the rules, an
 - They take the word of Stet's libraries for the store, and for who sent a call and in what role.
 - They're about changes. Rows that an earlier release saved aren't checked again.
 - They say nothing of a call that panics, which saves nothing. So "accepted" means that it isn't refused, and that it doesn't crash is only tested.
-- They rest on three checks of text that are only tested: what counts as written, which names can be read, and which look the same. Letters that merely resemble each other, such as the Latin A and the Cyrillic А, count as different.
+- They rest on four checks of text that are only tested: what counts as written, which names can be read, which look the same, and which mix alphabets.
+- No rule catches every lookalike. One that's wholly in another alphabet still passes, such as an all-Cyrillic "Аԁа" beside "Ada", and so does one that borrows from a script other than those three. Only the addresses under People tell them apart.
 
 ## What's only tested
 - Everything on the page, including that a half-written ruling leaves the device at a sign-out.

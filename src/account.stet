@@ -2,7 +2,7 @@
 import calls { Edit }
 import server/backend { Password, Session, User }
 import ../share/joining { anyone_may_join }
-import ../share/writing { is_legible, name_key }
+import ../share/writing { is_legible, mixes_alphabets, name_key }
 import ./account_mail
 import ./roles { Role }
 import ./state { database, State }
@@ -29,6 +29,10 @@ fn is_taken(db: State, user_id: Str, name: Str) -> Bool {
 fn problem_with_name(db: State, user_id: Str, name: Str) -> Str? {
   if not is_legible(name) {
     return "That name has hidden characters in it. Type it afresh."
+  }
+
+  if mixes_alphabets(name) {
+    return "A name can have letters from only one of the Latin, Greek and Cyrillic alphabets."
   }
 
   if is_taken(db, user_id, name) { return "Someone on the team already has that name." }
