@@ -1,13 +1,7 @@
 # Notes
 
 ## Open questions about the spec
-- **Does an unknown factor count as mildest in the earlier case too?** We say yes: in both cases, and at both ends of the range. So a factor that is added later counts as mildest in every case before it. And a ban with every factor unknown starts every later range at a ban, until it's overturned.
-- **Does a ruling that is milder than precedent need a reason?** The spec asks only for harsher ones, so it doesn't. The moderator is warned, and the ruling goes to the administrator for review. Meanwhile it guides, so a warning for the worst case makes anything more need a reason.
-- **Can overturning be undone?** No, since later rulings were made without that precedent. The report can be ruled on again, as a new case.
-- **Should anyone be able to erase a report?** Nobody can today, even if it has a member's personal details in it. The form warns of that.
-- **What if the administrator reorders or renames levels or responses?** All cases are compared in today's order, and the range says what they got in today's words. Each case still shows the words and the range that its moderator saw.
-- **Should a half-written ruling outlast its session?** It doesn't, since it may name a member and the device may be shared. A session ends 30 days after its sign-in, and opening or reloading the page after that erases the draft.
-- **Should there be a limit on what one account can send?** There's none. A moderator with a script can fill the server with cases and notes, which are never deleted, or keep it computing for 30 seconds with each huge search. The remedy is to disable her.
+- **Should an overturned report that's typed in afresh go for review too?** It doesn't. Only "Rule on it again" links a ruling to the overturned one, so the same report under "New ruling" is a new case like any other.
 
 ## Rules that always hold
 ### Who may do what
@@ -40,7 +34,6 @@
 - An unknown factor is called worth finding out if it alone would move the range. Two that would only move it together aren't mentioned.
 - A reason has to have a letter or a digit in it, in any script.
 - A factor or a response can be retired, and brought back. A retired factor isn't rated or compared. A retired response can't be chosen, but the cases that got it still guide.
-- A case is shown in the words of its own edition, but the range and the ladder use today's.
 - If a ruling uses something that an administrator has removed but not yet published, her edit is stopped once, and that part is put back in it.
 - Two factors, two responses, or two levels of one factor can't have the same name.
 - Enter in a field doesn't record a ruling or publish the guide. Only their buttons do.
@@ -58,3 +51,13 @@
 - Withdrawing an invitation ends its link, and frees its name and its address. One that has been accepted can't be withdrawn.
 - Disabling or demoting an administrator withdraws all of her invitations that haven't been accepted, and People says whose, until that's dismissed. Enabling or promoting her brings none back.
 - An invitation belongs to whoever sent it last. One from before senders were saved ends the next time that any administrator is disabled or demoted. Someone who is invited as an administrator doesn't count as one until she has accepted.
+
+### Decided by the owner
+These were open questions.
+- An unknown factor counts as mildest in the earlier case too, at both ends of the range. So a factor that is added later counts as mildest in every case before it, and a ban with every factor unknown starts every later range at a ban, until it's overturned.
+- A ruling that is milder than precedent needs no reason. The moderator is warned, and it goes for review. Meanwhile it guides, so a warning for the worst case makes anything more need a reason.
+- Overturning can't be undone, since later rulings were made without that precedent. The report can be ruled on again, as a new case.
+- Nobody can erase a report, even if it has a member's personal details in it. The form warns of that.
+- If the administrator reorders or renames levels or responses, all cases are compared in today's order, and the range says what they got in today's words. Each case still shows the words and the range that its moderator saw.
+- A half-written ruling doesn't outlast its session, since it may name a member and the device may be shared. A session ends 30 days after its sign-in, and opening or reloading the page after that erases the draft.
+- An account has no quota. A moderator with a script can fill the server with cases and notes, which are never deleted, or keep it computing for 30 seconds with each huge search. The remedy is to disable her.
