@@ -2,6 +2,7 @@
 
 ## Open questions about the spec
 - **Should an overturned report that's typed in afresh go for review too?** It doesn't. Only "Rule on it again" links a ruling to the overturned one, so the same report under "New ruling" is a new case like any other.
+- **Should invitations from before senders were saved end at once?** They end only at the next disabling or demotion, as decided. So one whose sender had already been removed still works until then, or until it expires within a week. Withdraw any such under People.
 
 ## Rules that always hold
 ### Who may do what

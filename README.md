@@ -49,7 +49,7 @@ The compiler also checks that reports and notes are opened only by the rules, an
 - Everything on the page, including that a half-written ruling leaves the device at a sign-out.
 - Which case a moderator last knew of, and what she is told when a newer one stops her. The page notes it as she begins and at each stop, and the server takes its word, so a hand-made call can skip that stop. Its ruling still needs a reason, and goes for review.
 - The lists, counts and searches that the server sends. src/model.tests compares most of them with a plain model.
-- Inviting, withdrawing, roles, disabling and passwords, and that no other call lets a stranger in. That includes ending an administrator's invitations when she is disabled or demoted, which src/invitations.tests compares with a plain model.
+- Inviting, withdrawing, roles, disabling and passwords, and that no other call lets a stranger in. That includes an invitation's passing to whoever sent it last, and its ending when she is disabled or demoted, which src/invitations.tests compares with a plain model.
 - That visitors and disabled accounts learn nothing, that only administrators see email addresses, and that reports stay out of the log.
 - Several people acting at once, mostly in src/races.tests, and lost replies, crashes and restarts.
 - Size. Each comparison reads every ruling. With 20,000 cases, the slowest query took under 60 ms. test/large_book.mjs tries 2,000, or the number that it's given. slow/long_case.sh, which the checks above don't run, puts 40,000 notes on one case.
