@@ -1,8 +1,7 @@
 # Notes
 
 ## Open questions about the spec
-- **Should an overturned report that's typed in afresh go for review too?** It doesn't. Only "Rule on it again" links a ruling to the overturned one, so the same report under "New ruling" is a new case like any other.
-- **Should invitations from before senders were saved end at once?** They end only at the next disabling or demotion, as decided. So one whose sender had already been removed still works until then, or until it expires within a week. Withdraw any such under People.
+None.
 
 ## Rules that always hold
 ### Who may do what
@@ -10,19 +9,21 @@
 - Nobody joins by an invitation whose sender has since been disabled or demoted.
 - A moderator reads the guide and every case, records rulings, adds notes, and asks for reviews.
 - An administrator does all that too. Only an administrator changes the guide, upholds or overturns a ruling, sees email addresses, and invites or disables people.
+- Only an administrator makes or unmakes an exception, and her explanation stays on record.
 - Nobody records a ruling or writes a note in someone else's name.
 
 ### Rulings
-- Nobody is treated more harshly than in a case that was at least as bad on every factor, unless the moderator writes down why.
+- Nobody is treated more harshly than in a case that was at least as bad on every factor, exception or not, unless the moderator writes down why. Only overturning that case lifts this.
 - That comparison is with every ruling that stands at the moment of saving, including those that colleagues saved after the screen was opened.
-- No ruling is saved as harsher only because of cases that arrived after it was begun, unless its moderator has been stopped and told.
+- No ruling is saved as harsher only because of cases that arrived after it was begun, unless its moderator has been stopped and told. Nor is one that needs a reason only because of such cases.
+- While a ruling is an exception, it never sets a range, and never sends another ruling for review.
 - An unknown factor counts as its mildest level.
 - An overturned ruling never guides a later case, and stays overturned.
-- A ruling, its report and its notes are never rewritten or deleted. Only its status changes.
+- A ruling, its report and its notes are never rewritten or deleted. Only its status changes, and whether it's an exception.
 - A ruling uses only the factors, levels and responses that the guide offers when it is saved.
 - A ruling is saved with its true range, by the latest edition. One outside that range always goes for review.
 - A ruling that replaces an overturned one always goes before an administrator, whoever records it.
-- A ruling's status never changes without a remark that says who changed it, and no remark tells of a change that didn't happen.
+- A ruling never changes its status, or becomes or stops being an exception, without a remark that says who changed it, and no remark tells of a change that didn't happen.
 
 ### The guide
 - A published guide has a factor to rate, two levels for each factor, and two responses to choose from.
@@ -30,9 +31,11 @@
 - Each change to the guide is a new edition, and earlier editions never change.
 
 ## Other rules that a user would notice
-- The range starts at the harshest response for a case that was no worse, and ends at the mildest response for one that was at least as bad. A case that is rated the same counts on both sides.
+- The range starts at the harshest response for a case that was no worse, and ends at the mildest response for one that was at least as bad. A case that is rated the same counts on both sides. Exceptions are left out.
 - If the start is above the end, earlier rulings disagree, and the app says so. Anything above the end still needs a reason.
-- An unknown factor is called worth finding out if it alone would move the range. Two that would only move it together aren't mentioned.
+- An unknown factor is called worth finding out if it alone would move the range. Two that would only move it together aren't mentioned. If earlier rulings would then disagree, the two responses are named.
+- On a phone, the range, the ladder and the reason come straight after the ratings, and the earlier cases come last.
+- A missing reason gets one message at a time, which says whether the ruling will go for review.
 - A reason has to have a letter or a digit in it, in any script.
 - A factor or a response can be retired, and brought back. A retired factor isn't rated or compared. A retired response can't be chosen, but the cases that got it still guide.
 - If a ruling uses something that an administrator has removed but not yet published, her edit is stopped once, and that part is put back in it.
@@ -42,7 +45,7 @@
 - If the guide changes after a moderator has begun a ruling, even one that she has put aside, it is stopped once, so that she can check it against the new edition.
 - A ruling is begun by its first edit. If every case that makes it harsher was saved after that, it is stopped once, even if it has a reason, and the message names the mildest of them. Being refused for a missing reason counts as that stop for the case that it names.
 - After such a stop, a still newer case stops her again only if no case that she knew of makes her ruling harsher, as when she has changed her response. A draft from before this rule counts as begun before every case.
-- A ruling waits for review if it's outside its range or replaces an overturned one, or if a moderator asks about it. It goes on guiding until it is overturned.
+- A ruling waits for review if it's outside its range or replaces an overturned one, or if a moderator asks about it. Unless it's an exception, it guides meanwhile.
 - An administrator's decision is stopped once if someone has written on the case since she read it. An upheld ruling can be asked about again, or overturned.
 - A case shows its latest 50 notes and decisions, and earlier ones 50 more at a time.
 - Overturning needs a written reason, and so does asking for a review. An administrator may review their own ruling.
@@ -53,6 +56,21 @@
 - Disabling or demoting an administrator withdraws all of her invitations that haven't been accepted, and People says whose, until that's dismissed. Enabling or promoting her brings none back.
 - An invitation belongs to whoever sent it last. One from before senders were saved ends the next time that any administrator is disabled or demoted. Someone who is invited as an administrator doesn't count as one until she has accepted.
 
+### Exceptions
+- An administrator can mark any ruling that isn't overturned as an exception, and make it a precedent again. Each is a decision, needs a written explanation, and appears among the case's notes.
+- Marking upholds a ruling that was waiting for review. Otherwise neither changes its status. An exception can be asked about, upheld and overturned, and of these only overturning ends it.
+- An exception's screen shows its latest explanation, however many notes follow. The case book and the review queue mark exceptions, and the book filters by them. Its four figures count them like any other ruling.
+- An exception isn't counted on the ladder. The form lists comparable ones apart, with their explanations, beginning with the mildest response among those that were at least as bad. If only exceptions are comparable, the form and the saved case say so.
+- What counts is how things stand at the moment of saving. Saved cases keep their range, fit and status. A case that she knew of doesn't stop a moderator by being marked or made a precedent while she writes.
+- A response that's harsher than an exception that was at least as bad needs a reason, and the ladder shows which do. If only exceptions call for it, the form and the saved case name the one with the mildest response, the newest on a tie. The fit comes from the range alone.
+- If a ruling needs a reason and every case that calls for it, exception or not, was saved after it was begun, it is stopped once, as a harsher one is.
+- Knowing of an exception doesn't lift the stop for a ruling that's harsher only because of newer cases. A stop that names an exception covers that case and earlier exceptions, and no other precedent.
+
+### Disagreements
+- Two rulings disagree if one was no worse and got more, by today's guide, and neither is overturned or an exception. "Related cases" goes by that too.
+- The whole team can list the rulings that disagree with any, from Review or from the form's "Earlier rulings disagree". The one that disagrees with most is first, and the newest on a tie. It shows 25, and 25 more at a time, and keeps up with colleagues' changes.
+- With 10,000 cases by the suggested guide, that list opens within a second.
+
 ### Decided by the owner
 These were open questions.
 - An unknown factor counts as mildest in the earlier case too, at both ends of the range. So a factor that is added later counts as mildest in every case before it, and a ban with every factor unknown starts every later range at a ban, until it's overturned.
@@ -62,3 +80,5 @@ These were open questions.
 - If the administrator reorders or renames levels or responses, all cases are compared in today's order, and the range says what they got in today's words. Each case still shows the words and the range that its moderator saw.
 - A half-written ruling doesn't outlast its session, since it may name a member and the device may be shared. A session ends 30 days after its sign-in, and opening or reloading the page after that erases the draft.
 - An account has no quota. A moderator with a script can fill the server with cases and notes, which are never deleted, or keep it computing for 30 seconds with each huge search. The remedy is to disable her.
+- An overturned report that's typed in afresh under "New ruling" is a new case like any other, and doesn't go for review on that account. Only "Rule on it again" links a ruling to the overturned one.
+- An invitation from before senders were saved ends only at the next disabling or demotion. So one whose sender had already been removed works until then, or until it expires within a week, unless it's withdrawn under People.
