@@ -14,7 +14,7 @@ import ../share/suggested { suggested_guide }
 import ./main { play }
 import ./people { invited }
 import ./precedent { rated }
-import ./reviews { overturned, reading }
+import ./reviews { marked, overturned, reading }
 import ./rulings
 import ./sample { sample_book }
 
@@ -64,8 +64,9 @@ test "no screen is sent the address of a case's or an edition's author" with sce
     team = sample_book()
     team.ann.send(Server.reviews.ask(3, "This seems mild."))
     overturned(team.admin, 1)
+    marked(team.admin, 2)
     tab = team.bo.open_tab("/")
-    for path in ["/cases", "/cases/1", "/cases/3", "/review", "/guide", "/people"] {
+    for path in ["/cases", "/cases/1", "/cases/2", "/cases/3", "/review", "/guide", "/people"] {
       tab.visit(path)
     }
 
@@ -84,6 +85,8 @@ test "what people write about a case isn't logged or mailed, even if it's refuse
     expect ann.send(rulings.ruling("1111", "Ban", title)) fails e and e.field == "reason"
     ann.send(Server.reviews.ask(1, secret))
     expect ann.send(Server.reviews.add_note(2, secret)) fails e and e.kind is :not_found
+    marked(admin, 1, secret)
+    admin.send(Server.reviews.make_precedent(reading(admin, 1), secret))
     admin.send(Server.reviews.overturn(reading(admin, 1), secret))
     wait(1m)
     expect since.places_reached(secret).is_empty()
@@ -145,7 +148,8 @@ fn set_up_users(name: Str) -> Customer {
     staff: [admin],
     staff_only: [
       "/_calls/people/*", "/_calls/editions/to_edit", "/_calls/editions/publish",
-      "/_calls/reviews/uphold", "/_calls/reviews/overturn",
+      "/_calls/reviews/uphold", "/_calls/reviews/overturn", "/_calls/reviews/mark_exception",
+      "/_calls/reviews/make_precedent",
     ],
     refused: [
       (moderator, only_for_administrators),
@@ -155,8 +159,8 @@ fn set_up_users(name: Str) -> Customer {
   }
 }
 
-// Leaves a case that's in review, one that's overturned, and one that has been ruled on again. The
-// test may have recorded rulings of its own first, so each of these has a reason.
+// Leaves a case that's in review, one that's overturned, one that has been ruled on again, and an
+// exception. The test may have recorded rulings of its own first, so each of these has a reason.
 fn add_cases(admin: TestClient, moderator: TestClient, name: Str) {
   title = Title.of("A report by {name}") else never
   reason = Statement.of("A reason of {name}'s")
@@ -169,4 +173,5 @@ fn add_cases(admin: TestClient, moderator: TestClient, name: Str) {
   }
 
   overturned(admin, moderator.send(rulings.ruling("0000", "Ban", title, reason)))
+  marked(admin, moderator.send(rulings.ruling("0000", "Warning", title, reason)))
 }

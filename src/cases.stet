@@ -18,6 +18,7 @@ pub data Summary {
   response: Text,
   fit: Fit,
   status: Status,
+  is_exception: Bool,
   moderator: Text,
   ruled_at: Moment,
 }
@@ -32,6 +33,7 @@ pub fn summary(db: State, user: User, ruling: Ruling) -> Summary {
     response: guide.ladder[guide.rung(ruling.response_id)].name,
     fit: ruling.fit,
     status: ruling.status,
+    is_exception: ruling.is_exception(),
     moderator: account.name_of(db, ruling.moderator_id),
     ruled_at: ruling.ruled_at,
   }
@@ -42,6 +44,20 @@ fn guide_of(db: State, ruling: Ruling) -> Guide {
 }
 
 pub data Remark { action: Action, text: Text?, author: Text, at: Moment }
+
+fn remark_of(db: State, saved: state.Remark) -> Remark {
+  Remark {
+    action: saved.action,
+    text: saved.text.map(text => Text(text)),
+    author: account.name_of(db, saved.author_id),
+    at: saved.at,
+  }
+}
+
+// Why a ruling is an exception, or none if it isn't one.
+pub fn explanation(db: State, user: User, ruling: Ruling) -> Remark? {
+  access.explanation(db, user, ruling).map(saved => remark_of(db, saved))
+}
 
 // `guide` is the edition that the case was ruled by.
 pub data Case {
@@ -56,6 +72,7 @@ pub data Case {
   is_edition_current: Bool,
   replaces: Int?,
   replaced_by: Int?,
+  explanation: Remark?,  // if it's an exception
   remarks: List<Remark>,  // the latest, oldest first
   remark_count: Int,
   actions: List<Action>,  // that this user may take
@@ -76,12 +93,8 @@ export query one(user: User, db: State, number: Int, remark_limit: Size = 50) ->
     is_edition_current: ruling.edition == db.editions.size(),
     replaces: ruling.replaces,
     replaced_by: db.replacement_of(number),
-    remarks: access.latest_remarks(db, user, number, remark_limit).map(saved => Remark {
-      action: saved.action,
-      text: saved.text.map(text => Text(text)),
-      author: account.name_of(db, saved.author_id),
-      at: saved.at,
-    }),
+    explanation: explanation(db, user, ruling),
+    remarks: access.latest_remarks(db, user, number, remark_limit).map(it => remark_of(db, it)),
     remark_count: db.remarks.count_under(number),
     actions: access.actions(user, ruling),
   }

@@ -39,6 +39,7 @@ data Entry {
   status: Status,
   edition: Int,
   replaces: Int?,
+  is_exception: Bool = false,
   history: List<Action> = [],
 }
 
@@ -122,7 +123,14 @@ fn Model.act(edit self, action: Action, number: Int, is_by_admin: Bool) -> Bool 
     (:ask_for_review, :standing | :upheld) => :in_review
     (:uphold, :in_review) if is_by_admin => :upheld
     (:overturn, :standing | :in_review | :upheld) if is_by_admin => :overturned
+    (:mark_exception, :in_review) if is_by_admin and not entry.is_exception => :upheld
+    (:mark_exception, :standing | :upheld) if is_by_admin and not entry.is_exception => entry.status
+    (:make_precedent, status) if is_by_admin and entry.is_exception => status
     else => return false
+  }
+
+  if action is :mark_exception | :make_precedent | :overturn {
+    entry.is_exception = action is :mark_exception
   }
 
   entry.history.push(action)
@@ -206,6 +214,8 @@ fn check_case(model: Model, reader: TestClient, entry: Entry) {
   case = reader.send(Server.cases.one(entry.number))
   expect case.summary.response == suggested_guide.ladder[entry.response].name
   expect (case.summary.fit, case.summary.status) == (entry.fit, entry.status)
+  expect case.summary.is_exception == entry.is_exception
+  expect (case.explanation is not none) == entry.is_exception
   expect case.ratings == rated(entry.report.places())
   expect case.edition == entry.edition
     and case.is_edition_current == (entry.edition == model.edition)

@@ -16,6 +16,17 @@ pub data Ruling {
   range: Range,           // what earlier cases implied then, on that edition's ladder
   fit: Fit,               // with that range
   replaces: Int? = none,  // an overturned case about the same report
+
+  // The place among its remarks of the one that marked it as an exception, unless it has since been
+  // made a precedent again.
+  marked_in: Int? = none,
+}
+
+// An exception is right for reasons that the guide doesn't capture. Overturning ends it.
+pub fn Ruling.is_exception(self) -> Bool {
+  claim result == (@marked_in is not none and @status != :overturned)
+
+  @marked_in is not none and @status is not :overturned
 }
 
 pub fn Ruling.guides(self) -> Bool {

@@ -60,6 +60,44 @@ export mutation overturn(
   act(edit db, tx, seen.value.number, :overturn, text)
 }
 
+export mutation mark_exception(
+  staff: Staff,
+  edit db: State,
+  edit tx: Tx,
+  seen: Seen<Reading>,
+  text: Statement,
+) {
+  spec is_open = (old db).rulings.get(seen.value.number) is some(ruling)
+    and ruling.status != :overturned
+    and not ruling.is_exception()
+  claim succeeds == (is_administrator(staff) and is_open and is_latest(old db, seen.value))
+  claim if succeeds {
+    has_added(old db, db, seen.value.number, :mark_exception, text)
+  }
+
+  access.permit(db, staff.role, seen.value.number, :mark_exception)
+  check_read(db, seen)
+  act(edit db, tx, seen.value.number, :mark_exception, text)
+}
+
+export mutation make_precedent(
+  staff: Staff,
+  edit db: State,
+  edit tx: Tx,
+  seen: Seen<Reading>,
+  text: Statement,
+) {
+  spec is_open = (old db).rulings.get(seen.value.number) is some(ruling) and ruling.is_exception()
+  claim succeeds == (is_administrator(staff) and is_open and is_latest(old db, seen.value))
+  claim if succeeds {
+    has_added(old db, db, seen.value.number, :make_precedent, text)
+  }
+
+  access.permit(db, staff.role, seen.value.number, :make_precedent)
+  check_read(db, seen)
+  act(edit db, tx, seen.value.number, :make_precedent, text)
+}
+
 fn check_read(db: State, seen: Seen<Reading>) {
   number = seen.value.number
   seen.check_unchanged(
@@ -70,13 +108,19 @@ fn check_read(db: State, seen: Seen<Reading>) {
 
 fn act(edit db: State, tx: Tx, number: Int, action: Action, text: Statement?) {
   remark = Remark { action, text, author_id: tx.user_id, at: tx.now }
-  db.remarks.insert((number, db.remarks.count_under(number)), Private(whole_team, remark))
+  place = db.remarks.count_under(number)
+  db.remarks.insert((number, place), Private(whole_team, remark))
   _ = db.rulings.update(number, ruling => {
-    ruling.status = match action {
-      :note => ruling.status
-      :ask_for_review => :in_review
-      :uphold => :upheld
-      :overturn => :overturned
+    match action {
+      :note => {}
+      :ask_for_review => ruling.status = :in_review
+      :uphold => ruling.status = :upheld
+      :overturn => ruling.status = :overturned
+      :mark_exception => {
+        ruling.marked_in = place
+        if ruling.status is :in_review { ruling.status = :upheld }
+      }
+      :make_precedent => ruling.marked_in = none
     }
   })
 }

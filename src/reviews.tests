@@ -19,6 +19,10 @@ pub fn overturned(admin: TestClient, number: Int) {
   admin.send(Server.reviews.overturn(reading(admin, number), "This was too lenient."))
 }
 
+pub fn marked(admin: TestClient, number: Int, explanation: Statement = "A special case.") {
+  admin.send(Server.reviews.mark_exception(reading(admin, number), explanation))
+}
+
 fn status_of(reader: TestClient, number: Int) -> Status {
   reader.send(Server.cases.one(number)).summary.status
 }
@@ -29,6 +33,8 @@ pub fn call_for(admin: TestClient, action: Action, number: Int) -> ExportCall<()
     :ask_for_review => Server.reviews.ask(number, "Please look.")
     :uphold => Server.reviews.uphold(reading(admin, number), none)
     :overturn => Server.reviews.overturn(reading(admin, number), "Wrong.")
+    :mark_exception => Server.reviews.mark_exception(reading(admin, number), "A special case.")
+    :make_precedent => Server.reviews.make_precedent(reading(admin, number), "Not so special.")
   }
 }
 
@@ -64,20 +70,24 @@ test "each person is offered just what the server allows them, at each stage of 
     team = sample_book()
     for number in [2, 3] { team.bo.send(call_for(team.admin, :ask_for_review, number)) }
     team.admin.send(call_for(team.admin, :uphold, 3))
+    for number in [4, 5, 6] { marked(team.admin, number) }
     overturned(team.admin, 4)
+    team.bo.send(call_for(team.admin, :ask_for_review, 6))
 
-    offers = [1, 2, 3, 4].map(number => [team.ann, team.admin].map(person => {
+    offers = [1, 2, 3, 4, 5, 6].map(number => [team.ann, team.admin].map(person => {
       person.send(Server.cases.one(number)).actions.map(action => action.name).join(" ")
     }))
 
     expect offers == [
-      ["note ask_for_review", "note ask_for_review overturn"],
-      ["note", "note uphold overturn"],
-      ["note ask_for_review", "note ask_for_review overturn"],
+      ["note ask_for_review", "note ask_for_review overturn mark_exception"],
+      ["note", "note uphold overturn mark_exception"],
+      ["note ask_for_review", "note ask_for_review overturn mark_exception"],
       ["note", "note"],
+      ["note ask_for_review", "note ask_for_review overturn make_precedent"],
+      ["note", "note uphold overturn make_precedent"],
     ]
 
-    for number in 1..=4 {
+    for number in 1..=6 {
       for person in [copy team.ann, copy team.admin] {
         offered = person.send(Server.cases.one(number)).actions
         for action in Action.all.filter(it => not offered.has(it)) {
@@ -92,10 +102,23 @@ test "an administrator can't decide without seeing the latest note" {
   play(() => {
     team = sample_book()
     team.bo.send(Server.reviews.ask(3, "This seems mild."))
-    late = call_for(team.admin, each(:uphold, :overturn), 3)
+    late = call_for(team.admin, each(:uphold, :overturn, :mark_exception), 3)
     team.ann.send(Server.reviews.add_note(3, "They apologized."))
     expect team.admin.send(late) fails e and e.message.starts_with("Someone has just written")
     expect status_of(team.admin, 3) is :in_review
+  })
+}
+
+test "making a precedent again needs the latest note, and leaves a ruling waiting for review" {
+  play(() => {
+    team = sample_book()
+    marked(team.admin, 3)
+    late = call_for(team.admin, :make_precedent, 3)
+    team.bo.send(Server.reviews.ask(3, "This seems mild."))
+    expect team.admin.send(late) fails e and e.message.starts_with("Someone has just written")
+    team.admin.send(call_for(team.admin, :make_precedent, 3))
+    summary = team.bo.send(Server.cases.one(3)).summary
+    expect summary.status is :in_review and not summary.is_exception
   })
 }
 

@@ -3,7 +3,7 @@ import server/private_rows
 import server/saved_state { Tx }
 import ../share/guide { Guide }
 import ../share/writing { is_legible, mixes_alphabets, name_key }
-import ./precedent { Ruling, Status, range_for }
+import ./precedent { Ruling, range_for }
 import ./roles { Role }
 import ./state { Remark, State, whole_team }
 
@@ -169,11 +169,12 @@ fn has_reason(db: State, number: Int) -> Bool {
 
 // ## Saved cases
 
-// Only a ruling's status can change.
+// Only a ruling's status can change, and its mark as an exception.
 pub fn cases_are_fixed(before: State, after: State) -> Bool {
   rulings_are_fixed = after.rulings.all_changes(before.rulings, (_, old_ruling, new_ruling) => {
     was = old_ruling else return true
-    new_ruling is some(ruling) and ruling == Ruling { ..was, status: ruling.status }
+    new_ruling is some(ruling)
+      and ruling == Ruling { ..was, status: ruling.status, marked_in: ruling.marked_in }
   })
 
   rulings_are_fixed and after.reports.all_old_rows(before.reports, _ => false)
@@ -187,6 +188,23 @@ pub fn status_changes_rightly(before: State, after: State, tx: Tx) -> Bool {
       (some(:overturned), _) => false
       (_, status) => status is some(:in_review) or is_administrator(tx)
     }
+  })
+}
+
+// No ruling begins as an exception.
+pub fn exceptions_are_explained_by_administrators(before: State, after: State, tx: Tx) -> Bool {
+  after.rulings.all_changes(before.rulings, (number, old_ruling, new_ruling) => {
+    ruling = new_ruling else return true
+    was = old_ruling else return ruling.marked_in is none
+    if ruling.marked_in == was.marked_in { return true }
+
+    key = (number, before.remarks.count_under(number))
+    stored = after.remarks.get(key) else return false
+    remark = stored.read(private_rows.read_as(whole_team)) else return false
+    is_administrator(tx)
+      and not before.remarks.has(key)
+      and remark.action is :mark_exception | :make_precedent
+      and remark.text is not none
   })
 }
 
@@ -216,17 +234,18 @@ pub fn status_changes_with_a_remark(before: State, after: State) -> Bool {
 }
 
 pub fn remarks_say_what_happened(before: State, after: State, tx: Tx) -> Bool {
-  after.remarks.all_changes(before.remarks, ((number, _), _, new_remark) => {
+  after.remarks.all_changes(before.remarks, ((number, place), _, new_remark) => {
     stored = new_remark else return true
     remark = stored.read(private_rows.read_as(whole_team)) else return false
-    was = before.rulings.get(number)?.status else return false
-    now = after.rulings.get(number)?.status else return false
-    is_true_of(remark, was, now, tx)
+    old_ruling = before.rulings.get(number) else return false
+    new_ruling = after.rulings.get(number) else return false
+    is_true_of(remark, place, old_ruling, new_ruling, tx)
   })
 }
 
 // This is kept apart from `access.refusal` and `reviews.act`, which it checks.
-fn is_true_of(remark: Remark, was: Status, now: Status, tx: Tx) -> Bool {
+fn is_true_of(remark: Remark, place: Int, old_ruling: Ruling, new_ruling: Ruling, tx: Tx) -> Bool {
+  (was, now) = (old_ruling.status, new_ruling.status)
   has_words = remark.text is not none
   match remark.action {
     :note => has_words and now == was
@@ -234,5 +253,10 @@ fn is_true_of(remark: Remark, was: Status, now: Status, tx: Tx) -> Bool {
     :uphold => is_administrator(tx) and was is :in_review and now is :upheld
     :overturn =>
       is_administrator(tx) and has_words and was is not :overturned and now is :overturned
+    :mark_exception => was is not :overturned
+      and now == (if was is :in_review { :upheld } else { was })
+      and old_ruling.marked_in is none
+      and new_ruling.marked_in == place
+    :make_precedent => now == was and old_ruling.is_exception() and new_ruling.marked_in is none
   }
 }

@@ -341,3 +341,60 @@ test "a remark is its case's next, in its author's own name, and is never change
   backdated = Remark { action: :note, text: "Words.", author_id: "bo", at: Moment.epoch() - 1h }
   expect not is_allowed("bo", db => db.remarks.put((1, 1), Private(whole_team, backdated)))
 }
+
+fn set_mark(edit db: State, marked_in: Int?) {
+  _ = db.rulings.update(1, it => { it.marked_in = marked_in })
+}
+
+// Lists every way in which the rules let someone make or unmake an exception of case 1. Its next
+// remark's place is 1, so a mark of 0 is an earlier one.
+fn marks_allowed(user_id: Str) -> List<Text> {
+  var moves = List<Text>()
+  changes: List<(Int?, Int?)> = [(none, 0), (none, 1), (none, 2), (0, 1), (0, none)]
+  for was in Status.all {
+    for (old_mark, new_mark) in changes {
+      var before = sample_state()
+      set_status(edit before, 1, was)
+      set_mark(edit before, old_mark)
+      if is_allowed(user_id, db => set_mark(edit db, new_mark), before: before) {
+        moves.push("no remark")
+      }
+
+      for now in Status.all {
+        for action in Action.all {
+          is_let_through = is_allowed(user_id, db => {
+            set_status(edit db, 1, now)
+            set_mark(edit db, new_mark)
+            db.remarks.put((1, 1), remark_by(user_id, action))
+          }, before: before)
+
+          marks =
+            [old_mark, new_mark].map(it => it.map(place => "{place}") else "none").join(" to ")
+          if is_let_through {
+            moves.push("{action.name}: {was.name} to {now.name}, {marks}")
+          }
+        }
+      }
+    }
+  }
+
+  moves.sorted()
+}
+
+test "only an administrator makes or unmakes an exception, and only with the remark that says so" {
+  expect marks_allowed("ann").is_empty()
+  expect marks_allowed("ada") == [
+    "make_precedent: in_review to in_review, 0 to none",
+    "make_precedent: standing to standing, 0 to none",
+    "make_precedent: upheld to upheld, 0 to none",
+    "mark_exception: in_review to upheld, none to 1",
+    "mark_exception: standing to standing, none to 1",
+    "mark_exception: upheld to upheld, none to 1",
+  ]
+}
+
+test "no ruling begins as an exception" {
+  who = each("ann", "ada")
+  ruling = Ruling { ..consistent(), moderator_id: who, marked_in: 0 }
+  expect breaks("unmakes an exception", who, db => force(edit db, ruling))
+}

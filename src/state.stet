@@ -27,7 +27,7 @@ pub RulingIndexes is store.Indexes<Int, Ruling> {
   }
 }
 
-pub type Action = note | ask_for_review | uphold | overturn
+pub type Action = note | ask_for_review | uphold | overturn | mark_exception | make_precedent
 
 // Something that was said or done about a case after it was ruled on.
 pub data Remark { action: Action, text: Statement?, author_id: Text, at: Moment }
@@ -203,6 +203,12 @@ pub State is saved_state.Stored {
       rules.status_changes_rightly(before, after, tx),
     )
     proved require kept_status
+
+    kept_exceptions = tx.keeps_rule(
+      "only an administrator makes or unmakes an exception, and her explanation is saved",
+      rules.exceptions_are_explained_by_administrators(before, after, tx),
+    )
+    proved require kept_exceptions
 
     kept_remarks = tx.keeps_rule(
       "a remark is its case's next, in its author's own name, and is never changed",

@@ -14,6 +14,8 @@ table wording(action: Action) -> Wording {
   :ask_for_review => Wording { button: "Ask for a review", done: "asked for a review" }
   :uphold         => Wording { button: "Uphold", done: "upheld the ruling" }
   :overturn       => Wording { button: "Overturn", done: "overturned the ruling" }
+  :mark_exception => Wording { button: "Mark as an exception", done: "marked it as an exception" }
+  :make_precedent => Wording { button: "Make it a precedent again", done: "made it a precedent again" }
 }
 
 pub view Discussion(case: Case, on.more) {
@@ -66,6 +68,14 @@ view RemarkForm(case: Case) {
         reason = required(text, "Say why you're overturning it.")
         if not await confirm_overturning(@number) { return false }
         await Server.reviews.overturn(@reading.seen, reason)
+      }
+      :mark_exception => {
+        explanation = required(text, "Say why it's an exception.")
+        await Server.reviews.mark_exception(@reading.seen, explanation)
+      }
+      :make_precedent => {
+        explanation = required(text, "Say why it should be a precedent again.")
+        await Server.reviews.make_precedent(@reading.seen, explanation)
       }
     }
 
