@@ -14,6 +14,7 @@ export query search(user: User, db: State, query: Query) -> ServerPage<Summary> 
   keep_checked(edit found, query.filter_values("fit"), it => it.fit.name)
   keep_checked(edit found, query.filter_values("status"), it => it.status.name)
   keep_checked(edit found, query.filter_values("moderator"), it => it.moderator_id)
+  if query.filter_value("exceptions") == "only" { found.retain(it => it.is_exception()) }
 
   words = query.search_words()
   if not words.is_empty() { found.retain(ruling => has_words(db, user, ruling, words)) }

@@ -24,3 +24,21 @@ pub fn sample_book() -> Team {
   _ = bo.send(ruling("022?", "One-day mute", "Referral links in every thread"))
   Team { admin, ann, bo }
 }
+
+// Cases 1 to 4 have each level of harm in turn, and each got the next response up from a warning.
+pub fn orderly_book() -> Team {
+  team = Team { admin: admin_with_guide(), ann: joined("Ann"), bo: joined("Bo") }
+  for harm, response in ["Warning", "Post removed", "One-day mute", "One-week suspension"] {
+    _ = team.ann.send(ruling("{harm}???", response))
+  }
+
+  team
+}
+
+// The least harm, and the harshest response.
+pub fn Team.record_the_bot(self) {
+  _ = @bo.send(ruling("0???", "Ban", "The bot", reason: "It posts all night."))
+}
+
+// The most harm, and the mildest response.
+pub fn Team.record_the_child(self) { _ = @bo.send(ruling("3???", "Warning", "The child")) }

@@ -5,7 +5,7 @@ import ../../share/range { Fit }
 import ../../src/book { Overview }
 import ../../src/cases { Status, Summary }
 import ./layout { Shell }
-import ./marks { FitBadge, StatusMark, fit_label, status_label }
+import ./marks { ExceptionBadge, FitBadge, StatusMark, fit_label, status_label }
 
 view CaseBook(
   edit search: Text = "",
@@ -40,6 +40,7 @@ view CaseBook(
     default_sort: "-ruled_at",
     server_total: @found.total,
     is_loading: @found.query != @query,
+    own_filters: ["exceptions"],
     on.query: (@search, @filter, @sort, @page, @page_size) = value.parts(),
   )
 
@@ -55,6 +56,16 @@ view CaseBook(
   </dl>
   <DataTable table={@table} label="Cases" empty="No rulings yet. The first will set the precedent.">
     view cell(row, field) { <Cell row={row} field={field}/> }
+    view filters() {
+      <label>
+        <input
+          type="checkbox"
+          checked={@query.filter_value("exceptions") == "only"}
+          on.change={@table.show(@query.with_filter_value("exceptions", if checked { "only" } else { "" }))}
+        />
+        "Only exceptions"
+      </label>
+    }
   </DataTable>
 }
 
@@ -77,7 +88,10 @@ view Cell(row: Summary, field: Str) {
       <span class="case-number">"{row.number}"</span> " " <span>{row.title}</span>
     </a>
     "response" => <span class.struck={row.status is :overturned}>{row.response}</span>
-    "fit" => <FitBadge fit={row.fit}/>
+    "fit" => <span class="marks">
+      <FitBadge fit={row.fit}/>
+      if row.is_exception { " " <ExceptionBadge/> }
+    </span>
     "status" => <StatusMark status={row.status}/>
     "moderator" => "{row.moderator}"
     else => "{locale.moment_date(row.ruled_at)}"

@@ -7,3 +7,5 @@
 .reason blockquote { margin: 0; padding: 0; border: 0; color: inherit }
 @media (min-width: 60rem) { .desk { grid-template-rows: auto 1fr } aside { grid-row: span 2 } }
 .notice { max-width: none; display: flex; flex-wrap: wrap; align-items: center; justify-content: space-between; gap: 0.5rem 1rem }
+.exception { display: grid; gap: 0.3rem; max-width: none }
+.exception p { max-width: none; margin: 0 }

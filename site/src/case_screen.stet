@@ -5,7 +5,7 @@ import ../../src/related
 import ./related_cases { RelatedCases }
 import ./discussion { Discussion }
 import ./layout { Shell }
-import ./marks { FitBadge, Rating, StatusMark }
+import ./marks { Explanation, FitBadge, Rating, StatusMark }
 import ./range_views { Ladder, RangeSummary }
 
 view CaseScreen(number: Int, edit remarks: Size = 50) at "/cases/{number}" in Shell {
@@ -48,8 +48,21 @@ view Notice(case: Case) {
     </div>
   } else if case.summary.status is :in_review {
     <p class="alert warning notice">
-      "This ruling is waiting for an administrator's review. It still guides other cases meanwhile."
+      if case.summary.is_exception {
+        "This ruling is waiting for an administrator's review. It's still an exception meanwhile."
+      } else {
+        "This ruling is waiting for an administrator's review. It still guides other cases meanwhile."
+      }
     </p>
+  }
+  if case.explanation is some(explanation) {
+    <section class="alert exception" aria-label="Exception">
+      <p>
+        <strong>"This ruling is an exception."</strong>
+        " It sets no range, but a harsher ruling for a case that's no worse still needs a reason."
+      </p>
+      <Explanation remark={explanation}/>
+    </section>
   }
 }
 

@@ -1,7 +1,7 @@
 // Small marks that several screens use.
 import ../../share/guide { Factor, Ratings }
 import ../../share/range { Fit }
-import ../../src/cases { Status }
+import ../../src/cases { Remark, Status }
 
 // Rising bars that show how far up a factor's levels a rating is. The level's name always goes
 // beside them, so a screen reader skips them.
@@ -50,6 +50,13 @@ pub table status_label(status: Status) -> Str {
   :in_review  => "In review"
   :upheld     => "Upheld"
   :overturned => "Overturned"
+}
+
+pub view ExceptionBadge() { <span class="badge hue-4">"Exception"</span> }
+
+// What an administrator wrote as she marked an exception.
+pub view Explanation(remark: Remark) {
+  <span class="written explanation"><b>"{remark.author}: "</b>{remark.text else ""}</span>
 }
 
 pub view StatusMark(status: Status) {

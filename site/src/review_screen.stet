@@ -4,6 +4,7 @@ import locale
 import ../../src/cases
 import ../../src/review_queue { Waiting }
 import ./layout { Shell }
+import ./marks { ExceptionBadge }
 
 view ReviewScreen() at "/review" in Shell {
   live oldest = await Server.review_queue.oldest()
@@ -14,7 +15,7 @@ view ReviewScreen() at "/review" in Shell {
     <hgroup>
       <h1>"Review"</h1>
       <p>
-        "These wait for an administrator to uphold or overturn them, and guide other cases meanwhile."
+        "These wait for an administrator to uphold or overturn them. All but exceptions guide other cases meanwhile."
       </p>
     </hgroup>
   </header>
@@ -48,6 +49,7 @@ view WaitingCase(waiting: Waiting) {
     </div>
     <div class="outcome">
       <strong>{@summary.response}</strong>
+      if @summary.is_exception { <ExceptionBadge/> }
       for i, cause in waiting.causes key i {
         match cause {
           :replaces(number) => <span class="badge danger">"Rules again on case {number}"</span>
