@@ -32,3 +32,26 @@ pub fn Fit.is_departure(self) -> Bool { self is :milder | :harsher }
 pub fn Range.is_split(self) -> Bool {
   @floor is some(floor) and @ceiling is some(ceiling) and floor.rung > ceiling.rung
 }
+
+// The exceptions that can be compared with a report, which are no part of its range. `mildest` is
+// the mildest response for one that was at least as bad.
+pub data Exceptions { count: Int = 0, mildest: Bound? = none }
+
+// A case that got less than a response would give, so that the response needs a reason.
+pub data Objection { bound: Bound, is_exception: Bool }
+
+// An exception is only named if no precedent calls for a reason.
+pub fn Range.objection(self, exceptions: Exceptions, rung: Int) -> Objection? {
+  if @ceiling is some(bound) and rung > bound.rung {
+    return Objection { bound, is_exception: false }
+  }
+
+  bound = try exceptions.mildest
+  if rung > bound.rung { Objection { bound, is_exception: true } } else { none }
+}
+
+// Its case, as the start of a sentence.
+pub fn Objection.subject(self) -> Text {
+  number = @bound.case_number
+  if @is_exception { "Case {number}, an exception," } else { "Case {number}" }
+}

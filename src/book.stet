@@ -61,10 +61,10 @@ export query overview(user: User, db: State) -> Overview {
   }
 
   Overview {
-    in_range: rulings.count(it => it.guides() and not it.fit.is_departure()),
-    harsher: rulings.count(it => it.guides() and it.fit is :harsher),
-    milder: rulings.count(it => it.guides() and it.fit is :milder),
-    overturned: rulings.count(it => not it.guides()),
+    in_range: rulings.count(it => it.stands() and not it.fit.is_departure()),
+    harsher: rulings.count(it => it.stands() and it.fit is :harsher),
+    milder: rulings.count(it => it.stands() and it.fit is :milder),
+    overturned: rulings.count(it => not it.stands()),
     responses: db.guide().ladder.map(it => FilterOption { value: "{it.id}", label: it.name }),
     moderators: moderators.sorted_by(option => text_search.fold(option.label)),
   }

@@ -2,7 +2,7 @@
 import fields
 import server/backend { User }
 import ../share/guide { Guide, Ratings }
-import ../share/range { Fit, Range }
+import ../share/range { Exceptions, Fit, Range }
 import ./access
 import ./account
 import ./precedent { Ruling }
@@ -67,6 +67,7 @@ pub data Case {
   ratings: Ratings,
   response_id: Int,
   range: Range,
+  exceptions: Exceptions,
   guide: Guide,
   edition: Int,
   is_edition_current: Bool,
@@ -88,6 +89,7 @@ export query one(user: User, db: State, number: Int, remark_limit: Size = 50) ->
     ratings: ruling.ratings,
     response_id: ruling.response_id,
     range: ruling.range,
+    exceptions: ruling.exceptions,
     guide: guide_of(db, ruling),
     edition: ruling.edition,
     is_edition_current: ruling.edition == db.editions.size(),

@@ -1,7 +1,7 @@
 // Takes generated steps on the real server and in a plain model, and compares all that the page is
 // sent. The model is written from SPEC.md and NOTES.md, and calls none of the server's helpers.
 import server/scenarios { TestClient, kill, start }
-import ../share/range { Fit }
+import ../share/range { Bound, Exceptions, Fit }
 import ../share/suggested { suggested_guide }
 import ./account { joined }
 import ./book
@@ -39,6 +39,7 @@ data Entry {
   status: Status,
   edition: Int,
   replaces: Int?,
+  exceptions: Exceptions,
   is_exception: Bool = false,
   history: List<Action> = [],
 }
@@ -74,9 +75,36 @@ fn Model.is_within(self, milder: Report, worse: Report) -> Bool {
 
 fn Model.standing(self) -> List<Entry> { @entries.filter(it => it.status != :overturned) }
 
+fn Model.precedents(self) -> List<Entry> { @standing().filter(it => not it.is_exception) }
+
+fn Model.comparable_exceptions(self, report: Report) -> List<Entry> {
+  @entries.filter(it => {
+    it.is_exception and (@is_within(it.report, report) or @is_within(report, it.report))
+  })
+}
+
+fn Model.exceptions(self, report: Report) -> Exceptions {
+  comparable = @comparable_exceptions(report)
+  as_bad = comparable.filter(it => @is_within(report, it.report))
+  mildest = as_bad.min_by(it => (@rung(it.response), -it.number))
+  Exceptions {
+    count: comparable.size,
+    mildest: mildest.map(it => Bound { rung: @rung(it.response), case_number: it.number }),
+  }
+}
+
+fn Model.disagreements(self, entry: Entry) -> Int {
+  if entry.status is :overturned or entry.is_exception { return 0 }
+  @precedents().count(other => {
+    gap = @rung(entry.response) - @rung(other.response)
+    (gap > 0 and @is_within(entry.report, other.report))
+      or (gap < 0 and @is_within(other.report, entry.report))
+  })
+}
+
 fn Model.ends(self, report: Report) -> (Int?, Int?) {
-  no_worse = @standing().filter(it => @is_within(it.report, report))
-  as_bad = @standing().filter(it => @is_within(report, it.report))
+  no_worse = @precedents().filter(it => @is_within(it.report, report))
+  as_bad = @precedents().filter(it => @is_within(report, it.report))
   (no_worse.map(it => @rung(it.response)).max(), as_bad.map(it => @rung(it.response)).min())
 }
 
@@ -107,12 +135,24 @@ fn Model.rule(
     if not is_overturned or @entries.any(it => it.replaces == number) { return false }
   }
 
-  fit = @fit(report, response)
-  if fit is :harsher and not has_reason { return false }
+  needs_reason =
+    @standing().any(it => @is_within(report, it.report) and @rung(it.response) < @rung(response))
+  if needs_reason and not has_reason { return false }
+  (fit, exceptions) = (@fit(report, response), @exceptions(report))
   waits = fit is :harsher | :milder or replaces is not none
   status: Status = if waits { :in_review } else { :standing }
   number = @entries.size + 1
-  @entries.push(Entry { number, report, response, fit, status, edition: @edition, replaces })
+  @entries.push(Entry {
+    number,
+    report,
+    response,
+    fit,
+    status,
+    edition: @edition,
+    replaces,
+    exceptions,
+  })
+
   true
 }
 
@@ -199,7 +239,7 @@ fn check_guidance(model: Model, reader: TestClient, report: Report) {
   advice = reader.send(Server.guidance.for_report(rated(report.places()), 100))
   expect advice.range.rungs() == model.ends(report)
   for group in advice.groups {
-    expected = model.standing().filter(it => {
+    expected = model.precedents().filter(it => {
       model.is_within(report, it.report) == (group.relation is :worse | :same)
         and model.is_within(it.report, report) == (group.relation is :milder | :same)
     })
@@ -220,21 +260,17 @@ fn check_case(model: Model, reader: TestClient, entry: Entry) {
   expect case.edition == entry.edition
     and case.is_edition_current == (entry.edition == model.edition)
   expect case.remarks.map(it => it.action) == entry.history
+  expect case.exceptions == entry.exceptions
   expect case.replaces == entry.replaces
   expect case.replaced_by == model.entries.first_where(it => it.replaces == entry.number)?.number
 
-  disagreeing = model.standing().count(other => {
-    gap = model.rung(entry.response) - model.rung(other.response)
-    (gap > 0 and model.is_within(entry.report, other.report))
-      or (gap < 0 and model.is_within(other.report, entry.report))
-  })
-
   expect reader.send(Server.related.to_case(entry.number)).disagreeing.total
-    == if entry.status is :overturned { 0 } else { disagreeing }
+    == model.disagreements(entry)
 }
 
-// Each round has a ruling, since a list of steps alone would seldom build up a book.
-data Round { report: Report, response: Response, has_reason: Bool, then: Step }
+// Each round has a ruling and may mark one, since a list of steps alone would seldom build up a
+// book with exceptions in it.
+data Round { report: Report, response: Response, has_reason: Bool, marks: Pick?, then: Step }
 type Rounds = List<Round> where 4 <= it.size <= 12
 
 test "the server agrees with a plain model" (rounds: Rounds) with scenarios {
@@ -244,6 +280,10 @@ test "the server agrees with a plain model" (rounds: Rounds) with scenarios {
     var model = Model {}
     for round in rounds {
       take_step(edit model, admin, ann, :rule(round.report, round.response, round.has_reason, none))
+      if round.marks is some(pick) {
+        take_step(edit model, admin, ann, :act(:mark_exception, pick, true))
+      }
+
       take_step(edit model, admin, ann, round.then)
       check_lists(model, ann)
       check_guidance(model, ann, round.report)

@@ -1,6 +1,6 @@
 // Rulings, and the range of responses that they imply for a new report.
 import ../share/guide { Guide, Ratings }
-import ../share/range { Bound, Fit, Range }
+import ../share/range { Bound, Exceptions, Fit, Range }
 
 pub type Status = standing | in_review | upheld | overturned
 
@@ -12,10 +12,11 @@ pub data Ruling {
   status: Status,
   moderator_id: Text,
   ruled_at: Moment,
-  edition: Int,           // of the guide, when it was saved
-  range: Range,           // what earlier cases implied then, on that edition's ladder
-  fit: Fit,               // with that range
+  edition: Int,  // of the guide, when it was saved
+  range: Range,  // what earlier cases implied then, on that edition's ladder
+  fit: Fit,  // with that range
   replaces: Int? = none,  // an overturned case about the same report
+  exceptions: Exceptions = Exceptions {},  // as they were then, on that ladder too
 
   // The place among its remarks of the one that marked it as an exception, unless it has since been
   // made a precedent again.
@@ -29,10 +30,17 @@ pub fn Ruling.is_exception(self) -> Bool {
   @marked_in is not none and @status is not :overturned
 }
 
-pub fn Ruling.guides(self) -> Bool {
+pub fn Ruling.stands(self) -> Bool {
   claim result == (@status != :overturned)
 
   @status is :standing | :in_review | :upheld
+}
+
+// Whether it's a precedent, which later ranges go by.
+pub fn Ruling.guides(self) -> Bool {
+  claim result == (@status != :overturned and not @is_exception())
+
+  @stands() and @marked_in is none
 }
 
 // Of several cases that tie for an end of the range, it cites the last.
@@ -81,11 +89,55 @@ pub fn range_for(guide: Guide, rulings: [Ruling], ratings: Ratings) -> Range {
   range
 }
 
+pub fn exceptions_for(guide: Guide, rulings: [Ruling], ratings: Ratings) -> Exceptions {
+  claim (result.count > 0) == any it in rulings {
+    it.is_exception()
+      and (guide.is_no_worse(it.ratings, ratings) or guide.is_no_worse(ratings, it.ratings))
+  }
+
+  // It cites an exception that was at least as bad. None got less, and no newer one got the same.
+  claim every it in rulings {
+    if it.is_exception() and guide.is_no_worse(ratings, it.ratings) {
+      result.mildest is some(mildest)
+        and mildest.rung <= guide.rung(it.response_id)
+        and (if mildest.rung == guide.rung(it.response_id) { mildest.case_number >= it.number })
+    }
+  }
+
+  claim if result.mildest is some(mildest) {
+    any it in rulings {
+      it.is_exception() and guide.is_no_worse(ratings, it.ratings) and cites(guide, mildest, it)
+    }
+  }
+
+  var found = Exceptions {}
+  for earlier in rulings {
+    if not earlier.is_exception() { continue }
+    is_as_bad = guide.is_no_worse(ratings, earlier.ratings)
+    if is_as_bad or guide.is_no_worse(earlier.ratings, ratings) { found.count += 1 }
+    if not is_as_bad { continue }
+
+    bound = Bound { rung: guide.rung(earlier.response_id), case_number: earlier.number }
+    best = found.mildest else bound
+    if bound.rung < best.rung
+        or (bound.rung == best.rung and bound.case_number >= best.case_number) {
+      found.mildest = bound
+    }
+  }
+
+  found
+}
+
 spec fn cites(guide: Guide, bound: Bound, ruling: Ruling) -> Bool {
   bound.case_number == ruling.number and bound.rung == guide.rung(ruling.response_id)
 }
 
 // ## What must never happen
+
+spec fn needs_reason(guide: Guide, rulings: [Ruling], ratings: Ratings, rung: Int) -> Bool {
+  exceptions = exceptions_for(guide, rulings, ratings)
+  range_for(guide, rulings, ratings).objection(exceptions, rung) is not none
+}
 
 // A response that needs no reason while some factors are unknown is fair whatever they turn out to
 // be.
@@ -100,7 +152,7 @@ pub proof fn doubt_never_hurts(
     if fewer.has(factor_id) { fewer.get(factor_id) == known.get(factor_id) }
   }
 
-  require range_for(guide, rulings, fewer).fit(rung) is not :harsher
+  require not needs_reason(guide, rulings, fewer, rung)
   claim every it in rulings {
     if it.status != :overturned and guide.is_no_worse(known, it.ratings) {
       rung <= guide.rung(it.response_id)
@@ -115,7 +167,7 @@ pub proof fn reason_is_asked_only_when_due(
   ratings: Ratings,
   rung: Int,
 ) {
-  require range_for(guide, rulings, ratings).fit(rung) is :harsher
+  require needs_reason(guide, rulings, ratings, rung)
   claim any it in rulings {
     it.status != :overturned
       and guide.is_no_worse(ratings, it.ratings)
@@ -123,7 +175,8 @@ pub proof fn reason_is_asked_only_when_due(
   }
 }
 
-// Following the range never gives a milder case more than a worse one, whichever came first.
+// Following the range never gives a milder case more than a worse one, whichever came first, unless
+// the earlier one is an exception.
 pub proof fn following_the_range_is_fair(
   guide: Guide,
   rulings: [Ruling],
@@ -132,7 +185,7 @@ pub proof fn following_the_range_is_fair(
 ) {
   require not range_for(guide, rulings, ratings).fit(rung).is_departure()
   claim every it in rulings {
-    if it.status != :overturned {
+    if it.status != :overturned and not it.is_exception() {
       (if guide.is_no_worse(ratings, it.ratings) { rung <= guide.rung(it.response_id) })
         and (if guide.is_no_worse(it.ratings, ratings) { guide.rung(it.response_id) <= rung })
     }

@@ -75,6 +75,34 @@ test "a tie cites the latest case" {
   expect range.floor?.case_number == 2 and range.ceiling?.case_number == 2
 }
 
+fn exception_of(number: Int, places: Str, rung: Int, status: Status = :standing) -> Ruling {
+  Ruling { ..ruling_of(number, places, rung, status), marked_in: 0 }
+}
+
+test "an exception sets neither end of the range, whatever its status" {
+  rulings = [ruling_of(1, "0000", 1), exception_of(2, "1111", 3, each(Status.all))]
+  expect ends(rulings, "1111") == (some(1), none)
+}
+
+test "of the exceptions that were at least as bad, the mildest is named, and the newest on a tie" {
+  rulings = [
+    exception_of(1, "2222", 1),
+    exception_of(2, "1111", 1),
+    exception_of(3, "3222", 2),
+    exception_of(4, "0000", 0),               // This is milder, so it's only counted.
+    exception_of(5, "3000", 0),               // This can't be compared.
+    exception_of(6, "3222", 0, :overturned),  // This is no longer an exception.
+    ruling_of(7, "3222", 3),
+  ]
+  exceptions =
+    exceptions_for(suggested_guide, each(rulings[..], rulings.reversed()[..]), rated("1111"))
+  expect exceptions == Exceptions { count: 4, mildest: Bound { rung: 1, case_number: 2 } }
+
+  range = range_for(suggested_guide, rulings, rated("1111"))
+  expect [1, 2, 3, 4].map(rung => range.objection(exceptions, rung)?.subject() else "")
+    == ["", "Case 2, an exception,", "Case 2, an exception,", "Case 7"]
+}
+
 // ## Against a plain model
 
 type Place = Int where -1 <= it <= 2  // -1 is unknown.

@@ -9,7 +9,7 @@ import ../share/suggested { suggested_guide }
 import ./cases { Case }
 import ./editions { admin_with_guide }
 import ./main { play }
-import ./reviews { call_for, overturned }
+import ./reviews { call_for, marked, overturned }
 import ./rulings { ruling }
 
 with scenarios
@@ -71,6 +71,34 @@ test "a ruling goes for review only if the precedent that it departs from still 
     } else {
       expect saved.summary.fit is :unprecedented and saved.summary.status is :standing
     }
+  })
+}
+
+test "a ruling is judged by whether a case is an exception at the moment of saving" {
+  play(() => {
+    admin = admin_with_guide()
+    _ = admin.send(ruling("1111", "Warning"))
+    is_marking = each(true, false)
+    if not is_marking { marked(admin, 1) }
+    change = call_for(admin, if is_marking { :mark_exception } else { :make_precedent }, 1)
+    expect race(admin, ruling("1111", "Ban", reason: "Because."), change) == ("", "")
+    saved = case(admin, 2)
+    if saved.range.ceiling is some(ceiling) {
+      expect ceiling.case_number == 1 and saved.exceptions.count == 0
+      expect saved.summary.fit is :harsher and saved.summary.status is :in_review
+    } else {
+      expect saved.exceptions.mildest?.case_number == 1
+      expect saved.summary.fit is :unprecedented and saved.summary.status is :standing
+    }
+  })
+}
+
+test "a ruling with no reason never slips past a case while that's being marked" {
+  play(() => {
+    admin = admin_with_guide()
+    _ = admin.send(ruling("1111", "Warning"))
+    (ruled, marking) = race(admin, ruling("1111", "Ban"), call_for(admin, :mark_exception, 1))
+    expect marking == "" and ruled.contains("was at least as bad") and total(admin) == 1
   })
 }
 

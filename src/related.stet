@@ -9,19 +9,19 @@ import ./state { State }
 pub data Selection { total: Int, newest: List<Summary> }
 
 // `disagreeing` goes by today's guide, and `citing` had this case at an end of their range. Neither
-// has an overturned ruling.
+// has an overturned ruling, and an exception disagrees with none.
 pub data Related { disagreeing: Selection, citing: Selection }
 
 const shown = 5
 
 export query to_case(user: User, db: State, number: Int) -> Related {
   (ruling, guide) = (access.ruling(db, user, number), db.guide())
-  others = access.rulings(db, user).filter(other => other.guides())
+  others = access.rulings(db, user).filter(other => other.stands())
   Related {
     disagreeing: select(
       db,
       user,
-      others.filter(it => ruling.guides() and disagree(guide, ruling, it)),
+      others.filter(it => ruling.guides() and it.guides() and disagree(guide, ruling, it)),
     ),
     citing: select(db, user, others.filter(it => cites(it, number))),
   }

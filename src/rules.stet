@@ -3,7 +3,7 @@ import server/private_rows
 import server/saved_state { Tx }
 import ../share/guide { Guide }
 import ../share/writing { is_legible, mixes_alphabets, name_key }
-import ./precedent { Ruling, range_for }
+import ./precedent { Ruling, exceptions_for, range_for }
 import ./roles { Role }
 import ./state { Remark, State, whole_team }
 
@@ -122,11 +122,12 @@ pub fn ruling_is_by_latest_edition(before: State, after: State) -> Bool {
   })
 }
 
-// `range_for` and `fit` have claims that say what they return.
+// `range_for`, `exceptions_for` and `fit` have claims that say what they return.
 pub fn ruling_has_true_range(before: State, after: State) -> Bool {
   all_new_rulings(before, after, (_, ruling) => {
-    guide = before.guide()
-    ruling.range == range_for(guide, before.rulings.all().values(), ruling.ratings)
+    (guide, earlier) = (before.guide(), before.rulings.all().values())
+    ruling.range == range_for(guide, earlier, ruling.ratings)
+      and ruling.exceptions == exceptions_for(guide, earlier, ruling.ratings)
       and ruling.fit == ruling.range.fit(guide.rung(ruling.response_id))
   })
 }
@@ -154,6 +155,7 @@ pub fn harsher_ruling_has_reason(before: State, after: State) -> Bool {
 }
 
 // This follows the spec's words, and on purpose doesn't use the range that moderators are shown.
+// An exception counts here like any other ruling.
 fn is_harsher_than_any(guide: Guide, ruling: Ruling, earlier: [Ruling]) -> Bool {
   earlier.any(other => {
     other.status != :overturned

@@ -5,7 +5,7 @@ import server/private_rows { Private }
 import server/saved_state
 import ./precedent { Status, ruling_of }
 import ./state { Action, Edition, Report, UserName }
-import ../share/range { Bound, Range }
+import ../share/range { Bound, Exceptions, Range }
 import ../share/writing { Statement }
 import ../share/suggested { suggested_guide }
 
@@ -217,6 +217,7 @@ test "a ruling is saved with its true range and fit" {
     Ruling { ..milder(), range: Range { floor: case_1, ceiling: overturned }, fit: :harsher },
     Ruling { ..milder(), range: Range { floor: Bound { ..case_1, case_number: 2 } } },
     Ruling { ..consistent(), fit: :unprecedented },
+    Ruling { ..consistent(), exceptions: Exceptions { count: 1 } },
   )
   expect breaks("true range", "ann", db => force(edit db, ruling, "Because."))
 }
@@ -397,4 +398,23 @@ test "no ruling begins as an exception" {
   who = each("ann", "ada")
   ruling = Ruling { ..consistent(), moderator_id: who, marked_in: 0 }
   expect breaks("unmakes an exception", who, db => force(edit db, ruling))
+}
+
+test "an exception calls for a reason, but sets no range and sends nothing for review" {
+  var before = sample_state()
+  set_mark(edit before, 0)
+  ruling = Ruling {
+    ..ruling_of(3, "1???", 3),
+    exceptions: Exceptions { count: 1, mildest: case_1 },
+  }
+
+  expect is_allowed("ann", db => force(edit db, ruling, "Because."), before: before)
+  expect broken_rule("ann", db => force(edit db, ruling), before: before).contains("has a reason")
+
+  (wrong, rule) = each(
+    (Ruling { ..harsher(), exceptions: ruling.exceptions }, "true range"),
+    (Ruling { ..ruling, exceptions: Exceptions { count: 1 } }, "true range"),
+    (Ruling { ..ruling, status: :in_review }, "waits for review"),
+  )
+  expect broken_rule("ann", db => force(edit db, wrong, "Because."), before: before).contains(rule)
 }

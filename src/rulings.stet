@@ -3,10 +3,10 @@ import calls { CallError }
 import server/backend { Tx, User }
 import server/private_rows { Private }
 import ../share/guide { Guide, Ratings }
-import ../share/range { Bound }
+import ../share/range { Objection }
 import ../share/writing { Details, Statement, Title }
 import ./access
-import ./precedent { Ruling, range_for }
+import ./precedent { Ruling, exceptions_for, range_for }
 import ./state { Report, State, whole_team }
 
 // `edition` is the one that the moderator wrote this by, and `last_known_case` is the latest that
@@ -41,10 +41,17 @@ export mutation record(
   claim if succeeds { not (old db).rulings.has(result) }
   claim if succeeds { is_saved_as(db, result, decision, replaces) }
 
-  // The harm: nobody's ruling contradicts one that stands without an administrator being asked.
+  // The harm: nobody's ruling contradicts a precedent without an administrator being asked.
   claim if succeeds and db.rulings.get(result) is some(saved) {
     every earlier in (old db).rulings.all().values() {
       if contradicts((old db).guide(), saved, earlier) { saved.status is :in_review }
+    }
+  }
+
+  // An exception never sends it for review, since only a precedent or a replacement does.
+  claim if succeeds and db.rulings.get(result) is some(saved) and saved.status is :in_review {
+    replaces is not none or any earlier in (old db).rulings.all().values() {
+      contradicts((old db).guide(), saved, earlier)
     }
   }
 
@@ -52,6 +59,7 @@ export mutation record(
   claim if succeeds and db.rulings.get(result) is some(saved) and saved.fit is :harsher {
     any earlier in (old db).rulings.all().values() {
       earlier.number <= (decision.last_known_case else 0)
+        and not earlier.is_exception()
         and got_less((old db).guide(), earlier, saved.ratings, saved.response_id)
     }
   }
@@ -67,22 +75,23 @@ export mutation record(
   }
 
   (rulings, rung) = (access.rulings(db, user), guide.rung(response_id))
-  range = range_for(guide, rulings, ratings)
+  (range, exceptions) =
+    (range_for(guide, rulings, ratings), exceptions_for(guide, rulings, ratings))
   fit = range.fit(rung)
-  if fit is :harsher and range.ceiling is some(ceiling) {
-    (case, milder) = (ceiling.case_number, guide.ladder[ceiling.rung].name)
+  if range.objection(exceptions, rung) is some(objection) {
+    (case, milder) = (objection.subject(), guide.ladder[objection.bound.rung].name)
     if reason is none {
       fail stop_for(
-        ceiling,
-        "Case {case} was at least as bad, and got “{milder}”. Write why this one calls for more, or choose a milder response.",
+        objection,
+        "{case} was at least as bad, and got “{milder}”. Write why this one calls for more, or choose a milder response.",
       )
     }
 
     known = rulings.filter(it => it.number <= (last_known_case else 0))
-    if range_for(guide, known, ratings).fit(rung) is not :harsher {
+    if fit is :harsher and range_for(guide, known, ratings).fit(rung) is not :harsher {
       fail stop_for(
-        ceiling,
-        "Case {case} was saved after you began this. It was at least as bad, and got “{milder}”. Check that your reason says why this one calls for more, and record it again.",
+        objection,
+        "{case} was saved after you began this. It was at least as bad, and got “{milder}”. Check that your reason says why this one calls for more, and record it again.",
       )
     }
   }
@@ -100,14 +109,15 @@ export mutation record(
     range,
     fit,
     replaces,
+    exceptions,
   })
 
   number
 }
 
 // The code tells the page which case its moderator has now been told of.
-fn stop_for(ceiling: Bound, message: Str) -> CallError {
-  calls.invalid(message, field: "reason").with_code("harsher_than_{ceiling.case_number}")
+fn stop_for(objection: Objection, message: Str) -> CallError {
+  calls.invalid(message, field: "reason").with_code("harsher_than_{objection.bound.case_number}")
 }
 
 fn check_can_replace(db: State, user: User, number: Int) {
@@ -126,23 +136,22 @@ spec fn can_be_ruled_on_again(db: State, number: Int) -> Bool {
   db.rulings.get(number)?.status == :overturned and db.replacement_of(number) is none
 }
 
-// It takes one level for each factor that's rated. If it's harsher than precedent, it also takes a
-// reason, and a case that makes it so and that its moderator knew of.
+// It takes one level for each factor that's rated. If a case at least as bad got less, it also
+// takes a reason. If a precedent did, its moderator has to have known of such a precedent.
 spec fn is_acceptable(db: State, decision: Decision) -> Bool {
   guide = db.guide()
   ratings = guide.ratings_of(decision.level_ids)
-  rulings = db.rulings.all().values()
+  against =
+    db.rulings.all().values().filter(it => got_less(guide, it, ratings, decision.response_id))
   ratings.size == decision.level_ids.size
     and guide.offers(ratings, decision.response_id)
-    and (if rulings.any(it => got_less(guide, it, ratings, decision.response_id)) {
-      decision.reason is not none and any it in rulings {
-        it.number <= (decision.last_known_case else 0)
-          and got_less(guide, it, ratings, decision.response_id)
-      }
+    and (if not against.is_empty() { decision.reason is not none })
+    and (if against.any(it => not it.is_exception()) {
+      against.any(it => not it.is_exception() and it.number <= (decision.last_known_case else 0))
     })
 }
 
-// Whether an earlier case makes this response to these ratings harsher than precedent.
+// Whether an earlier case, exception or not, calls for a reason for this response to these ratings.
 spec fn got_less(guide: Guide, earlier: Ruling, ratings: Ratings, response_id: Int) -> Bool {
   earlier.status != :overturned
     and guide.is_no_worse(ratings, earlier.ratings)
@@ -163,6 +172,7 @@ spec fn is_saved_as(db: State, number: Int, decision: Decision, replaces: Int?) 
 spec fn contradicts(guide: Guide, ruling: Ruling, earlier: Ruling) -> Bool {
   gap = guide.rung(ruling.response_id) - guide.rung(earlier.response_id)
   earlier.status != :overturned
+    and not earlier.is_exception()
     and ((gap > 0 and guide.is_no_worse(ruling.ratings, earlier.ratings))
       or (gap < 0 and guide.is_no_worse(earlier.ratings, ruling.ratings)))
 }
