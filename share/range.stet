@@ -55,3 +55,11 @@ pub fn Objection.subject(self) -> Text {
   number = @bound.case_number
   if @is_exception { "Case {number}, an exception," } else { "Case {number}" }
 }
+
+// Tells a moderator whose ruling needs a reason whether it will go for review.
+pub table review_outlook(fit: Fit, is_replacement: Bool) -> Str {
+  :harsher | _     => "It will go for review."
+  :milder  | _     => "A case that was no worse got more, so it will go for review."
+  _        | true  => "It will go for review."
+  _        | false => "It won't go for review."
+}

@@ -1,10 +1,10 @@
 // What earlier cases say about a report that a moderator is rating.
 import server/backend { User }
 import ../share/guide { Guide, Ratings }
-import ../share/range { Range }
+import ../share/range { Exceptions, Range }
 import ./access
-import ./cases { Summary }
-import ./precedent { Ruling, range_for }
+import ./cases { Remark, Summary }
+import ./precedent { Ruling, exceptions_for, range_for }
 import ./state { State }
 
 // How an earlier case compares with the report, on every factor.
@@ -15,16 +15,27 @@ pub data Precedent { summary: Summary, ratings: Ratings, details: Text, reason: 
 // `closest` begins with the cases that bear most on the range. `by_rung` counts all of them.
 pub data Group { key relation: Relation, by_rung: List<Int>, closest: List<Precedent> }
 
+pub data Exception { earlier: Precedent, relation: Relation, explanation: Remark }
+
 // What the range would be if an unknown factor turned out to be at its worst.
-pub data Doubt { key factor_id: Int, range: Range }
+pub data Doubt { key factor_id: Int, range: Range, exceptions: Exceptions }
 
 // Each rung is a place on the ladder of `guide`. It's sent along so that the two always agree.
-pub data Guidance { guide: Guide, range: Range, groups: List<Group>, doubts: List<Doubt> }
+pub data Guidance {
+  guide: Guide,
+  range: Range,
+  exceptions: Exceptions,
+  groups: List<Group>,  // which have no exceptions
+  closest_exceptions: List<Exception>,
+  doubts: List<Doubt>,
+}
 
-// Each group lists at most `limit` cases.
+// Each group lists at most `limit` cases, and so do the exceptions.
 export query for_report(user: User, db: State, ratings: Ratings, limit: Size) -> Guidance {
   claim succeeds and result.guide == db.guide()
   claim succeeds and result.range == range_for(db.guide(), db.rulings.all().values(), ratings)
+  claim succeeds
+    and result.exceptions == exceptions_for(db.guide(), db.rulings.all().values(), ratings)
 
   (guide, rulings) = (db.guide(), access.rulings(db, user))
   range = range_for(guide, rulings, ratings)
@@ -36,7 +47,21 @@ export query for_report(user: User, db: State, ratings: Ratings, limit: Size) ->
     Group { relation, by_rung, closest }
   })
 
-  Guidance { range, groups, doubts: doubts(guide, rulings, ratings, range), guide }
+  compared = exceptions_closest_first(guide, rulings, ratings)
+  closest_exceptions = compared[..min(limit, compared.size)].map(((ruling, relation)) => Exception {
+    earlier: precedent_of(db, user, ruling),
+    relation,
+    explanation: cases.explanation(db, user, ruling) else panic("it's an exception"),
+  })
+
+  Guidance {
+    range,
+    exceptions: exceptions_for(guide, rulings, ratings),
+    groups,
+    closest_exceptions,
+    doubts: doubts(guide, rulings, ratings, range),
+    guide,
+  }
 }
 
 // Gives none for a case that's worse on one factor and milder on another.
@@ -63,6 +88,23 @@ fn closest_first(
   related
 }
 
+// Those that can call for a reason come first, beginning with the one that would be named.
+fn exceptions_closest_first(
+  guide: Guide,
+  rulings: [Ruling],
+  ratings: Ratings,
+) -> List<(Ruling, Relation)> {
+  var compared = rulings.filter_map(it => {
+    if not it.is_exception() { return none }
+    some((copy it, try relation_of(guide, it.ratings, ratings)))
+  })
+
+  compared.sort_by(
+    ((it, relation)) => (relation is :milder, guide.rung(it.response_id), -it.number)
+  )
+  compared
+}
+
 fn precedent_of(db: State, user: User, ruling: Ruling) -> Precedent {
   report = access.report(db, user, ruling.number)
   Precedent {
@@ -80,6 +122,11 @@ fn doubts(guide: Guide, rulings: [Ruling], ratings: Ratings, range: Range) -> Li
     var at_worst = copy ratings
     at_worst[factor.id] = (try factor.levels.last()).id
     moved = range_for(guide, rulings, at_worst)
-    if moved.rungs() == range.rungs() { none } else { Doubt { factor_id: factor.id, range: moved } }
+    if moved.rungs() == range.rungs() { return none }
+    Doubt {
+      factor_id: factor.id,
+      range: moved,
+      exceptions: exceptions_for(guide, rulings, at_worst),
+    }
   })
 }

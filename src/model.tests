@@ -238,6 +238,9 @@ fn check_lists(model: Model, reader: TestClient) {
 fn check_guidance(model: Model, reader: TestClient, report: Report) {
   advice = reader.send(Server.guidance.for_report(rated(report.places()), 100))
   expect advice.range.rungs() == model.ends(report)
+  expect advice.exceptions == model.exceptions(report)
+  expect advice.closest_exceptions.map(it => it.earlier.summary.number).sorted()
+    == model.comparable_exceptions(report).map(it => it.number)
   for group in advice.groups {
     expected = model.precedents().filter(it => {
       model.is_within(report, it.report) == (group.relation is :worse | :same)

@@ -85,6 +85,8 @@ view Report(case: Case) {
 }
 
 view Ruling(case: Case) {
+  live objection = case.range.objection(case.exceptions, case.guide.rung(case.response_id))
+
   <aside class="card stack" aria-label="The ruling">
     <div>
       <h2 class="eyebrow">"Ruling"</h2>
@@ -103,8 +105,15 @@ view Ruling(case: Case) {
     </Ladder>
     <div class="earlier">
       <h2 class="eyebrow">"The range at the time"</h2>
-      <RangeSummary guide={case.guide} range={case.range}/>
+      <RangeSummary guide={case.guide} range={case.range} exceptions={case.exceptions}/>
     </div>
+    if @objection is some(cause) and cause.is_exception {
+      number = cause.bound.case_number
+      <p class="objection">
+        "This needed a reason, since " <a href="/cases/{number}">"case {number}"</a>
+        ", then an exception, was at least as bad, and got “{case.guide.ladder[cause.bound.rung].name}”."
+      </p>
+    }
     if not case.is_edition_current {
       <small class="muted">
         "This is shown by edition {case.edition} of the guide, which has since changed."

@@ -2,7 +2,7 @@
 import locale
 import ../../share/guide { Guide, Ratings }
 import ../../src/guidance { Group, Guidance, Precedent, Relation }
-import ./marks { Rating }
+import ./marks { Explanation, Rating }
 
 table heading(relation: Relation) -> Str {
   :worse  => "Worse than this one"
@@ -13,15 +13,18 @@ table heading(relation: Relation) -> Str {
 // A case whose number is over `known_cases` was saved after the screen was opened.
 pub view EarlierCases(advice: Guidance, ratings: Ratings, known_cases: Int, on.more) {
   live groups = advice.groups.filter(group => not group.closest.is_empty())
+  live has_more = @groups.any(group => total(group) > group.closest.size)
+    or advice.exceptions.count > advice.closest_exceptions.size
 
   <section class="card stack" aria-label="Earlier cases">
     <hgroup>
       <h2>"Earlier cases"</h2>
       <p>
-        if @groups.is_empty() {
-          "None can be compared with this one, so your ruling will set the precedent."
-        } else {
-          "A case that was worse in one way and milder in another is left out."
+        match (@groups.size, advice.exceptions.count) {
+          (0, 0) => "None can be compared with this one, so your ruling will set the precedent."
+          (0, 1) => "The only comparable case is an exception, so your ruling will set the precedent."
+          (0, _) => "The only comparable cases are exceptions, so your ruling will set the precedent."
+          else => "A case that was worse in one way and milder in another is left out."
         }
       </p>
     </hgroup>
@@ -38,7 +41,23 @@ pub view EarlierCases(advice: Guidance, ratings: Ratings, known_cases: Int, on.m
         }
       </div>
     }
-    if @groups.any(group => total(group) > group.closest.size) {
+    if advice.exceptions.count > 0 {
+      <div class="group-exceptions">
+        <h3 class="eyebrow">"Exceptions, which set no range ({advice.exceptions.count})"</h3>
+        for exception in advice.closest_exceptions key exception.earlier.summary.number {
+          <EarlierCase
+            earlier={exception.earlier}
+            guide={advice.guide}
+            ratings={ratings}
+            is_new={exception.earlier.summary.number > known_cases}
+          >
+            <small>{heading(exception.relation)}</small>
+            <Explanation remark={exception.explanation}/>
+          </EarlierCase>
+        }
+      </div>
+    }
+    if @has_more {
       <button type="button" on.click={on.more()}>"Show more cases"</button>
     }
   </section>
@@ -46,7 +65,8 @@ pub view EarlierCases(advice: Guidance, ratings: Ratings, known_cases: Int, on.m
 
 fn total(group: Group) -> Int { group.by_rung.sum() }
 
-view EarlierCase(earlier: Precedent, guide: Guide, ratings: Ratings, is_new: Bool) {
+// Its children go under the case's title, where they show without opening it.
+view EarlierCase(earlier: Precedent, guide: Guide, ratings: Ratings, is_new: Bool, children: view()) {
   live summary = earlier.summary
 
   <details>
@@ -56,6 +76,7 @@ view EarlierCase(earlier: Precedent, guide: Guide, ratings: Ratings, is_new: Boo
         <small>
           "Case {@summary.number} · {@summary.moderator} · {locale.moment_date(@summary.ruled_at)}"
         </small>
+        children()
       </span>
       if is_new { <span class="badge primary">"Just saved"</span> }
       if @summary.status is :in_review { <span class="badge">"In review"</span> }

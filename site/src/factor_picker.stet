@@ -50,7 +50,7 @@ pub view Doubts(advice: Guidance) {
       worst = factor.levels.last() else continue
       <p class="doubt">
         "If {factor.name} turns out to be “{worst.name}”: "
-        <strong>{range_words(advice.guide, doubt.range)}</strong>
+        <strong>{range_words(advice.guide, doubt.range, doubt.exceptions)}</strong>
       </p>
     }
   </div>

@@ -89,6 +89,12 @@ view HowItWorks() {
           "An unknown factor counts as its mildest level. An overturned ruling doesn't count at all."
         </dd>
       </div>
+      <div>
+        <dt>"An exception sets neither end"</dt>
+        <dd>
+          "It was right for reasons of its own. If it was at least as bad, going further than it still needs a reason."
+        </dd>
+      </div>
     </dl>
   </section>
 }

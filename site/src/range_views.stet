@@ -1,13 +1,13 @@
 // A range of responses, in words and on the ladder.
 import ../../share/guide { Guide }
-import ../../share/range { Bound, Range }
+import ../../share/range { Bound, Exceptions, Range }
 
-pub fn range_words(guide: Guide, range: Range) -> Text {
+pub fn range_words(guide: Guide, range: Range, exceptions: Exceptions) -> Text {
   if range.is_split() { return "Earlier rulings disagree" }
 
   ladder = guide.ladder
   match range.rungs() {
-    (none, none) => "No comparable case"
+    (none, none) => if exceptions.count == 0 { "No comparable case" } else { "No range" }
     (some(low), none) if low < ladder.size - 1 => "{ladder[low].name} or harsher"
     (none, some(high)) if high > 0 => "{ladder[high].name} or milder"
     (some(low), some(high)) if low < high => "{ladder[low].name} to {ladder[high].name}"
@@ -16,9 +16,9 @@ pub fn range_words(guide: Guide, range: Range) -> Text {
 }
 
 // The range, and the cases that set its ends.
-pub view RangeSummary(guide: Guide, range: Range) {
+pub view RangeSummary(guide: Guide, range: Range, exceptions: Exceptions) {
   <div class="range" class.disputed={range.is_split()}>
-    <strong role="status">{range_words(guide, range)}</strong>
+    <strong role="status">{range_words(guide, range, exceptions)}</strong>
     <ul>
       if range.floor is some(floor) and range.floor == range.ceiling {
         <Citation guide={guide} bound={floor} how="rated the same"/>
@@ -31,7 +31,13 @@ pub view RangeSummary(guide: Guide, range: Range) {
         }
       }
       if range == Range {} {
-        <li>"No earlier case was milder, the same or worse on every factor."</li>
+        <li>
+          match exceptions.count {
+            0 => "No earlier case was milder, the same or worse on every factor."
+            1 => "The only comparable case was marked as an exception."
+            else => "The only comparable cases were marked as exceptions."
+          }
+        </li>
       }
     </ul>
   </div>
@@ -45,8 +51,15 @@ view Citation(guide: Guide, bound: Bound, how: Str) {
 }
 
 // The whole ladder, with a band beside the responses that are in the range. `row` draws what's on
-// each rung.
-pub view Ladder(guide: Guide, range: Range, chosen_id: Int?, harsher_label: Str, row: view(Int)) {
+// each rung. With `exceptions`, it also shows the responses for which just those call for a reason.
+pub view Ladder(
+  guide: Guide,
+  range: Range,
+  exceptions: Exceptions = Exceptions {},
+  chosen_id: Int?,
+  harsher_label: Str,
+  row: view(Int),
+) {
   <ol class="ladder">
     for rung, response in guide.ladder {
       is_cited = range.floor?.rung == rung or range.ceiling?.rung == rung
@@ -61,6 +74,9 @@ pub view Ladder(guide: Guide, range: Range, chosen_id: Int?, harsher_label: Str,
             :consistent => "In range"
             :milder => "Milder"
             :harsher => "{harsher_label}"
+          }
+          if range.objection(exceptions, rung)?.is_exception == true {
+            " " <span class="needs-reason">"Needs a reason"</span>
           }
         </small>
       </li>

@@ -1,28 +1,30 @@
 // The part of the ruling form where a moderator sees the range, chooses a response and says why.
 import editing { Draft }
-import ../../share/range { Fit }
+import ../../share/range { Objection, review_outlook }
 import ../../share/writing { Statement }
 import ../../src/guidance { Guidance }
 import ./range_views { Ladder, RangeSummary }
 
 pub view ResponsePicker(
   advice: Guidance,
+  is_replacement: Bool,
   edit response_id: Draft<Int>,
   edit reason: Draft<Statement?>,
 ) {
   live chosen_id = @response_id.value()
   live ladder = advice.guide.ladder
   live chosen_rung = @ladder.find_where(it => it.id == @chosen_id and not it.is_retired)
-  live fit = @chosen_rung.map(rung => advice.range.fit(rung))
+  live needs_reason = @chosen_rung is some(rung) and objection(advice, rung) is not none
 
   <div>
     <h2 class="eyebrow">"What precedent suggests"</h2>
-    <RangeSummary guide={advice.guide} range={advice.range}/>
+    <RangeSummary guide={advice.guide} range={advice.range} exceptions={advice.exceptions}/>
   </div>
   <fieldset aria-label="Your response">
     <Ladder
       guide={advice.guide}
       range={advice.range}
+      exceptions={advice.exceptions}
       chosen_id={@chosen_id}
       harsher_label="Needs a reason"
     >
@@ -47,16 +49,16 @@ pub view ResponsePicker(
       }
     </Ladder>
   </fieldset>
-  if @fit is some(how) and warning(how) is some(words) {
-    <p class="alert" class.warning={how is :harsher} role="status">{words}</p>
+  if @chosen_rung is some(rung) and warning(advice, rung, is_replacement) is some(words) {
+    <p class="alert" class.warning={@needs_reason} role="status">{words}</p>
   }
   <div>
     <label class="reason">
-      if @fit is some(:harsher) { "Reason (required)" } else { "Reason (optional)" }
+      if @needs_reason { "Reason (required)" } else { "Reason (optional)" }
       <textarea
         value={edit @reason}
         aria-label="Reason"
-        aria-required={@fit is some(:harsher)}
+        aria-required={@needs_reason}
       ></textarea>
     </label>
   </div>
@@ -73,8 +75,22 @@ fn tally(advice: Guidance, rung: Int) -> Text {
     .join(", ")
 }
 
-table warning(fit: Fit) -> Str? {
-  :harsher => "A case at least as bad got less. Say what makes this one different. It will go for review."
-  :milder  => "A case that was no worse got more. You may go ahead, and it will go for review."
-  else     => none
+fn objection(advice: Guidance, rung: Int) -> Objection? {
+  advice.range.objection(advice.exceptions, rung)
+}
+
+fn warning(advice: Guidance, rung: Int, is_replacement: Bool) -> Text? {
+  fit = advice.range.fit(rung)
+  if objection(advice, rung) is some(cause) {
+    grounds: Text = if cause.is_exception {
+      "{cause.subject()} was at least as bad, and got “{advice.guide.ladder[cause.bound.rung].name}”."
+    } else {
+      "A case at least as bad got less."
+    }
+
+    return "{grounds} Say what makes this one different. {review_outlook(fit, is_replacement)}"
+  }
+
+  if fit is not :milder { return none }
+  "A case that was no worse got more. You may go ahead, and it will go for review."
 }

@@ -114,6 +114,7 @@ pub view RulingForm(current: CurrentGuide, case_count: Int, overturned: Case? = 
         if @advice.value is some(shown) {
           <ResponsePicker
             advice={shown}
+            is_replacement={overturned is not none}
             response_id={edit @draft.response_id}
             reason={edit @draft.reason}
           />

@@ -5,7 +5,7 @@ import server/scenarios { TestClient }
 import ../../share/writing { Statement, Title }
 import ../editions { admin_with_guide }
 import ../main { play }
-import ../reviews
+import ../reviews { marked }
 import ../rulings { ruling }
 
 with scenarios, test_tabs
@@ -13,10 +13,12 @@ with scenarios, test_tabs
 // More than any screen lists at once.
 const many = 60
 
-// Adds cases that wait for review, and as many notes on the first. Each has words of its own.
+// Adds cases that wait for review, and as many notes on the first. Each has words of its own,
+// and every other one is an exception.
 fn write(admin: TestClient, from: Int) {
   for at in from..from + many {
     number = admin.send(ruling("1111", "Warning", Title.of("Title {at}.") else never))
+    if at % 2 == 1 { marked(admin, number) }
     admin.send(Server.reviews.ask(number, "Please look."))
     admin.send(Server.reviews.add_note(1, Statement.of("Note {at}.") else never))
   }
