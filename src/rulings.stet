@@ -10,16 +10,27 @@ import ./precedent { Ruling, exceptions_for, range_for }
 import ./state { Report, State, whole_team }
 
 // `edition` is the one that the moderator wrote this by, and `last_known_case` is the latest that
-// was saved when she began, or that she has since been stopped for. They're part of her draft, so
-// they last as long as that does. `level_ids` has a level for each factor that's known.
+// was saved when she began, or that she has since been stopped for. A stop for an exception goes in
+// `last_named_exception` instead, since it tells her nothing of the precedents before it. They're
+// part of her draft, so they last as long as that does. `level_ids` has a level for each factor
+// that's known.
 pub data Decision {
   edition: Int = 0,
   last_known_case: Int? = none,
+  last_named_exception: Int? = none,
   title: Title,
   details: Details,
   level_ids: List<Int>,
   response_id: Int,
   reason: Statement?,
+}
+
+fn Decision.knew_of(self, earlier: Ruling) -> Bool {
+  claim result == is_known(self, earlier)
+
+  if earlier.number <= (@last_known_case else 0) { return true }
+  named = @last_named_exception else return false
+  if earlier.is_exception() { earlier.number <= named } else { earlier.number == named }
 }
 
 const guide_changed = "The guide has changed since you began this. Check your ratings and your response, and record it again."
@@ -58,13 +69,13 @@ export mutation record(
   // Nor is it harsher only because of cases that its moderator didn't know of.
   claim if succeeds and db.rulings.get(result) is some(saved) and saved.fit is :harsher {
     any earlier in (old db).rulings.all().values() {
-      earlier.number <= (decision.last_known_case else 0)
+      is_known(decision, earlier)
         and not earlier.is_exception()
         and got_less((old db).guide(), earlier, saved.ratings, saved.response_id)
     }
   }
 
-  Decision { edition, last_known_case, title, details, level_ids, response_id, reason } = decision
+  Decision { edition, title, details, level_ids, response_id, reason, .. } = decision
   if edition != db.editions.size() { fail calls.invalid(guide_changed).with_code("guide_changed") }
   if replaces is some(replaced) { check_can_replace(db, user, replaced) }
 
@@ -87,8 +98,11 @@ export mutation record(
       )
     }
 
-    known = rulings.filter(it => it.number <= (last_known_case else 0))
-    if fit is :harsher and range_for(guide, known, ratings).fit(rung) is not :harsher {
+    // An exception that she knew of doesn't prepare her for being harsher than a precedent.
+    known = rulings.filter(it => decision.knew_of(it))
+    foreseen =
+      range_for(guide, known, ratings).objection(exceptions_for(guide, known, ratings), rung)
+    if foreseen?.is_exception != objection.is_exception {
       fail stop_for(
         objection,
         "{case} was saved after you began this. It was at least as bad, and got “{milder}”. Check that your reason says why this one calls for more, and record it again.",
@@ -117,7 +131,9 @@ export mutation record(
 
 // The code tells the page which case its moderator has now been told of.
 fn stop_for(objection: Objection, message: Str) -> CallError {
-  calls.invalid(message, field: "reason").with_code("harsher_than_{objection.bound.case_number}")
+  kind = if objection.is_exception { "exception_" } else { "" }
+  calls.invalid(message, field: "reason")
+    .with_code("harsher_than_{kind}{objection.bound.case_number}")
 }
 
 fn check_can_replace(db: State, user: User, number: Int) {
@@ -137,7 +153,8 @@ spec fn can_be_ruled_on_again(db: State, number: Int) -> Bool {
 }
 
 // It takes one level for each factor that's rated. If a case at least as bad got less, it also
-// takes a reason. If a precedent did, its moderator has to have known of such a precedent.
+// takes a reason, and such a case that its moderator knew of. If a precedent did, then that has to
+// be a precedent.
 spec fn is_acceptable(db: State, decision: Decision) -> Bool {
   guide = db.guide()
   ratings = guide.ratings_of(decision.level_ids)
@@ -145,10 +162,20 @@ spec fn is_acceptable(db: State, decision: Decision) -> Bool {
     db.rulings.all().values().filter(it => got_less(guide, it, ratings, decision.response_id))
   ratings.size == decision.level_ids.size
     and guide.offers(ratings, decision.response_id)
-    and (if not against.is_empty() { decision.reason is not none })
-    and (if against.any(it => not it.is_exception()) {
-      against.any(it => not it.is_exception() and it.number <= (decision.last_known_case else 0))
+    and (if not against.is_empty() {
+      decision.reason is not none and against.any(it => is_known(decision, it))
     })
+    and (if against.any(it => not it.is_exception()) {
+      against.any(it => not it.is_exception() and is_known(decision, it))
+    })
+}
+
+spec fn is_known(decision: Decision, earlier: Ruling) -> Bool {
+  earlier.number <= (decision.last_known_case else 0)
+    or earlier.number == decision.last_named_exception
+    or (earlier.is_exception()
+      and decision.last_named_exception is some(named)
+      and earlier.number <= named)
 }
 
 // Whether an earlier case, exception or not, calls for a reason for this response to these ratings.

@@ -37,6 +37,7 @@ pub view RulingForm(current: CurrentGuide, case_count: Int, overturned: Case? = 
     } else {
       @last_case_when_begun = known
       @draft.last_known_case.set(none)
+      @draft.last_named_exception.set(none)
     }
   }
 
@@ -68,8 +69,12 @@ pub view RulingForm(current: CurrentGuide, case_count: Int, overturned: Case? = 
           @draft.edition.set(@refreshed?.edition else current.edition)
         }
 
-        if cited_case(error) is some(told) {
+        if cited_case(error, "harsher_than_") is some(told) {
           @draft.last_known_case.set(max(told, @draft.last_known_case.value() else 0))
+        }
+
+        if cited_case(error, "harsher_than_exception_") is some(told) {
+          @draft.last_named_exception.set(max(told, @draft.last_named_exception.value() else 0))
         }
 
         fail error
@@ -151,11 +156,12 @@ fn has_edits(draft: Draft<Decision>, overturned: Case?) -> Bool {
   var start = Draft<Decision>.blank()
   start_from(edit start, overturned)
   (start.edition, start.last_known_case) = (draft.edition, draft.last_known_case)
+  start.last_named_exception = draft.last_named_exception
   draft != start
 }
 
-fn cited_case(error: CallError) -> Int? {
-  (try (try error.code).strip_prefix("harsher_than_")).to_int()
+fn cited_case(error: CallError, prefix: Str) -> Int? {
+  (try (try error.code).strip_prefix(prefix)).to_int()
 }
 
 view ReportFields(edit title: Draft<Title>, edit details: Draft<Details>) {

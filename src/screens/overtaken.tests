@@ -1,5 +1,5 @@
-// A ruling is stopped just once if it's harsher only because of cases that were saved after it was
-// begun.
+// A ruling is stopped just once if it's harsher, or needs a reason, only because of cases that were
+// saved after it was begun.
 import test_tabs { BrowserTab, css }
 import server/scenarios { wait }
 import ../../share/suggested { suggested_guide }
@@ -7,9 +7,9 @@ import ../account { joined }
 import ../cases
 import ../editions { admin_with_guide, revise }
 import ../main { play }
-import ../reviews { overturned }
+import ../reviews { call_for, marked, overturned }
 import ../rulings { ruling }
-import ../sample { Team }
+import ../sample { Team, orderly_book }
 import ./new_edition { Whereabouts }
 
 with scenarios, test_tabs
@@ -268,21 +268,114 @@ test "a ruling is begun by its first edit, and if that's erased, lasts only as l
   })
 }
 
+// ## With exceptions
+
+fn exception_stop_for(number: Int, response: Str) -> Text {
+  stop_for(number, response).replace("Case {number}", "Case {number}, an exception,")
+}
+
+fn except_the_child(team: Team) {
+  team.record_the_child()
+  marked(team.admin, team.admin.send(Server.cases.counts()).total)
+  wait(1s)
+}
+
+const saved_in_range = "Stands, Post removed In range"
+
+test "a reason that was written before an exception that calls for it has to be checked, once" {
+  play(() => {
+    team = orderly_book()
+    first = team.ann.open_tab("/")
+    write(first, "Post removed", "Same as case 2")
+    except_the_child(team)
+    expect record(first) == exception_stop_for(5, "Warning")
+    second = while_away(team, first, each(Whereabouts.all), () => wait(1s))
+    expect record(second) == saved_in_range and second.address() == "/cases/6"
+  })
+}
+
+test "being refused for a reason that only an exception calls for counts as the stop" {
+  play(() => {
+    team = orderly_book()
+    tab = team.ann.open_tab("/")
+    write(tab, "Post removed", "")
+    except_the_child(team)
+    expect record(tab).starts_with("Case 5, an exception, was at least as bad")
+    tab.type("Reason", "An adult.")
+    expect record(tab) == saved_in_range
+  })
+}
+
+test "an exception that she knew of doesn't stop her, or lift the stop for a newer precedent" {
+  play(() => {
+    team = orderly_book()
+    except_the_child(team)
+    tab = team.ann.open_tab("/")
+    write(tab, "Post removed", "Same as case 2")
+    if each(false, true) {
+      overtake(team, "2???", "Warning")
+      expect record(tab) == stop_for(6, "Warning")
+      expect record(tab) == "In review, Post removed Harsher"
+    } else {
+      expect record(tab) == saved_in_range
+    }
+  })
+}
+
+test "a stop for an exception covers that case, and not a precedent that was saved before it" {
+  play(() => {
+    team = book_of_one()
+    tab = team.ann.open_tab("/")
+    write(tab, "Post removed")
+    overtake(team)
+    except_the_child(team)
+    expect record(tab) == exception_stop_for(3, "Warning")
+    tab.click("One-day mute")
+    if each(false, true) {
+      team.admin.send(call_for(team.admin, :make_precedent, 3))
+    } else {
+      expect record(tab) == stop_for(2, "Post removed")
+    }
+
+    expect record(tab) == saved_as_harsher
+  })
+}
+
+test "a stop for an exception covers the exceptions before it, and not a later one" {
+  play(() => {
+    team = orderly_book()
+    tab = team.ann.open_tab("/")
+    write(tab, "Post removed")
+    for _ in 5..=6 { except_the_child(team) }
+    expect record(tab) == exception_stop_for(6, "Warning")
+    overturned(team.admin, 6)
+    if each(false, true) {
+      overturned(team.admin, 5)
+      except_the_child(team)
+      expect record(tab) == exception_stop_for(7, "Warning")
+    }
+
+    expect record(tab) == saved_in_range
+  })
+}
+
 // ## Whatever colleagues do
 
 type Harm = Int where 0 <= it <= 3
 type Rung = Int where 0 <= it <= 3
-data Other { harm: Harm, rung: Rung }
+data Other { harm: Harm, rung: Rung, is_exception: Bool }
 
 fn save_all(team: Team, others: [Other]) {
-  for Other { harm, rung } in others {
-    _ = team.bo.send(ruling("{harm}???", suggested_guide.ladder[rung].name, reason: "Because."))
+  for Other { harm, rung, is_exception } in others {
+    number =
+      team.bo.send(ruling("{harm}???", suggested_guide.ladder[rung].name, reason: "Because."))
+    if is_exception { marked(team.admin, number) }
   }
 
   wait(1s)
 }
 
-test "a ruling is stopped just if every case that makes it harsher is newer, and names one of them" (
+test "a ruling is stopped just if every case that makes it harsher, or that calls for its reason, is newer" (
   earlier: [Other; 2],
   later: [Other; 3],
   whereabouts: Whereabouts,
@@ -307,14 +400,20 @@ test "a ruling is stopped just if every case that makes it harsher is newer, and
     against = [1, 2, 3, 4, 5].filter(
       it => not gone.has(it) and others[it - 1].harm >= 1 and others[it - 1].rung < 2
     )
-    if not against.is_empty() and against.all(it => it > earlier.size) {
-      stop = record(tab)
-      expect against.any(
-        it => stop == stop_for(it, suggested_guide.ladder[others[it - 1].rung].name)
-      )
+    precedents = against.filter(it => not others[it - 1].is_exception)
+    if [precedents, against].any(it => not it.is_empty() and it.all(n => n > earlier.size)) {
+      candidates = if precedents.is_empty() { against } else { precedents }
+      named = candidates.min_by(it => (others[it - 1].rung, -it)) else never
+      response = suggested_guide.ladder[others[named - 1].rung].name
+      expect record(tab)
+        == if precedents.is_empty() {
+          exception_stop_for(named, response)
+        } else {
+          stop_for(named, response)
+        }
     }
 
-    expect record(tab).ends_with("Harsher") == not against.is_empty()
+    expect record(tab).ends_with("Harsher") == not precedents.is_empty()
     expect tab.address() == "/cases/6"
   })
 }
