@@ -128,6 +128,7 @@ const only_for_administrators = """
   /_calls/editions/current /_calls/book/search /_calls/book/overview /_calls/cases/one
   /_calls/cases/counts /_calls/guidance/for_report /_calls/related/to_case
   /_calls/review_queue/oldest /_calls/rulings/record /_calls/reviews/add_note /_calls/reviews/ask
+  /_calls/disagreements/most
   """
 
 const only_for_the_team = """

@@ -6,6 +6,7 @@ import ../share/suggested { suggested_guide }
 import ./account { joined }
 import ./book
 import ./cases { Action, Status }
+import ./disagreements
 import ./editions { admin_with_guide, revise }
 import ./guidance
 import ./main { play }
@@ -233,6 +234,11 @@ fn check_lists(model: Model, reader: TestClient) {
   expect overview.harsher == standing.count(it => it.fit is :harsher)
   expect overview.milder == standing.count(it => it.fit is :milder)
   expect overview.in_range == standing.count(it => it.fit is :consistent | :unprecedented)
+
+  disputed = model.entries.map(it => (model.disagreements(it), it.number)).filter(it => it.0 > 0)
+  listed = reader.send(Server.disagreements.most(100))
+  expect listed.total == disputed.size
+  expect listed.first.map(it => (it.count, it.summary.number)) == disputed.sorted().reversed()
 }
 
 fn check_guidance(model: Model, reader: TestClient, report: Report) {

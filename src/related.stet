@@ -1,8 +1,8 @@
 // The other rulings that an administrator would want to look at along with one.
 import server/backend { User }
-import ../share/guide { Guide }
 import ./access
 import ./cases { Summary }
+import ./disagreements { disagree }
 import ./precedent { Ruling }
 import ./state { State }
 
@@ -18,19 +18,9 @@ export query to_case(user: User, db: State, number: Int) -> Related {
   (ruling, guide) = (access.ruling(db, user, number), db.guide())
   others = access.rulings(db, user).filter(other => other.stands())
   Related {
-    disagreeing: select(
-      db,
-      user,
-      others.filter(it => ruling.guides() and it.guides() and disagree(guide, ruling, it)),
-    ),
+    disagreeing: select(db, user, others.filter(it => disagree(guide, ruling, it))),
     citing: select(db, user, others.filter(it => cites(it, number))),
   }
-}
-
-fn disagree(guide: Guide, first: Ruling, second: Ruling) -> Bool {
-  gap = guide.rung(first.response_id) - guide.rung(second.response_id)
-  (gap > 0 and guide.is_no_worse(first.ratings, second.ratings))
-    or (gap < 0 and guide.is_no_worse(second.ratings, first.ratings))
 }
 
 fn cites(ruling: Ruling, number: Int) -> Bool {

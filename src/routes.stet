@@ -5,6 +5,7 @@ import ./account
 import ./account_mail
 import ./book
 import ./cases
+import ./disagreements
 import ./editions
 import ./guidance
 import ./people
@@ -27,6 +28,7 @@ pub fn add(edit router: backend.Router) {
   account.add_routes(edit router)
   book.add_routes(edit router)
   cases.add_routes(edit router)
+  disagreements.add_routes(edit router)
   editions.add_routes(edit router)
   guidance.add_routes(edit router)
   people.add_routes(edit router)
