@@ -65,8 +65,12 @@ test "no screen is sent the address of a case's or an edition's author" with sce
     team.ann.send(Server.reviews.ask(3, "This seems mild."))
     overturned(team.admin, 1)
     marked(team.admin, 2)
+    team.record_the_bot()
     tab = team.bo.open_tab("/")
-    for path in ["/cases", "/cases/1", "/cases/2", "/cases/3", "/review", "/guide", "/people"] {
+    for path in [
+      "/cases", "/cases/1", "/cases/2", "/cases/3", "/review", "/review/disagreements", "/guide",
+      "/people",
+    ] {
       tab.visit(path)
     }
 

@@ -6,6 +6,7 @@ import ./layout { Doorway, Layout }
 import ./account_screen
 import ./book_screen
 import ./case_screen
+import ./disagreements_screen
 import ./guide_editor
 import ./guide_screen
 import ./people_screen

@@ -1,7 +1,7 @@
 .range strong { font: 700 1.4rem/1.2 var(--font-heading) }
 .range ul { margin: 0.4rem 0 0; padding: 0; list-style: none; color: var(--muted-foreground) }
 .range li { margin: 0.1rem 0 }
-.disputed strong { color: var(--harsher) }
+.disputed strong, .disputed strong a { color: var(--harsher) }
 
 .ladder { margin: 0; padding: 0; list-style: none; border: 1px solid var(--border); border-radius: var(--radius); overflow: hidden }
 .ladder li { position: relative; display: flex; align-items: center; justify-content: space-between; gap: 0.75rem; min-height: 2.75rem; margin: 0; padding: 0.3rem 0.75rem 0.3rem 0.65rem; border-inline-start: 5px solid transparent }

@@ -18,7 +18,7 @@ pub view ResponsePicker(
 
   <div>
     <h2 class="eyebrow">"What precedent suggests"</h2>
-    <RangeSummary guide={advice.guide} range={advice.range} exceptions={advice.exceptions}/>
+    <RangeSummary guide={advice.guide} range={advice.range} exceptions={advice.exceptions} is_current={true}/>
   </div>
   <fieldset aria-label="Your response">
     <Ladder

@@ -18,6 +18,7 @@ view ReviewScreen() at "/review" in Shell {
         "These wait for an administrator to uphold or overturn them. All but exceptions guide other cases meanwhile."
       </p>
     </hgroup>
+    <a class="button" href="/review/disagreements">"Rulings that disagree"</a>
   </header>
   if @oldest.is_empty() {
     <div class="empty">

@@ -3,6 +3,7 @@
 import test_tabs
 import server/scenarios { TestClient }
 import ../../share/writing { Statement, Title }
+import ../cases
 import ../editions { admin_with_guide }
 import ../main { play }
 import ../reviews { marked }
@@ -14,12 +15,16 @@ with scenarios, test_tabs
 const many = 60
 
 // Adds cases that wait for review, and as many notes on the first. Each has words of its own,
-// and every other one is an exception.
+// every other one is an exception, and the rest disagree.
 fn write(admin: TestClient, from: Int) {
   for at in from..from + many {
-    number = admin.send(ruling("1111", "Warning", Title.of("Title {at}.") else never))
+    response = if at % 3 == 0 { "Ban" } else { "Warning" }
+    number = admin.send(ruling("1111", response, Title.of("Title {at}.") else never, "Because."))
     if at % 2 == 1 { marked(admin, number) }
-    admin.send(Server.reviews.ask(number, "Please look."))
+    if admin.send(Server.cases.one(number)).summary.status is not :in_review {
+      admin.send(Server.reviews.ask(number, "Please look."))
+    }
+
     admin.send(Server.reviews.add_note(1, Statement.of("Note {at}.") else never))
   }
 }
@@ -28,7 +33,10 @@ fn write(admin: TestClient, from: Int) {
 fn sent_to_screens(admin: TestClient, round: Str) -> List<(Text, Int)> {
   words = List.filled_by(2 * many, at => at).flat_map(at => ["Title {at}.", "Note {at}."])
   var counts = List<(Text, Int)>()
-  for path in ["/", "/cases", "/cases/1", "/cases/1/again", "/review", "/guide", "/guide/edit"] {
+  for path in [
+    "/", "/cases", "/cases/1", "/cases/1/again", "/review", "/review/disagreements", "/guide",
+    "/guide/edit",
+  ] {
     tab = admin.open_tab(path, browser: "{round} at {path}")
     received = tab.received_text()
     tab.close()

@@ -1,0 +1,1 @@
+.outcome { flex: none; max-width: 45%; text-align: end }
