@@ -105,14 +105,6 @@ pub view RulingForm(current: CurrentGuide, case_count: Int, overturned: Case? = 
           // On a blank form every factor is in doubt, which isn't worth saying.
           if @advice.value is some(shown) and not @ratings.is_empty() { <Doubts advice={shown}/> }
         </section>
-        if @advice.value is some(shown) {
-          <EarlierCases
-            advice={shown}
-            ratings={@ratings}
-            known_cases={@known_cases}
-            on.more={@limit += 10}
-          />
-        }
       </div>
       <aside class="card stack" aria-label="Your ruling" class.stale={@advice.is_stale}>
         if @latest.failure is some(failure) { <p class="alert danger">{failure.message}</p> }
@@ -140,6 +132,14 @@ pub view RulingForm(current: CurrentGuide, case_count: Int, overturned: Case? = 
           </div>
         }
       </aside>
+      if @advice.value is some(shown) {
+        <EarlierCases
+          advice={shown}
+          ratings={@ratings}
+          known_cases={@known_cases}
+          on.more={@limit += 10}
+        />
+      }
     </div>
   </form>
 }

@@ -1,4 +1,4 @@
-import test_tabs { css }
+import test_tabs { BoundingBox, css }
 import server/scenarios
 import ../../share/writing { Statement, Title }
 import ../main { play }
@@ -24,4 +24,29 @@ test "no screen is wider than a phone, even with a long link for a title"
       expect not tab.overflows_horizontally(css("html"))
     }
   })
+}
+
+test "the range and the ladder come straight after the ratings on a phone, and beside them on a desk"
+    with scenarios, test_tabs {
+  set_time_limit(2m)
+  play(() => {
+    tab = sample_book().ann.open_tab("/")
+    parts = [
+      css("section", showing: "How serious"),
+      css("aside"),
+      css("[aria-label='Earlier cases']"),
+    ]
+
+    tab.resize(360, 740)
+    [ratings, ruling_box, earlier] = parts.map(it => tab.bounding_box(it)) else never
+    expect is_just_below(ruling_box, ratings) and is_just_below(earlier, ruling_box)
+
+    tab.resize(1280, 700)
+    [left, right, below] = parts.map(it => tab.bounding_box(it)) else never
+    expect is_just_below(below, left) and right.x > left.x + left.width and right.y < left.y
+  })
+}
+
+fn is_just_below(lower: BoundingBox, upper: BoundingBox) -> Bool {
+  lower.x == upper.x and 0.0 < lower.y - (upper.y + upper.height) < 30.0
 }
