@@ -51,6 +51,9 @@ pub view Doubts(advice: Guidance) {
       <p class="doubt">
         "If {factor.name} turns out to be “{worst.name}”: "
         <strong>{range_words(advice.guide, doubt.range, doubt.exceptions)}</strong>
+        if doubt.range.is_split() and doubt.range.rungs() is (some(floor), some(ceiling)) {
+          ", with “{advice.guide.ladder[floor].name}” for a case that was no worse, and “{advice.guide.ladder[ceiling].name}” for one at least as bad."
+        }
       </p>
     }
   </div>

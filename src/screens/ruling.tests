@@ -81,6 +81,25 @@ test "an unknown factor counts as mildest, and says what finding out could chang
   })
 }
 
+test "if finding out would leave earlier rulings disagreeing, the two responses are named" {
+  play(() => {
+    admin = admin_with_guide()
+    _ = admin.send(ruling("32??", "Post removed"))
+    _ = admin.send(ruling("02??", "Ban", reason: "Because."))
+    is_split_already = each(false, true)
+    if is_split_already {
+      _ = admin.send(ruling("0???", "One-day mute", reason: "Because."))
+    }
+
+    tab = admin.open_tab("/")
+    for level in ["Harm: Hurtful", "History: First time", "Targeting: Nobody"] { tab.click(level) }
+    expect (range_on(tab) == "Earlier rulings disagree") == is_split_already
+    expect tab.texts(css(".doubt")) == [
+      "If Intent turns out to be “Deliberate”: Earlier rulings disagree, with “Ban” for a case that was no worse, and “Post removed” for one at least as bad.",
+    ]
+  })
+}
+
 test "a harsher ruling is recorded only once it has a reason" {
   play(() => {
     tab = sample_book().ann.open_tab("/")
