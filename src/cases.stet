@@ -73,7 +73,7 @@ pub data Case {
   is_edition_current: Bool,
   replaces: Int?,
   replaced_by: Int?,
-  explanation: Remark?,  // if it's an exception
+  explanation: Remark?,   // if it's an exception
   remarks: List<Remark>,  // the latest, oldest first
   remark_count: Int,
   actions: List<Action>,  // that this user may take

@@ -61,7 +61,9 @@ view CaseBook(
         <input
           type="checkbox"
           checked={@query.filter_value("exceptions") == "only"}
-          on.change={@table.show(@query.with_filter_value("exceptions", if checked { "only" } else { "" }))}
+          on.change={@table.show(
+            @query.with_filter_value("exceptions", if checked { "only" } else { "" })
+          )}
         />
         "Only exceptions"
       </label>

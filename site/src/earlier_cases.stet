@@ -22,8 +22,14 @@ pub view EarlierCases(advice: Guidance, ratings: Ratings, known_cases: Int, on.m
       <p>
         match (@groups.size, advice.exceptions.count) {
           (0, 0) => "None can be compared with this one, so your ruling will set the precedent."
-          (0, 1) => "The only comparable case is an exception, so your ruling will set the precedent."
-          (0, _) => "The only comparable cases are exceptions, so your ruling will set the precedent."
+          (
+            0,
+            1,
+          ) => "The only comparable case is an exception, so your ruling will set the precedent."
+          (
+            0,
+            _,
+          ) => "The only comparable cases are exceptions, so your ruling will set the precedent."
           else => "A case that was worse in one way and milder in another is left out."
         }
       </p>
@@ -66,7 +72,13 @@ pub view EarlierCases(advice: Guidance, ratings: Ratings, known_cases: Int, on.m
 fn total(group: Group) -> Int { group.by_rung.sum() }
 
 // Its children go under the case's title, where they show without opening it.
-view EarlierCase(earlier: Precedent, guide: Guide, ratings: Ratings, is_new: Bool, children: view()) {
+view EarlierCase(
+  earlier: Precedent,
+  guide: Guide,
+  ratings: Ratings,
+  is_new: Bool,
+  children: view(),
+) {
   live summary = earlier.summary
 
   <details>

@@ -16,12 +16,21 @@ pub fn range_words(guide: Guide, range: Range, exceptions: Exceptions) -> Text {
 }
 
 // The range, and the cases that set its ends. If it `is_current`, a disagreement leads to the list.
-pub view RangeSummary(guide: Guide, range: Range, exceptions: Exceptions, is_current: Bool = false) {
+pub view RangeSummary(
+  guide: Guide,
+  range: Range,
+  exceptions: Exceptions,
+  is_current: Bool = false,
+) {
   live words = range_words(guide, range, exceptions)
 
   <div class="range" class.disputed={range.is_split()}>
     <strong role="status">
-      if is_current and range.is_split() { <a href="/review/disagreements">{@words}</a> } else { {@words} }
+      if is_current and range.is_split() {
+        <a href="/review/disagreements">{@words}</a>
+      } else {
+        {@words}
+      }
     </strong>
     <ul>
       if range.floor is some(floor) and range.floor == range.ceiling {
