@@ -1,4 +1,5 @@
 // The responses that would be consistent with earlier cases.
+import ./guide { Guide }
 
 // One end of a range: a place on the ladder, and the number of the case that put it there.
 pub data Bound { rung: Int, case_number: Int }
@@ -54,6 +55,16 @@ pub fn Range.objection(self, exceptions: Exceptions, rung: Int) -> Objection? {
 pub fn Objection.subject(self) -> Text {
   number = @bound.case_number
   if @is_exception { "Case {number}, an exception," } else { "Case {number}" }
+}
+
+pub fn Objection.grounds(self, guide: Guide) -> Text {
+  "{@subject()} was at least as bad, and got “{guide.ladder[@bound.rung].name}”."
+}
+
+// Why a ruling with no reason is refused. The form shows this in place of its own warning.
+pub fn Objection.refusal(self, guide: Guide, fit: Fit, is_replacement: Bool) -> Text {
+  outlook = review_outlook(fit, is_replacement)
+  "{@grounds(guide)} Write why this one calls for more, or choose a milder response. {outlook}"
 }
 
 // Tells a moderator whose ruling needs a reason whether it will go for review.

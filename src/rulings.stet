@@ -90,12 +90,8 @@ export mutation record(
     (range_for(guide, rulings, ratings), exceptions_for(guide, rulings, ratings))
   fit = range.fit(rung)
   if range.objection(exceptions, rung) is some(objection) {
-    (case, milder) = (objection.subject(), guide.ladder[objection.bound.rung].name)
     if reason is none {
-      fail stop_for(
-        objection,
-        "{case} was at least as bad, and got “{milder}”. Write why this one calls for more, or choose a milder response.",
-      )
+      fail stop_for(objection, objection.refusal(guide, fit, replaces is not none))
     }
 
     // An exception that she knew of doesn't prepare her for being harsher than a precedent.
@@ -103,6 +99,7 @@ export mutation record(
     foreseen =
       range_for(guide, known, ratings).objection(exceptions_for(guide, known, ratings), rung)
     if foreseen?.is_exception != objection.is_exception {
+      (case, milder) = (objection.subject(), guide.ladder[objection.bound.rung].name)
       fail stop_for(
         objection,
         "{case} was saved after you began this. It was at least as bad, and got “{milder}”. Check that your reason says why this one calls for more, and record it again.",

@@ -1,5 +1,6 @@
 // The part of the ruling form where a moderator sees the range, chooses a response and says why.
 import editing { Draft }
+import notices
 import ../../share/range { Objection, review_outlook }
 import ../../share/writing { Statement }
 import ../../src/guidance { Guidance }
@@ -14,11 +15,37 @@ pub view ResponsePicker(
   live chosen_id = @response_id.value()
   live ladder = advice.guide.ladder
   live chosen_rung = @ladder.find_where(it => it.id == @chosen_id and not it.is_retired)
-  live needs_reason = @chosen_rung is some(rung) and objection(advice, rung) is not none
+
+  // What she'd be told if she recorded this with no reason.
+  live refusal = if @chosen_rung is some(rung) {
+    objection(advice, rung)?.refusal(advice.guide, advice.range.fit(rung), is_replacement)
+  } else {
+    none
+  }
+
+  live needs_reason = @refusal is not none
+  live refusals_shown = notices.all.filter(it => {
+    it.code?.starts_with("harsher_than_") == true and @reason.text().is_blank()
+  })
+
+  // A refusal takes the warning's place, so it has to go once a rating or a colleague outdates it.
+  task dismiss_outdated_refusal {
+    restart on @refusal
+
+    for notice in @refusals_shown {
+      if @refusal is some(words) and notice.text.ends_with(words) { continue }
+      notice.choose(:dismiss)
+    }
+  }
 
   <div>
     <h2 class="eyebrow">"What precedent suggests"</h2>
-    <RangeSummary guide={advice.guide} range={advice.range} exceptions={advice.exceptions} is_current={true}/>
+    <RangeSummary
+      guide={advice.guide}
+      range={advice.range}
+      exceptions={advice.exceptions}
+      is_current={true}
+    />
   </div>
   <fieldset aria-label="Your response">
     <Ladder
@@ -49,17 +76,15 @@ pub view ResponsePicker(
       }
     </Ladder>
   </fieldset>
-  if @chosen_rung is some(rung) and warning(advice, rung, is_replacement) is some(words) {
+  if @refusals_shown.is_empty()
+      and @chosen_rung is some(rung)
+      and warning(advice, rung, is_replacement) is some(words) {
     <p class="alert" class.warning={@needs_reason} role="status">{words}</p>
   }
   <div>
     <label class="reason">
       if @needs_reason { "Reason (required)" } else { "Reason (optional)" }
-      <textarea
-        value={edit @reason}
-        aria-label="Reason"
-        aria-required={@needs_reason}
-      ></textarea>
+      <textarea value={edit @reason} aria-label="Reason" aria-required={@needs_reason}></textarea>
     </label>
   </div>
 }
@@ -83,7 +108,7 @@ fn warning(advice: Guidance, rung: Int, is_replacement: Bool) -> Text? {
   fit = advice.range.fit(rung)
   if objection(advice, rung) is some(cause) {
     grounds: Text = if cause.is_exception {
-      "{cause.subject()} was at least as bad, and got “{advice.guide.ladder[cause.bound.rung].name}”."
+      cause.grounds(advice.guide)
     } else {
       "A case at least as bad got less."
     }

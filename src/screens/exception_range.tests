@@ -8,6 +8,7 @@ import ../reviews { call_for, marked, overturned }
 import ../rulings { ruling }
 import ../sample { Team, orderly_book }
 import ./exceptions { decide }
+import ./ruling as form { messages_on }
 
 with scenarios, test_tabs
 
@@ -77,8 +78,10 @@ test "a response in range that's harsher than an exception needs a reason, and t
     expect tab.texts(css("aside .alert")) == [
       "Case 5, an exception, was at least as bad, and got “Warning”. Say what makes this one different. It won't go for review.",
     ]
-    expect record(tab, "Post removed")
-      .starts_with("Case 5, an exception, was at least as bad, and got “Warning”. Write why")
+    tab.click("Record the ruling")
+    expect messages_on(tab) == [
+      "Case 5, an exception, was at least as bad, and got “Warning”. Write why this one calls for more, or choose a milder response. It won't go for review.",
+    ]
     expect record(tab, "Post removed", "An adult.") == "Stands, Post removed In range"
 
     // The saved case goes on naming it, in the words of the time.
@@ -134,6 +137,8 @@ test "a ruling that an exception needs a reason for can go for review on other g
     expect tab.texts(css(".chosen .zone"))
       == [if is_replacement { "In range Needs a reason" } else { "Milder Needs a reason" }]
     expect tab.has_text(css("aside .warning"), "will go for review")
+    expect record(tab, "Post removed").ends_with("will go for review.")
+    expect tab.count(css("aside .warning")) == 0
     expect record(tab, "Post removed", "An adult.").starts_with("In review")
     expect tab.has_text(css(".objection"), "case 5")
   })

@@ -4,6 +4,7 @@ import ../account { sign_in_by_form }
 import ../cases
 import ../editions { admin_with_guide, revise }
 import ../main { play }
+import ../reviews { overturned }
 import ../rulings { ruling }
 import ../sample { sample_book }
 
@@ -114,6 +115,42 @@ test "a harsher ruling is recorded only once it has a reason" {
     tab.type("Reason", "They were evading a ban.")
     tab.click("Record the ruling")
     expect tab.texts(css(".verdict")) == ["Ban Harsher"]
+  })
+}
+
+// Every warning and error on the screen.
+pub fn messages_on(tab: BrowserTab) -> List<Text> {
+  tab.texts(css(".alert, .field-error, .form-error, #notices > *"))
+}
+
+test "a missing reason gets one message at a time, which is up to date and speaks of review" {
+  play(() => {
+    team = sample_book()
+    tab = team.ann.open_tab("/")
+    describe(tab)
+    tab.click("Ban")
+    warning: List<Text> = [
+      "A case at least as bad got less. Say what makes this one different. It will go for review.",
+    ]
+    expect messages_on(tab) == warning
+    for _ in 0..2 {
+      tab.click("Record the ruling")
+      wait(1s)
+      expect messages_on(tab) == [
+        "Case 3 was at least as bad, and got “One-day mute”. Write why this one calls for more, or choose a milder response. It will go for review.",
+      ]
+    }
+
+    change =
+      each("Reason", "One-month suspension", "Harm: Frightening", "colleague", "Harm: Dangerous")
+    match change {
+      "Reason" => tab.type("Reason", "They were evading a ban.")
+      "colleague" => overturned(team.admin, 3)
+      else => tab.click(change)
+    }
+
+    wait(1s)
+    expect messages_on(tab) == if change == "Harm: Dangerous" { [] } else { warning }
   })
 }
 
