@@ -134,11 +134,6 @@ spec fn cites(guide: Guide, bound: Bound, ruling: Ruling) -> Bool {
 
 // ## What must never happen
 
-spec fn needs_reason(guide: Guide, rulings: [Ruling], ratings: Ratings, rung: Int) -> Bool {
-  exceptions = exceptions_for(guide, rulings, ratings)
-  range_for(guide, rulings, ratings).objection(exceptions, rung) is not none
-}
-
 // A response that needs no reason while some factors are unknown is fair whatever they turn out to
 // be.
 pub proof fn doubt_never_hurts(
@@ -152,7 +147,8 @@ pub proof fn doubt_never_hurts(
     if fewer.has(factor_id) { fewer.get(factor_id) == known.get(factor_id) }
   }
 
-  require not needs_reason(guide, rulings, fewer, rung)
+  require range_for(guide, rulings, fewer).objection(exceptions_for(guide, rulings, fewer), rung)
+    is none
   claim every it in rulings {
     if it.status != :overturned and guide.is_no_worse(known, it.ratings) {
       rung <= guide.rung(it.response_id)
@@ -167,7 +163,9 @@ pub proof fn reason_is_asked_only_when_due(
   ratings: Ratings,
   rung: Int,
 ) {
-  require needs_reason(guide, rulings, ratings, rung)
+  require range_for(guide, rulings, ratings)
+      .objection(exceptions_for(guide, rulings, ratings), rung)
+    is not none
   claim any it in rulings {
     it.status != :overturned
       and guide.is_no_worse(ratings, it.ratings)

@@ -26,11 +26,33 @@ pub data Decision {
 }
 
 fn Decision.knew_of(self, earlier: Ruling) -> Bool {
-  claim result == is_known(self, earlier)
-
   if earlier.number <= (@last_known_case else 0) { return true }
   named = @last_named_exception else return false
   if earlier.is_exception() { earlier.number <= named } else { earlier.number == named }
+}
+
+// Whether its moderator knew of a case that calls for a reason. An exception that she knew of
+// doesn't prepare her for being harsher than a precedent.
+fn Decision.foresaw(
+  self,
+  guide: Guide,
+  rulings: [Ruling],
+  ratings: Ratings,
+  objection: Objection,
+) -> Bool {
+  claim result == any it in rulings {
+    is_known(self, it)
+      and got_less(guide, it, ratings, @response_id)
+      and (if it.is_exception() { objection.is_exception })
+  }
+
+  rung = guide.rung(@response_id)
+  rulings.any(it => {
+    (it.guides() or (it.is_exception() and objection.is_exception))
+      and @knew_of(it)
+      and guide.rung(it.response_id) < rung
+      and guide.is_no_worse(ratings, it.ratings)
+  })
 }
 
 const guide_changed = "The guide has changed since you began this. Check your ratings and your response, and record it again."
@@ -94,11 +116,7 @@ export mutation record(
       fail stop_for(objection, objection.refusal(guide, fit, replaces is not none))
     }
 
-    // An exception that she knew of doesn't prepare her for being harsher than a precedent.
-    known = rulings.filter(it => decision.knew_of(it))
-    foreseen =
-      range_for(guide, known, ratings).objection(exceptions_for(guide, known, ratings), rung)
-    if foreseen?.is_exception != objection.is_exception {
+    if not decision.foresaw(guide, rulings, ratings, objection) {
       (case, milder) = (objection.subject(), guide.ladder[objection.bound.rung].name)
       fail stop_for(
         objection,
@@ -155,16 +173,18 @@ spec fn can_be_ruled_on_again(db: State, number: Int) -> Bool {
 spec fn is_acceptable(db: State, decision: Decision) -> Bool {
   guide = db.guide()
   ratings = guide.ratings_of(decision.level_ids)
-  against =
-    db.rulings.all().values().filter(it => got_less(guide, it, ratings, decision.response_id))
+  rulings = db.rulings.all().values()
   ratings.size == decision.level_ids.size
     and guide.offers(ratings, decision.response_id)
-    and (if not against.is_empty() {
-      decision.reason is not none and against.any(it => is_known(decision, it))
-    })
-    and (if against.any(it => not it.is_exception()) {
-      against.any(it => not it.is_exception() and is_known(decision, it))
-    })
+    and every earlier in rulings {
+      if got_less(guide, earlier, ratings, decision.response_id) {
+        decision.reason is not none and any it in rulings {
+          is_known(decision, it)
+            and got_less(guide, it, ratings, decision.response_id)
+            and (if it.is_exception() { earlier.is_exception() })
+        }
+      }
+    }
 }
 
 spec fn is_known(decision: Decision, earlier: Ruling) -> Bool {
