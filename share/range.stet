@@ -64,13 +64,13 @@ pub fn Objection.grounds(self, guide: Guide) -> Text {
 // Why a ruling with no reason is refused. The form shows this in place of its own warning.
 pub fn Objection.refusal(self, guide: Guide, fit: Fit, is_replacement: Bool) -> Text {
   outlook = review_outlook(fit, is_replacement)
-  "{@grounds(guide)} Write why this one calls for more, or choose a milder response. {outlook}"
+  "{@grounds(guide)} Write why this one calls for more, or choose a milder response. As it is, it {outlook}."
 }
 
-// Tells a moderator whose ruling needs a reason whether it will go for review.
+// Tells a moderator whose ruling needs a reason whether it will go for review. This follows "it".
 pub table review_outlook(fit: Fit, is_replacement: Bool) -> Str {
-  :harsher | _     => "It will go for review."
-  :milder  | _     => "A case that was no worse got more, so it will go for review."
-  _        | true  => "It will go for review."
-  _        | false => "It won't go for review."
+  :harsher | _     => "will go for review"
+  :milder  | _     => "will go for review, since a case that was no worse got more"
+  _        | true  => "will go for review"
+  _        | false => "won't go for review"
 }

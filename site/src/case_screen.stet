@@ -56,13 +56,13 @@ view Notice(case: Case) {
     </p>
   }
   if case.explanation is some(explanation) {
-    <section class="alert exception" aria-label="Exception">
+    <div class="alert exception">
       <p>
         <strong>"This ruling is an exception."</strong>
         " It sets no range, but a harsher ruling for a case that's no worse still needs a reason."
       </p>
       <Explanation remark={explanation}/>
-    </section>
+    </div>
   }
 }
 

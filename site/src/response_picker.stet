@@ -113,7 +113,7 @@ fn warning(advice: Guidance, rung: Int, is_replacement: Bool) -> Text? {
       "A case at least as bad got less."
     }
 
-    return "{grounds} Say what makes this one different. {review_outlook(fit, is_replacement)}"
+    return "{grounds} Say what makes this one different. It {review_outlook(fit, is_replacement)}."
   }
 
   if fit is not :milder { return none }

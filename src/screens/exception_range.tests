@@ -80,7 +80,7 @@ test "a response in range that's harsher than an exception needs a reason, and t
     ]
     tab.click("Record the ruling")
     expect messages_on(tab) == [
-      "Case 5, an exception, was at least as bad, and got “Warning”. Write why this one calls for more, or choose a milder response. It won't go for review.",
+      "Case 5, an exception, was at least as bad, and got “Warning”. Write why this one calls for more, or choose a milder response. As it is, it won't go for review.",
     ]
     expect record(tab, "Post removed", "An adult.") == "Stands, Post removed In range"
 
@@ -137,7 +137,7 @@ test "a ruling that an exception needs a reason for can go for review on other g
     expect tab.texts(css(".chosen .zone"))
       == [if is_replacement { "In range Needs a reason" } else { "Milder Needs a reason" }]
     expect tab.has_text(css("aside .warning"), "will go for review")
-    expect record(tab, "Post removed").ends_with("will go for review.")
+    expect record(tab, "Post removed").contains("it will go for review")
     expect tab.count(css("aside .warning")) == 0
     expect record(tab, "Post removed", "An adult.").starts_with("In review")
     expect tab.has_text(css(".objection"), "case 5")

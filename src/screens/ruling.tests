@@ -137,7 +137,7 @@ test "a missing reason gets one message at a time, which is up to date and speak
       tab.click("Record the ruling")
       wait(1s)
       expect messages_on(tab) == [
-        "Case 3 was at least as bad, and got “One-day mute”. Write why this one calls for more, or choose a milder response. It will go for review.",
+        "Case 3 was at least as bad, and got “One-day mute”. Write why this one calls for more, or choose a milder response. As it is, it will go for review.",
       ]
     }
 
