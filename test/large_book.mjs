@@ -3,50 +3,12 @@
 // It then checks every saved ruling against those before it, buries the first case in the largest
 // notes, and times what each screen asks for. The arguments are the numbers of cases and of notes.
 import assert from "node:assert/strict";
-import { spawn } from "node:child_process";
-import { randomUUID } from "node:crypto";
-import { setTimeout as sleep } from "node:timers/promises";
+import { below, call, decide, succeed, times, withServer } from "./server.mjs";
 
 const caseCount = Number(process.argv[2] ?? 2000);
 const noteCount = Number(process.argv[3] ?? 2000);
 const [factorCount, levelCount, responseCount] = [6, 4, 8];
-const account = { email: "admin@example.com", password: "a-long-password" };
-const server = spawn(process.env.PROGRAM, [], {
-  env: { ...process.env, ADMIN_EMAIL: account.email, ADMIN_PASSWORD: account.password },
-  stdio: "ignore",
-});
 
-let cookie = "";
-async function call(name, body) {
-  const reply = await fetch(`${process.env.URL}/_calls/${name}`, {
-    method: "POST",
-    headers: {
-      "content-type": "application/json",
-      "idempotency-key": randomUUID(),
-      origin: process.env.URL,
-      cookie,
-    },
-    body: JSON.stringify(body),
-  });
-  cookie ||= reply.headers.getSetCookie().map((line) => line.split(";")[0]).join("; ");
-  return { status: reply.status, text: await reply.text() };
-}
-
-async function succeed(name, body) {
-  const { status, text } = await call(name, body);
-  assert.equal(status, 200, `${name}: ${text}`);
-  return text;
-}
-
-async function waitForServer() {
-  for (let tries = 0; tries < 300; tries++) {
-    if (await fetch(`${process.env.URL}/healthz`).then((reply) => reply.ok, () => false)) return;
-    await sleep(100);
-  }
-  assert.fail("the server didn't start");
-}
-
-const times = (count, make) => Array.from({ length: count }, (_, i) => make(i));
 const levelId = (factor, level) => 100 * (factor + 1) + level;
 const guide = {
   factors: times(factorCount, (factor) => ({
@@ -56,9 +18,6 @@ const guide = {
   })),
   ladder: times(responseCount, (rung) => ({ id: 1000 + rung, name: `Response ${rung}` })),
 };
-
-let seed = 1;
-const below = (limit) => (seed = (seed * 48271) % 2147483647) % limit;
 
 // A level of -1 is unknown. The response follows the ratings loosely, so some are too harsh.
 async function tryRuling(saved) {
@@ -89,7 +48,9 @@ function checkFairness(saved) {
 }
 
 // The request for a review puts the case in the queue, which has to find it again under the notes.
+// So do its screen and the form, for the explanation that makes it an exception.
 async function buryFirstCase() {
+  await decide("mark_exception", 1, "A special case.");
   await succeed("reviews/ask", { number: 1, text: "Please look." });
   const text = "a" + "😀".repeat(1999);
   let sent = 0;
@@ -106,6 +67,7 @@ async function timeScreens() {
     ["cases/one", { number: 1 }],
     ["related/to_case", { number: 1 }],
     ["review_queue/oldest", {}],
+    ["disagreements/most", { limit: 25 }],
     ["editions/to_edit", {}],
   ]) {
     const start = performance.now();
@@ -116,9 +78,7 @@ async function timeScreens() {
   }
 }
 
-try {
-  await waitForServer();
-  await succeed("account/sign_in", account);
+await withServer(process.env.PROGRAM, async () => {
   await succeed("editions/publish", { change: { was: {}, now: guide } });
   const saved = [];
   await Promise.all(times(8, async () => {
@@ -127,6 +87,4 @@ try {
   checkFairness(saved);
   await buryFirstCase();
   await timeScreens();
-} finally {
-  server.kill();
-}
+});
