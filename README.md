@@ -1,6 +1,6 @@
 # Precedent Guide
 
-A ruling book for a community's volunteer moderators. An administrator sets out the factors that make misconduct more serious, and a ladder of responses. A moderator rates a report, and sees the earlier cases that were no worse or no milder, the range of responses that they imply, and which unknown factors are worth finding out. A ruling above that range needs a written reason. One that's outside it, or that replaces an overturned ruling, goes to the administrator, who can uphold or overturn it.
+A ruling book for a community's volunteer moderators. An administrator sets out the factors that make misconduct more serious, and a ladder of responses. A moderator rates a report, and sees the earlier cases that were no worse or no milder, the range of responses that they imply, and which unknown factors are worth finding out. A ruling above that range needs a written reason. One that's outside it, or that replaces an overturned ruling, goes to the administrator, who can uphold or overturn it. She can also mark a ruling as an exception, which sets no range, though a harsher ruling for a case that's no worse still needs a reason. A list of the rulings that disagree, under Review, helps her to find those.
 
 SPEC.md is the brief, and NOTES.md has the rules and the open questions.
 
@@ -15,26 +15,28 @@ To check a change, run `stet prove --thorough` and `stet test --thorough --scrip
 
 ## What's proved
 For every change that the server can make, and checked again as each one is saved:
-- No ruling is saved without a reason if it's harsher than one for a case that was at least as bad on every factor in use. That's by the rulings that stand at the moment of saving, with unknown factors as mildest.
-- A new ruling is by the latest edition, uses only what that offers, and is saved with its true range and fit. It starts out waiting for review just if it's outside that range or replaces an overturned ruling.
+- No ruling is saved without a reason if it's harsher than one for a case that was at least as bad on every factor in use. That's by every ruling that isn't overturned at the moment of saving, exception or not, with unknown factors as mildest.
+- A new ruling is by the latest edition, uses only what that offers, and is saved with its true range and fit, which no exception has a part in. It starts out waiting for review just if it's outside that range or replaces an overturned ruling.
 - Only an administrator upholds or overturns a ruling, and overturning is final. An overturned report is ruled on again at most once.
+- Only an administrator makes or unmakes an exception, and her explanation is saved among the case's remarks. No ruling begins as one. Marking upholds a ruling that's waiting for review, and otherwise neither changes its status. Nothing else ends an exception but overturning.
 - A ruling's status changes only along with a remark, and each remark says what really happened. Overturning and asking for a review each have a written reason.
 - Only an administrator changes the guide. A new edition has a factor to rate, two levels for each factor and two responses to choose from, repeats no name in a list and no id, and keeps all that rulings have used.
-- Each ruling, remark and edition is saved under the account that sent it, with the time of saving. None is ever removed or changed, apart from a ruling's status.
+- Each ruling, remark and edition is saved under the account that sent it, with the time of saving. None is ever removed or changed, apart from a ruling's status and its mark as an exception.
 - Only an administrator adds a name to the team, removes one, or changes someone else's. Nobody is given a name that a colleague has, one that is invisible or drawn backwards, or one that mixes Latin, Greek and Cyrillic letters.
 - Whoever adds someone else to the team is saved as their inviter, and nobody is saved as an inviter by another's change.
 
 For the calls that the page makes:
-- A ruling is accepted just if it's for the edition in force, has a response and at most one level for each factor from what that offers, and replaces nothing but an overturned case that hasn't been replaced. If it's harsher than precedent, it also needs a reason, and one of the cases that make it so has to be no newer than the last that the page says its moderator knew of. It's saved as it was sent, as a new case. If it contradicts a ruling that stands, it goes for review.
-- A note, a request for a review, an upholding and an overturning are each accepted just when the case's status and the sender's role allow it, and their words are saved. A decision also needs the administrator's screen to have had the case's latest count of remarks.
+- A ruling is accepted just if it's for the edition in force, has a response and at most one level for each factor from what that offers, and replaces nothing but an overturned case that hasn't been replaced. If a case that was at least as bad got less, it also needs a reason, and the page has to say that its moderator knew of such a case. If any of those isn't an exception, she has to have known of one that isn't. It's saved as it was sent, as a new case. It goes for review if it contradicts a ruling that's neither overturned nor an exception, and otherwise only if it's a replacement.
+- A note, a request for a review, an upholding, an overturning, and making or unmaking an exception are each accepted just when the state of the case and the sender's role allow it, and their words are saved. A decision also needs the administrator's screen to have had the case's latest count of remarks.
 - A guide is saved as it was sent. It's accepted if it's usable, keeps what rulings have used, and was edited from the one in force.
-- The range that a moderator is sent is the one below, by the guide in force and every saved ruling.
+- The range that a moderator is sent, and the exception that can call for a reason, are the ones below, by the guide in force and every saved ruling.
 - The call to join without an invitation is always refused.
 
-For the function that works out the range:
-- It starts at the harshest response to a case that was no worse, and ends at the mildest to one that was at least as bad. It cites such cases, and never one that's overturned.
-- It calls a response harsher only when a case that was at least as bad really got less.
-- A response in the range never gives a milder case more than a worse one. One that needs no reason while factors are unknown would need none whatever they turned out to be.
+For the functions that work out the range and the need for a reason:
+- The range starts at the harshest response to a case that was no worse, and ends at the mildest to one that was at least as bad. It leaves out exceptions and overturned rulings, and cites the cases that set its ends.
+- Of the exceptions that were at least as bad, the one that's picked got the mildest response, and is the newest on a tie.
+- A response needs a reason only when a case that was at least as bad really got less.
+- A response in the range never gives a milder case more than a worse one, exceptions aside. One that needs no reason while factors are unknown would need none whatever they turned out to be.
 
 The compiler also checks that reports and notes are opened only by the rules, and by one function that takes a signed-in user. It checks that no change skips the rules' proofs, and that only the files for accounts and routes look up an account, which has its email address.
 
@@ -47,19 +49,20 @@ The compiler also checks that reports and notes are opened only by the rules, an
 
 ## What's only tested
 - Everything on the page, including that a half-written ruling leaves the device at a sign-out.
-- Which case a moderator last knew of, and what she is told when a newer one stops her. The page notes it as she begins and at each stop, and the server takes its word, so a hand-made call can skip that stop. Its ruling still needs a reason, and goes for review.
-- The lists, counts and searches that the server sends. src/model.tests compares most of them with a plain model.
+- Which case a moderator last knew of, and what she is told when a newer one stops her. The page notes it as she begins and at each stop, and the server takes its word, so a hand-made call can skip that stop. Its ruling still needs a reason, and goes for review if it's harsher than its range.
+- The lists, counts and searches that the server sends. src/model.tests compares most of them with a plain model. That includes which rulings disagree, with how many, and in what order, and the exceptions that the form lists.
 - Inviting, withdrawing, roles, disabling and passwords, and that no other call lets a stranger in. That includes an invitation's passing to whoever sent it last, and its ending when she is disabled or demoted, which src/invitations.tests compares with a plain model.
 - That visitors and disabled accounts learn nothing, that only administrators see email addresses, and that reports stay out of the log.
 - Several people acting at once, mostly in src/races.tests, and lost replies, crashes and restarts.
-- Size. Each comparison reads every ruling. With 20,000 cases, the slowest query took under 60 ms. test/large_book.mjs tries 2,000, or the number that it's given. slow/long_case.sh, which the checks above don't run, puts 40,000 notes on one case.
+- Size. Each comparison reads every ruling. With 20,000 cases and six factors, the slowest query took 60 ms. test/large_book.mjs tries 2,000, or the number that it's given. test/many_disagreements.mjs has 10,000 by the suggested guide, whose list of disagreements took 13 ms. That list compares every two kinds of ruling, so it's slower with a guide that has many more factors. slow/long_case.sh, which the checks above don't run, puts 40,000 notes on one case.
+- That cases from before there were exceptions still open, by slow/upgrade.sh, which those checks don't run either.
 
 ## Finding your way
-- share/guide.stet compares two cases, and src/precedent.stet works out the range.
+- share/guide.stet compares two cases, and src/precedent.stet works out the range. src/disagreements.stet finds the rulings that disagree.
 - src/state.stet has the saved data and names its rules, which are in src/rules.stet. src/access.stet says who may do what. The other files in src/ export what the page calls.
 - site/src/ is the page. src/screens/ has the tests that open it.
 
-The page uses Stet's look, data table, sortable lists, dialogs, menus, toasts and tooltips. The comparison under an earlier case is a plain table and not extra/data_table, since it has a few rows in a fixed order, with nothing to sort, filter or select.
+The page uses Stet's look, data table, sortable lists, dialogs, menus, toasts and tooltips. The comparison under an earlier case is a plain table and not extra/data_table, since it has a few rows in a fixed order, with nothing to sort, filter or select. The rulings that disagree are a plain list too, as the review queue is: they have one order and grow by 25 at a time, where extra/data_table turns pages or scrolls through all of its rows.
 
 ## Putting it online
 For a hosting service, run `stet release --verify --target x86_64-linux-gnu` and then `stet deploy docker`, which adds a Dockerfile and out/backup. Ship everything in out/, and give it these settings. `stet doc DEPLOY BACKUPS` has the rest.
