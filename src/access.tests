@@ -14,7 +14,7 @@ import ../share/suggested { suggested_guide }
 import ./main { play }
 import ./people { invited }
 import ./precedent { rated }
-import ./reviews { marked, overturned, reading }
+import ./reviews { call_for, marked, overturned, reading }
 import ./rulings
 import ./sample { sample_book }
 
@@ -178,5 +178,9 @@ fn add_cases(admin: TestClient, moderator: TestClient, name: Str) {
   }
 
   overturned(admin, moderator.send(rulings.ruling("0000", "Ban", title, reason)))
-  marked(admin, moderator.send(rulings.ruling("0000", "Warning", title, reason)))
+  exception =
+    moderator.send(rulings.ruling("0000", "Warning", title, reason, last_named_exception: 0))
+  for action in [cases.Action.mark_exception, :make_precedent, :mark_exception] {
+    admin.send(call_for(admin, action, exception))
+  }
 }

@@ -19,10 +19,21 @@ pub fn ruling(
   replaces: Int? = none,
   details: Details = "",
   last_known_case: Int? = Int.max_value(),
+  last_named_exception: Int? = none,
 ) -> ExportCall<Int> {
   response_id = suggested_guide.ladder.first_where(it => it.name == response)?.id else -1
   level_ids = rated(places).values()
-  decision = Decision { edition, last_known_case, title, details, level_ids, response_id, reason }
+  decision = Decision {
+    edition,
+    last_known_case,
+    last_named_exception,
+    title,
+    details,
+    level_ids,
+    response_id,
+    reason,
+  }
+
   Server.rulings.record(replaces, decision)
 }
 
