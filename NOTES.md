@@ -73,7 +73,7 @@ None.
 
 ### Decided by the owner
 These were open questions.
-- An unknown factor counts as mildest in the earlier case too, at both ends of the range. So a factor that is added later counts as mildest in every case before it, and a ban with every factor unknown starts every later range at a ban, until it's overturned.
+- An unknown factor counts as mildest in the earlier case too, at both ends of the range. So a factor that is added later counts as mildest in every case before it, and a ban with every factor unknown starts every later range at a ban, until it's overturned or marked as an exception.
 - A ruling that is milder than precedent needs no reason. The moderator is warned, and it goes for review. Meanwhile it guides, so a warning for the worst case makes anything more need a reason.
 - Overturning can't be undone, since later rulings were made without that precedent. The report can be ruled on again, as a new case.
 - Nobody can erase a report, even if it has a member's personal details in it. The form warns of that.
