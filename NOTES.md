@@ -1,7 +1,7 @@
 # Notes
 
 ## Open questions about the spec
-None.
+- Should "Same again" ask for a reason when the new case needs one? Its ticket asks just for a title and details, and copies no reason. But the brief wants a written reason for a ruling that's harsher than one for a case at least as bad, and a copy can be that, even of a case that was in range. For now the brief wins: just then, "Same again" also asks for a reason, afresh for each case. The other ways are to send her to "New ruling", or to keep her reason from one account to the next.
 
 ## Rules that always hold
 ### Who may do what
@@ -24,6 +24,8 @@ None.
 - A ruling is saved with its true range, by the latest edition. One outside that range always goes for review.
 - A ruling that replaces an overturned one always goes before an administrator, whoever records it.
 - A ruling never changes its status, or becomes or stops being an exception, without a remark that says who changed it, and no remark tells of a change that didn't happen.
+- A case that's recorded by "Same again" has just the ratings and the response that its moderator was shown, and the old case stays as it was.
+- An overturned ruling is never given again by "Same again".
 
 ### The guide
 - A published guide has a factor to rate, two levels for each factor, and two responses to choose from.
@@ -43,7 +45,7 @@ None.
 - Enter in a field doesn't record a ruling or publish the guide. Only their buttons do.
 - A half-written ruling stays on the moderator's device until she records it, clears it or signs out, or her session ends.
 - If the guide changes after a moderator has begun a ruling, even one that she has put aside, it is stopped once, so that she can check it against the new edition.
-- A ruling is begun by its first edit. If every case that makes it harsher was saved after that, it is stopped once, even if it has a reason, and the message names the mildest of them. Being refused for a missing reason counts as that stop for the case that it names.
+- On the form, a ruling is begun by its first edit. If every case that makes it harsher was saved after that, it is stopped once, even if it has a reason, and the message names the mildest of them. Being refused for a missing reason counts as that stop for the case that it names.
 - After such a stop, a still newer case stops her again only if no case that she knew of makes her ruling harsher, as when she has changed her response. A draft from before this rule counts as begun before every case.
 - A ruling waits for review if it's outside its range or replaces an overturned one, or if a moderator asks about it. Unless it's an exception, it guides meanwhile.
 - An administrator's decision is stopped once if someone has written on the case since she read it. An upheld ruling can be asked about again, or overturned.
@@ -70,6 +72,15 @@ None.
 - Two rulings disagree if one was no worse and got more, by today's guide, and neither is overturned or an exception. "Related cases" goes by that too.
 - The whole team can list the rulings that disagree with any, from Review or from the form's "Earlier rulings disagree". The one that disagrees with most is first, and the newest on a tie. It shows 25, and 25 more at a time, and keeps up with colleagues' changes.
 - With 10,000 cases by the suggested guide, that list opens within a second.
+
+### Same again
+- Anyone on the team can give a case's ruling again from its screen, as a new case in her own name. She gives a title and any details, with the form's limits. She stays there, is told the new case's number with a link, and finds the fields empty.
+- It shows the ratings and the response by today's guide. An unknown factor stays unknown, a retired one is left out, and one that has been added is unknown.
+- Nothing else is copied. The new case has its own range, fit and status, replaces nothing, isn't an exception, and keeps no link to the old one.
+- It warns of a milder ruling as the form does. It asks for a reason only if the new case needs one, and keeps that field while there's something in it.
+- Its ruling is begun when she opens it, and each further one when the last is recorded. From then on a new edition stops her once, and so does a newer case that would on the form.
+- It isn't offered on a case that's overturned, or whose response is retired. If either happens while it's open, she's told, and the button to record goes.
+- A refusal keeps what she has typed, and "Close" clears it. It's a half-written ruling of its own, apart from the one under "New ruling". If she comes back to it after a new case or edition, it waits behind "Continue here".
 
 ### Decided by the owner
 These were open questions.
