@@ -14,6 +14,7 @@ import ../share/suggested { suggested_guide }
 import ./main { play }
 import ./people { invited }
 import ./precedent { rated }
+import ./repeats { same_again }
 import ./reviews { call_for, marked, overturned, reading }
 import ./rulings
 import ./sample { sample_book }
@@ -54,6 +55,8 @@ test "a visitor, or someone who has left, can't tell that there's been a ruling"
       expect outsider.send(Server.guidance.for_report(rated("1111"), 10)) fails e
         and e.kind is :signed_out
       expect outsider.send(rulings.ruling("0000", "Ban")) fails e and e.kind is :signed_out
+      expect outsider.send(Server.repeats.offer(1)) fails e and e.kind is :signed_out
+      expect outsider.send(repeating()) fails e and e.kind is :signed_out
     }
   })
 }
@@ -121,6 +124,18 @@ fn publishing() -> calls.ExportCall<Guide> {
   Server.editions.publish(Edit.of(Guide {}, suggested_guide))
 }
 
+// Nor this one, which gives the secret ruling again.
+fn repeating() -> calls.ExportCall<Int> {
+  Server.repeats.record(1, rulings.Decision {
+    edition: 1,
+    title: "Another account",
+    details: "",
+    level_ids: rated("1111").values(),
+    response_id: 106,
+    reason: none,
+  })
+}
+
 test "no request breaks a rule or crashes" (seed: request_search.Seed) with scenarios {
   set_time_limit(5m)
   request_search.run(play, seed, set_up_users)
@@ -132,7 +147,7 @@ const only_for_administrators = """
   /_calls/editions/current /_calls/book/search /_calls/book/overview /_calls/cases/one
   /_calls/cases/counts /_calls/guidance/for_report /_calls/related/to_case
   /_calls/review_queue/oldest /_calls/rulings/record /_calls/reviews/add_note /_calls/reviews/ask
-  /_calls/disagreements/most
+  /_calls/disagreements/most /_calls/repeats/offer /_calls/repeats/record
   """
 
 const only_for_the_team = """
@@ -164,8 +179,8 @@ fn set_up_users(name: Str) -> Customer {
   }
 }
 
-// Leaves a case that's in review, one that's overturned, one that has been ruled on again, and an
-// exception. The test may have recorded rulings of its own first, so each of these has a reason.
+// Leaves a case that's in review, one that's overturned, one that has been ruled on again, a repeat
+// and an exception. The test may have recorded rulings of its own first, so each has a reason.
 fn add_cases(admin: TestClient, moderator: TestClient, name: Str) {
   title = Title.of("A report by {name}") else never
   reason = Statement.of("A reason of {name}'s")
@@ -177,6 +192,7 @@ fn add_cases(admin: TestClient, moderator: TestClient, name: Str) {
     moderator.send(Server.reviews.ask(asked, "Please look at this."))
   }
 
+  _ = moderator.send(same_again(moderator, asked, reason))
   overturned(admin, moderator.send(rulings.ruling("0000", "Ban", title, reason)))
   exception =
     moderator.send(rulings.ruling("0000", "Warning", title, reason, last_named_exception: 0))

@@ -12,6 +12,7 @@ import ./guidance
 import ./main { play }
 import ./precedent { rated }
 import ./related
+import ./repeats { same_again }
 import ./review_queue
 import ./reviews { call_for }
 import ./rulings { ruling }
@@ -26,6 +27,7 @@ data Report { intent: Level, history: Level }
 
 type Step =
   | rule(Report, Response, has_reason: Bool, replaces: Pick?)
+  | repeat(Pick, has_reason: Bool)
   | act(Action, Pick, is_by_admin: Bool)
   | reverse_ladder
   | reverse_levels(Factor)
@@ -157,6 +159,17 @@ fn Model.rule(
   true
 }
 
+// A retired factor is left out, and the rest is a ruling like any other.
+fn Model.repeat(edit self, number: Int, has_reason: Bool) -> Bool {
+  Entry { report, response, status, .. } = copy @entries[number - 1]
+  kept = Report {
+    intent: if @is_retired[0] { -1 } else { report.intent },
+    history: if @is_retired[1] { -1 } else { report.history },
+  }
+
+  status is not :overturned and @rule(kept, response, has_reason, none)
+}
+
 fn Model.act(edit self, action: Action, number: Int, is_by_admin: Bool) -> Bool {
   edit entry = @entries[number - 1]
   entry.status = match (action, entry.status) {
@@ -194,6 +207,12 @@ fn take_step(edit model: Model, admin: TestClient, ann: TestClient, step: Step) 
       missing = replaces is not none and model.entries.is_empty()
       expect ann.post_call(call).status()
         == if is_accepted { 200 } else if missing { 404 } else { 400 }
+    }
+    :repeat(pick, has_reason) => if not model.entries.is_empty() {
+      number = model.number(pick)
+      call = same_again(ann, number, if has_reason { "Because." } else { none })
+      expect ann.post_call(call).status()
+        == if model.repeat(number, has_reason) { 200 } else { 400 }
     }
     :act(action, pick, is_by_admin) => if not model.entries.is_empty() {
       (number, sender) = (model.number(pick), if is_by_admin { admin } else { ann })

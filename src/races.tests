@@ -9,6 +9,7 @@ import ../share/suggested { suggested_guide }
 import ./cases { Case }
 import ./editions { admin_with_guide }
 import ./main { play }
+import ./repeats { same_again }
 import ./reviews { call_for, marked, overturned }
 import ./rulings { ruling }
 
@@ -152,6 +153,21 @@ test "of two rulings at once on the same overturned report, just one is saved" {
       expect refusals == ("", too_late)
     } else {
       expect refusals == (too_late, "")
+    }
+  })
+}
+
+test "a ruling is given again only if it hadn't been overturned first" {
+  play(() => {
+    admin = admin_with_guide()
+    _ = admin.send(ruling("1111", "Ban"))
+    (repeated, overturning) = race(admin, same_again(admin, 1), call_for(admin, :overturn, 1))
+    expect overturning == ""
+    if repeated == "" {
+      // Case 1 still stood, or it wouldn't have set the range.
+      expect case(admin, 2).range.floor?.case_number == 1
+    } else {
+      expect repeated.starts_with("Case 1 has been overturned") and total(admin) == 1
     }
   })
 }

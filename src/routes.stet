@@ -10,6 +10,7 @@ import ./editions
 import ./guidance
 import ./people
 import ./related
+import ./repeats
 import ./reset
 import ./review_queue
 import ./reviews
@@ -33,6 +34,7 @@ pub fn add(edit router: backend.Router) {
   guidance.add_routes(edit router)
   people.add_routes(edit router)
   related.add_routes(edit router)
+  repeats.add_routes(edit router)
   reset.add_routes(edit router)
   review_queue.add_routes(edit router)
   reviews.add_routes(edit router)

@@ -98,7 +98,7 @@ export mutation record(
   }
 
   Decision { edition, title, details, level_ids, response_id, reason, .. } = decision
-  if edition != db.editions.size() { fail calls.invalid(guide_changed).with_code("guide_changed") }
+  check_edition(db, decision)
   if replaces is some(replaced) { check_can_replace(db, user, replaced) }
 
   guide = db.guide()
@@ -149,6 +149,12 @@ fn stop_for(objection: Objection, message: Str) -> CallError {
   kind = if objection.is_exception { "exception_" } else { "" }
   calls.invalid(message, field: "reason")
     .with_code("harsher_than_{kind}{objection.bound.case_number}")
+}
+
+pub fn check_edition(db: State, decision: Decision) {
+  if decision.edition != db.editions.size() {
+    fail calls.invalid(guide_changed).with_code("guide_changed")
+  }
 }
 
 fn check_can_replace(db: State, user: User, number: Int) {
