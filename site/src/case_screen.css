@@ -1,5 +1,3 @@
-.ratings { display: grid; grid-template-columns: repeat(auto-fit, minmax(8.5rem, 1fr)); gap: 0.75rem 1rem; margin: 0 }
-.ratings dd { margin: 0.15rem 0 0 }
 .verdict strong { font: 700 1.6rem/1.2 var(--font-heading) }
 .earlier :global(.range strong) { font-size: 1.1rem }
 .reason { margin: 0; padding: 0.75rem 1rem; border-radius: var(--radius); background: var(--muted) }

@@ -5,7 +5,7 @@ import ../../src/related
 import ./related_cases { RelatedCases }
 import ./discussion { Discussion }
 import ./layout { Shell }
-import ./marks { Explanation, FitBadge, Rating, StatusMark }
+import ./marks { Explanation, FitBadge, RatingList, StatusMark }
 import ./range_views { Ladder, RangeSummary }
 
 view CaseScreen(number: Int, edit remarks: Size = 50) at "/cases/{number}" in Shell {
@@ -70,11 +70,7 @@ view Report(case: Case) {
   <section class="card stack" aria-label="The report">
     <h2>"The report"</h2>
     if not case.details.is_blank() { <p class="written">{case.details}</p> }
-    <dl class="ratings">
-      for factor in case.guide.active_factors() {
-        <div><dt>{factor.name}</dt><dd><Rating factor={factor} ratings={case.ratings}/></dd></div>
-      }
-    </dl>
+    <RatingList factors={case.guide.active_factors()} ratings={case.ratings}/>
     if case.reason is some(reason) {
       <figure class="reason">
         <figcaption>"{case.summary.moderator}'s reason"</figcaption>

@@ -3,3 +3,5 @@
 .pips .filled { opacity: 0.85 }
 .rating { display: inline-flex; align-items: center; gap: 0.45rem }
 .rating .pips { min-width: 17px }
+.ratings { display: grid; grid-template-columns: repeat(auto-fit, minmax(8.5rem, 1fr)); gap: 0.75rem 1rem; margin: 0 }
+.ratings dd { margin: 0.15rem 0 0 }

@@ -27,6 +27,14 @@ pub view Rating(factor: Factor, ratings: Ratings) {
   </span>
 }
 
+pub view RatingList(factors: [Factor], ratings: Ratings) {
+  <dl class="ratings">
+    for factor in factors {
+      <div><dt>{factor.name}</dt><dd><Rating factor={factor} ratings={ratings}/></dd></div>
+    }
+  </dl>
+}
+
 pub table fit_label(fit: Fit) -> Str {
   :unprecedented => "First of its kind"
   :consistent    => "In range"

@@ -5,4 +5,3 @@ fieldset label { display: flex; align-items: center; gap: 0.6rem; font-weight: i
 fieldset label::after { content: ""; position: absolute; inset: 0 }
 fieldset input { position: relative; z-index: 1; flex: none; margin: 0 }
 .tally { display: block; font-weight: 400; color: var(--muted-foreground) }
-textarea { min-height: 3.25rem }

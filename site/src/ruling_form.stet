@@ -64,19 +64,7 @@ pub view RulingForm(current: CurrentGuide, case_count: Int, overturned: Case? = 
     on.submit={
       @draft.level_ids.set(@ratings.values())
       number = await Server.rulings.record(overturned?.summary.number, form) catch error {
-        // Now that she has been told, her next try is by the edition on her screen.
-        if error.code == "guide_changed" {
-          @draft.edition.set(@refreshed?.edition else current.edition)
-        }
-
-        if cited_case(error, "harsher_than_") is some(told) {
-          @draft.last_known_case.set(max(told, @draft.last_known_case.value() else 0))
-        }
-
-        if cited_case(error, "harsher_than_exception_") is some(told) {
-          @draft.last_named_exception.set(max(told, @draft.last_named_exception.value() else 0))
-        }
-
+        note_stop(edit @draft, error, @refreshed?.edition else current.edition)
         fail error
       }
 
@@ -88,7 +76,9 @@ pub view RulingForm(current: CurrentGuide, case_count: Int, overturned: Case? = 
     <drafts.Autosave name="ruling"/>
     <div class="desk">
       <div class="stack">
-        <ReportFields title={edit @draft.title} details={edit @draft.details}/>
+        <section class="card stack">
+          <ReportFields title={edit @draft.title} details={edit @draft.details}/>
+        </section>
         <section class="card stack">
           <hgroup>
             <h2>"How serious was it?"</h2>
@@ -160,26 +150,40 @@ fn has_edits(draft: Draft<Decision>, overturned: Case?) -> Bool {
   draft != start
 }
 
+// Now that she has been told, her next try is by the edition on her screen, and knows of the case
+// that stopped her.
+pub fn note_stop(edit draft: Draft<Decision>, error: CallError, shown_edition: Int) {
+  if error.code == "guide_changed" { draft.edition.set(shown_edition) }
+
+  if cited_case(error, "harsher_than_") is some(told) {
+    draft.last_known_case.set(max(told, draft.last_known_case.value() else 0))
+  }
+
+  if cited_case(error, "harsher_than_exception_") is some(told) {
+    draft.last_named_exception.set(max(told, draft.last_named_exception.value() else 0))
+  }
+}
+
 fn cited_case(error: CallError, prefix: Str) -> Int? {
   (try (try error.code).strip_prefix(prefix)).to_int()
 }
 
-view ReportFields(edit title: Draft<Title>, edit details: Draft<Details>) {
-  <section class="card stack">
-    <Field
-      label="What was reported?"
-      value={edit @title}
-      placeholder="One line, to find it by later"
-      autocomplete="off"
-    />
-    <div>
-      <label>
-        "Details"
-        <textarea
-          value={edit @details}
-          placeholder="Quotes, links and context. The whole team can read this, and it can't be changed later."
-        ></textarea>
-      </label>
-    </div>
-  </section>
+// The other attributes go to the title's field.
+pub view ReportFields(edit title: Draft<Title>, edit details: Draft<Details>, ...input) {
+  <Field
+    label="What was reported?"
+    value={edit @title}
+    placeholder="One line, to find it by later"
+    autocomplete="off"
+    ...
+  />
+  <div>
+    <label>
+      "Details"
+      <textarea
+        value={edit @details}
+        placeholder="Quotes, links and context. The whole team can read this, and it can't be changed later."
+      ></textarea>
+    </label>
+  </div>
 }
