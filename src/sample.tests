@@ -1,6 +1,7 @@
 // A small book of cases, for scenes to start from.
 import server/scenarios { TestClient, wait }
 import ./account { joined }
+import ./cases { Case }
 import ./editions { admin_with_guide }
 import ./rulings { ruling }
 
@@ -42,3 +43,7 @@ pub fn Team.record_the_bot(self) {
 
 // The most harm, and the mildest response.
 pub fn Team.record_the_child(self) { _ = @bo.send(ruling("3???", "Warning", "The child")) }
+
+pub fn Team.case(self, number: Int) -> Case { @bo.send(Server.cases.one(number)) }
+
+pub fn Team.total(self) -> Int { @bo.send(Server.cases.counts()).total }

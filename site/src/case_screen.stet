@@ -1,17 +1,22 @@
 // One case, in the words of the guide that its moderator ruled by.
+import drafts
 import locale
 import ../../src/cases { Case }
 import ../../src/related
+import ../../src/repeats
 import ./related_cases { RelatedCases }
 import ./discussion { Discussion }
 import ./layout { Shell }
 import ./marks { Explanation, FitBadge, RatingList, StatusMark }
 import ./range_views { Ladder, RangeSummary }
+import ./same_again { SameAgain }
 
 view CaseScreen(number: Int, edit remarks: Size = 50) at "/cases/{number}" in Shell {
   live case = await Server.cases.one(number, @remarks)
   live related_cases = await Server.related.to_case(number)
+  live offer = await Server.repeats.offer(number)
   live summary = @case.summary
+  var is_repeating = @offer.obstacle is none and drafts.exists(same_again.draft_name)
 
   <title>"Case {number}"</title>
   <header>
@@ -24,9 +29,24 @@ view CaseScreen(number: Int, edit remarks: Size = 50) at "/cases/{number}" in Sh
         }
       </p>
     </hgroup>
-    <StatusMark status={@summary.status}/>
+    <div class="row">
+      <StatusMark status={@summary.status}/>
+      if @offer.obstacle is none and not @is_repeating {
+        <button id="same-again" on.click={@is_repeating = true}>"Same again"</button>
+      }
+    </div>
   </header>
   <Notice case={@case}/>
+  if @is_repeating {
+    <SameAgain
+      number={number}
+      offer={@offer}
+      on.close={
+        @is_repeating = false
+        if @offer.obstacle is none { Window.focus("same-again") }
+      }
+    />
+  }
   <div class="desk">
     <Report case={@case}/>
     <Ruling case={@case}/>

@@ -1,0 +1,232 @@
+// Giving a case's ruling again from its screen.
+import test_tabs { BrowserTab, css }
+import server/scenarios { TestClient, wait }
+import ../../share/guide { Factor, Level }
+import ../account { joined }
+import ../cases { Case }
+import ../editions { admin_with_guide, revise }
+import ../main { play }
+import ../precedent { rated }
+import ../reviews { marked, overturned }
+import ../rulings { ruling }
+import ../sample { Team }
+
+with scenarios, test_tabs
+
+const title_field = "What was reported?"
+pub const record_button = "Record a new case"
+
+// Bo's cases 1 to 4 have each level of harm in turn, and each got the next response up.
+pub fn raid_book() -> Team {
+  team = Team { admin: admin_with_guide(), ann: joined("Ann"), bo: joined("Bo") }
+  _ = team.bo.send(ruling("0???", "Warning"))
+  _ = team.bo.send(
+    ruling("1???", "Post removed", "First account", "Mocked a newcomer", details: "In the lobby.")
+  )
+  _ = team.bo.send(ruling("2???", "One-day mute"))
+  _ = team.bo.send(ruling("3???", "One-week suspension"))
+  team.bo.send(Server.reviews.add_note(2, "They apologized."))
+  team
+}
+
+// Opens "Same again" on a case, and types a title.
+pub fn begun(moderator: TestClient, number: Int, title: Str = "Second account") -> BrowserTab {
+  tab = moderator.open_tab("/cases/{number}")
+  tab.click("Same again")
+  tab.type(title_field, title)
+  tab
+}
+
+fn shown(tab: BrowserTab) -> List<Text> { tab.texts(css("form .ratings > div, .response")) }
+
+test "the new case has the ratings and the response, in her name, and nothing else of the old" {
+  play(() => {
+    team = raid_book()
+    (before, tab) = (team.case(2), begun(team.ann, 2))
+    expect shown(tab)
+      == ["Harm Hurtful", "Intent Unknown", "History Unknown", "Targeting Unknown", "Post removed"]
+    expect tab.value("Details") == "" and not tab.is_visible("Reason")
+    tab.click(record_button)
+
+    saved = team.case(5)
+    expect (saved.summary.title, saved.summary.moderator) == ("Second account", "Ann")
+    expect saved.ratings == rated("1???") and saved.summary.response == "Post removed"
+    expect saved.summary.fit is :consistent and saved.summary.status is :standing
+    expect saved.details == "" and saved.reason is none and saved.remarks.is_empty()
+    expect team.case(2) == before
+
+    expect tab.address() == "/cases/2" and tab.is_visible("Recorded “Second account” as case 5.")
+    expect tab.value(title_field) == "" and tab.is_focused(title_field)
+    tab.click("case 5")
+    expect tab.texts(css("h1")) == ["Second account"] and tab.is_visible("Same again")
+  })
+}
+
+test "several are recorded without leaving the screen, and a double click makes one" {
+  play(() => {
+    team = raid_book()
+    tab = begun(team.ann, 2)
+    tab.click(record_button)
+    tab.type(title_field, "Third account")
+    tab.type("Details", "In the help channel.")
+    tab.click(record_button)
+    tab.type(title_field, "Fourth account")
+    tab.double_click(record_button)
+    wait(5s)
+    expect team.total() == 7 and tab.count(css(".field-error, .form-error")) == 0
+    expect tab.is_visible("Recorded “Fourth account” as case 7.")
+    expect [5, 6, 7].map(it => (team.case(it).summary.title, team.case(it).details))
+      == [("Second account", ""), ("Third account", "In the help channel."), ("Fourth account", "")]
+
+    tab.click("New ruling")
+    tab.click("Harm: Hurtful")
+    expect tab.texts(css(".group-same h3")) == ["Rated the same (4)"]
+  })
+}
+
+test "a title or details that the form would refuse are refused, and the typing stays" {
+  play(() => {
+    team = raid_book()
+    tab = begun(team.ann, 2)
+    tab.type("Details", "In the help channel.")
+    for title in ["", "…", "x".repeat(121)] {
+      tab.type(title_field, title)
+      tab.click(record_button)
+      expect tab.count(css(".field-error")) == 1 and team.total() == 4
+      expect tab.value(title_field) == title and tab.value("Details") == "In the help channel."
+    }
+
+    tab.type(title_field, "x".repeat(120))
+    tab.type("Details", "")
+    tab.paste("Details", "x".repeat(5001))
+    tab.click(record_button)
+    expect tab.is_visible("Keep the details to 5,000 characters.") and team.total() == 4
+    tab.press_in("Details", "backspace")
+    tab.click(record_button)
+    expect team.case(5).details.size == 5000
+  })
+}
+
+test "a repeat of an upheld exception is neither, and has its own fit" {
+  play(() => {
+    team = raid_book()
+    team.record_the_child()
+    marked(team.admin, 5)
+    tab = begun(team.ann, 5)
+    tab.click(record_button)
+    (original, saved) = (team.case(5).summary, team.case(6).summary)
+    expect saved.fit is :milder and saved.status is :in_review and not saved.is_exception
+    expect original.status is :upheld and original.is_exception
+  })
+}
+
+test "she's told once of an overturning, even while her ruling is on its way, and nothing is saved" {
+  play(() => {
+    team = raid_book()
+    tab = begun(team.ann, 3)
+    if each(false, true) {
+      tab.set_network(:late_request(2s))
+      tab.click(record_button)
+    }
+
+    overturned(team.admin, 3)
+    wait(10s)
+    tab.set_network(:ok)
+    expect tab.texts(css("[role=alert]")) == [
+      "Case 3 has been overturned, so its ruling can't be given again. What you've typed here isn't recorded.",
+    ]
+    expect team.total() == 4 and tab.value(title_field) == "Second account"
+    expect not tab.is_visible(record_button)
+    tab.click("Close")
+    expect tab.is_visible("Rule on it again") and not tab.is_visible("Same again")
+  })
+}
+
+test "it isn't offered while the response is retired, and an open one says so" {
+  play(() => {
+    team = raid_book()
+    (open, closed) = (begun(team.ann, 2), team.bo.open_tab("/cases/2"))
+    revise(team.admin, it => { it.ladder[1].is_retired = true })
+    wait(1s)
+    expect not closed.is_visible("Same again") and not open.is_visible(record_button)
+    expect open.has_text(css("[role=alert]"), "“Post removed” has been retired")
+
+    revise(team.admin, it => { it.ladder[1].is_retired = false })
+    wait(1s)
+    expect closed.is_visible("Same again")
+    open.click(record_button)
+    expect open.screen().contains("The guide has changed") and team.total() == 4
+    open.click(record_button)
+    expect team.case(5).summary.title == "Second account"
+  })
+}
+
+test "a retired factor is left out, and a new one is unknown, even if they change while it's open" {
+  play(() => {
+    team = raid_book()
+    _ = team.bo.send(ruling("12??", "Post removed"))
+    early = if each(false, true) { some(begun(team.ann, 5)) } else { none }
+    revise(team.admin, it => {
+      it.factors[1].is_retired = true
+      levels: List<Level> = [Level { id: 51, name: "A few" }, Level { id: 52, name: "Everyone" }]
+      it.factors.push(Factor { id: 50, name: "Reach", levels })
+    })
+
+    wait(1s)
+    if early is some(open) { open.click(record_button) }
+    tab = early else begun(team.ann, 5)
+    expect team.total() == 5
+    expect shown(tab)
+      == ["Harm Hurtful", "History Unknown", "Targeting Unknown", "Reach Unknown", "Post removed"]
+    tab.click(record_button)
+    saved = team.case(6)
+    expect saved.edition == 2 and saved.ratings == rated("1???")
+    expect saved.summary.response == "Post removed" and saved.summary.fit is :consistent
+  })
+}
+
+type Timing = before_typing | after_typing | on_its_way
+
+test "a new edition stops her once, whenever it comes after the opening, and not for the next one" {
+  play(() => {
+    (team, timing) = (raid_book(), each(Timing.all))
+    tab = begun(team.ann, 2, if timing is :before_typing { "" } else { "Second account" })
+    if timing is :on_its_way {
+      tab.set_network(:late_request(2s))
+      tab.click(record_button)
+    }
+
+    revise(team.admin, it => { it.ladder[1].name = "Post hidden" })
+    wait(10s)
+    tab.set_network(:ok)
+    if timing is :before_typing { tab.type(title_field, "Second account") }
+    if timing is not :on_its_way { tab.click(record_button) }
+    expect tab.screen().contains("The guide has changed") and team.total() == 4
+    expect shown(tab).last() == "Post hidden"
+
+    tab.click(record_button)
+    expect team.case(5).summary.response == "Post hidden"
+    tab.type(title_field, "Third account")
+    tab.click(record_button)
+    expect team.total() == 6
+  })
+}
+
+test "a half-written ruling under New ruling is left alone" {
+  play(() => {
+    team = raid_book()
+    tab = team.ann.open_tab("/")
+    tab.type(title_field, "A longer story")
+    tab.click("Harm: Frightening")
+    tab.visit("/cases/1")
+    tab.click("Same again")
+    expect tab.value(title_field) == ""
+    tab.type(title_field, "Second account")
+    tab.click(record_button)
+    expect team.case(5).ratings == rated("0???") and team.case(5).summary.response == "Warning"
+
+    tab.click("Close")
+    tab.click("New ruling")
+    expect tab.value(title_field) == "A longer story" and tab.is_checked("Harm: Frightening")
+  })
+}
