@@ -1,11 +1,14 @@
 // The form on a case's screen that gives its ratings and its response to one new report after
 // another.
+import calls
 import drafts
 import editing { Draft }
+import ../../src/guidance
 import ../../src/repeats { Offer }
 import ../../src/rulings { Decision }
 import ./layout { NoSubmitOnEnter }
 import ./marks { RatingList }
+import ./reason_field { ReasonField }
 import ./ruling_form { ReportFields, note_stop }
 
 pub const draft_name = "same again"
@@ -24,6 +27,10 @@ pub view SameAgain(number: Int, offer: Offer, on.close) {
   })
 
   var recorded: (Int, Text)? = none
+
+  // The new case has a range of its own, so it may need a reason that the old one didn't.
+  live latest = Server.guidance.for_report(offer.ratings, 0)
+  live advice = calls.keep_previous(@latest)
 
   // A handler keeps the `offer` that it began with, so after a wait it has to read this.
   live refreshed = Server.repeats.offer(number)
@@ -66,11 +73,21 @@ pub view SameAgain(number: Int, offer: Offer, on.close) {
         </p>
       }
       <ReportFields title={edit @draft.title} details={edit @draft.details} id={title_id} autofocus/>
+      if @latest.failure is some(failure) { <p class="alert danger">{failure.message}</p> }
+      if @advice.value is some(shown) {
+        <ReasonField
+          advice={shown}
+          chosen_id={if offer.obstacle is none { some(offer.response.id) } else { none }}
+          is_replacement={false}
+          reason={edit @draft.reason}
+          is_only_when_needed={true}
+        />
+      }
       if offer.obstacle is some(obstacle) {
         <p class="alert danger" role="alert">"{obstacle} What you've typed here isn't recorded."</p>
       }
       <div class="row">
-        if offer.obstacle is none { <button class="primary">"Record a new case"</button> }
+        if offer.obstacle is none { <button class="primary" disabled={@advice.value is none}>"Record a new case"</button> }
         <button type="button" class="ghost" on.click={form.reset(); on.close()}>"Close"</button>
       </div>
     </form>

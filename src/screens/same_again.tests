@@ -13,7 +13,7 @@ import ../sample { Team }
 
 with scenarios, test_tabs
 
-const title_field = "What was reported?"
+pub const title_field = "What was reported?"
 pub const record_button = "Record a new case"
 
 // Bo's cases 1 to 4 have each level of harm in turn, and each got the next response up.
@@ -113,6 +113,10 @@ test "a repeat of an upheld exception is neither, and has its own fit" {
     team.record_the_child()
     marked(team.admin, 5)
     tab = begun(team.ann, 5)
+    expect tab.is_visible(
+      "A case that was no worse got more. You may go ahead, and it will go for review."
+    )
+    expect not tab.is_visible("Reason")
     tab.click(record_button)
     (original, saved) = (team.case(5).summary, team.case(6).summary)
     expect saved.fit is :milder and saved.status is :in_review and not saved.is_exception
