@@ -13,6 +13,7 @@ import ./ruling_form { ReportFields, note_stop }
 
 pub const draft_name = "same again"
 const title_id = "same-again-title"
+const recorded_id = "same-again-recorded"
 
 pub view SameAgain(number: Int, offer: Offer, on.close) {
   // How things stood when she opened this, or recorded the last one.
@@ -57,6 +58,7 @@ pub view SameAgain(number: Int, offer: Offer, on.close) {
         (@edition, @last_known_case) = (offer.edition, saved)
         form.reset()
         Window.focus(title_id)
+        Window.scroll_into_view(recorded_id)
       }
     >
       <NoSubmitOnEnter/>
@@ -66,13 +68,18 @@ pub view SameAgain(number: Int, offer: Offer, on.close) {
         <dl><dt>"Response"</dt><dd class="response">{offer.response.name}</dd></dl>
       </div>
 
-      // This is by the field that then has the focus, so that it's in sight on a phone.
+      // This is by the field that then has the focus, so that a phone can show both.
       if @recorded is some((saved, title)) {
-        <p class="alert success written" role="status">
+        <p id={recorded_id} class="alert success written" role="status">
           <span>"Recorded “{title}” as " <a href="/cases/{saved}">"case {saved}"</a> "."</span>
         </p>
       }
-      <ReportFields title={edit @draft.title} details={edit @draft.details} id={title_id} autofocus/>
+      <ReportFields
+        title={edit @draft.title}
+        details={edit @draft.details}
+        id={title_id}
+        autofocus
+      />
       if @latest.failure is some(failure) { <p class="alert danger">{failure.message}</p> }
       if @advice.value is some(shown) {
         <ReasonField
@@ -87,8 +94,19 @@ pub view SameAgain(number: Int, offer: Offer, on.close) {
         <p class="alert danger" role="alert">"{obstacle} What you've typed here isn't recorded."</p>
       }
       <div class="row">
-        if offer.obstacle is none { <button class="primary" disabled={@advice.value is none}>"Record a new case"</button> }
-        <button type="button" class="ghost" on.click={form.reset(); on.close()}>"Close"</button>
+        if offer.obstacle is none {
+          <button class="primary" disabled={@advice.value is none}>"Record a new case"</button>
+        }
+        <button
+          type="button"
+          class="ghost"
+          on.click={
+            form.reset()
+            on.close()
+          }
+        >
+          "Close"
+        </button>
       </div>
     </form>
   </section>

@@ -5,6 +5,7 @@ import ../cases
 import ../editions { admin_with_guide }
 import ../main { play }
 import ./ruling { describe }
+import ./same_again { begun, raid_book, record_button, title_field }
 
 with scenarios, test_tabs
 
@@ -39,6 +40,20 @@ test "Enter records a ruling on its button, and in no field" {
     expect admin.send(Server.cases.counts()).total == 0
     tab.press_in("Record the ruling", "enter")
     expect admin.send(Server.cases.counts()).total == 1
+  })
+}
+
+test "Enter gives a ruling again on its button, and not in its title" {
+  set_time_limit(2m)
+  play(() => {
+    team = raid_book()
+    tab = begun(team.ann, 2)
+    expect tab.bounding_box(title_field).height > 0.0  // as above
+    tab.press_in(title_field, "enter")
+    wait(1s)
+    expect team.total() == 4
+    tab.press_in(record_button, "enter")
+    expect team.total() == 5
   })
 }
 

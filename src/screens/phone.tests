@@ -1,10 +1,11 @@
 import test_tabs { BoundingBox, css }
-import server/scenarios
+import server/scenarios { wait }
 import ../../share/writing { Statement, Title }
 import ../main { play }
 import ../reviews { marked }
 import ../rulings { ruling }
 import ../sample { sample_book }
+import ./same_again { raid_book, record_button, title_field }
 
 test "no screen is wider than a phone, even with a long link for a title"
     with scenarios, test_tabs {
@@ -44,6 +45,32 @@ test "the range and the ladder come straight after the ratings on a phone, and b
     tab.resize(1280, 700)
     [left, right, below] = parts.map(it => tab.bounding_box(it)) else never
     expect is_just_below(below, left) and right.x > left.x + left.width and right.y < left.y
+  })
+}
+
+test "Same again fits a phone, and the new case's number is in sight with the next one's title"
+    with scenarios, test_tabs {
+  set_time_limit(2m)
+  play(() => {
+    team = raid_book()
+    team.record_the_child()
+    tab = team.ann.open_tab("/cases/2")
+    tab.resize(360, 740)
+    expect not tab.overflows_horizontally(css("html"))
+    tab.click("Same again")
+    tab.paste(title_field, "https://forum.example/{"w".repeat(90)}")
+    tab.type("Reason", "A raid.")
+
+    // A phone may drop the page while she copies a name from another app.
+    wait(5s)
+    tab.reload()
+    tab.click(record_button)
+    wait(1s)
+    expect not tab.overflows_horizontally(css("html"))
+    (top, bottom) = (tab.bounding_box(css(".shell > header")), tab.bounding_box(css("nav")))
+    for box in [tab.bounding_box(css(".alert.success")), tab.bounding_box(title_field)] {
+      expect top.y + top.height <= box.y and box.y + box.height <= bottom.y
+    }
   })
 }
 

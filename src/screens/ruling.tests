@@ -256,7 +256,7 @@ test "a half-written ruling is still there after a look at the guide, or a reloa
   })
 }
 
-fn is_on_device(tab: BrowserTab, text: Str) -> Bool {
+pub fn is_on_device(tab: BrowserTab, text: Str) -> Bool {
   TabStorageArea.all.any(area => {
     tab.stored_keys(area).any(key => (tab.stored(area, key) else "").contains(text))
   })

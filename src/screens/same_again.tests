@@ -10,6 +10,7 @@ import ../precedent { rated }
 import ../reviews { marked, overturned }
 import ../rulings { ruling }
 import ../sample { Team }
+import ./ruling as ruling_scenes { is_on_device }
 
 with scenarios, test_tabs
 
@@ -232,5 +233,55 @@ test "a half-written ruling under New ruling is left alone" {
     tab.click("Close")
     tab.click("New ruling")
     expect tab.value(title_field) == "A longer story" and tab.is_checked("Harm: Frightening")
+  })
+}
+
+type Meanwhile = nothing | new_edition | milder_case
+
+test "her typing is back after a reload, and she's still stopped for what happened meanwhile" {
+  play(() => {
+    (team, meanwhile) = (raid_book(), each(Meanwhile.all))
+    tab = begun(team.ann, 2)
+    wait(5s)
+    match meanwhile {
+      :nothing => {}
+      :new_edition => revise(team.admin, it => { it.ladder[1].name = "Post hidden" })
+      :milder_case => team.record_the_child()
+    }
+
+    tab.reload()
+    if meanwhile is not :nothing {
+      tab.click("Continue here")
+      if meanwhile is :milder_case { tab.type("Reason", "Part of a raid.") }
+      before = team.total()
+      tab.click(record_button)
+      expect team.total() == before and tab.screen().contains("you began this")
+    }
+
+    tab.click(record_button)
+    expect team.case(team.total()).summary.title == "Second account"
+  })
+}
+
+test "her typing leaves the device when she closes it, or signs out" {
+  play(() => {
+    tab = begun(raid_book().ann, 2)
+    wait(5s)
+    expect is_on_device(tab, "Second account")
+    tab.click(each("Close", "Sign out"))
+    wait(5s)
+    expect not is_on_device(tab, "Second account")
+  })
+}
+
+test "one whose reply was lost is saved once, and isn't offered again after a reload" {
+  play(() => {
+    team = raid_book()
+    tab = begun(team.ann, 2)
+    tab.set_network(:lost_reply(1))
+    tab.click(record_button)
+    if each(false, true) { tab.reload() }
+    wait(45s)
+    expect tab.value(title_field) == "" and team.total() == 5
   })
 }
