@@ -18,6 +18,17 @@ pub data Offer {
 }
 
 export query offer(user: User, db: State, number: Int) -> Offer {
+  claim succeeds == db.rulings.has(number)
+  claim if succeeds and db.rulings.get(number) is some(original) {
+    result.edition == db.editions.size()
+      and result.case_count == db.rulings.size()
+      and are_carried_over(db.guide(), original.ratings, result.ratings)
+      and result.response.id == original.response_id
+      and db.guide().ladder.has(result.response)
+      and (result.obstacle is none)
+        == (original.status != :overturned and not result.response.is_retired)
+  }
+
   (original, guide) = (access.ruling(db, user, number), db.guide())
   Offer {
     edition: db.editions.size(),
@@ -38,6 +49,29 @@ export mutation record(
   number: Int,
   decision: Decision,
 ) -> Int {
+  claim succeeds
+    == (decision.edition == (old db).editions.size()
+      and is_repeat(old db, number, decision)
+      and rulings.is_acceptable(old db, decision))
+  claim if succeeds { not (old db).rulings.has(result) }
+  claim if succeeds { rulings.is_saved_as(db, result, decision, none) }
+
+  // The harm: an overturned ruling is given again, or the new case isn't like the old one.
+  claim if succeeds {
+    (old db).rulings.get(number) is some(original)
+      and db.rulings.get(result) is some(saved)
+      and original.status != :overturned
+      and saved.response_id == original.response_id
+      and are_carried_over((old db).guide(), original.ratings, saved.ratings)
+  }
+
+  // Nor is the old case touched.
+  claim if succeeds {
+    db.rulings.get(number) == (old db).rulings.get(number)
+      and identical(db.reports.get(number), (old db).reports.get(number))
+      and identical(db.remarks, old db.remarks)
+  }
+
   (original, guide) = (access.ruling(db, user, number), db.guide())
 
   // Retiring a response makes a new edition too, and she should hear the real cause.
@@ -53,6 +87,8 @@ export mutation record(
 
 // Leaves out the factors that have been retired.
 fn still_rated(guide: Guide, ratings: Ratings) -> Ratings {
+  claim are_carried_over(guide, ratings, result)
+
   var kept = copy ratings
   kept.retain((factor_id, _) => guide.factors.any(it => it.id == factor_id and not it.is_retired))
   kept
@@ -69,4 +105,23 @@ fn obstacle(guide: Guide, original: Ruling) -> Text? {
   }
 
   none
+}
+
+// ## For the claims
+
+// Each factor that's in use is as it was, known or not, and no other is rated.
+spec fn are_carried_over(guide: Guide, original: Ratings, ratings: Ratings) -> Bool {
+  every id: Int {
+    is_in_use = any factor in guide.factors { factor.id == id and not factor.is_retired }
+    ratings.get(id) == if is_in_use { original.get(id) } else { none }
+  }
+}
+
+spec fn is_repeat(db: State, number: Int, decision: Decision) -> Bool {
+  original = db.rulings.get(number) else return false
+  guide = db.guide()
+  original.status != :overturned
+    and decision.response_id == original.response_id
+    and not guide.ladder[guide.rung(original.response_id)].is_retired
+    and are_carried_over(guide, original.ratings, guide.ratings_of(decision.level_ids))
 }

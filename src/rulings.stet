@@ -176,7 +176,7 @@ spec fn can_be_ruled_on_again(db: State, number: Int) -> Bool {
 // It takes one level for each factor that's rated. If a case at least as bad got less, it also
 // takes a reason, and such a case that its moderator knew of. If a precedent did, then that has to
 // be a precedent.
-spec fn is_acceptable(db: State, decision: Decision) -> Bool {
+pub spec fn is_acceptable(db: State, decision: Decision) -> Bool {
   guide = db.guide()
   ratings = guide.ratings_of(decision.level_ids)
   rulings = db.rulings.all().values()
@@ -208,7 +208,7 @@ spec fn got_less(guide: Guide, earlier: Ruling, ratings: Ratings, response_id: I
     and guide.rung(earlier.response_id) < guide.rung(response_id)
 }
 
-spec fn is_saved_as(db: State, number: Int, decision: Decision, replaces: Int?) -> Bool {
+pub spec fn is_saved_as(db: State, number: Int, decision: Decision, replaces: Int?) -> Bool {
   ruling = db.rulings.get(number) else return false
   stored = db.reports.get(number) else return false
   report = stored.read(private_rows.read_as(whole_team)) else return false
