@@ -59,6 +59,22 @@ async function buryFirstCase() {
   }));
 }
 
+// The call that gives the first case again, with the longest title, details and reason.
+async function largestRepeat() {
+  const offer = JSON.parse(await succeed("repeats/offer", { number: 1 }));
+  const longest = (limit) => "a" + "😀".repeat(limit - 1);
+  const decision = {
+    edition: offer.edition,
+    last_known_case: offer.case_count,
+    title: longest(120),
+    details: longest(5000),
+    level_ids: offer.ratings.map(([, level]) => level),
+    response_id: offer.response.id,
+    reason: longest(2000),
+  };
+  return { number: 1, decision };
+}
+
 async function timeScreens() {
   for (const [name, body] of [
     ["guidance/for_report", { ratings: [[10, levelId(0, 1)]], limit: 4 }],
@@ -66,6 +82,8 @@ async function timeScreens() {
     ["book/overview", {}],
     ["cases/one", { number: 1 }],
     ["related/to_case", { number: 1 }],
+    ["repeats/offer", { number: 1 }],
+    ["repeats/record", await largestRepeat()],
     ["review_queue/oldest", {}],
     ["disagreements/most", { limit: 25 }],
     ["editions/to_edit", {}],
