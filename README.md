@@ -1,6 +1,6 @@
 # Precedent Guide
 
-A ruling book for a community's volunteer moderators. An administrator sets out the factors that make misconduct more serious, and a ladder of responses. A moderator rates a report, and sees the earlier cases that were no worse or no milder, the range of responses that they imply, and which unknown factors are worth finding out. A ruling above that range needs a written reason. One that's outside it, or that replaces an overturned ruling, goes to the administrator, who can uphold or overturn it. She can also mark a ruling as an exception, which sets no range, though a harsher ruling for a case that's no worse still needs a reason. A list of the rulings that disagree, under Review, helps her to find those.
+A ruling book for a community's volunteer moderators. An administrator sets out the factors that make misconduct more serious, and a ladder of responses. A moderator rates a report, and sees the earlier cases that were no worse or no milder, the range of responses that they imply, and which unknown factors are worth finding out. A ruling above that range needs a written reason. One that's outside it, or that replaces an overturned ruling, goes to the administrator, who can uphold or overturn it. She can also mark a ruling as an exception, which sets no range, though a harsher ruling for a case that's no worse still needs a reason. A list of the rulings that disagree, under Review, helps her to find those. In a raid, "Same again" on a case's screen gives its ratings and its response to one new report after another.
 
 SPEC.md is the brief, and NOTES.md has the rules and the open questions.
 
@@ -27,6 +27,8 @@ For every change that the server can make, and checked again as each one is save
 
 For the calls that the page makes:
 - A ruling is accepted just if it's for the edition in force, has a response and at most one level for each factor from what that offers, and replaces nothing but an overturned case that hasn't been replaced. If a case that was at least as bad got less, it also needs a reason, and the page has to say that its moderator knew of such a case. If any of those isn't an exception, she has to have known of one that isn't. It's saved as it was sent, as a new case. It goes for review if it contradicts a ruling that's neither overturned nor an exception, and otherwise only if it's a replacement.
+- "Same again" is sent the old case's response in today's words, and its ratings for just the factors in use. A case that's recorded that way has that response and those ratings, is by the edition that the page named, and has just the title, details and reason that were sent. The old case stays as it was.
+- That call is refused if the old case is overturned, its response is retired, or the page sends other ratings or another response. Otherwise it's accepted just when the same ruling would be from the form, so it can need a reason.
 - A note, a request for a review, an upholding, an overturning, and making or unmaking an exception are each accepted just when the state of the case and the sender's role allow it, and their words are saved. A decision also needs the administrator's screen to have had the case's latest count of remarks.
 - A guide is saved as it was sent. It's accepted if it's usable, keeps what rulings have used, and was edited from the one in force.
 - The range that a moderator is sent, and the exception that can call for a reason, are the ones below, by the guide in force and every saved ruling.
@@ -49,6 +51,7 @@ The compiler also checks that reports and notes are opened only by the rules, an
 
 ## What's only tested
 - Everything on the page, including that a half-written ruling leaves the device at a sign-out.
+- That "Same again" draws the ratings and the response that it's sent, sends them back in a form that the server accepts, and names the edition that she opened it by or was stopped for.
 - Which case a moderator last knew of, and what she is told when a newer one stops her. The page notes it as she begins and at each stop, and the server takes its word, so a hand-made call can skip that stop. Its ruling still needs a reason, and goes for review if it's harsher than its range.
 - The lists, counts and searches that the server sends. src/model.tests compares most of them with a plain model. That includes which rulings disagree, with how many, and in what order, and the exceptions that the form lists.
 - Inviting, withdrawing, roles, disabling and passwords, and that no other call lets a stranger in. That includes an invitation's passing to whoever sent it last, and its ending when she is disabled or demoted, which src/invitations.tests compares with a plain model.
@@ -58,11 +61,11 @@ The compiler also checks that reports and notes are opened only by the rules, an
 - That cases from before there were exceptions still open, by slow/upgrade.sh, which those checks don't run either.
 
 ## Finding your way
-- share/guide.stet compares two cases, and src/precedent.stet works out the range. src/disagreements.stet finds the rulings that disagree.
+- share/guide.stet compares two cases, and src/precedent.stet works out the range. src/disagreements.stet finds the rulings that disagree. src/repeats.stet is "Same again", which saves through src/rulings.stet.
 - src/state.stet has the saved data and names its rules, which are in src/rules.stet. src/access.stet says who may do what. The other files in src/ export what the page calls.
 - site/src/ is the page. src/screens/ has the tests that open it.
 
-The page uses Stet's look, data table, sortable lists, dialogs, menus, toasts and tooltips. The comparison under an earlier case is a plain table and not extra/data_table, since it has a few rows in a fixed order, with nothing to sort, filter or select. The rulings that disagree are a plain list too, as the review queue is: they have one order and grow by 25 at a time, where extra/data_table turns pages or scrolls through all of its rows.
+The page uses Stet's look, data table, sortable lists, dialogs, menus, toasts and tooltips. The comparison under an earlier case is a plain table and not extra/data_table, since it has a few rows in a fixed order, with nothing to sort, filter or select. The rulings that disagree are a plain list too, as the review queue is: they have one order and grow by 25 at a time, where extra/data_table turns pages or scrolls through all of its rows. "Same again" is a card and not a dialog, which would shut her out of the case and its notes, and closes at a stray tap. It gives the new case's number in place and not in a toast, which has no link and goes away.
 
 ## Putting it online
 For a hosting service, run `stet release --verify --target x86_64-linux-gnu` and then `stet deploy docker`, which adds a Dockerfile and out/backup. Ship everything in out/, and give it these settings. `stet doc DEPLOY BACKUPS` has the rest.
