@@ -57,8 +57,8 @@ The compiler also checks that reports and notes are opened only by the rules, an
 - Inviting, withdrawing, roles, disabling and passwords, and that no other call lets a stranger in. That includes an invitation's passing to whoever sent it last, and its ending when she is disabled or demoted, which src/invitations.tests compares with a plain model.
 - That visitors and disabled accounts learn nothing, that only administrators see email addresses, and that reports stay out of the log.
 - Several people acting at once, mostly in src/races.tests, and lost replies, crashes and restarts.
-- Size. Each comparison reads every ruling. With 20,000 cases and six factors, the slowest query took 60 ms. test/large_book.mjs tries 2,000, or the number that it's given. test/many_disagreements.mjs has 10,000 by the suggested guide, whose list of disagreements took 13 ms. That list compares every two kinds of ruling, so it's slower with a guide that has many more factors. slow/long_case.sh, which the checks above don't run, puts 40,000 notes on one case.
-- That cases from before there were exceptions still open, by slow/upgrade.sh, which those checks don't run either.
+- Size. Each comparison reads every ruling. With 20,000 cases and six factors, the slowest query took 60 ms. test/large_book.mjs tries 2,000, or the number that it's given. test/many_disagreements.mjs has 5,000 by the suggested guide, and slow/many_disagreements.sh has 10,000, whose list of disagreements took 13 to 25 ms. That list compares every two kinds of ruling, so it's slower with a guide that has many more factors. slow/long_case.sh puts 40,000 notes on one case. The checks above don't run what's in slow/.
+- That cases from before there were exceptions still open, by slow/upgrade.sh.
 
 ## Finding your way
 - share/guide.stet compares two cases, and src/precedent.stet works out the range. src/disagreements.stet finds the rulings that disagree. src/repeats.stet is "Same again", which saves through src/rulings.stet.

@@ -7,7 +7,7 @@ import {
   below, decide, disagreements, record, succeed, suggestedGuide, times, withServer,
 } from "./server.mjs";
 
-const caseCount = Number(process.argv[2] ?? 10000);
+const caseCount = Number(process.argv[2] ?? 5000);
 
 function compareEveryPair(precedents) {
   const gotMore = (first, second) =>
