@@ -2,7 +2,7 @@
 
 A ruling book for a community's volunteer moderators. An administrator sets out the factors that make misconduct more serious, and a ladder of responses. A moderator rates a report, and sees the earlier cases that were no worse or no milder, the range of responses that they imply, and which unknown factors are worth finding out. A ruling above that range needs a written reason. One that's outside it, or that replaces an overturned ruling, goes to the administrator, who can uphold or overturn it. She can also mark a ruling as an exception, which sets no range, though a harsher ruling for a case that's no worse still needs a reason. A list of the rulings that disagree, under Review, helps her to find those. In a raid, "Same again" on a case's screen gives its ratings and its response to one new report after another.
 
-SPEC.md is the brief, and NOTES.md has the rules and the open questions.
+SPEC.md is the brief, NOTES.md has the rules and the open questions, and REVIEWS.md has what reviews have found.
 
 ## Starting it
 It's a web page and its server, written in Stet, and needs Node 22.15 or later.
@@ -17,28 +17,33 @@ To check a change, run `stet prove --thorough` and `stet test --thorough --scrip
 For every change that the server can make, and checked again as each one is saved:
 - No ruling is saved without a reason if it's harsher than one for a case that was at least as bad on every factor in use. That's by every ruling that isn't overturned at the moment of saving, exception or not, with unknown factors as mildest.
 - A new ruling is by the latest edition, uses only what that offers, and is saved with its true range and fit, which no exception has a part in. It starts out waiting for review just if it's outside that range or replaces an overturned ruling.
-- Only an administrator upholds or overturns a ruling, and overturning is final. An overturned report is ruled on again at most once.
-- Only an administrator makes or unmakes an exception, and her explanation is saved among the case's remarks. No ruling begins as one. Marking upholds a ruling that's waiting for review, and otherwise neither changes its status. Nothing else ends an exception but overturning.
+- Only an administrator upholds or overturns a ruling, and overturning is final. "Rule on it again" replaces an overturned case at most once.
+- Only an administrator makes or unmakes an exception, and her explanation is saved among the case's remarks. No ruling begins as one. Marking a ruling that's waiting for review upholds it. Apart from that, marking and unmarking leave its status alone. An exception ends only when it's unmarked or overturned.
 - A ruling's status changes only along with a remark, and each remark says what really happened. Overturning and asking for a review each have a written reason.
 - Only an administrator changes the guide. A new edition has a factor to rate, two levels for each factor and two responses to choose from, repeats no name in a list and no id, and keeps all that rulings have used.
 - Each ruling, remark and edition is saved under the account that sent it, with the time of saving. None is ever removed or changed, apart from a ruling's status and its mark as an exception.
-- Only an administrator adds a name to the team, removes one, or changes someone else's. Nobody is given a name that a colleague has, one that is invisible or drawn backwards, or one that mixes Latin, Greek and Cyrillic letters.
+- Only an administrator adds a name to the team, removes one, or changes someone else's. Every new name is put through the checks that it can be read, isn't a colleague's, and doesn't mix Latin, Greek and Cyrillic letters. Those checks miss some names: see "Where the proofs stop".
 - Whoever adds someone else to the team is saved as their inviter, and nobody is saved as an inviter by another's change.
 
 For the calls that the page makes:
-- A ruling is accepted just if it's for the edition in force, has a response and at most one level for each factor from what that offers, and replaces nothing but an overturned case that hasn't been replaced. If a case that was at least as bad got less, it also needs a reason, and the page has to say that its moderator knew of such a case. If any of those isn't an exception, she has to have known of one that isn't. It's saved as it was sent, as a new case. It goes for review if it contradicts a ruling that's neither overturned nor an exception, and otherwise only if it's a replacement.
-- "Same again" is sent the old case's response in today's words, and its ratings for just the factors in use. A case that's recorded that way has that response and those ratings, is by the edition that the page named, and has just the title, details and reason that were sent. The old case stays as it was.
-- That call is refused if the old case is overturned, its response is retired, or the page sends other ratings or another response. Otherwise it's accepted just when the same ruling would be from the form, so it can need a reason.
+- A ruling is accepted just if all of these hold:
+  - It's by the edition in force, and uses only what that offers: one response, and at most one level for each factor.
+  - If it replaces a case, that case is overturned and hasn't been replaced yet.
+  - If a case that was at least as bad got less, it has a reason, and the page says that its moderator knew of such a case. Knowing of an exception is enough only if all such cases are exceptions.
+- An accepted ruling is saved as it was sent, as a new case. It goes for review if it contradicts a ruling that's neither overturned nor an exception, and otherwise only if it's a replacement.
+- A case that's recorded by "Same again" has the old case's response, and its ratings for just the factors in use. Those are what the server offers the page. It has just the title, details and reason that were sent, and is by the edition that the page named. The old case stays as it was.
+- "Same again" is refused if the old case is overturned, its response is retired, or the page sends other ratings or another response. Otherwise it's accepted just when the same ruling would be from the form, so it can need a reason.
 - A note, a request for a review, an upholding, an overturning, and making or unmaking an exception are each accepted just when the state of the case and the sender's role allow it, and their words are saved. A decision also needs the administrator's screen to have had the case's latest count of remarks.
 - A guide is saved as it was sent. It's accepted if it's usable, keeps what rulings have used, and was edited from the one in force.
-- The range that a moderator is sent, and the exception that can call for a reason, are the ones below, by the guide in force and every saved ruling.
+- The range that a moderator is sent for her ratings is worked out as below, from the guide in force and every saved ruling. So is the exception that can call for a reason.
 - The call to join without an invitation is always refused.
 
 For the functions that work out the range and the need for a reason:
 - The range starts at the harshest response to a case that was no worse, and ends at the mildest to one that was at least as bad. It leaves out exceptions and overturned rulings, and cites the cases that set its ends.
 - Of the exceptions that were at least as bad, the one that's picked got the mildest response, and is the newest on a tie.
 - A response needs a reason only when a case that was at least as bad really got less.
-- A response in the range never gives a milder case more than a worse one, exceptions aside. One that needs no reason while factors are unknown would need none whatever they turned out to be.
+- A response in the range never gives a milder case more than a worse one, leaving aside exceptions and overturned rulings.
+- A response that needs no reason while some of the new report's factors are unknown would need none whatever those turned out to be.
 
 The compiler also checks that reports and notes are opened only by the rules, and by one function that takes a signed-in user. It checks that no change skips the rules' proofs, and that only the files for accounts and routes look up an account, which has its email address.
 
@@ -47,13 +52,14 @@ The compiler also checks that reports and notes are opened only by the rules, an
 - They're about changes. Rows that an earlier release saved aren't checked again.
 - They say nothing of a call that panics, which saves nothing. So "accepted" means that it isn't refused, and that it doesn't crash is only tested.
 - They rest on four checks of text that are only tested: what counts as written, which names can be read, which look the same, and which mix alphabets.
-- No rule catches every lookalike. One that's wholly in another alphabet still passes, such as an all-Cyrillic "Аԁа" beside "Ada", and so does one that borrows from a script other than those three. Only the addresses under People tell them apart.
+- A name can still look like a colleague's, or be blank. The checks miss some invisible characters and direction marks, which REVIEWS.md lists as bugs. They also pass a lookalike, such as "Adrnin" beside "Admin", an all-Cyrillic "Аԁа" beside "Ada", or one that borrows from another script. Only the addresses under People tell them apart.
+- Overturning applies to one case. Its copies by "Same again" still stand, guide, and can be given again. Its report can also be typed in afresh, as a new case like any other.
 
 ## What's only tested
 - Everything on the page, including that a half-written ruling leaves the device at a sign-out.
-- That "Same again" draws the ratings and the response that it's sent, sends them back in a form that the server accepts, and names the edition that she opened it by or was stopped for.
+- That "Same again" shows what it will record. That includes the list of factors and levels that the server sends it, drawing the ratings and the response, sending them back, and naming the edition that she opened it by or was stopped for.
 - Which case a moderator last knew of, and what she is told when a newer one stops her. The page notes it as she begins and at each stop, and the server takes its word, so a hand-made call can skip that stop. Its ruling still needs a reason, and goes for review if it's harsher than its range.
-- The lists, counts and searches that the server sends. src/model.tests compares most of them with a plain model. That includes which rulings disagree, with how many, and in what order, and the exceptions that the form lists.
+- A saved case as the server sends it, the ranges under "Worth finding out", and all lists, counts and searches. src/model.tests compares most of them with a plain model. That includes which rulings disagree, with how many, and in what order, and the exceptions that the form lists.
 - Inviting, withdrawing, roles, disabling and passwords, and that no other call lets a stranger in. That includes an invitation's passing to whoever sent it last, and its ending when she is disabled or demoted, which src/invitations.tests compares with a plain model.
 - That visitors and disabled accounts learn nothing, that only administrators see email addresses, and that reports stay out of the log.
 - Several people acting at once, mostly in src/races.tests, and lost replies, crashes and restarts.
