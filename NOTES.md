@@ -32,6 +32,9 @@
 - Nothing that a ruling has used is ever removed from the guide.
 - Each change to the guide is a new edition, and earlier editions never change.
 
+### What people see
+- Whoever is stopped or refused can see why without scrolling. On every form, the whole refusal comes into sight, clear of the bars, by the field at fault or the button that was pressed.
+
 ## Other rules that a user would notice
 - The range starts at the harshest response for a case that was no worse, and ends at the mildest response for one that was at least as bad. A case that is rated the same counts on both sides. Exceptions are left out.
 - If the start is above the end, earlier rulings disagree, and the app says so. Anything above the end still needs a reason.

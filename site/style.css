@@ -9,6 +9,14 @@
   --harsher: light-dark(#9a4a00, #f3b562);
 }
 
+/* Whatever the page is scrolled to ends up clear of the bars. On a phone, one is at the foot. */
+html { scroll-padding-top: 4.25rem }
+@media (max-width: 48rem) { html { scroll-padding-bottom: calc(4rem + env(safe-area-inset-bottom)) } }
+
+/* A refusal also keeps clear of a toast or a notice, even at the end of the page. */
+.field-error, .form-error, .form-error * { scroll-margin-bottom: 5rem }
+.shell > main { padding-bottom: 6rem }
+
 /* A case's papers on the left, and its ruling beside them. */
 .desk { display: grid; gap: 1.25rem; align-items: start }
 .desk > * { min-width: 0 }

@@ -2,6 +2,7 @@
 import calls { CallError }
 import drafts
 import editing { Draft }
+import notices { Notices }
 import router
 import widgets/dialog
 import widgets/toasts
@@ -121,6 +122,9 @@ pub view RulingForm(current: CurrentGuide, case_count: Int, overturned: Case? = 
             </button>
           </div>
         }
+
+        // At the form's end, a refusal would come after all of the earlier cases.
+        <Notices class="form-error" fields_shown_elsewhere/>
       </aside>
       if @advice.value is some(shown) {
         <EarlierCases

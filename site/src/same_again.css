@@ -4,6 +4,3 @@ form :global(textarea) { min-height: 4.25rem }
 .shown > dl { display: block; margin: 0 }
 .response { margin: 0.15rem 0 0; font: 700 1.25rem/1.2 var(--font-heading); overflow-wrap: anywhere }
 form :global(.alert) { margin: 0 }
-
-/* The bar at the top of the window would cover it. */
-.success { scroll-margin-top: 4.25rem }

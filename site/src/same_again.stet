@@ -14,6 +14,7 @@ import ./ruling_form { ReportFields, note_stop }
 pub const draft_name = "same again"
 const title_id = "same-again-title"
 const recorded_id = "same-again-recorded"
+const obstacle_id = "same-again-obstacle"
 
 pub view SameAgain(number: Int, offer: Offer, on.close) {
   // How things stood when she opened this, or recorded the last one.
@@ -35,6 +36,12 @@ pub view SameAgain(number: Int, offer: Offer, on.close) {
 
   // A handler keeps the `offer` that it began with, so after a wait it has to read this.
   live refreshed = Server.repeats.offer(number)
+
+  task show_obstacle {
+    run while offer.obstacle is not none
+
+    Window.scroll_into_view(obstacle_id)
+  }
 
   <section class="card stack" aria-label="The same ruling again">
     <hgroup>
@@ -91,7 +98,7 @@ pub view SameAgain(number: Int, offer: Offer, on.close) {
         />
       }
       if offer.obstacle is some(obstacle) {
-        <p class="alert danger" role="alert">"{obstacle} What you've typed here isn't recorded."</p>
+        <p id={obstacle_id} class="alert danger" role="alert">"{obstacle} What you've typed here isn't recorded."</p>
       }
       <div class="row">
         if offer.obstacle is none {
