@@ -127,3 +127,63 @@ test "a name may be in any one alphabet, with other scripts, and the guide's nam
     expect revise(admin, it => { it.factors[0].name = "Harm (вред)" }) succeeds
   })
 }
+
+// Ann and Bo are on the team, and so is Di, who is called "Mod 12".
+fn admin_and_bo() -> (TestClient, TestClient) {
+  (admin, _, bo, di) = (signed_in("admin"), joined("Ann"), joined("Bo"), joined("Di"))
+  _ = di.send(Server.account.rename(Edit.of("Di", "Mod 12")))
+  (admin, bo)
+}
+
+test "a name that's blank, sets the direction of text or is a colleague's is refused for that"
+    with scenarios {
+  play(() => {
+    ((admin, bo), since) = (admin_and_bo(), checkpoint())
+    refused: List<(List<UserName>, Text)> = [
+      (
+        ["Ann\u{fffc}", "Ann\u{fff9}", "Ann\u{1d159}", "Ann."],
+        "Someone on the team already has that name.",
+      ),
+      (["\u{fffc}", "\u{fffb}", "🤬"], "A name needs a letter or a digit."),
+      (
+        ["Mod \u{200f}2\u{200f}1", "Mod \u{61c}2\u{61c}1"],
+        "That name has hidden characters in it. Type it afresh.",
+      ),
+    ]
+
+    for (names, why) in refused {
+      for name in names {
+        expect bo.send(Server.account.rename(Edit.of("Bo", name))) fails e and e.message == why
+        expect admin.send(Server.people.invite(name, "another@example.com", :moderator)) fails e
+          and e.message == why
+      }
+    }
+
+    expect bo.send(Server.account.me()).name == "Bo"
+    expect consistently(20s, () => since.outgoing_calls("MAIL").is_empty())
+  })
+}
+
+test "a name may differ by a digit or an accent, and have signs in it, and so may the guide's"
+    with scenarios {
+  play(() => {
+    (admin, bo) = admin_and_bo()
+    names: List<UserName> = [
+      "Bo",
+      "Mod 21",
+      "Ann 2",
+      "Ánn",
+      "O’Brien",
+      "עדי 12",
+      "山田 Taro",
+      "Bo 👩\u{200d}💻",
+    ]
+    for at in 1..names.size {
+      expect bo.send(Server.account.rename(Edit.of(names[at - 1], names[at]))) == names[at]
+    }
+
+    // A sign alone is still enough to tell two of the guide's names apart.
+    _ = admin_with_guide()
+    expect revise(admin, it => { it.ladder[1].name = "Warning+" }) succeeds
+  })
+}
