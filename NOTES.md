@@ -34,6 +34,7 @@
 
 ### What people see
 - Whoever is stopped or refused can see why without scrolling. On every form, the whole refusal comes into sight, clear of the bars, by the field at fault or the button that was pressed.
+- No new name is blank, or differs from a colleague's only by something that can't be seen.
 
 ## Other rules that a user would notice
 - The range starts at the harshest response for a case that was no worse, and ends at the mildest response for one that was at least as bad. A case that is rated the same counts on both sides. Exceptions are left out.
@@ -44,7 +45,7 @@
 - A reason has to have a letter or a digit in it, in any script.
 - A factor or a response can be retired, and brought back. A retired factor isn't rated or compared. A retired response can't be chosen, but the cases that got it still guide.
 - If a ruling uses something that an administrator has removed but not yet published, her edit is stopped once, and that part is put back in it.
-- Two factors, two responses, or two levels of one factor can't have the same name.
+- Two factors, two responses, or two levels of one factor can't have the same name. Punctuation and symbols do tell these apart.
 - Enter in a field doesn't record a ruling or publish the guide. Only their buttons do.
 - A half-written ruling stays on the moderator's device until she records it, clears it or signs out, or her session ends.
 - If the guide changes after a moderator has begun a ruling, even one that she has put aside, it is stopped once, so that she can check it against the new edition.
@@ -55,7 +56,9 @@
 - A case shows its latest 50 notes and decisions, and earlier ones 50 more at a time.
 - Overturning needs a written reason, and so does asking for a review. An administrator may review their own ruling.
 - An overturned report can be ruled on again once, and the two cases link to each other. The form says that it will go for review, and the queue says which case it rules on again. One that was saved as standing before this rule keeps its status.
-- People can change their own name, but not to one that a colleague has, even in another case, spacing or typeface. A name can't be invisible, or have a character that forces the direction of text. An administrator who is added by ADMIN_EMAIL is called "Admin", or "Admin 2" and so on if that's taken.
+- People can change their own name. At a renaming or an invitation, a name needs a letter or a digit that shows, in any script. It can't have a character whose job is to set the direction of text. One with right-to-left writing can't have an undrawn character that does the same there, such as U+FFFC, though it can have joiners.
+- A name is a colleague's if its letters, with their accents, and its digits are the same as hers. Case, typeface, spaces, punctuation, symbols and invisible characters don't tell names apart. Ⓐ and ² are a letter and a digit in another typeface, ™ is a symbol, and a dot that's added above an i isn't an accent.
+- An administrator who is added by ADMIN_EMAIL is called "Admin", or "Admin 2" and so on if that's taken.
 - At a renaming or an invitation, a person's name may have letters from only one of the Latin, Greek and Cyrillic alphabets, in any typeface. Other scripts, digits and signs such as № mix freely. Saved names stay, and the guide's names may mix.
 - Withdrawing an invitation ends its link, and frees its name and its address. One that has been accepted can't be withdrawn.
 - Disabling or demoting an administrator withdraws all of her invitations that haven't been accepted, and People says whose, until that's dismissed. Enabling or promoting her brings none back.

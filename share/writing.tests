@@ -1,5 +1,5 @@
-// The store's rules for names rest on `name_key`, `is_legible` and `mixes_alphabets`, so these try
-// every character.
+// The store's rules for names rest on `name_key`, `person_key`, `is_legible` and `mixes_alphabets`,
+// so these try every character. src/names.tests has more.
 
 fn every_character() -> List<Char> {
   var characters = List<Char>()
@@ -17,7 +17,8 @@ fn leaves_no_mark(character: Char) -> Bool {
 test "a character that leaves no mark neither makes a name, nor sets one apart" {
   for character in every_character().filter(it => leaves_no_mark(it)) {
     expect not is_legible("{character}")
-    expect name_key("{character}A{character}nn{character}") == name_key("Ann")
+    padded: Text = "{character}A{character}nn{character}"
+    expect name_key(padded) == name_key("Ann") and person_key(padded) == person_key("Ann")
   }
 }
 
@@ -26,14 +27,16 @@ test "a letter in another width or typeface doesn't set a name apart" {
   for character in every_character().filter(it => unicode.is_letter(it)) {
     styled: Text = "{character}"
     plain = unicode.nfkc(styled)
-    if plain != styled { expect name_key(styled) == name_key(plain) }
+    if plain == styled { continue }
+    expect name_key(styled) == name_key(plain) and person_key(styled) == person_key(plain)
   }
 }
 
 test "real names are legible and distinct, in any script" {
-  names = ["Ann", "Anna", "Änn", "J. R.", "سارا\u{200c}نژاد", "שרה\u{200f}", "美咲", "🦊"]
+  names = ["Ann", "Anna", "Änn", "J. R.", "سارا\u{200c}نژاد", "שרה", "美咲", "Fox 🦊"]
   expect names.all(name => is_legible(name))
   expect Set.of(names.map(name => name_key(name))).size == names.size
+  expect Set.of(names.map(name => person_key(name))).size == names.size
 }
 
 // Which of a Latin, a Greek and a Cyrillic name this can't be added to.

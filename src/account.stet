@@ -2,7 +2,7 @@
 import calls { Edit }
 import server/backend { Password, Session, User }
 import ../share/joining { anyone_may_join }
-import ../share/writing { is_legible, mixes_alphabets, name_key }
+import ../share/writing { is_legible, mixes_alphabets, person_key, sets_direction }
 import ./account_mail
 import ./roles { Role }
 import ./state { database, State }
@@ -21,15 +21,17 @@ export query me(user: User, db: State) -> Me {
 
 // Whether anyone else has a name that a reader couldn't tell from this one.
 fn is_taken(db: State, user_id: Str, name: Str) -> Bool {
-  wanted = name_key(name)
-  db.names.all().to_list().any(((id, other)) => id != user_id and name_key(other) == wanted)
+  wanted = person_key(name)
+  db.names.all().to_list().any(((id, other)) => id != user_id and person_key(other) == wanted)
 }
 
 // Rulings and notes are shown by name alone, so a name has to say who wrote them.
 fn problem_with_name(db: State, user_id: Str, name: Str) -> Str? {
-  if not is_legible(name) {
+  if sets_direction(name) {
     return "That name has hidden characters in it. Type it afresh."
   }
+
+  if not is_legible(name) { return "A name needs a letter or a digit." }
 
   if mixes_alphabets(name) {
     return "A name can have letters from only one of the Latin, Greek and Cyrillic alphabets."

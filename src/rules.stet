@@ -2,7 +2,7 @@
 import server/private_rows
 import server/saved_state { Tx }
 import ../share/guide { Guide }
-import ../share/writing { is_legible, mixes_alphabets, name_key }
+import ../share/writing { is_legible, mixes_alphabets, person_key }
 import ./precedent { Ruling, exceptions_for, range_for }
 import ./roles { Role }
 import ./state { Remark, State, whole_team }
@@ -38,7 +38,7 @@ pub fn names_are_distinct(before: State, after: State) -> Bool {
     name = new_name else return true
     after.names.all()
       .to_list()
-      .all(((other_id, other)) => { other_id == id or name_key(other) != name_key(name) })
+      .all(((other_id, other)) => { other_id == id or person_key(other) != person_key(name) })
   })
 }
 

@@ -102,7 +102,11 @@ test "only an administrator can set someone else's name" {
 }
 
 test "a name is seen as it's saved" {
-  expect breaks("is seen as", "ann", db => db.names.put("ann", each("\u{200e}", "\u{202e}oB")))
+  expect breaks(
+    "is seen as",
+    "ann",
+    db => db.names.put("ann", each("\u{200e}", "\u{202e}oB", "🤬")),
+  )
 }
 
 test "a new name doesn't mix alphabets, and one that was already saved stays" {
@@ -117,8 +121,15 @@ test "a new name doesn't mix alphabets, and one that was already saved stays" {
 }
 
 test "nobody is given a colleague's name" {
-  expect breaks("colleague's name", "ada", db => invite(edit db, each("Annie", " ANNIE")))
+  expect breaks("colleague's name", "ada", db => invite(edit db, each("Annie", " ANNIE", "Annie.")))
   expect is_allowed("ann", db => db.names.put("ann", "ANNIE"))
+}
+
+test "names that were saved under an earlier rule stay, and don't hold up other changes" {
+  var before = sample_state()
+  before.names.put("bo", each("Annie.", "🦊", "Bo\u{200f}"))
+  expect is_allowed("ada", db => invite(edit db, "Cy"), before: before)
+  expect is_allowed("bo", db => db.remarks.insert((1, 1), remark_by("bo")), before: before)
 }
 
 test "an invitation is saved under the administrator who sent it" {
