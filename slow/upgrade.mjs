@@ -1,4 +1,5 @@
-// Saves four cases with OLD_PROGRAM, and checks what PROGRAM makes of them. upgrade.sh runs this.
+// Saves four cases and two names with OLD_PROGRAM, and checks what PROGRAM makes of them. upgrade.sh
+// runs this.
 import assert from "node:assert/strict";
 import { decide, disagreements, record, succeed, suggestedGuide, withServer } from "../test/server.mjs";
 
@@ -12,6 +13,16 @@ await withServer(process.env.OLD_PROGRAM, async () => {
   await succeed("reviews/add_note", { number: 2, text: "An old note." });
   for (const number of numbers) before.push(await read(number));
 });
+
+// Today, these two names count as the same.
+const namesakes = [["ann@example.com", "Ann"], ["dot@example.com", "Ann."]];
+for (const [email, now] of namesakes) {
+  const rename = async () => {
+    const was = JSON.parse(await succeed("account/me", {})).name;
+    await succeed("account/rename", { name: { was, now } });
+  };
+  await withServer(process.env.OLD_PROGRAM, rename, email);
+}
 
 await withServer(process.env.PROGRAM, async () => {
   for (const number of numbers) {
@@ -30,4 +41,9 @@ await withServer(process.env.PROGRAM, async () => {
   assert.equal((await read(2)).explanation.text, "A special case.");
   assert.deepEqual(await disagreements(25), []);
 });
-console.log("The old cases open.");
+
+for (const [email, name] of namesakes) {
+  const rule = async () => assert.equal((await read(await record([0], 0, 2))).summary.moderator, name);
+  await withServer(process.env.PROGRAM, rule, email);
+}
+console.log("The old cases open, and the old names work.");

@@ -1,5 +1,5 @@
 #!/bin/sh
-# Opens cases that were saved by the last release before exceptions. It builds that from git's
+# Opens a book that was saved by the last release before exceptions. It builds that from git's
 # history, so the gate doesn't run it.
 set -e
 cd "$(dirname "$0")/.."

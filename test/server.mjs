@@ -5,8 +5,6 @@ import { randomUUID } from "node:crypto";
 import { once } from "node:events";
 import { setTimeout as sleep } from "node:timers/promises";
 
-const account = { email: "admin@example.com", password: "a-long-password" };
-
 let cookie = "";
 export async function call(name, body) {
   const reply = await fetch(`${process.env.URL}/_calls/${name}`, {
@@ -43,7 +41,8 @@ async function waitForServer() {
   assert.fail("the server didn't start");
 }
 
-export async function withServer(program, steps) {
+export async function withServer(program, steps, email = "admin@example.com") {
+  const account = { email, password: "a-long-password" };
   const server = spawn(program, [], {
     env: { ...process.env, ADMIN_EMAIL: account.email, ADMIN_PASSWORD: account.password },
     stdio: "ignore",
@@ -76,9 +75,9 @@ export const suggestedGuide = {
 };
 
 // Records a ruling by that guide, with a reason, and returns its number.
-export async function record(levels, rung) {
+export async function record(levels, rung, edition = 1) {
   const decision = {
-    edition: 1,
+    edition,
     last_known_case: Number.MAX_SAFE_INTEGER,
     title: "A report",
     details: "",
