@@ -1,13 +1,15 @@
 // Every screen fits a phone, and can be read, however long the names are.
 import calls { Edit }
 import test_tabs { BrowserTab, css }
-import server/scenarios
-import ../account
+import server/scenarios { wait }
+import ../../share/writing { Hint, Name, Statement, Title }
+import ../account { UserName }
 import ../editions { revise }
 import ../main { play }
-import ../reviews
-import ../sample { orderly_book }
-import ./same_again { begun, record_button }
+import ../reviews { marked, overturned }
+import ../rulings { ruling }
+import ../sample { Team, orderly_book }
+import ./same_again { begun, record_button, title_field }
 
 with scenarios, test_tabs
 
@@ -43,5 +45,100 @@ test "a long response, long factors and a long moderator's name each fit a phone
     tab.visit("/")
     tab.click(css("summary", showing: "Case 5"))
     expect not is_too_wide(tab)
+  })
+}
+
+// ## With the longest of everything
+
+// Text of this many characters, as one word or as several. Each number gives a different one.
+fn longest(size: Int, number: Int, word: Str) -> Text {
+  Text("{number}{word.repeat(size)}".first_bytes(size))
+}
+
+// Every name is as long as it may be, and each kind of remark, badge and list is on some screen.
+fn crowded_book(word: Str) -> Team {
+  team = orderly_book()
+  revise(team.admin, it => {
+    for edit factor in it.factors {
+      factor.name = Name.of(longest(60, factor.id, word)) else never
+      factor.question = Hint.of(longest(300, 0, word)) else never
+      for edit level in factor.levels {
+        level.name = Name.of(longest(60, level.id, word)) else never
+      }
+    }
+
+    for edit response in it.ladder {
+      response.name = Name.of(longest(60, response.id, word)) else never
+      response.description = Hint.of(longest(300, 0, word)) else never
+    }
+  })
+
+  for number, person in [team.admin, team.ann, team.bo] {
+    name = UserName.of(longest(100, number, word)) else never
+    _ = person.send(Server.account.rename(Edit.of(person.send(Server.account.me()).name, name)))
+  }
+
+  title = Title.of(longest(120, 0, word)) else never
+  words = Statement.of(longest(200, 0, word)) else never
+  for (places, response) in [
+    ("1???", "Warning"), ("3???", "Warning"), ("1???", "Ban"), ("01??", "Post removed"),
+    ("02??", "Ban"),
+  ] {
+    _ = team.bo.send(ruling(places, response, title, words, edition: 2))
+  }
+
+  marked(team.admin, 6, words)
+  overturned(team.admin, 9)
+  team.bo.send(Server.reviews.ask(2, words))
+  team
+}
+
+// Nothing spills out of its place or is cut off, and no text is squeezed into a narrow column.
+fn expect_readable(tab: BrowserTab, width: Int) {
+  // A row's menu overhangs its cell by design, and a case's number is as tall as its title.
+  tags = "h1, h2, h3, p, li, dt, dd, th, td, label, legend, summary, a, small, strong, span"
+  texts = css("main :is({tags}):not(td:has(button), .case-number, .sr-only, :empty)")
+  expect not is_too_wide(tab) and not tab.overflows_horizontally(texts)
+  for box in tab.bounding_boxes(texts) {
+    expect 0.0 <= box.x and box.x + box.width <= F64(width)
+    expect box.width > 70.0 or box.height < 65.0
+  }
+}
+
+test "every screen can be read with the longest names, in one word or in many" {
+  set_time_limit(5m)
+  play(() => {
+    (word, width) = (each("W", "Word "), each(360, 412, 1024))
+    team = crowded_book(word)
+    tab = team.admin.open_tab("/")
+    tab.resize(width, 740)
+
+    // The form has a refusal that names a response, and a new case opened for comparison.
+    tab.type(title_field, "Insults")
+    for control in [css("[aria-label*=': 12']"), css("[value='106']"), "Record the ruling"] {
+      tab.click(control)
+    }
+
+    _ = team.ann.send(ruling("1???", "Ban", reason: "Because.", edition: 2))
+    wait(1s)
+    tab.click(css("summary", showing: "Just saved"))
+    expect_readable(tab, width)
+
+    tab.visit("/cases")
+    tab.click(css("button", text: "Moderator"))
+    expect_readable(tab, width)
+
+    for address in [
+      "/cases", "/cases/2", "/cases/6", "/cases/9/again", "/review", "/review/disagreements",
+      "/guide", "/guide/edit", "/people", "/account", "/cases/7",
+    ] {
+      tab.visit("{address}")
+      expect_readable(tab, width)
+    }
+
+    tab.click("Same again")
+    tab.type(title_field, "Insults")
+    tab.click(record_button)
+    expect_readable(tab, width)
   })
 }
