@@ -41,6 +41,7 @@
 - If the start is above the end, earlier rulings disagree, and the app says so. Anything above the end still needs a reason.
 - An unknown factor is called worth finding out if it alone would move the range. Two that would only move it together aren't mentioned. If earlier rulings would then disagree, the two responses are named.
 - On a phone, the range, the ladder and the reason come straight after the ratings, and the earlier cases come last.
+- Every screen fits a phone, with the longest names. A word that's too long for its place is broken, and no name is cut off. On a phone, the comparison with an earlier case has each factor's name above its two levels.
 - A missing reason gets one message at a time, which says whether the ruling will go for review.
 - A reason has to have a letter or a digit in it, in any script.
 - A factor or a response can be retired, and brought back. A retired factor isn't rated or compared. A retired response can't be chosen, but the cases that got it still guide.

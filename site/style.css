@@ -22,11 +22,13 @@ html { scroll-padding-top: 4.25rem }
 .desk > * { min-width: 0 }
 @media (min-width: 60rem) { .desk { grid-template-columns: minmax(0, 1fr) 25rem } }
 
-/* A title or a name may be one long link. */
-h1, .list li { overflow-wrap: anywhere }
+/* Any title or name may be one long word, which then breaks in place of widening its box. */
+main, .toast, #notices { overflow-wrap: anywhere }
+.list small { white-space: normal }
+
 .eyebrow { margin: 0 0 0.3rem; font: 600 0.75rem var(--font-sans); letter-spacing: 0.06em; text-transform: uppercase; color: var(--muted-foreground) }
 .struck { text-decoration: line-through; color: var(--muted-foreground) }
-.written { white-space: pre-wrap; overflow-wrap: anywhere }
+.written { white-space: pre-wrap }
 
 .brand { font-family: var(--font-heading); font-size: 1.15rem }
 

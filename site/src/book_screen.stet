@@ -76,10 +76,10 @@ fn columns_for(overview: Overview) -> List<Column> {
   statuses = Status.all.map(it => FilterOption { value: it.name, label: status_label(it) })
   [
     column("title", "Case", sortable: false, cell_class: "wrap"),
-    column("response", "Response", options: overview.responses),
+    column("response", "Response", options: overview.responses, cell_class: "wrap"),
     column("fit", "Precedent", sortable: false, options: fits),
     column("status", "Status", sortable: false, options: statuses),
-    column("moderator", "Moderator", sortable: false, options: overview.moderators),
+    column("moderator", "Moderator", sortable: false, options: overview.moderators, cell_class: "wrap"),
     column("ruled_at", "Date"),
   ]
 }

@@ -90,9 +90,11 @@ view EarlierCase(
         </small>
         children()
       </span>
-      if is_new { <span class="badge primary">"Just saved"</span> }
-      if @summary.status is :in_review { <span class="badge">"In review"</span> }
-      <strong>{@summary.response}</strong>
+      <span class="outcome">
+        if is_new { <span class="badge primary">"Just saved"</span> }
+        if @summary.status is :in_review { <span class="badge">"In review"</span> }
+        <strong>{@summary.response}</strong>
+      </span>
     </summary>
     <div class="stack body">
       if not earlier.details.is_blank() { <p class="written">{earlier.details}</p> }
