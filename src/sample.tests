@@ -1,8 +1,11 @@
 // A small book of cases, for scenes to start from.
+import calls { Edit }
 import server/scenarios { TestClient, wait }
-import ./account { joined }
+import ../share/writing { Hint, Name, Statement, Title }
+import ./account { UserName, joined }
 import ./cases { Case }
-import ./editions { admin_with_guide }
+import ./editions { admin_with_guide, revise }
+import ./reviews { marked, overturned }
 import ./rulings { ruling }
 
 pub data Team { admin: TestClient, ann: TestClient, bo: TestClient }
@@ -33,6 +36,43 @@ pub fn orderly_book() -> Team {
     _ = team.ann.send(ruling("{harm}???", response))
   }
 
+  team
+}
+
+// Each kind of remark, badge and list is on some screen. `typed` gives all that people have typed,
+// from the most characters that it may have and a number that sets it apart.
+pub fn crowded_book(typed: fn(Int, Int) -> Text) -> Team {
+  team = orderly_book()
+  revise(team.admin, it => {
+    for edit factor in it.factors {
+      factor.name = Name.of(typed(60, factor.id)) else never
+      factor.question = Hint.of(typed(300, 0)) else never
+      for edit level in factor.levels { level.name = Name.of(typed(60, level.id)) else never }
+    }
+
+    for edit response in it.ladder {
+      response.name = Name.of(typed(60, response.id)) else never
+      response.description = Hint.of(typed(300, 0)) else never
+    }
+  })
+
+  for number, person in [team.admin, team.ann, team.bo] {
+    name = UserName.of(typed(100, number)) else never
+    _ = person.send(Server.account.rename(Edit.of(person.send(Server.account.me()).name, name)))
+  }
+
+  title = Title.of(typed(120, 0)) else never
+  words = Statement.of(typed(2_000, 0)) else never
+  for (places, response) in [
+    ("1???", "Warning"), ("3???", "Warning"), ("1???", "Ban"), ("01??", "Post removed"),
+    ("02??", "Ban"),
+  ] {
+    _ = team.bo.send(ruling(places, response, title, words, edition: 2))
+  }
+
+  marked(team.admin, 6, words)
+  overturned(team.admin, 9)
+  team.bo.send(Server.reviews.ask(2, words))
   team
 }
 

@@ -2,13 +2,12 @@
 import calls { Edit }
 import test_tabs { BrowserTab, css }
 import server/scenarios { wait }
-import ../../share/writing { Hint, Name, Statement, Title }
-import ../account { UserName }
+import ../account
 import ../editions { revise }
 import ../main { play }
-import ../reviews { marked, overturned }
+import ../reviews
 import ../rulings { ruling }
-import ../sample { Team, orderly_book }
+import ../sample { crowded_book, orderly_book }
 import ./same_again { begun, record_button, title_field }
 
 with scenarios, test_tabs
@@ -55,44 +54,6 @@ fn longest(size: Int, number: Int, word: Str) -> Text {
   Text("{number}{word.repeat(size)}".first_bytes(size))
 }
 
-// Every name is as long as it may be, and each kind of remark, badge and list is on some screen.
-fn crowded_book(word: Str) -> Team {
-  team = orderly_book()
-  revise(team.admin, it => {
-    for edit factor in it.factors {
-      factor.name = Name.of(longest(60, factor.id, word)) else never
-      factor.question = Hint.of(longest(300, 0, word)) else never
-      for edit level in factor.levels {
-        level.name = Name.of(longest(60, level.id, word)) else never
-      }
-    }
-
-    for edit response in it.ladder {
-      response.name = Name.of(longest(60, response.id, word)) else never
-      response.description = Hint.of(longest(300, 0, word)) else never
-    }
-  })
-
-  for number, person in [team.admin, team.ann, team.bo] {
-    name = UserName.of(longest(100, number, word)) else never
-    _ = person.send(Server.account.rename(Edit.of(person.send(Server.account.me()).name, name)))
-  }
-
-  title = Title.of(longest(120, 0, word)) else never
-  words = Statement.of(longest(200, 0, word)) else never
-  for (places, response) in [
-    ("1???", "Warning"), ("3???", "Warning"), ("1???", "Ban"), ("01??", "Post removed"),
-    ("02??", "Ban"),
-  ] {
-    _ = team.bo.send(ruling(places, response, title, words, edition: 2))
-  }
-
-  marked(team.admin, 6, words)
-  overturned(team.admin, 9)
-  team.bo.send(Server.reviews.ask(2, words))
-  team
-}
-
 // Nothing spills out of its place or is cut off, and no text is squeezed into a narrow column.
 fn expect_readable(tab: BrowserTab, width: Int) {
   // A row's menu overhangs its cell by design, and a case's number is as tall as its title.
@@ -109,7 +70,7 @@ test "every screen can be read with the longest names, in one word or in many" {
   set_time_limit(5m)
   play(() => {
     (word, width) = (each("W", "Word "), each(360, 412, 1024))
-    team = crowded_book(word)
+    team = crowded_book((size, number) => longest(size, number, word))
     tab = team.admin.open_tab("/")
     tab.resize(width, 740)
 
