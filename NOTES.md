@@ -34,6 +34,7 @@
 
 ### What people see
 - Whoever is stopped or refused can see why without scrolling. On every form, the whole refusal comes into sight, clear of the bars, by the field at fault or the button that was pressed.
+- What someone has typed never reorders the words or numbers around it, on any screen or in any message. It's saved as it was typed.
 - No new name is blank, or differs from a colleague's only by something that can't be seen.
 
 ## Other rules that a user would notice
@@ -46,6 +47,7 @@
 - A reason has to have a letter or a digit in it, in any script.
 - A factor or a response can be retired, and brought back. A retired factor isn't rated or compared. A retired response can't be chosen, but the cases that got it still guide.
 - If a ruling uses something that an administrator has removed but not yet published, her edit is stopped once, and that part is put back in it.
+- If two administrators change the same part of the guide, the second is asked whose wording to keep, under "Publish".
 - Two factors, two responses, or two levels of one factor can't have the same name. Punctuation and symbols do tell these apart.
 - Enter in a field doesn't record a ruling or publish the guide. Only their buttons do.
 - A half-written ruling stays on the moderator's device until she records it, clears it or signs out, or her session ends.

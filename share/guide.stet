@@ -1,5 +1,6 @@
 // The guide is what the administrator defines: the factors that make misconduct more serious, and
 // the ladder of responses. Rulings refer to its parts by id, so they survive a change of wording.
+import ./direction { isolated }
 import ./writing { Hint, Name, name_key }
 
 pub data Level { key id: Int, name: Name }
@@ -133,18 +134,21 @@ pub fn Guide.problem(self) -> Text? {
   if @active_responses().size < 2 { return "The ladder needs two responses to choose from." }
 
   for factor in @factors {
-    if factor.levels.size < 2 { return "“{factor.name}” needs at least two levels." }
+    if factor.levels.size < 2 {
+      return "“{isolated(factor.name)}” needs at least two levels."
+    }
+
     if repeated(factor.levels.map(level => level.name)) is some(name) {
-      return "“{factor.name}” has two levels called “{name}”."
+      return "“{isolated(factor.name)}” has two levels called “{isolated(name)}”."
     }
   }
 
   if repeated(@factors.map(factor => factor.name)) is some(name) {
-    return "Two factors are called “{name}”."
+    return "Two factors are called “{isolated(name)}”."
   }
 
   if repeated(@ladder.map(response => response.name)) is some(name) {
-    return "Two responses are called “{name}”."
+    return "Two responses are called “{isolated(name)}”."
   }
 
   if first_repeat(@ids()) is not none { return "Two parts of the guide have the same id." }

@@ -1,4 +1,5 @@
 // The responses that would be consistent with earlier cases.
+import ./direction { isolated }
 import ./guide { Guide }
 
 // One end of a range: a place on the ladder, and the number of the case that put it there.
@@ -58,7 +59,7 @@ pub fn Objection.subject(self) -> Text {
 }
 
 pub fn Objection.grounds(self, guide: Guide) -> Text {
-  "{@subject()} was at least as bad, and got “{guide.ladder[@bound.rung].name}”."
+  "{@subject()} was at least as bad, and got “{isolated(guide.ladder[@bound.rung].name)}”."
 }
 
 // Why a ruling with no reason is refused. The form shows this in place of its own warning.

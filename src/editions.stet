@@ -1,6 +1,7 @@
 // Reading the guide, and publishing a new edition of it.
 import calls { Edit }
 import server/backend { Staff, Tx, User }
+import ../share/direction { isolated }
 import ../share/guide { Guide }
 import ./account
 import ./state { Edition, State }
@@ -47,7 +48,7 @@ export mutation publish(_: Staff, edit db: State, edit tx: Tx, change: Edit<Guid
   for ruling in db.rulings.all().values() {
     missing = guide.missing_part(ruling.ratings, ruling.response_id) else continue
     name = in_force.name_of(missing) else panic("the guide in force has all that rulings use")
-    fail calls.invalid("A ruling has used “{name}”, so it has to stay in the guide.")
+    fail calls.invalid("A ruling has used “{isolated(name)}”, so it has to stay in the guide.")
       .with_code("part_in_use")
   }
 

@@ -1,6 +1,7 @@
 // "Same again": giving an earlier case's ratings and response to a new report.
 import calls
 import server/backend { Tx, User }
+import ../share/direction { isolated }
 import ../share/guide { Factor, Guide, Ratings, Response }
 import ./access
 import ./precedent { Ruling }
@@ -101,7 +102,7 @@ fn obstacle(guide: Guide, original: Ruling) -> Text? {
 
   response = guide.ladder[guide.rung(original.response_id)]
   if response.is_retired {
-    return "“{response.name}” has been retired, so it can't be given again."
+    return "“{isolated(response.name)}” has been retired, so it can't be given again."
   }
 
   none

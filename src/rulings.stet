@@ -2,6 +2,7 @@
 import calls { CallError }
 import server/backend { Tx, User }
 import server/private_rows { Private }
+import ../share/direction { isolated }
 import ../share/guide { Guide, Ratings }
 import ../share/range { Objection }
 import ../share/writing { Details, Statement, Title }
@@ -120,7 +121,7 @@ export mutation record(
       (case, milder) = (objection.subject(), guide.ladder[objection.bound.rung].name)
       fail stop_for(
         objection,
-        "{case} was saved after you began this. It was at least as bad, and got “{milder}”. Check that your reason says why this one calls for more, and record it again.",
+        "{case} was saved after you began this. It was at least as bad, and got “{isolated(milder)}”. Check that your reason says why this one calls for more, and record it again.",
       )
     }
   }

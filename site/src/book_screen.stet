@@ -79,7 +79,13 @@ fn columns_for(overview: Overview) -> List<Column> {
     column("response", "Response", options: overview.responses, cell_class: "wrap"),
     column("fit", "Precedent", sortable: false, options: fits),
     column("status", "Status", sortable: false, options: statuses),
-    column("moderator", "Moderator", sortable: false, options: overview.moderators, cell_class: "wrap"),
+    column(
+      "moderator",
+      "Moderator",
+      sortable: false,
+      options: overview.moderators,
+      cell_class: "wrap",
+    ),
     column("ruled_at", "Date"),
   ]
 }

@@ -1,6 +1,7 @@
 // One case, in the words of the guide that its moderator ruled by.
 import drafts
 import locale
+import ../../share/direction { isolated }
 import ../../src/cases { Case }
 import ../../src/related
 import ../../src/repeats
@@ -23,7 +24,7 @@ view CaseScreen(number: Int, edit remarks: Size = 50) at "/cases/{number}" in Sh
     <hgroup>
       <h1>{@summary.title}</h1>
       <p>
-        "Case {number}, ruled by {@summary.moderator} on {locale.date_time(@summary.ruled_at)}"
+        "Case {number}, ruled by {isolated(@summary.moderator)} on {locale.date_time(@summary.ruled_at)}"
         if @case.replaces is some(replaced) {
           ", in place of " <a href="/cases/{replaced}">"case {replaced}"</a>
         }
@@ -93,7 +94,7 @@ view Report(case: Case) {
     <RatingList factors={case.guide.active_factors()} ratings={case.ratings}/>
     if case.reason is some(reason) {
       <figure class="reason">
-        <figcaption>"{case.summary.moderator}'s reason"</figcaption>
+        <figcaption>"{isolated(case.summary.moderator)}'s reason"</figcaption>
         <blockquote class="written">{reason}</blockquote>
       </figure>
     }
@@ -127,7 +128,7 @@ view Ruling(case: Case) {
       number = cause.bound.case_number
       <p class="objection">
         "This needed a reason, since " <a href="/cases/{number}">"case {number}"</a>
-        ", then an exception, was at least as bad, and got “{case.guide.ladder[cause.bound.rung].name}”."
+        ", then an exception, was at least as bad, and got “{isolated(case.guide.ladder[cause.bound.rung].name)}”."
       </p>
     }
     if not case.is_edition_current {

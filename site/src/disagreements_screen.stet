@@ -1,5 +1,6 @@
 // The rulings that disagree with others, beginning with the one that disagrees with most.
 import icons { Icon }
+import ../../share/direction { isolated }
 import ../../src/disagreements { Disputed }
 import ./layout { Shell }
 
@@ -42,7 +43,7 @@ view Entry(disputed: Disputed) {
   <li>
     <div>
       <a href="/cases/{@summary.number}">{@summary.title}</a>
-      <small>"Case {@summary.number} · {@summary.moderator}"</small>
+      <small>"Case {@summary.number} · {isolated(@summary.moderator)}"</small>
     </div>
     <div class="outcome">
       <strong>{@summary.response}</strong>

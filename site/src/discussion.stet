@@ -3,6 +3,7 @@ import avatar { Avatar }
 import calls
 import widgets/dialog
 import widgets/relative_time { RelativeTime }
+import ../../share/direction { isolated }
 import ../../share/writing { Statement }
 import ../../src/cases { Action, Case }
 import ../../src/reviews { Reading }
@@ -39,7 +40,7 @@ pub view Discussion(case: Case, on.more) {
                   class.danger={remark.action is :overturn}
                   class.success={remark.action is :uphold}
                 >
-                  <strong>{remark.author}</strong> " {wording(remark.action).done}"
+                  <strong>{isolated(remark.author)}</strong> " {wording(remark.action).done}"
                 </span>
                 <RelativeTime at={remark.at} is_past={true} class="muted"/>
               </p>

@@ -1,5 +1,6 @@
 // The earlier cases that bear on a report, each of which opens to a comparison with it.
 import locale
+import ../../share/direction { isolated }
 import ../../share/guide { Guide, Ratings }
 import ../../src/guidance { Group, Guidance, Precedent, Relation }
 import ./marks { Explanation, Rating }
@@ -86,7 +87,7 @@ view EarlierCase(
       <span class="about">
         <span class="title">{@summary.title}</span>
         <small>
-          "Case {@summary.number} · {@summary.moderator} · {locale.moment_date(@summary.ruled_at)}"
+          "Case {@summary.number} · {isolated(@summary.moderator)} · {locale.moment_date(@summary.ruled_at)}"
         </small>
         children()
       </span>
@@ -98,7 +99,9 @@ view EarlierCase(
     </summary>
     <div class="stack body">
       if not earlier.details.is_blank() { <p class="written">{earlier.details}</p> }
-      if earlier.reason is some(reason) { <p class="written"><b>"Reason: "</b>{reason}</p> }
+      if earlier.reason is some(reason) {
+        <p class="written"><b>"Reason: "</b>{isolated(reason)}</p>
+      }
       <table>
         <thead>
           <tr><th>"Factor"</th><th>"Case {@summary.number}"</th><th>"This report"</th></tr>

@@ -1,4 +1,5 @@
 // The part of the ruling form where a moderator rates the factors.
+import ../../share/direction { isolated }
 import ../../share/guide { Factor }
 import ../../src/guidance { Guidance }
 import ./marks { Pips }
@@ -8,7 +9,10 @@ import ./range_views { range_words }
 // `form` keeps them from being read as fields of the form that they're in.
 pub view FactorPicker(factor: Factor, level_id: Int?, on.pick: Int?) {
   <fieldset>
-    <legend><strong>{factor.name}</strong> " " <span class="muted">{factor.question}</span></legend>
+    <legend>
+      <strong>{isolated(factor.name)}</strong> " "
+      <span class="muted">{isolated(factor.question)}</span>
+    </legend>
     <div class="choices">
       <label class="unknown">
         <input
@@ -49,10 +53,10 @@ pub view Doubts(advice: Guidance) {
       factor = advice.guide.factors.first_where(it => it.id == doubt.factor_id) else continue
       worst = factor.levels.last() else continue
       <p class="doubt">
-        "If {factor.name} turns out to be “{worst.name}”: "
+        "If {isolated(factor.name)} turns out to be “{isolated(worst.name)}”: "
         <strong>{range_words(advice.guide, doubt.range, doubt.exceptions)}</strong>
         if doubt.range.is_split() and doubt.range.rungs() is (some(floor), some(ceiling)) {
-          ", with “{advice.guide.ladder[floor].name}” for a case that was no worse, and “{advice.guide.ladder[ceiling].name}” for one at least as bad."
+          ", with “{isolated(advice.guide.ladder[floor].name)}” for a case that was no worse, and “{isolated(advice.guide.ladder[ceiling].name)}” for one at least as bad."
         }
       </p>
     }

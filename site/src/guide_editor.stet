@@ -1,8 +1,10 @@
 // Where an administrator edits the whole guide, and publishes it as one new edition.
 import drafts
 import editing { Draft }
+import notices { Notice, Notices }
 import router
 import widgets/toasts
+import ../../share/direction { isolated }
 import ../../share/guide { Guide }
 import ../../share/suggested { suggested_guide }
 import ../../src/editions { Editable }
@@ -67,7 +69,29 @@ view GuideEditor() at "/guide/edit" in Shell {
         "Cancel"
       </button>
     </footer>
+    <Notices class="stack">
+      view show(notice) { <Question notice={notice}/> }
+    </Notices>
   </form>
+}
+
+// Asks whose wording to keep, if a colleague has changed the same part. Stet would ask at the
+// field, which may be out of sight, and would let her words reorder its own. It still shows all the
+// rest.
+view Question(notice: Notice) {
+  if not notice.choices.any(it => it.choice is :keep_mine) { return }
+
+  <div class="form-error">
+    <p>{with_quote_isolated(notice.text)}</p>
+    <div class="row"><notices.Buttons notice={notice}/></div>
+  </div>
+}
+
+fn with_quote_isolated(text: Str) -> Text {
+  (before, some(rest)) = text.cut_text("“") else return text
+  parts = rest.split_text("”").list()
+  quote = parts[..parts.size - 1].join("”")
+  "{before}“{isolated(quote)}{rest[quote.size..]}"
 }
 
 // The edited guide, with whatever it had removed and a ruling has since used.

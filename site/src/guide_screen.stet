@@ -1,6 +1,7 @@
 // The guide that's in force, for everyone to read.
 import icons { Icon }
 import locale
+import ../../share/direction { isolated }
 import ../../src/account { Me }
 import ../../src/editions
 import ../../share/guide { Factor }
@@ -17,7 +18,7 @@ view GuideScreen() at "/guide" in Shell {
       <hgroup>
         <h1>"The guide"</h1>
         <p>
-          "Edition {@current.edition}, published by {published.author} on "
+          "Edition {@current.edition}, published by {isolated(published.author)} on "
           {locale.moment_date(published.at)}
         </p>
       </hgroup>
@@ -63,7 +64,7 @@ view FactorCard(factor: Factor) {
 }
 
 view PartName(name: Str, is_retired: Bool) {
-  {name}
+  {isolated(name)}
   if is_retired { " " <span class="badge">"Retired"</span> }
 }
 

@@ -1,4 +1,5 @@
 // Small marks that several screens use.
+import ../../share/direction { isolated }
 import ../../share/guide { Factor, Ratings }
 import ../../share/range { Fit }
 import ../../src/cases { Remark, Status }
@@ -64,7 +65,9 @@ pub view ExceptionBadge() { <span class="badge hue-4">"Exception"</span> }
 
 // What an administrator wrote as she marked an exception.
 pub view Explanation(remark: Remark) {
-  <span class="written explanation"><b>"{remark.author}: "</b>{remark.text else ""}</span>
+  <span class="written explanation">
+    <b>"{isolated(remark.author)}: "</b>{isolated(remark.text else "")}
+  </span>
 }
 
 pub view StatusMark(status: Status) {

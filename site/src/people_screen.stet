@@ -6,6 +6,7 @@ import locale
 import extra/data_table { actions_column, column }
 import widgets/menus { Menu, MenuItem }
 import widgets/toasts
+import ../../share/direction { isolated }
 import ../../src/people { Person }
 import ../../src/roles { Role }
 import ./layout { Field, Shell }
@@ -78,9 +79,9 @@ view PersonMenu(person: Person) {
 fn tell_withdrawn(names: [Text]) {
   if names.is_empty() { return }
   words = if names.size == 1 {
-    "The invitation to {names[0]} was withdrawn."
+    "The invitation to {isolated(names[0])} was withdrawn."
   } else {
-    "The invitations to {locale.list(names)} were withdrawn."
+    "The invitations to {locale.list(names.map(name => isolated(name)))} were withdrawn."
   }
 
   toasts.show(words, duration: 0s)

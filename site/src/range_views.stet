@@ -1,17 +1,18 @@
 // A range of responses, in words and on the ladder.
+import ../../share/direction { isolated }
 import ../../share/guide { Guide }
 import ../../share/range { Bound, Exceptions, Range }
 
 pub fn range_words(guide: Guide, range: Range, exceptions: Exceptions) -> Text {
   if range.is_split() { return "Earlier rulings disagree" }
 
-  ladder = guide.ladder
+  names = guide.ladder.map(response => isolated(response.name))
   match range.rungs() {
     (none, none) => if exceptions.count == 0 { "No comparable case" } else { "No range" }
-    (some(low), none) if low < ladder.size - 1 => "{ladder[low].name} or harsher"
-    (none, some(high)) if high > 0 => "{ladder[high].name} or milder"
-    (some(low), some(high)) if low < high => "{ladder[low].name} to {ladder[high].name}"
-    (some(only), _) | (_, some(only)) => Text(ladder[only].name)
+    (some(low), none) if low < names.size - 1 => "{names[low]} or harsher"
+    (none, some(high)) if high > 0 => "{names[high]} or milder"
+    (some(low), some(high)) if low < high => "{names[low]} to {names[high]}"
+    (some(only), _) | (_, some(only)) => names[only]
   }
 }
 
@@ -59,7 +60,7 @@ pub view RangeSummary(
 view Citation(guide: Guide, bound: Bound, how: Str) {
   <li>
     <a href="/cases/{bound.case_number}">"Case {bound.case_number}"</a>
-    " was {how}, and got “{guide.ladder[bound.rung].name}”."
+    " was {how}, and got “{isolated(guide.ladder[bound.rung].name)}”."
   </li>
 }
 

@@ -1,4 +1,5 @@
 // The rulings that disagree with a case, and those that went by it.
+import ../../share/direction { isolated }
 import ../../src/related { Related, Selection }
 
 pub view RelatedCases(cases: Related) {
@@ -21,7 +22,7 @@ view CaseList(heading: Str, selection: Selection) {
         <li>
           <div>
             <a href="/cases/{case.number}">{case.title}</a>
-            <small>"Case {case.number} · {case.moderator}"</small>
+            <small>"Case {case.number} · {isolated(case.moderator)}"</small>
           </div>
           <strong>{case.response}</strong>
         </li>

@@ -1,5 +1,6 @@
 // The part of the ruling form where a moderator sees the range, chooses a response and says why.
 import editing { Draft }
+import ../../share/direction { isolated }
 import ../../share/writing { Statement }
 import ../../src/guidance { Guidance }
 import ./range_views { Ladder, RangeSummary }
@@ -44,7 +45,7 @@ pub view ResponsePicker(
             />
           }
           <span>
-            {response.name}
+            {isolated(response.name)}
             if response.is_retired { " (retired)" }
             <small class="tally">{tally(advice, rung)}</small>
           </span>

@@ -1,6 +1,7 @@
 // The rulings that are waiting for an administrator, who decides on each one's own screen.
 import icons { Icon }
 import locale
+import ../../share/direction { isolated }
 import ../../src/cases
 import ../../src/review_queue { Waiting }
 import ./layout { Shell }
@@ -44,7 +45,7 @@ view WaitingCase(waiting: Waiting) {
     <div class="about">
       <h2><a href="/cases/{@summary.number}">{@summary.title}</a></h2>
       <small class="muted">
-        "Case {@summary.number} · {@summary.moderator} · {locale.moment_date(@summary.ruled_at)}"
+        "Case {@summary.number} · {isolated(@summary.moderator)} · {locale.moment_date(@summary.ruled_at)}"
       </small>
       if waiting.words is some(words) { <blockquote class="written">{words}</blockquote> }
     </div>
@@ -56,7 +57,7 @@ view WaitingCase(waiting: Waiting) {
           :replaces(number) => <span class="badge danger">"Rules again on case {number}"</span>
           :harsher(number) => <span class="badge warning">"Harsher than case {number}"</span>
           :milder(number) => <span class="badge primary">"Milder than case {number}"</span>
-          :asked_by(name) => <span class="badge">"{name} asked for a review"</span>
+          :asked_by(name) => <span class="badge">"{isolated(name)} asked for a review"</span>
         }
       }
     </div>

@@ -3,6 +3,7 @@
 import calls
 import drafts
 import editing { Draft }
+import ../../share/direction { isolated }
 import ../../src/guidance
 import ../../src/repeats { Offer }
 import ../../src/rulings { Decision }
@@ -78,7 +79,9 @@ pub view SameAgain(number: Int, offer: Offer, on.close) {
       // This is by the field that then has the focus, so that a phone can show both.
       if @recorded is some((saved, title)) {
         <p id={recorded_id} class="alert success written" role="status">
-          <span>"Recorded “{title}” as " <a href="/cases/{saved}">"case {saved}"</a> "."</span>
+          <span>
+            "Recorded “{isolated(title)}” as " <a href="/cases/{saved}">"case {saved}"</a> "."
+          </span>
         </p>
       }
       <ReportFields
@@ -98,7 +101,9 @@ pub view SameAgain(number: Int, offer: Offer, on.close) {
         />
       }
       if offer.obstacle is some(obstacle) {
-        <p id={obstacle_id} class="alert danger" role="alert">"{obstacle} What you've typed here isn't recorded."</p>
+        <p id={obstacle_id} class="alert danger" role="alert">
+          "{obstacle} What you've typed here isn't recorded."
+        </p>
       }
       <div class="row">
         if offer.obstacle is none {

@@ -75,6 +75,20 @@ test "two administrators' edits are both kept" {
   })
 }
 
+test "if both have changed the same part, she chooses whose wording is kept" {
+  play(() => {
+    admin = admin_with_guide()
+    tab = admin.open_tab("/guide/edit")
+    tab.type("Name of factor 1", "Hurt")
+    revise(admin, it => { it.factors[0].name = "Damage" })
+    tab.click("Publish")
+    expect tab.screen().contains("This changed to “Damage” while you were editing.")
+    (choice, kept) = each(("Keep mine", "Hurt"), ("Use theirs", "Damage"))
+    for button in [choice, "Publish"] { tab.click(button) }
+    expect tab.address() == "/guide" and in_force(admin).factors[0].name == kept
+  })
+}
+
 test "a moderator isn't offered the editor, and can't open it" {
   play(() => {
     _ = admin_with_guide()

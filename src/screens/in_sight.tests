@@ -18,7 +18,7 @@ fn bottom(box: BoundingBox) -> F64 { box.y + box.height }
 
 // The bars, and whatever else stays put while the page scrolls under it.
 fn covers(tab: BrowserTab) -> List<BoundingBox> {
-  all = css(".shell > header, .shell nav, form > footer, #notices > *, .toast")
+  all = css(".shell > header, .shell nav, form > footer, #notices, .toast")
   if tab.is_visible(all) { tab.bounding_boxes(all) } else { [] }
 }
 
