@@ -33,7 +33,7 @@
 - Each change to the guide is a new edition, and earlier editions never change.
 
 ### What people see
-- Whoever is stopped or refused can see why without scrolling. On every form, the whole refusal comes into sight, clear of the bars, by the field at fault or the button that was pressed.
+- Whoever is stopped or refused can see why without scrolling, and what she's told is true. On every form, the whole refusal comes into sight, clear of the bars, by the field at fault or the button that was pressed.
 - What someone has typed never reorders the words or numbers around it, on any screen or in any message. It's saved as it was typed.
 - No new name is blank, or differs from a colleague's only by something that can't be seen.
 
@@ -43,8 +43,8 @@
 - An unknown factor is called worth finding out if it alone would move the range. Two that would only move it together aren't mentioned. If earlier rulings would then disagree, the two responses are named.
 - On a phone, the range, the ladder and the reason come straight after the ratings, and the earlier cases come last.
 - Every screen fits a phone, with the longest names. A word that's too long for its place is broken, and no name is cut off. On a phone, the comparison with an earlier case has each factor's name above its two levels.
-- A missing reason gets one message at a time, which says whether the ruling will go for review.
-- A reason has to have a letter or a digit in it, in any script.
+- A missing reason gets one message at a time, which says whether the ruling will go for review. It suggests a milder response, unless the one that it names and all below it are retired. Under "Same again" it sends her to "New ruling" for that.
+- A reason, a title and a name in the guide each have to have a letter or a digit in them, in any script. A title or a name that has only other characters is told so, and one that's empty or too long is told its limit.
 - A factor or a response can be retired, and brought back. A retired factor isn't rated or compared. A retired response can't be chosen, but the cases that got it still guide.
 - If a ruling uses something that an administrator has removed but not yet published, her edit is stopped once, and that part is put back in it.
 - If two administrators change the same part of the guide, the second is asked whose wording to keep, under "Publish".
@@ -52,7 +52,7 @@
 - Enter in a field doesn't record a ruling or publish the guide. Only their buttons do.
 - A half-written ruling stays on the moderator's device until she records it, clears it or signs out, or her session ends.
 - If the guide changes after a moderator has begun a ruling, even one that she has put aside, it is stopped once, so that she can check it against the new edition.
-- On the form, a ruling is begun by its first edit. If every case that makes it harsher was saved after that, it is stopped once, even if it has a reason, and the message names the mildest of them. Being refused for a missing reason counts as that stop for the case that it names.
+- On the form, a ruling is begun by its first edit, and after "Start over" by the next. If every case that makes it harsher was saved after that, it is stopped once, even if it has a reason, and the message names the mildest of them. Being refused for a missing reason counts as that stop for the case that it names.
 - After such a stop, a still newer case stops her again only if no case that she knew of makes her ruling harsher, as when she has changed her response. A draft from before this rule counts as begun before every case.
 - A ruling waits for review if it's outside its range or replaces an overturned one, or if a moderator asks about it. Unless it's an exception, it guides meanwhile.
 - An administrator's decision is stopped once if someone has written on the case since she read it. An upheld ruling can be asked about again, or overturned.

@@ -63,9 +63,23 @@ pub fn Objection.grounds(self, guide: Guide) -> Text {
 }
 
 // Why a ruling with no reason is refused. The form shows this in place of its own warning.
-pub fn Objection.refusal(self, guide: Guide, fit: Fit, is_replacement: Bool) -> Text {
+pub fn Objection.refusal(
+  self,
+  guide: Guide,
+  fit: Fit,
+  is_replacement: Bool,
+  is_repeat: Bool,
+) -> Text {
+  alternative = if guide.ladder[..@bound.rung + 1].all(response => response.is_retired) {
+    ""
+  } else if is_repeat {
+    ", or give a milder response under “New ruling”"
+  } else {
+    ", or choose a milder response"
+  }
+
   outlook = review_outlook(fit, is_replacement)
-  "{@grounds(guide)} Write why this one calls for more, or choose a milder response. As it is, it {outlook}."
+  "{@grounds(guide)} Write why this one calls for more{alternative}. As it is, it {outlook}."
 }
 
 // Tells a moderator whose ruling needs a reason whether it will go for review. This follows "it".

@@ -116,12 +116,14 @@ pub fn mixes_alphabets(name: Str) -> Bool {
 }
 
 pub type Name = Text
-  where is_written(it) and it.char_count() <= 60, "Enter a name of up to 60 characters."
+  where it.is_empty() or is_written(it), "A name needs a letter or a digit.",
+    is_written(it) and it.char_count() <= 60, "Enter a name of up to 60 characters."
 
 pub type Hint = Text where it.char_count() <= 300, "Keep this to 300 characters."
 
 pub type Title = Text
-  where is_written(it) and it.char_count() <= 120, "Sum up the report in up to 120 characters."
+  where it.is_empty() or is_written(it), "A title needs a letter or a digit.",
+    is_written(it) and it.char_count() <= 120, "Sum up the report in up to 120 characters."
 
 pub type Details = Text where it.char_count() <= 5_000, "Keep the details to 5,000 characters."
 

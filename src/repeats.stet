@@ -83,7 +83,7 @@ export mutation record(
     fail calls.invalid("Those aren't the ratings and the response of case {number}.")
   }
 
-  rulings.record(user, edit db, edit tx, none, decision)
+  rulings.save(user, edit db, edit tx, none, decision, is_repeat: true)
 }
 
 // Leaves out the factors that have been retired.

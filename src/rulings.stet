@@ -98,6 +98,18 @@ export mutation record(
     }
   }
 
+  save(user, edit db, edit tx, replaces, decision)
+}
+
+// `is_repeat` says that it comes from "Same again", which only changes the words of a refusal.
+pub fn save(
+  user: User,
+  edit db: State,
+  edit tx: Tx,
+  replaces: Int?,
+  decision: Decision,
+  is_repeat: Bool = false,
+) -> Int {
   Decision { edition, title, details, level_ids, response_id, reason, .. } = decision
   check_edition(db, decision)
   if replaces is some(replaced) { check_can_replace(db, user, replaced) }
@@ -114,7 +126,7 @@ export mutation record(
   fit = range.fit(rung)
   if range.objection(exceptions, rung) is some(objection) {
     if reason is none {
-      fail stop_for(objection, objection.refusal(guide, fit, replaces is not none))
+      fail stop_for(objection, objection.refusal(guide, fit, replaces is not none, is_repeat))
     }
 
     if not decision.foresaw(guide, rulings, ratings, objection) {

@@ -5,19 +5,20 @@ import ../../share/range { Objection, review_outlook }
 import ../../share/writing { Statement }
 import ../../src/guidance { Guidance }
 
-// With `is_only_when_needed`, the field is left out unless it's needed or has something in it.
+// In a repeat, by "Same again", the field is left out unless it's needed or has something in it.
 pub view ReasonField(
   advice: Guidance,
   chosen_id: Int?,
   is_replacement: Bool,
   edit reason: Draft<Statement?>,
-  is_only_when_needed: Bool = false,
+  is_repeat: Bool = false,
 ) {
   live chosen_rung = advice.guide.ladder.find_where(it => it.id == chosen_id and not it.is_retired)
 
   // What she'd be told if she recorded this with no reason.
   live refusal = if @chosen_rung is some(rung) {
-    objection(advice, rung)?.refusal(advice.guide, advice.range.fit(rung), is_replacement)
+    objection(advice, rung)
+      ?.refusal(advice.guide, advice.range.fit(rung), is_replacement, is_repeat)
   } else {
     none
   }
@@ -42,7 +43,7 @@ pub view ReasonField(
       and warning(advice, rung, is_replacement) is some(words) {
     <p class="alert" class.warning={@needs_reason} role="status">{words}</p>
   }
-  if is_only_when_needed and not @needs_reason and @reason.text().is_empty() { return }
+  if is_repeat and not @needs_reason and @reason.text().is_empty() { return }
   <div>
     <label class="reason">
       if @needs_reason { "Reason (required)" } else { "Reason (optional)" }

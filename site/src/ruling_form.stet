@@ -42,6 +42,10 @@ pub view RulingForm(current: CurrentGuide, case_count: Int, overturned: Case? = 
     }
   }
 
+  // A reset doesn't reach the factors' buttons, which aren't fields of the form. One that she had
+  // pressed would keep the next ruling begun, by an old edition, so they're drawn afresh.
+  var times_cleared = 0
+
   var limit: Size = 4
   var known_cases = case_count  // This stays as it was when the screen opened.
 
@@ -87,6 +91,7 @@ pub view RulingForm(current: CurrentGuide, case_count: Int, overturned: Case? = 
           </hgroup>
           for factor in current.guide.active_factors() {
             <FactorPicker
+              key={@times_cleared}
               factor={factor}
               level_id={@ratings.get(factor.id)}
               on.pick={rate(factor.id, value)}
@@ -115,7 +120,10 @@ pub view RulingForm(current: CurrentGuide, case_count: Int, overturned: Case? = 
               type="button"
               class="ghost"
               on.click={
-                if await dialog.confirm("Clear this form?", accept: "Clear it") { form.reset() }
+                if await dialog.confirm("Clear this form?", accept: "Clear it") {
+                  form.reset()
+                  @times_cleared += 1
+                }
               }
             >
               "Start over"

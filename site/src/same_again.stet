@@ -97,7 +97,7 @@ pub view SameAgain(number: Int, offer: Offer, on.close) {
           chosen_id={if offer.obstacle is none { some(offer.response.id) } else { none }}
           is_replacement={false}
           reason={edit @draft.reason}
-          is_only_when_needed={true}
+          is_repeat={true}
         />
       }
       if offer.obstacle is some(obstacle) {

@@ -24,7 +24,7 @@ test "a repeat that's harsher than precedent asks for a reason, afresh for each 
     tab.click(record_button)
     expect team.total() == 5 and tab.value(title_field) == "Second account"
     expect messages(tab) == [
-      "Case 5 was at least as bad, and got “Warning”. Write why this one calls for more, or choose a milder response. As it is, it will go for review.",
+      "Case 5 was at least as bad, and got “Warning”. Write why this one calls for more, or give a milder response under “New ruling”. As it is, it will go for review.",
     ]
 
     tab.type("Reason", "Part of a raid.")
