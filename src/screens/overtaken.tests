@@ -201,11 +201,16 @@ test "after a stop, a still newer case stops her only if it alone makes her ruli
   })
 }
 
-test "a ruling that's cleared is begun afresh" {
+test "a ruling that's cleared is begun afresh, whatever she had written or taken back" {
   play(() => {
     team = book_of_one()
     tab = team.ann.open_tab("/")
-    write(tab)
+    match each("written", "erased", "unrated") {
+      "written" => write(tab)
+      "erased" => for title in ["Name", ""] { tab.type("What was reported?", title) }
+      else => for level in ["Harm: Hurtful", "Harm: Unknown"] { tab.click(level) }
+    }
+
     for button in ["Start over", "Clear it"] { tab.click(button) }
     overtake(team)
     write(tab)
