@@ -123,6 +123,7 @@ pub view RulingForm(current: CurrentGuide, case_count: Int, overturned: Case? = 
                 if await dialog.confirm("Clear this form?", accept: "Clear it") {
                   form.reset()
                   @times_cleared += 1
+                  @last_case_when_begun = none
                 }
               }
             >
