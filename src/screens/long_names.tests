@@ -1,8 +1,8 @@
 // Every screen fits a phone, and can be read, however long the names are.
 import calls { Edit }
-import test_tabs { BrowserTab, css }
+import test_tabs { BrowserTab, css, open_blank_tab }
 import server/scenarios { wait }
-import ../account
+import ../account { sign_in_by_form }
 import ../editions { revise }
 import ../main { play }
 import ../reviews
@@ -71,8 +71,11 @@ test "every screen can be read with the longest names, in one word or in many" {
   play(() => {
     (word, width) = (each("W", "Word "), each(360, 412, 1024))
     team = crowded_book((size, number) => longest(size, number, word))
-    tab = team.admin.open_tab("/")
+    tab = open_blank_tab()
+    if width < 500 { tab.add_touch_screen() }  // which makes the text larger
+    tab.visit("/")
     tab.resize(width, 740)
+    sign_in_by_form(tab, "admin", "a-password")
 
     // The form has a refusal that names a response, and a new case opened for comparison.
     tab.type(title_field, "Insults")
