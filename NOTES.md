@@ -1,7 +1,7 @@
 # Notes
 
 ## Open questions about the spec
-- Should "Same again" ask for a reason when the new case needs one? Its ticket asks just for a title and details, and copies no reason. But the brief wants a written reason for a ruling that's harsher than one for a case at least as bad, and a copy can be that, even of a case that was in range. For now the brief wins: just then, "Same again" also asks for a reason, afresh for each case. The other ways are to send her to "New ruling", or to keep her reason from one account to the next.
+- Should two names be the same if right-to-left writing draws them alike? "12 עדי" is drawn just as "עדי 12" is, though its letters and digits come in another order, and nothing in it is hidden. For now it passes, as other lookalikes do. Ignoring where a number stands in such a name would refuse it.
 
 ## Rules that always hold
 ### Who may do what
@@ -42,7 +42,7 @@
 - If the start is above the end, earlier rulings disagree, and the app says so. Anything above the end still needs a reason.
 - An unknown factor is called worth finding out if it alone would move the range. Two that would only move it together aren't mentioned. If earlier rulings would then disagree, the two responses are named.
 - On a phone, the range, the ladder and the reason come straight after the ratings, and the earlier cases come last.
-- Every screen fits a phone, with the longest names. A word that's too long for its place is broken, and no name is cut off. On a phone, the comparison with an earlier case has each factor's name above its two levels.
+- Every screen fits a phone, with the longest names. A word that's too long for its place is broken, and no name is cut off, except in a field. On a phone, the comparison with an earlier case has each factor's name above its two levels.
 - A missing reason gets one message at a time, which says whether the ruling will go for review. It suggests a milder response, unless the one that it names and all below it are retired. Under "Same again" it sends her to "New ruling" for that.
 - A reason, a title and a name in the guide each have to have a letter or a digit in them, in any script. A title or a name that has only other characters is told so, and one that's empty or too long is told its limit.
 - A factor or a response can be retired, and brought back. A retired factor isn't rated or compared. A retired response can't be chosen, but the cases that got it still guide.
@@ -55,7 +55,7 @@
 - On the form, a ruling is begun by its first edit, and after "Start over" by the next. If every case that makes it harsher was saved after that, it is stopped once, even if it has a reason, and the message names the mildest of them. Being refused for a missing reason counts as that stop for the case that it names.
 - After such a stop, a still newer case stops her again only if no case that she knew of makes her ruling harsher, as when she has changed her response. A draft from before this rule counts as begun before every case.
 - A ruling waits for review if it's outside its range or replaces an overturned one, or if a moderator asks about it. Unless it's an exception, it guides meanwhile.
-- An administrator's decision is stopped once if someone has written on the case since she read it. An upheld ruling can be asked about again, or overturned.
+- An administrator's decision is stopped once if someone has written on the case since she read it. One whose button came with a colleague's writing is stopped only by later writing. An upheld ruling can be asked about again, or overturned.
 - A case shows its latest 50 notes and decisions, and earlier ones 50 more at a time.
 - Overturning needs a written reason, and so does asking for a review. An administrator may review their own ruling.
 - An overturned report can be ruled on again once, and the two cases link to each other. The form says that it will go for review, and the queue says which case it rules on again. One that was saved as standing before this rule keeps its status.
@@ -93,6 +93,7 @@
 
 ### Decided by the owner
 These were open questions.
+- "Same again" asks for a reason just when the new case needs one, afresh each time.
 - An unknown factor counts as mildest in the earlier case too, at both ends of the range. So a factor that is added later counts as mildest in every case before it, and a ban with every factor unknown starts every later range at a ban, until it's overturned or marked as an exception.
 - A ruling that is milder than precedent needs no reason. The moderator is warned, and it goes for review. Meanwhile it guides, so a warning for the worst case makes anything more need a reason.
 - Overturning can't be undone, since later rulings were made without that precedent. The report can be ruled on again, as a new case.

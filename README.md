@@ -22,7 +22,7 @@ For every change that the server can make, and checked again as each one is save
 - A ruling's status changes only along with a remark, and each remark says what really happened. Overturning and asking for a review each have a written reason.
 - Only an administrator changes the guide. A new edition has a factor to rate, two levels for each factor and two responses to choose from, repeats no name in a list and no id, and keeps all that rulings have used.
 - Each ruling, remark and edition is saved under the account that sent it, with the time of saving. None is ever removed or changed, apart from a ruling's status and its mark as an exception.
-- Only an administrator adds a name to the team, removes one, or changes someone else's. Every new name is put through the checks that it can be read, isn't a colleague's, and doesn't mix Latin, Greek and Cyrillic letters. Those checks miss some names: see "Where the proofs stop".
+- Only an administrator adds a name to the team, removes one, or changes someone else's. Every new name is put through the checks that it has a letter or a digit, doesn't set the direction of text, isn't a colleague's, and doesn't mix Latin, Greek and Cyrillic letters. The checks themselves are only tested, and lookalikes pass them: see "Limits".
 - Whoever adds someone else to the team is saved as their inviter, and nobody is saved as an inviter by another's change.
 
 For the calls that the page makes:
@@ -51,12 +51,11 @@ The compiler also checks that reports and notes are opened only by the rules, an
 - They take the word of Stet's libraries for the store, and for who sent a call and in what role.
 - They're about changes. Rows that an earlier release saved aren't checked again.
 - They say nothing of a call that panics, which saves nothing. So "accepted" means that it isn't refused, and that it doesn't crash is only tested.
-- They rest on four checks of text that are only tested: what counts as written, which names can be read, which look the same, and which mix alphabets.
-- A name can still look like a colleague's, or be blank. The checks miss some invisible characters and direction marks, which REVIEWS.md lists as bugs. They also pass a lookalike, such as "Adrnin" beside "Admin", an all-Cyrillic "Аԁа" beside "Ada", or one that borrows from another script. Only the addresses under People tell them apart.
-- Overturning applies to one case. Its copies by "Same again" still stand, guide, and can be given again. Its report can also be typed in afresh, as a new case like any other.
+- They rest on four checks of text that are only tested: what counts as written, which names can be read, which count as the same, and which mix alphabets. src/names.tests and share/writing.tests try those for names with every character.
 
 ## What's only tested
 - Everything on the page, including that a half-written ruling leaves the device at a sign-out.
+- That a refusal is in sight and its words are true, that the longest names fit a phone, and that typed text doesn't reorder what's around it. Where things are drawn is tested only in Chromium, and with no keyboard on the screen.
 - That "Same again" shows what it will record. That includes the list of factors and levels that the server sends it, drawing the ratings and the response, sending them back, and naming the edition that she opened it by or was stopped for.
 - Which case a moderator last knew of, and what she is told when a newer one stops her. The page notes it as she begins and at each stop, and the server takes its word, so a hand-made call can skip that stop. Its ruling still needs a reason, and goes for review if it's harsher than its range.
 - A saved case as the server sends it, the ranges under "Worth finding out", and all lists, counts and searches. src/model.tests compares most of them with a plain model. That includes which rulings disagree, with how many, and in what order, and the exceptions that the form lists.
@@ -64,11 +63,23 @@ The compiler also checks that reports and notes are opened only by the rules, an
 - That visitors and disabled accounts learn nothing, that only administrators see email addresses, and that reports stay out of the log.
 - Several people acting at once, mostly in src/races.tests, and lost replies, crashes and restarts.
 - Size. Each comparison reads every ruling. With 20,000 cases and six factors, the slowest query took 60 ms. test/large_book.mjs tries 2,000, or the number that it's given. test/many_disagreements.mjs has 5,000 by the suggested guide, and slow/many_disagreements.sh has 10,000, whose list of disagreements took 13 to 25 ms. That list compares every two kinds of ruling, so it's slower with a guide that has many more factors. slow/long_case.sh puts 40,000 notes on one case. The checks above don't run what's in slow/.
-- That cases from before there were exceptions still open, by slow/upgrade.sh.
+- That cases from before there were exceptions still open, and that names which are now refused still work, by slow/upgrade.sh.
+
+## Limits
+- A name can still look like a colleague's. "Adrnin" passes beside "Admin", and so does an all-Cyrillic "Аԁа" beside "Ada", one that borrows from another script, or one that right-to-left writing draws in the same order. A name that was saved under an earlier rule stays, even if it's blank or a colleague's. Only the addresses under People tell them apart.
+- An administrator can't change the name of someone who has joined. It stays on his cases and notes even once he's disabled.
+- Overturning applies to one case. Its copies by "Same again" still stand, guide, and can be given again, and nothing lists them. Its report can also be typed in afresh, as a new case like any other.
+- A copy of an exception isn't one, so it sets ranges until an administrator marks it too.
+- One letter is enough for a reason.
+- A hand-made call can skip the stop for a colleague's newer case, though not the need for a reason.
+- A decision whose button came with a colleague's writing, as "Uphold" does with a request for review, is stopped only by later writing.
+- The case book's search takes each word as it's typed. "7" finds case 7, but "case 7" and "#7" don't, and quotes and commas count as part of a word.
+- Disabling an invited person ends her link for good. After "Enable" she's listed as invited, but has to be invited again.
 
 ## Finding your way
 - share/guide.stet compares two cases, and src/precedent.stet works out the range. src/disagreements.stet finds the rulings that disagree. src/repeats.stet is "Same again", which saves through src/rulings.stet.
 - src/state.stet has the saved data and names its rules, which are in src/rules.stet. src/access.stet says who may do what. The other files in src/ export what the page calls.
+- share/writing.stet has the checks of names and other text, and share/direction.stet keeps typed text from reordering the words around it.
 - site/src/ is the page. src/screens/ has the tests that open it.
 
 The page uses Stet's look, data table, sortable lists, dialogs, menus, toasts and tooltips. The comparison under an earlier case is a plain table and not extra/data_table, since it has a few rows in a fixed order, with nothing to sort, filter or select. The rulings that disagree are a plain list too, as the review queue is: they have one order and grow by 25 at a time, where extra/data_table turns pages or scrolls through all of its rows. "Same again" is a card and not a dialog, which would shut her out of the case and its notes, and closes at a stray tap. It gives the new case's number in place and not in a toast, which has no link and goes away.

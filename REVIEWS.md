@@ -1,5 +1,7 @@
 # Reviews
 
+The five bugs below have since been fixed. The gaps stay, and README.md gives them under "Limits".
+
 ## 2027-01-09, after "Same again"
 Two bugs, both in people's names. I found none in the rulings, the ranges or "Same again".
 
