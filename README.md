@@ -2,7 +2,7 @@
 
 A ruling book for a community's volunteer moderators. An administrator sets out the factors that make misconduct more serious, and a ladder of responses. A moderator rates a report, and sees the earlier cases that were no worse or no milder, the range of responses that they imply, and which unknown factors are worth finding out. A ruling above that range needs a written reason. One that's outside it, or that replaces an overturned ruling, goes to the administrator, who can uphold or overturn it. She can also mark a ruling as an exception, which sets no range, though a harsher ruling for a case that's no worse still needs a reason. A list of the rulings that disagree, under Review, helps her to find those. In a raid, "Same again" on a case's screen gives its ratings and its response to one new report after another.
 
-SPEC.md is the brief, NOTES.md has the rules and the open questions, and REVIEWS.md has what reviews have found.
+SPEC.md is the brief, and NOTES.md has the rules.
 
 ## Starting it
 It's a web page and its server, written in Stet, and needs Node 22.15 or later.
@@ -66,7 +66,7 @@ The compiler also checks that reports and notes are opened only by the rules, an
 - That cases from before there were exceptions still open, and that names which are now refused still work, by slow/upgrade.sh.
 
 ## Limits
-- A name can still look like a colleague's. "Adrnin" passes beside "Admin", and so does an all-Cyrillic "Аԁа" beside "Ada", one that borrows from another script, or one that right-to-left writing draws in the same order. A name that was saved under an earlier rule stays, even if it's blank or a colleague's. Only the addresses under People tell them apart.
+- A name can still look like a colleague's. "Adrnin" passes beside "Admin", and so does an all-Cyrillic "Аԁа" beside "Ada", one that borrows from another script, or one that right-to-left writing draws in the same order, as "12 עדי" beside "עדי 12". A name that was saved under an earlier rule stays, even if it's blank or a colleague's. Only the addresses under People tell them apart.
 - An administrator can't change the name of someone who has joined. It stays on his cases and notes even once he's disabled.
 - Overturning applies to one case. Its copies by "Same again" still stand, guide, and can be given again, and nothing lists them. Its report can also be typed in afresh, as a new case like any other.
 - A copy of an exception isn't one, so it sets ranges until an administrator marks it too.
