@@ -4,20 +4,23 @@ import server/access_test { Customer }
 import server/request_search
 import server/scenarios { TestClient, anonymous, checkpoint, wait }
 import server/two_worlds
-import ./account { joined, signed_in }
 import ../share/writing { Statement, Title }
 import ./cases
-import ./editions { admin_with_guide, revise }
+import ./editions
 import ./guidance
 import ../share/guide { Guide }
 import ../share/suggested { suggested_guide }
+import ./helpers/accounts { invited, joined, signed_in }
+import ./helpers/books { sample_book }
+import ./helpers/ratings { rated }
+import ./helpers/requests {
+  admin_with_guide, call_for, marked, overturned, reading, revise, same_again,
+}
 import ./main { play }
-import ./people { invited }
-import ./precedent { rated }
-import ./repeats { same_again }
-import ./reviews { call_for, marked, overturned, reading }
+import ./people
+import ./repeats
+import ./reviews
 import ./rulings
-import ./sample { sample_book }
 
 // The whole team shares one book, so this tests the roles. It finds each export by itself.
 test "each route refuses those who may not use it" with scenarios {
@@ -47,14 +50,14 @@ test "a visitor, or someone who has left, can't tell that there's been a ruling"
     (admin, (leaver, leaver_id)) = (admin_with_guide(), invited("bo"))
     _ = admin.send(Server.people.set_disabled(leaver_id, true))
     _ = worlds.secretly(owner: admin, outsiders: [leaver, anonymous()], () => {
-      admin.post_call(rulings.ruling("1111", "Ban", "Harassment", reason: "It went on for weeks."))
+      admin.post_call(requests.ruling("1111", "Ban", "Harassment", reason: "It went on for weeks."))
     })
 
     expect leaver.send(publishing()) fails e and e.kind is :signed_out
     for outsider in [leaver, anonymous()] {
       expect outsider.send(Server.guidance.for_report(rated("1111"), 10)) fails e
         and e.kind is :signed_out
-      expect outsider.send(rulings.ruling("0000", "Ban")) fails e and e.kind is :signed_out
+      expect outsider.send(requests.ruling("0000", "Ban")) fails e and e.kind is :signed_out
       expect outsider.send(Server.repeats.offer(1)) fails e and e.kind is :signed_out
       expect outsider.send(repeating()) fails e and e.kind is :signed_out
     }
@@ -88,8 +91,8 @@ test "what people write about a case isn't logged or mailed, even if it's refuse
     (admin, since) = (admin_with_guide(), checkpoint())
     (ann, secret) = (joined("ann"), Statement.of("Jo Bloggs of Elm Street") else never)
     title = Title.of(secret) else never
-    _ = ann.send(rulings.ruling("1111", "Warning", title, secret))
-    expect ann.send(rulings.ruling("1111", "Ban", title)) fails e and e.field == "reason"
+    _ = ann.send(requests.ruling("1111", "Warning", title, secret))
+    expect ann.send(requests.ruling("1111", "Ban", title)) fails e and e.field == "reason"
     ann.send(Server.reviews.ask(1, secret))
     expect ann.send(Server.reviews.add_note(2, secret)) fails e and e.kind is :not_found
     marked(admin, 1, secret)
@@ -106,11 +109,11 @@ test "a page that's open is hidden, and learns nothing more, once its account is
   play(() => {
     (admin, (leaver, leaver_id)) = (admin_with_guide(), invited("bo"))
     tab = leaver.open_tab("/cases")
-    _ = admin.send(rulings.ruling("1111", "Warning", "While Bo was here"))
+    _ = admin.send(requests.ruling("1111", "Warning", "While Bo was here"))
     wait(5s)
     expect tab.screen().contains("While Bo was here")
     _ = admin.send(Server.people.set_disabled(leaver_id, true))
-    _ = admin.send(rulings.ruling("1111", "Warning", "After Bo had left"))
+    _ = admin.send(requests.ruling("1111", "Warning", "After Bo had left"))
     wait(1m)
     received = tab.received_text()
     expect received.contains("While Bo was here") and not received.contains("After Bo had left")
@@ -184,18 +187,18 @@ fn set_up_users(name: Str) -> Customer {
 fn add_cases(admin: TestClient, moderator: TestClient, name: Str) {
   title = Title.of("A report by {name}") else never
   reason = Statement.of("A reason of {name}'s")
-  first = moderator.send(rulings.ruling("1111", "Warning", title, reason))
+  first = moderator.send(requests.ruling("1111", "Warning", title, reason))
   overturned(admin, first)
-  _ = moderator.send(rulings.ruling("1111", "Post removed", title, reason, replaces: first))
-  asked = moderator.send(rulings.ruling("1111", "Post removed", title, reason))
+  _ = moderator.send(requests.ruling("1111", "Post removed", title, reason, replaces: first))
+  asked = moderator.send(requests.ruling("1111", "Post removed", title, reason))
   if moderator.send(Server.cases.one(asked)).summary.status is :standing {
     moderator.send(Server.reviews.ask(asked, "Please look at this."))
   }
 
   _ = moderator.send(same_again(moderator, asked, reason))
-  overturned(admin, moderator.send(rulings.ruling("0000", "Ban", title, reason)))
+  overturned(admin, moderator.send(requests.ruling("0000", "Ban", title, reason)))
   exception =
-    moderator.send(rulings.ruling("0000", "Warning", title, reason, last_named_exception: 0))
+    moderator.send(requests.ruling("0000", "Warning", title, reason, last_named_exception: 0))
   for action in [cases.Action.mark_exception, :make_precedent, :mark_exception] {
     admin.send(call_for(admin, action, exception))
   }

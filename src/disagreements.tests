@@ -1,5 +1,6 @@
 import ../share/suggested { suggested_guide }
-import ./precedent { Status, ruling_of }
+import ./helpers/ratings { ruling_of }
+import ./precedent { Status }
 
 type Place = Int where -1 <= it <= 2  // -1 is unknown.
 type Rung = Int where 0 <= it <= 5

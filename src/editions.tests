@@ -1,31 +1,17 @@
 import test_tabs { css }
-import server/scenarios { TestClient, anonymous }
-import ./account { joined, signed_in }
+import server/scenarios { anonymous }
 import ../share/guide { Level }
 import ../share/suggested { suggested_guide }
 import ./cases
 import ./guidance
+import ./helpers/accounts { joined }
+import ./helpers/books { sample_book }
+import ./helpers/ratings { rated }
+import ./helpers/requests { admin_with_guide, revise }
 import ./main { play }
-import ./precedent { rated }
 import ./related
-import ./sample { sample_book }
 
 with scenarios
-
-// Publishes the suggested guide, and returns the administrator.
-pub fn admin_with_guide() -> TestClient {
-  admin = signed_in("admin")
-  _ = admin.send(Server.editions.publish(Edit.of(Guide {}, suggested_guide)))
-  admin
-}
-
-// Publishes an edit of the guide that's in force.
-pub fn revise(admin: TestClient, make_edit: fn(edit Guide)) {
-  in_force = admin.send(Server.editions.current()).guide
-  var edited = copy in_force
-  make_edit(edit edited)
-  _ = admin.send(Server.editions.publish(Edit.of(in_force, edited)))
-}
 
 test "a new server has no guide, and a visitor can't ask for it" with test_tabs {
   play(() => {

@@ -1,8 +1,8 @@
 import server/scenarios { TestClient }
-import ./editions { revise }
+import ./helpers/books { sample_book }
+import ./helpers/ratings { rated }
+import ./helpers/requests { revise }
 import ./main { play }
-import ./precedent { rated }
-import ./sample { sample_book }
 
 with scenarios
 

@@ -6,21 +6,15 @@ import server/saved_state
 import server/scenarios {
   TestClient, anonymous, checkpoint, consistently, kill, main_host, start, wait,
 }
-import ./account { mailed_code, signed_in }
+import ./account
+import ./helpers/accounts { id_of, invite, invited, signed_in }
 import ./main { play }
-import ./people { id_of, invited }
+import ./people
 import ./reset
 import ./roles { Role }
 import ./state { database }
 
 with scenarios, test_tabs
-
-// Returns the code in their link.
-fn invite(sender: TestClient, name: Str, role: Role = :moderator) -> Text {
-  since = checkpoint()
-  sender.send(Server.people.invite(name, "{name.lower_ascii()}@example.com", role))
-  mailed_code(name, since)
-}
 
 fn accept(code: Str) -> Bool {
   anonymous().send(Server.reset.set_password(code, "a-password")) catch e {

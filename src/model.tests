@@ -3,19 +3,16 @@
 import server/scenarios { TestClient, kill, start }
 import ../share/range { Bound, Exceptions, Fit }
 import ../share/suggested { suggested_guide }
-import ./account { joined }
 import ./book
 import ./cases { Action, Status }
 import ./disagreements
-import ./editions { admin_with_guide, revise }
 import ./guidance
+import ./helpers/accounts { joined }
+import ./helpers/ratings { rated }
+import ./helpers/requests { admin_with_guide, call_for, revise, ruling, same_again }
 import ./main { play }
-import ./precedent { rated }
 import ./related
-import ./repeats { same_again }
 import ./review_queue
-import ./reviews { call_for }
-import ./rulings { ruling }
 
 // Only intent and history are rated, and only three responses given, so that cases often meet. A
 // level or a response goes by its place in the suggested guide.

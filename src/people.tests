@@ -1,25 +1,11 @@
-import calls { Edit }
 import tasks
-import test_tabs { css, open_tab }
-import server/scenarios { TestClient, anonymous, checkpoint, kill, start }
-import ./account { mailed_code, signed_in }
+import test_tabs { css }
+import server/scenarios { anonymous, checkpoint, kill, start }
+import ./account
+import ./helpers/accounts { id_of, invite, invited, mailed_code, signed_in }
 import ./main { play }
 import ./people
 import ./reset
-import ./roles { Role }
-
-// Returns someone whom the admin has invited, and their account's id.
-pub fn invited(name: Str, role: Role = :moderator) -> (TestClient, Text) {
-  (admin, since) = (signed_in("admin"), checkpoint())
-  admin.send(Server.people.invite(name, "{name.lower_ascii()}@example.com", role))
-  anonymous().send(Server.reset.set_password(mailed_code(name, since), "a-password"))
-  (signed_in(name), id_of(admin, name.lower_ascii()))
-}
-
-pub fn id_of(staff: TestClient, name: Str) -> Text {
-  everyone = staff.send(Server.people.list())
-  copy (everyone.first_where(it => it.email == "{name}@example.com") else panic("not listed")).id
-}
 
 test "an administrator invites another, demotes, disables and enables them"
     with scenarios, test_tabs {
@@ -66,18 +52,11 @@ test "an admin can disable another, even the first, but not themselves" with sce
   })
 }
 
-// Invites Ann, who hasn't accepted yet, and returns the code in her link.
-fn invite_ann(admin: TestClient) -> Text {
-  since = checkpoint()
-  admin.send(Server.people.invite("Ann", "ann@example.com", :moderator))
-  mailed_code("ann", since)
-}
-
 test "withdrawing an invitation ends its link, and frees its name and its address"
     with scenarios, test_tabs {
   play(() => {
     admin = signed_in("admin")
-    (code, office) = (invite_ann(admin), admin.open_tab("/people"))
+    (code, office) = (invite(admin, "Ann"), admin.open_tab("/people"))
     office.click("Change ann@example.com")
     office.click("Withdraw the invitation")
     expect office.texts(css(".person small")) == ["admin@example.com"]
@@ -92,7 +71,7 @@ test "withdrawing an invitation ends its link, and frees its name and its addres
 test "an invitation is either accepted or withdrawn, even if both happen at once" with scenarios {
   play(() => {
     admin = signed_in("admin")
-    (code, id) = (invite_ann(admin), id_of(admin, "ann"))
+    (code, id) = (invite(admin, "Ann"), id_of(admin, "ann"))
     (accepting, withdrawing) = simulate(
       only: [],
       () => tasks.all(

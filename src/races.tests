@@ -6,12 +6,11 @@ import tasks
 import server/scenarios { TestClient }
 import ../share/guide { Guide }
 import ../share/suggested { suggested_guide }
-import ./cases { Case }
-import ./editions { admin_with_guide }
+import ./editions
+import ./helpers/requests {
+  admin_with_guide, call_for, count_cases, marked, overturned, read_case, ruling, same_again,
+}
 import ./main { play }
-import ./repeats { same_again }
-import ./reviews { call_for, marked, overturned }
-import ./rulings { ruling }
 
 with scenarios
 
@@ -37,10 +36,6 @@ fn refusal<T: Owned>(sender: TestClient, call: calls.ExportCall<T>) -> Text {
   ""
 }
 
-fn case(reader: TestClient, number: Int) -> Case { reader.send(Server.cases.one(number)) }
-
-fn total(reader: TestClient) -> Int { reader.send(Server.cases.counts()).total }
-
 fn publishing(guide: Guide) -> calls.ExportCall<Guide> {
   Server.editions.publish(Edit.of(suggested_guide, guide))
 }
@@ -50,12 +45,12 @@ test "a ruling with no reason gets past a precedent only if that was overturned 
     admin = admin_with_guide()
     _ = admin.send(ruling("1111", "Warning"))
     (ruled, overturning) = race(admin, ruling("1111", "Ban"), call_for(admin, :overturn, 1))
-    expect overturning == "" and case(admin, 1).summary.status is :overturned
+    expect overturning == "" and read_case(admin, 1).summary.status is :overturned
     if ruled == "" {
-      saved = case(admin, 2).summary
+      saved = read_case(admin, 2).summary
       expect saved.fit is :unprecedented and saved.status is :standing
     } else {
-      expect ruled.starts_with("Case 1 was at least as bad") and total(admin) == 1
+      expect ruled.starts_with("Case 1 was at least as bad") and count_cases(admin) == 1
     }
   })
 }
@@ -65,7 +60,7 @@ test "a ruling goes for review only if the precedent that it departs from still 
     admin = admin_with_guide()
     _ = admin.send(ruling("1111", "Ban"))
     expect race(admin, ruling("1111", "Warning"), call_for(admin, :overturn, 1)) == ("", "")
-    saved = case(admin, 2)
+    saved = read_case(admin, 2)
     if saved.range.floor is some(floor) {
       expect floor.case_number == 1 and saved.summary.fit is :milder
       expect saved.summary.status is :in_review
@@ -83,7 +78,7 @@ test "a ruling is judged by whether a case is an exception at the moment of savi
     if not is_marking { marked(admin, 1) }
     change = call_for(admin, if is_marking { :mark_exception } else { :make_precedent }, 1)
     expect race(admin, ruling("1111", "Ban", reason: "Because."), change) == ("", "")
-    saved = case(admin, 2)
+    saved = read_case(admin, 2)
     if saved.range.ceiling is some(ceiling) {
       expect ceiling.case_number == 1 and saved.exceptions.count == 0
       expect saved.summary.fit is :harsher and saved.summary.status is :in_review
@@ -99,7 +94,7 @@ test "a ruling with no reason never slips past a case while that's being marked"
     admin = admin_with_guide()
     _ = admin.send(ruling("1111", "Warning"))
     (ruled, marking) = race(admin, ruling("1111", "Ban"), call_for(admin, :mark_exception, 1))
-    expect marking == "" and ruled.contains("was at least as bad") and total(admin) == 1
+    expect marking == "" and ruled.contains("was at least as bad") and count_cases(admin) == 1
   })
 }
 
@@ -113,10 +108,10 @@ test "a ruling is never judged by an edition that its moderator hasn't seen" {
     (ruled, published) = race(admin, ruling("1111", "Warning"), publishing(reversed))
     expect published == ""
     if ruled == "" {
-      saved = case(admin, 2)
+      saved = read_case(admin, 2)
       expect saved.edition == 1 and saved.summary.fit is :milder and saved.range.floor?.rung == 5
     } else {
-      expect ruled.starts_with("The guide has changed") and total(admin) == 1
+      expect ruled.starts_with("The guide has changed") and count_cases(admin) == 1
     }
   })
 }
@@ -129,10 +124,10 @@ test "a response is either used or removed, but never both" {
     in_force = admin.send(Server.editions.current()).guide
     if ruled == "" {
       expect published.starts_with("A ruling has used “Ban”")
-      expect in_force == suggested_guide and total(admin) == 1
+      expect in_force == suggested_guide and count_cases(admin) == 1
     } else {
       expect ruled.starts_with("The guide has changed") and published == ""
-      expect in_force == without_ban and total(admin) == 0
+      expect in_force == without_ban and count_cases(admin) == 0
     }
   })
 }
@@ -148,8 +143,10 @@ test "of two rulings at once on the same overturned report, just one is saved" {
     )
 
     too_late: Text = "This report has already been ruled on again, as case 2."
-    expect total(admin) == 2 and case(admin, 1).replaced_by == 2 and case(admin, 2).replaces == 1
-    if case(admin, 2).summary.title == "Ann's" {
+    expect count_cases(admin) == 2
+      and read_case(admin, 1).replaced_by == 2
+      and read_case(admin, 2).replaces == 1
+    if read_case(admin, 2).summary.title == "Ann's" {
       expect refusals == ("", too_late)
     } else {
       expect refusals == (too_late, "")
@@ -165,9 +162,9 @@ test "a ruling is given again only if it hadn't been overturned first" {
     expect overturning == ""
     if repeated == "" {
       // Case 1 still stood, or it wouldn't have set the range.
-      expect case(admin, 2).range.floor?.case_number == 1
+      expect read_case(admin, 2).range.floor?.case_number == 1
     } else {
-      expect repeated.starts_with("Case 1 has been overturned") and total(admin) == 1
+      expect repeated.starts_with("Case 1 has been overturned") and count_cases(admin) == 1
     }
   })
 }
@@ -177,7 +174,7 @@ test "an overturning never follows a note that the administrator hasn't read" {
     admin = admin_with_guide()
     _ = admin.send(ruling("1111", "Ban"))
     (noted, overturning) = race(admin, call_for(admin, :note, 1), call_for(admin, :overturn, 1))
-    saved = case(admin, 1)
+    saved = read_case(admin, 1)
     actions = saved.remarks.map(remark => remark.action)
     expect noted == ""
     if overturning == "" {

@@ -1,34 +1,12 @@
-import calls { ExportCall }
 import tasks
-import server/scenarios { TestClient }
-import ../share/writing { Statement }
+import server/scenarios
 import ./cases
-import ./editions { revise }
+import ./helpers/books { orderly_book }
+import ./helpers/ratings { rated }
+import ./helpers/requests { as_offered, marked, overturned, revise, ruling, same_again }
 import ./main { play }
-import ./precedent { rated }
-import ./reviews { marked, overturned }
-import ./rulings { ruling }
-import ./sample { orderly_book }
 
 with scenarios
-
-// What the page would send for a case, if "Same again" were opened now.
-fn as_offered(reader: TestClient, number: Int, reason: Statement? = none) -> Decision {
-  shown = reader.send(Server.repeats.offer(number))
-  Decision {
-    edition: shown.edition,
-    last_known_case: shown.case_count,
-    title: "Another account",
-    details: "",
-    level_ids: shown.ratings.values(),
-    response_id: shown.response.id,
-    reason,
-  }
-}
-
-pub fn same_again(reader: TestClient, number: Int, reason: Statement? = none) -> ExportCall<Int> {
-  Server.repeats.record(number, as_offered(reader, number, reason))
-}
 
 test "only a case's own ratings and response can be given again" {
   play(() => {

@@ -1,41 +1,18 @@
-import calls { ExportCall }
 import tasks
 import server/scenarios { TestClient, kill, start }
 import ./cases
 import ./guidance
+import ./helpers/accounts { invited }
+import ./helpers/books { sample_book }
+import ./helpers/ratings { rated }
+import ./helpers/requests { call_for, marked, overturned, ruling }
 import ./main { play }
-import ./people { invited }
-import ./precedent { Status, rated }
-import ./rulings { ruling }
-import ./sample { sample_book }
+import ./precedent { Status }
 
 with scenarios
 
-pub fn reading(reader: TestClient, number: Int) -> Seen<Reading> {
-  Seen.of(Reading { number, remark_count: reader.send(Server.cases.one(number)).remark_count })
-}
-
-pub fn overturned(admin: TestClient, number: Int) {
-  admin.send(Server.reviews.overturn(reading(admin, number), "This was too lenient."))
-}
-
-pub fn marked(admin: TestClient, number: Int, explanation: Statement = "A special case.") {
-  admin.send(Server.reviews.mark_exception(reading(admin, number), explanation))
-}
-
 fn status_of(reader: TestClient, number: Int) -> Status {
   reader.send(Server.cases.one(number)).summary.status
-}
-
-pub fn call_for(admin: TestClient, action: Action, number: Int) -> ExportCall<()> {
-  match action {
-    :note => Server.reviews.add_note(number, "A note.")
-    :ask_for_review => Server.reviews.ask(number, "Please look.")
-    :uphold => Server.reviews.uphold(reading(admin, number), none)
-    :overturn => Server.reviews.overturn(reading(admin, number), "Wrong.")
-    :mark_exception => Server.reviews.mark_exception(reading(admin, number), "A special case.")
-    :make_precedent => Server.reviews.make_precedent(reading(admin, number), "Not so special.")
-  }
 }
 
 test "an overturned ruling stops guiding at both ends of the range, even after a restart" {

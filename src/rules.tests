@@ -3,7 +3,8 @@
 
 import server/private_rows { Private }
 import server/saved_state
-import ./precedent { Status, ruling_of }
+import ./helpers/ratings { ruling_of }
+import ./precedent { Status }
 import ./state { Action, Edition, Report, UserName }
 import ../share/range { Bound, Exceptions, Range }
 import ../share/writing { Statement }

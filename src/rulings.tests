@@ -1,41 +1,12 @@
 import calls { ExportCall }
 import tasks
-import server/scenarios { TestClient, kill, start }
+import server/scenarios { kill, start }
 import ../share/suggested { suggested_guide }
-import ./account { joined }
-import ./editions { admin_with_guide, revise }
+import ./helpers/accounts { joined }
+import ./helpers/requests { admin_with_guide, revise, ruling }
 import ./main { play }
-import ./precedent { rated }
 
 with scenarios
-
-// The call that records a ruling under the suggested guide. `places` is as for `rated`.
-pub fn ruling(
-  places: Str,
-  response: Str,
-  title: Title = "A report",
-  reason: Statement? = none,
-  edition: Int = 1,
-  replaces: Int? = none,
-  details: Details = "",
-  last_known_case: Int? = Int.max_value(),
-  last_named_exception: Int? = none,
-) -> ExportCall<Int> {
-  response_id = suggested_guide.ladder.first_where(it => it.name == response)?.id else -1
-  level_ids = rated(places).values()
-  decision = Decision {
-    edition,
-    last_known_case,
-    last_named_exception,
-    title,
-    details,
-    level_ids,
-    response_id,
-    reason,
-  }
-
-  Server.rulings.record(replaces, decision)
-}
 
 test "a ruling harsher than one for a case at least as bad needs a reason" {
   play(() => {

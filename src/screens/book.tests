@@ -1,10 +1,8 @@
 import test_tabs { BrowserTab, css }
 import server/scenarios { wait }
-import ../editions { admin_with_guide, revise }
+import ../helpers/books { Team, sample_book }
+import ../helpers/requests { admin_with_guide, overturned, revise, ruling }
 import ../main { play }
-import ../reviews { overturned }
-import ../rulings { ruling }
-import ../sample { Team, sample_book }
 
 with scenarios, test_tabs
 

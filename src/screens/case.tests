@@ -3,11 +3,10 @@ import time
 import server/scenarios { wait }
 import ../../share/writing { Statement }
 import ../cases
-import ../editions { admin_with_guide, revise }
+import ../helpers/books { sample_book }
+import ../helpers/requests { admin_with_guide, overturned, revise, ruling }
 import ../main { play }
-import ../reviews { overturned }
-import ../rulings { ruling }
-import ../sample { sample_book }
+import ../reviews
 
 with scenarios, test_tabs
 

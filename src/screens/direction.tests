@@ -2,11 +2,11 @@
 import test_tabs { BrowserTab, css }
 import server/scenarios { wait }
 import ../account { UserName }
-import ../editions { revise }
+import ../helpers/accounts { invited }
+import ../helpers/books { crowded_book, orderly_book }
+import ../helpers/requests { revise, ruling }
 import ../main { play }
-import ../people { invited }
-import ../rulings { ruling }
-import ../sample { crowded_book, orderly_book }
+import ../people
 import ./same_again { begun, record_button, title_field }
 
 with scenarios, test_tabs

@@ -1,10 +1,8 @@
 import test_tabs { BrowserTab, css }
 import server/scenarios { wait }
-import ../editions { admin_with_guide, revise }
+import ../helpers/books { orderly_book }
+import ../helpers/requests { admin_with_guide, call_for, marked, overturned, revise, ruling }
 import ../main { play }
-import ../reviews { call_for, marked, overturned }
-import ../rulings { ruling }
-import ../sample { orderly_book }
 import ./exception_range { hurtful_report }
 
 with scenarios, test_tabs

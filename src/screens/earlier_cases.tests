@@ -1,9 +1,9 @@
 import test_tabs { css }
 import server/scenarios { wait }
+import ../helpers/books { sample_book }
+import ../helpers/requests { ruling }
 import ../main { play }
-import ../rulings
-import ../sample { sample_book }
-import ./ruling { describe }
+import ./ruling as form { describe }
 
 with scenarios, test_tabs
 
@@ -34,7 +34,7 @@ test "a colleague's ruling appears, marked as new, and a long list is shown in p
 
     describe(tab)
     tab.click("One-day mute")
-    _ = team.bo.send(rulings.ruling("1111", "Post removed", "Heckling"))
+    _ = team.bo.send(ruling("1111", "Post removed", "Heckling"))
     wait(1s)
     expect tab.texts(css("summary", showing: "Just saved"))
       == ["Heckling Case 7 · Bo · Mar 2, 2027 Just saved Post removed"]
@@ -45,9 +45,9 @@ test "a colleague's ruling appears, marked as new, and a long list is shown in p
 test "cases that got the same response are counted by kind, and listed newest first" {
   play(() => {
     team = sample_book()
-    _ = team.bo.send(rulings.ruling("1111", "Post removed"))
+    _ = team.bo.send(ruling("1111", "Post removed"))
     _ = team.bo.send(
-      rulings.ruling("1111", "Post removed", reason: "They apologized.", details: "In chat.")
+      ruling("1111", "Post removed", reason: "They apologized.", details: "In chat.")
     )
     tab = team.ann.open_tab("/")
     describe(tab)

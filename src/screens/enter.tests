@@ -2,9 +2,10 @@
 import test_tabs { BrowserTab, css }
 import server/scenarios { wait }
 import ../cases
-import ../editions { admin_with_guide }
+import ../editions
+import ../helpers/requests { admin_with_guide }
 import ../main { play }
-import ./ruling { describe }
+import ./ruling as form { describe }
 import ./same_again { begun, raid_book, record_button, title_field }
 
 with scenarios, test_tabs

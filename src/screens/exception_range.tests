@@ -2,11 +2,9 @@
 import test_tabs { BrowserTab, css }
 import server/scenarios { TestClient, wait }
 import ../cases
-import ../editions { admin_with_guide, revise }
+import ../helpers/books { Team, orderly_book }
+import ../helpers/requests { admin_with_guide, call_for, marked, overturned, revise, ruling }
 import ../main { play }
-import ../reviews { call_for, marked, overturned }
-import ../rulings { ruling }
-import ../sample { Team, orderly_book }
 import ./exceptions { decide }
 import ./ruling as form { messages_on }
 

@@ -3,10 +3,10 @@ import calls { ExportCall }
 import test_tabs { BrowserTab, css }
 import server/scenarios { TestClient, kill, start, wait }
 import ../cases
+import ../helpers/books { orderly_book }
+import ../helpers/requests { call_for, marked, overturned, reading, ruling }
 import ../main { play }
-import ../reviews { call_for, marked, overturned, reading }
-import ../rulings { ruling }
-import ../sample { orderly_book }
+import ../reviews
 
 with scenarios, test_tabs
 

@@ -2,10 +2,10 @@ import test_tabs { css, role }
 import server/scenarios { TestClient, wait }
 import ../../share/guide { Guide }
 import ../../share/suggested { suggested_guide }
-import ../account { joined, signed_in }
-import ../editions { admin_with_guide, revise }
+import ../editions
+import ../helpers/accounts { joined, signed_in }
+import ../helpers/requests { admin_with_guide, revise, ruling }
 import ../main { play }
-import ../rulings { ruling }
 
 with scenarios, test_tabs
 

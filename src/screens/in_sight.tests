@@ -3,11 +3,10 @@ import test_tabs { BoundingBox, BrowserTab, css, open_tab }
 import server/scenarios { TestClient, wait }
 import ../../share/guide { Response }
 import ../../share/writing { Name }
-import ../editions { revise }
-import ../reviews { overturned }
+import ../helpers/books { Team, orderly_book }
+import ../helpers/requests { overturned, revise, ruling }
 import ../main { play }
-import ../rulings { ruling }
-import ../sample { Team, orderly_book }
+import ../reviews
 import ./same_again { begun, title_field }
 
 with scenarios, test_tabs

@@ -2,12 +2,12 @@
 import calls { Edit }
 import test_tabs { BrowserTab, css, open_blank_tab }
 import server/scenarios { wait }
-import ../account { sign_in_by_form }
-import ../editions { revise }
+import ../account
+import ../helpers/accounts { sign_in_by_form }
+import ../helpers/books { crowded_book, orderly_book }
+import ../helpers/requests { revise, ruling }
 import ../main { play }
 import ../reviews
-import ../rulings { ruling }
-import ../sample { crowded_book, orderly_book }
 import ./same_again { begun, record_button, title_field }
 
 with scenarios, test_tabs

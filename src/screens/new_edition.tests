@@ -3,11 +3,9 @@
 import test_tabs { BrowserTab }
 import server/scenarios { TestClient, wait }
 import ../cases
-import ../editions { admin_with_guide, revise }
+import ../helpers/requests { admin_with_guide, overturned, revise, ruling }
 import ../main { play }
-import ../reviews { overturned }
-import ../rulings
-import ./ruling { describe }
+import ./ruling as form { describe }
 
 with scenarios, test_tabs
 
@@ -35,7 +33,7 @@ fn change_guide(admin: TestClient, first: BrowserTab, whereabouts: Whereabouts) 
 test "a ruling that was begun by an older edition is stopped once, and loses nothing" {
   play(() => {
     admin = admin_with_guide()
-    overturned(admin, admin.send(rulings.ruling("0000", "Ban")))
+    overturned(admin, admin.send(ruling("0000", "Ban")))
     first = admin.open_tab(each("/", "/cases/1/again"))
     describe(first)
     first.click("Warning")

@@ -3,20 +3,17 @@
 import test_tabs { BrowserTab, css }
 import server/scenarios { wait }
 import ../../share/suggested { suggested_guide }
-import ../account { joined }
 import ../cases
-import ../editions { admin_with_guide, revise }
+import ../helpers/books { Team, empty_book, orderly_book }
+import ../helpers/requests { call_for, marked, overturned, revise, ruling }
 import ../main { play }
-import ../reviews { call_for, marked, overturned }
-import ../rulings { ruling }
-import ../sample { Team, orderly_book }
 import ./new_edition { Whereabouts }
 
 with scenarios, test_tabs
 
 // Case 1 is dangerous, and got a one-day mute.
 fn book_of_one() -> Team {
-  team = Team { admin: admin_with_guide(), ann: joined("Ann"), bo: joined("Bo") }
+  team = empty_book()
   _ = team.admin.send(ruling("3???", "One-day mute"))
   team
 }
@@ -387,7 +384,7 @@ test "a ruling is stopped just if every case that makes it harsher, or that call
 ) {
   set_time_limit(2m)
   play(() => {
-    team = Team { admin: admin_with_guide(), ann: joined("Ann"), bo: joined("Bo") }
+    team = empty_book()
     first = team.ann.open_tab("/")
     save_all(team, earlier)
     write(first)

@@ -1,10 +1,9 @@
 import test_tabs { BoundingBox, css }
 import server/scenarios { wait }
 import ../../share/writing { Statement, Title }
+import ../helpers/books { sample_book }
+import ../helpers/requests { marked, ruling }
 import ../main { play }
-import ../reviews { marked }
-import ../rulings { ruling }
-import ../sample { sample_book }
 import ./same_again { raid_book, record_button, title_field }
 
 test "no screen is wider than a phone, even with a long link for a title"

@@ -1,11 +1,10 @@
 import test_tabs { css }
 import server/scenarios { wait }
-import ../account { joined }
-import ../editions { admin_with_guide }
+import ../helpers/accounts { joined }
+import ../helpers/books { sample_book }
+import ../helpers/requests { admin_with_guide, call_for, overturned, ruling }
 import ../main { play }
-import ../reviews { call_for, overturned }
-import ../rulings { ruling }
-import ../sample { sample_book }
+import ../reviews
 
 with scenarios, test_tabs
 

@@ -1,12 +1,10 @@
 import test_tabs { BrowserTab, TabStorageArea, css }
 import server/scenarios { wait }
-import ../account { sign_in_by_form }
 import ../cases
-import ../editions { admin_with_guide, revise }
+import ../helpers/accounts { sign_in_by_form }
+import ../helpers/books { sample_book }
+import ../helpers/requests { admin_with_guide, overturned, revise, ruling }
 import ../main { play }
-import ../reviews { overturned }
-import ../rulings { ruling }
-import ../sample { sample_book }
 
 with scenarios, test_tabs
 

@@ -2,14 +2,12 @@
 import test_tabs { BrowserTab, css }
 import server/scenarios { TestClient, wait }
 import ../../share/guide { Factor, Level }
-import ../account { joined }
 import ../cases { Case }
-import ../editions { admin_with_guide, revise }
+import ../helpers/books { Team, empty_book }
+import ../helpers/ratings { rated }
+import ../helpers/requests { marked, overturned, revise, ruling }
 import ../main { play }
-import ../precedent { rated }
-import ../reviews { marked, overturned }
-import ../rulings { ruling }
-import ../sample { Team }
+import ../reviews
 import ./ruling as ruling_scenes { is_on_device }
 
 with scenarios, test_tabs
@@ -19,7 +17,7 @@ pub const record_button = "Record a new case"
 
 // Bo's cases 1 to 4 have each level of harm in turn, and each got the next response up.
 pub fn raid_book() -> Team {
-  team = Team { admin: admin_with_guide(), ann: joined("Ann"), bo: joined("Bo") }
+  team = empty_book()
   _ = team.bo.send(ruling("0???", "Warning"))
   _ = team.bo.send(
     ruling("1???", "Post removed", "First account", "Mocked a newcomer", details: "In the lobby.")

@@ -1,8 +1,8 @@
 // "Same again" keeps the rules for a ruling that's harsher than an earlier one.
 import test_tabs { BrowserTab, css }
 import server/scenarios { wait }
+import ../helpers/requests { marked, overturned }
 import ../main { play }
-import ../reviews { marked, overturned }
 import ./same_again { begun, raid_book, record_button, title_field }
 
 with scenarios, test_tabs

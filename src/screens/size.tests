@@ -4,10 +4,9 @@ import test_tabs
 import server/scenarios { TestClient }
 import ../../share/writing { Statement, Title }
 import ../cases
-import ../editions { admin_with_guide }
+import ../helpers/requests { admin_with_guide, marked, ruling }
 import ../main { play }
-import ../reviews { marked }
-import ../rulings { ruling }
+import ../reviews
 
 with scenarios, test_tabs
 

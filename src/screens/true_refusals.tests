@@ -1,11 +1,9 @@
 // What a moderator is told when she's stopped or refused is true.
 import test_tabs { BrowserTab, css }
 import server/scenarios { wait }
-import ../editions { admin_with_guide, revise }
+import ../helpers/books { Team, orderly_book }
+import ../helpers/requests { admin_with_guide, overturned, revise, ruling }
 import ../main { play }
-import ../reviews { overturned }
-import ../rulings { ruling }
-import ../sample { Team, orderly_book }
 import ./same_again { begun, title_field }
 
 with scenarios, test_tabs

@@ -1,14 +1,19 @@
-// A small book of cases, for scenes to start from.
+// Small books of cases, for scenes to start from.
 import calls { Edit }
 import server/scenarios { TestClient, wait }
-import ../share/writing { Hint, Name, Statement, Title }
-import ./account { UserName, joined }
-import ./cases { Case }
-import ./editions { admin_with_guide, revise }
-import ./reviews { marked, overturned }
-import ./rulings { ruling }
+import ../../share/writing { Hint, Name, Statement, Title }
+import ../account { UserName }
+import ../cases { Case }
+import ../reviews
+import ./accounts { joined }
+import ./requests { admin_with_guide, count_cases, marked, overturned, read_case, revise, ruling }
 
 pub data Team { admin: TestClient, ann: TestClient, bo: TestClient }
+
+// The suggested guide is in force, and Ann and Bo are moderators.
+pub fn empty_book() -> Team {
+  Team { admin: admin_with_guide(), ann: joined("Ann"), bo: joined("Bo") }
+}
 
 // Case | Harm, intent, history, targeting | Response
 // 1    | 0 0 0 0 | Warning
@@ -18,7 +23,7 @@ pub data Team { admin: TestClient, ann: TestClient, bo: TestClient }
 // 5    | 2 2 1 1 | One-week suspension
 // 6    | 0 2 2 ? | One-day mute
 pub fn sample_book() -> Team {
-  (admin, ann, bo) = (admin_with_guide(), joined("Ann"), joined("Bo"))
+  Team { admin, ann, bo } = empty_book()
   _ = ann.send(ruling("0000", "Warning", "Spoilers in a thread's title"))
   _ = bo.send(ruling("1101", "Post removed", "Mocked a newcomer's first question"))
   _ = ann.send(ruling("1211", "One-day mute", "Insults after being asked to stop"))
@@ -31,7 +36,7 @@ pub fn sample_book() -> Team {
 
 // Cases 1 to 4 have each level of harm in turn, and each got the next response up from a warning.
 pub fn orderly_book() -> Team {
-  team = Team { admin: admin_with_guide(), ann: joined("Ann"), bo: joined("Bo") }
+  team = empty_book()
   for harm, response in ["Warning", "Post removed", "One-day mute", "One-week suspension"] {
     _ = team.ann.send(ruling("{harm}???", response))
   }
@@ -84,6 +89,6 @@ pub fn Team.record_the_bot(self) {
 // The most harm, and the mildest response.
 pub fn Team.record_the_child(self) { _ = @bo.send(ruling("3???", "Warning", "The child")) }
 
-pub fn Team.case(self, number: Int) -> Case { @bo.send(Server.cases.one(number)) }
+pub fn Team.case(self, number: Int) -> Case { read_case(@bo, number) }
 
-pub fn Team.total(self) -> Int { @bo.send(Server.cases.counts()).total }
+pub fn Team.total(self) -> Int { count_cases(@bo) }
