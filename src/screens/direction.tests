@@ -5,9 +5,9 @@ import ../account { UserName }
 import ../helpers/accounts { invited }
 import ../helpers/books { crowded_book, orderly_book }
 import ../helpers/requests { revise, ruling }
+import ../helpers/screens { begin_repeat, repeat_button, title_field }
 import ../main { play }
 import ../people
-import ./same_again { begun, record_button, title_field }
 
 with scenarios, test_tabs
 
@@ -25,8 +25,8 @@ test "Same again's confirmation ends with the new case's number, whatever is in 
       "Spam from \u{202e}gnp\u{2067}.nimda",
       "Spam from\u{2029}\u{202e}gnp.nimda",
     )
-    tab = begun(team.ann, 2, title)
-    tab.click(record_button)
+    tab = begin_repeat(team.ann, 2, title)
+    tab.click(repeat_button)
 
     // Only the full stop is drawn after the link.
     (sentence, link) = (tab.bounding_box(css(".alert.success > span")), tab.bounding_box("case 12"))
@@ -98,7 +98,7 @@ test "on every screen and in every message, right-to-left writing is set apart f
     tab.click("Same again")
     tab.type(title_field, "{alef}0")
     tab.type("Reason", "{alef}0")
-    tab.click(record_button)
+    tab.click(repeat_button)
     expect_told(tab, "Recorded")
     revise(team.admin, it => { it.ladder[5].is_retired = true })
     expect_told(tab, "has been retired")

@@ -2,8 +2,8 @@ import test_tabs { BrowserTab, css }
 import server/scenarios { wait }
 import ../helpers/books { orderly_book }
 import ../helpers/requests { admin_with_guide, call_for, marked, overturned, revise, ruling }
+import ../helpers/screens { fill_in }
 import ../main { play }
-import ./exception_range { hurtful_report }
 
 with scenarios, test_tabs
 
@@ -23,7 +23,8 @@ test "the form's disagreement leads to the ruling behind it, and marking that em
   play(() => {
     team = orderly_book()
     team.record_the_bot()
-    tab = hurtful_report(team.ann)
+    tab = team.ann.open_tab("/")
+    fill_in(tab)
     tab.click("Earlier rulings disagree")
     expect listed(tab) == [(5, 4)] + with_one_each([4, 3, 2, 1])
     expect tab.texts(css(".list li"))[0] == "The bot Case 5 · Bo Ban Disagrees with 4"

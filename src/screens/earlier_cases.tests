@@ -2,15 +2,15 @@ import test_tabs { css }
 import server/scenarios { wait }
 import ../helpers/books { sample_book }
 import ../helpers/requests { ruling }
+import ../helpers/screens { fill_in }
 import ../main { play }
-import ./ruling as form { describe }
 
 with scenarios, test_tabs
 
 test "the earlier cases are listed by how they compare, and each opens beside the report" {
   play(() => {
     tab = sample_book().ann.open_tab("/")
-    describe(tab)
+    fill_in(tab, places: "1111")
     expect tab.texts(css("[class^=group] h3"))
       == ["Worse than this one (3)", "Milder than this one (2)"]
     expect tab.texts(css(".group-milder summary")) == [
@@ -32,8 +32,7 @@ test "a colleague's ruling appears, marked as new, and a long list is shown in p
     tab.click("Show more cases")
     expect tab.count(css(".group-worse details")) == 5 and not tab.is_visible("Show more cases")
 
-    describe(tab)
-    tab.click("One-day mute")
+    fill_in(tab, "One-day mute", places: "1111")
     _ = team.bo.send(ruling("1111", "Post removed", "Heckling"))
     wait(1s)
     expect tab.texts(css("summary", showing: "Just saved"))
@@ -50,7 +49,7 @@ test "cases that got the same response are counted by kind, and listed newest fi
       ruling("1111", "Post removed", reason: "They apologized.", details: "In chat.")
     )
     tab = team.ann.open_tab("/")
-    describe(tab)
+    fill_in(tab, places: "1111")
     expect tab.texts(css(".fit-consistent .tally")) == ["2 equal cases, 1 milder case"]
     expect tab.texts(css(".group-same small"))
       == ["Case 8 · Bo · Mar 2, 2027", "Case 7 · Bo · Mar 2, 2027"]

@@ -4,9 +4,9 @@ import server/scenarios { wait }
 import ../cases
 import ../editions
 import ../helpers/requests { admin_with_guide }
+import ../helpers/screens { begin_repeat, fill_in, repeat_button, title_field }
 import ../main { play }
-import ./ruling as form { describe }
-import ./same_again { begun, raid_book, record_button, title_field }
+import ./same_again { raid_book }
 
 with scenarios, test_tabs
 
@@ -35,8 +35,7 @@ test "Enter records a ruling on its button, and in no field" {
   play(() => {
     admin = admin_with_guide()
     tab = admin.open_tab("/")
-    describe(tab)
-    tab.click("Ban")
+    fill_in(tab, "Ban", places: "1111")
     press_enter_in_every_field(tab)
     expect admin.send(Server.cases.counts()).total == 0
     tab.press_in("Record the ruling", "enter")
@@ -48,12 +47,12 @@ test "Enter gives a ruling again on its button, and not in its title" {
   set_time_limit(2m)
   play(() => {
     team = raid_book()
-    tab = begun(team.ann, 2)
+    tab = begin_repeat(team.ann, 2)
     expect tab.bounding_box(title_field).height > 0.0  // as above
     tab.press_in(title_field, "enter")
     wait(1s)
     expect team.total() == 4
-    tab.press_in(record_button, "enter")
+    tab.press_in(repeat_button, "enter")
     expect team.total() == 5
   })
 }

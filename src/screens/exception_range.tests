@@ -1,29 +1,13 @@
 // What an exception does to later rulings: it sets no range, and still calls for a reason.
-import test_tabs { BrowserTab, css }
-import server/scenarios { TestClient, wait }
+import test_tabs { css }
+import server/scenarios { wait }
 import ../cases
 import ../helpers/books { Team, orderly_book }
 import ../helpers/requests { admin_with_guide, call_for, marked, overturned, revise, ruling }
+import ../helpers/screens { decide, fill_in, messages_on, record, respond }
 import ../main { play }
-import ./exceptions { decide }
-import ./ruling as form { messages_on }
 
 with scenarios, test_tabs
-
-pub fn hurtful_report(moderator: TestClient) -> BrowserTab {
-  tab = moderator.open_tab("/")
-  tab.type("What was reported?", "Name-calling")
-  tab.click("Harm: Hurtful")
-  tab
-}
-
-// Returns why it was refused, or else how it was saved.
-fn record(tab: BrowserTab, response: Str, reason: Str = "") -> Text {
-  tab.click(response)
-  tab.type("Reason", reason)
-  tab.click("Record the ruling")
-  tab.texts(css(".field-error, .verdict, .status")).join(", ")
-}
 
 fn with_the_child_as_an_exception() -> Team {
   team = orderly_book()
@@ -36,7 +20,9 @@ test "marking the bot upholds it, mends the range, and lists it apart" {
   play(() => {
     team = orderly_book()
     team.record_the_bot()
-    (tab, book) = (hurtful_report(team.ann), team.bo.open_tab("/cases"))
+    tab = team.ann.open_tab("/")
+    fill_in(tab)
+    book = team.bo.open_tab("/cases")
     expect tab.texts(css(".range strong")) == ["Earlier rulings disagree"]
     figures: List<Text> = ["4", "1", "0", "0"]
     expect book.texts(css(".stats dd")) == figures
@@ -58,7 +44,8 @@ test "marking the bot upholds it, mends the range, and lists it apart" {
     ]
     expect tab.texts(css(".group-exceptions summary"))
       == ["The bot Case 5 · Bo · Mar 1, 2027 Milder than this one Admin: A bot, not a member Ban"]
-    expect record(tab, "Post removed") == "Stands, Post removed In range"
+    respond(tab, "Post removed")
+    expect record(tab) == "Stands, Post removed In range"
     expect tab.count(css(".objection")) == 0
   })
 }
@@ -66,7 +53,8 @@ test "marking the bot upholds it, mends the range, and lists it apart" {
 test "a response in range that's harsher than an exception needs a reason, and then stands" {
   play(() => {
     team = with_the_child_as_an_exception()
-    tab = hurtful_report(team.ann)
+    tab = team.ann.open_tab("/")
+    fill_in(tab)
     expect tab.texts(css(".range strong")) == ["Post removed"]
     expect tab.texts(css(".zone"))
       == ["Milder", "In range Needs a reason"] + List.filled(4, Text("Needs a reason"))
@@ -80,7 +68,8 @@ test "a response in range that's harsher than an exception needs a reason, and t
     expect messages_on(tab) == [
       "Case 5, an exception, was at least as bad, and got “Warning”. Write why this one calls for more, or choose a milder response. As it is, it won't go for review.",
     ]
-    expect record(tab, "Post removed", "An adult.") == "Stands, Post removed In range"
+    respond(tab, "Post removed", "An adult.")
+    expect record(tab) == "Stands, Post removed In range"
 
     // The saved case goes on naming it, in the words of the time.
     for _ in 0..2 {
@@ -96,12 +85,16 @@ test "a response in range that's harsher than an exception needs a reason, and t
 
 test "a response outside the range is judged by the range, whatever an exception got" {
   play(() => {
-    tab = hurtful_report(with_the_child_as_an_exception().ann)
+    tab = with_the_child_as_an_exception().ann.open_tab("/")
+    fill_in(tab)
     if each(true, false) {
-      expect record(tab, "One-day mute").starts_with("Case 2 was at least as bad")
-      expect record(tab, "One-day mute", "An adult.") == "In review, One-day mute Harsher"
+      respond(tab, "One-day mute")
+      expect record(tab).starts_with("Case 2 was at least as bad")
+      respond(tab, "One-day mute", "An adult.")
+      expect record(tab) == "In review, One-day mute Harsher"
     } else {
-      expect record(tab, "Warning") == "In review, Warning Milder"
+      respond(tab, "Warning")
+      expect record(tab) == "In review, Warning Milder"
     }
 
     expect tab.count(css(".objection")) == 0
@@ -111,18 +104,21 @@ test "a response outside the range is judged by the range, whatever an exception
 test "overturning an exception lifts the need for a reason" {
   play(() => {
     team = with_the_child_as_an_exception()
-    tab = hurtful_report(team.ann)
+    tab = team.ann.open_tab("/")
+    fill_in(tab)
     overturned(team.admin, 5)
     wait(1s)
     expect tab.count(css(".needs-reason, .group-exceptions")) == 0
-    expect record(tab, "Post removed") == "Stands, Post removed In range"
+    respond(tab, "Post removed")
+    expect record(tab) == "Stands, Post removed In range"
   })
 }
 
 test "a ruling that an exception needs a reason for can go for review on other grounds" {
   play(() => {
     team = with_the_child_as_an_exception()
-    tab = hurtful_report(team.ann)
+    tab = team.ann.open_tab("/")
+    fill_in(tab)
     is_replacement = each(false, true)
     if is_replacement {
       overturned(team.admin, 2)
@@ -135,9 +131,11 @@ test "a ruling that an exception needs a reason for can go for review on other g
     expect tab.texts(css(".chosen .zone"))
       == [if is_replacement { "In range Needs a reason" } else { "Milder Needs a reason" }]
     expect tab.has_text(css("aside .warning"), "will go for review")
-    expect record(tab, "Post removed").contains("it will go for review")
+    respond(tab, "Post removed")
+    expect record(tab).contains("it will go for review")
     expect tab.count(css("aside .warning")) == 0
-    expect record(tab, "Post removed", "An adult.").starts_with("In review")
+    respond(tab, "Post removed", "An adult.")
+    expect record(tab).starts_with("In review")
     expect tab.has_text(css(".objection"), "case 5")
   })
 }
@@ -146,17 +144,20 @@ test "saved cases keep their range, and a new one goes by how things stand as it
   play(() => {
     team = orderly_book()
     team.record_the_bot()
-    sixth = hurtful_report(team.ann)
-    expect record(sixth, "Post removed") == "In review, Post removed Milder"
+    sixth = team.ann.open_tab("/")
+    fill_in(sixth, "Post removed")
+    expect record(sixth) == "In review, Post removed Milder"
     marked(team.admin, 5)
     sixth.reload()
     expect sixth.texts(css(".verdict, .status")) == ["In review", "Post removed Milder"]
     expect sixth.texts(css(".range li"))[0] == "Case 5 was no worse, and got “Ban”."
 
-    seventh = hurtful_report(team.ann)
+    seventh = team.ann.open_tab("/")
+    fill_in(seventh)
     seventh.click("Post removed")
     team.admin.send(call_for(team.admin, :make_precedent, 5))
-    expect record(seventh, "Post removed") == "In review, Post removed Milder"
+    respond(seventh, "Post removed")
+    expect record(seventh) == "In review, Post removed Milder"
     expect seventh.address() == "/cases/7"
 
     fifth = team.ann.open_tab("/cases/5")
@@ -170,13 +171,15 @@ test "if only an exception is comparable, the form and the saved case say so" {
     admin = admin_with_guide()
     marked(admin, admin.send(ruling("1???", "Ban")))
     expect admin.open_tab("/cases/1").texts(css(".status")) == ["Stands"]
-    tab = hurtful_report(admin)
+    tab = admin.open_tab("/")
+    fill_in(tab)
     no_range = "No range The only comparable case was marked as an exception."
     expect tab.texts(css(".range")) == [no_range]
     expect tab.is_visible(
       "The only comparable case is an exception, so your ruling will set the precedent."
     )
-    expect record(tab, "Warning") == "Stands, Warning First of its kind"
+    respond(tab, "Warning")
+    expect record(tab) == "Stands, Warning First of its kind"
     expect tab.texts(css(".range")) == [no_range]
   })
 }
@@ -191,13 +194,15 @@ test "many exceptions are listed in parts, beginning with the one that the form 
       marked(admin, admin.send(ruling(places, response, reason: "Because.")))
     }
 
-    tab = hurtful_report(admin)
+    tab = admin.open_tab("/")
+    fill_in(tab)
     expect tab.is_visible("Exceptions, which set no range (5)")
     expect tab.has_text(css(".range"), "The only comparable cases were marked as exceptions.")
     expect tab.count(css(".group-exceptions details")) == 4
     tab.click("Show more cases")
     expect tab.texts(css(".group-exceptions small", showing: "Case"))
       == [2, 1, 6, 3, 4].map(it => "Case {it} · Admin · Mar 1, 2027")
-    expect record(tab, "Ban").starts_with("Case 2, an exception,")
+    respond(tab, "Ban")
+    expect record(tab).starts_with("Case 2, an exception,")
   })
 }

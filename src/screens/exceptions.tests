@@ -1,19 +1,15 @@
 // Making and unmaking an exception, and where that shows.
 import calls { ExportCall }
-import test_tabs { BrowserTab, css }
+import test_tabs { css }
 import server/scenarios { TestClient, kill, start, wait }
 import ../cases
 import ../helpers/books { orderly_book }
 import ../helpers/requests { call_for, marked, overturned, reading, ruling }
+import ../helpers/screens { decide }
 import ../main { play }
 import ../reviews
 
 with scenarios, test_tabs
-
-pub fn decide(tab: BrowserTab, button: Str, words: Str) {
-  tab.type("Your note or reason", words)
-  tab.click(button)
-}
 
 fn is_exception(reader: TestClient, number: Int) -> Bool {
   reader.send(Server.cases.one(number)).summary.is_exception

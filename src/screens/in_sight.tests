@@ -5,13 +5,11 @@ import ../../share/guide { Response }
 import ../../share/writing { Name }
 import ../helpers/books { Team, orderly_book }
 import ../helpers/requests { overturned, revise, ruling }
+import ../helpers/screens { begin_repeat, fill_in, repeat_button, ruling_button, title_field }
 import ../main { play }
 import ../reviews
-import ./same_again { begun, title_field }
 
 with scenarios, test_tabs
-
-const record_button = "Record the ruling"
 
 fn bottom(box: BoundingBox) -> F64 { box.y + box.height }
 
@@ -32,11 +30,16 @@ fn is_beside(tab: BrowserTab, target: Str, other: Str) -> Bool {
   max(first.y - bottom(second), second.y - bottom(first)) < 80.0
 }
 
-fn written(moderator: TestClient, width: Int, height: Int, title: Str = "Insults") -> BrowserTab {
+// The form in a window of this size, with a ruling that's ready to record.
+fn form_in_window(
+  moderator: TestClient,
+  width: Int,
+  height: Int,
+  title: Str = "Insults",
+) -> BrowserTab {
   tab = moderator.open_tab("/")
   tab.resize(width, height)
-  tab.type(title_field, title)
-  for choice in ["Harm: Hurtful", "Post removed"] { tab.click(choice) }
+  fill_in(tab, "Post removed", title: title)
   tab
 }
 
@@ -45,16 +48,16 @@ test "on a phone, the stop for a new edition is in sight, by the button" {
   play(() => {
     (team, (height, more_cases)) = (orderly_book(), each((844, 0), (664, 10)))
     for _ in 0..more_cases { _ = team.ann.send(ruling("1???", "Post removed")) }
-    tab = written(team.ann, 390, height)
+    tab = form_in_window(team.ann, 390, height)
     revise(team.admin, it => { it.ladder[0].name = "Caution" })
     wait(1s)
-    tab.click(record_button)
+    tab.click(ruling_button)
 
     stop = css(".form-error", showing: "The guide has changed since you began this")
     expect team.total() == 4 + more_cases
-    expect is_in_sight(tab, height, stop) and is_in_sight(tab, height, record_button)
-    expect is_beside(tab, stop, record_button)
-    tab.click(record_button)
+    expect is_in_sight(tab, height, stop) and is_in_sight(tab, height, ruling_button)
+    expect is_beside(tab, stop, ruling_button)
+    tab.click(ruling_button)
     expect tab.address() == "/cases/{5 + more_cases}"
   })
 }
@@ -62,9 +65,9 @@ test "on a phone, the stop for a new edition is in sight, by the button" {
 test "on a phone with no network, she sees that the server can't be reached" {
   set_time_limit(2m)
   play(() => {
-    tab = written(orderly_book().ann, 390, 844)
+    tab = form_in_window(orderly_book().ann, 390, 844)
     tab.set_network(:offline)
-    tab.click(record_button)
+    tab.click(ruling_button)
     wait(40s)
     expect is_in_sight(tab, 844, css(".form-error", showing: "The server can't be reached"))
   })
@@ -73,10 +76,10 @@ test "on a phone with no network, she sees that the server can't be reached" {
 test "on a desk, a missing title comes out from behind the top bar, with its refusal" {
   set_time_limit(2m)
   play(() => {
-    tab = written(orderly_book().ann, 1280, 900, title: "")
+    tab = form_in_window(orderly_book().ann, 1280, 900, title: "")
     scroll_to_top(tab, title_field, gap: 2.0)
     expect not is_in_sight(tab, 900, title_field)
-    tab.click(record_button)
+    tab.click(ruling_button)
     expect is_in_sight(tab, 900, title_field) and is_in_sight(tab, 900, css(".field-error"))
   })
 }
@@ -109,19 +112,19 @@ table Refusal        | path: Str        | button: Str            | field: Str? {
   bad_link           | "/reset#old"     | "Set password"         | none
 }
 
-fn invite(tab: BrowserTab, name: Str, address: Str) {
+fn type_invitation(tab: BrowserTab, name: Str, address: Str) {
   tab.type("Their name", name)
   tab.type("Their email", address)
 }
 
 // Leaves the form so that its next press is refused.
 fn set_up(refusal: Refusal, team: Team, tab: BrowserTab) {
-  if refusal.button == "Record a new case" { tab.click("Same again") }
+  if refusal.button == repeat_button { tab.click("Same again") }
   if refusal.button.starts_with("Record") and refusal.field != title_field {
     tab.type(title_field, "Insults")
   }
 
-  if refusal.button == record_button and refusal is not :no_response { tab.click("Warning") }
+  if refusal.button == ruling_button and refusal is not :no_response { tab.click("Warning") }
   match refusal {
     :no_title | :no_response | :repeat_no_title | :empty_note => {}
     :long_details => tab.paste("Details", "A long story.\n".repeat(400))
@@ -142,9 +145,9 @@ fn set_up(refusal: Refusal, team: Team, tab: BrowserTab) {
     }
     :no_address | :invited_as_ann => {
       // This leaves a toast.
-      invite(tab, "Cy", "cy@example.com")
+      type_invitation(tab, "Cy", "cy@example.com")
       tab.click("Invite")
-      invite(tab, "Ann", if refusal is :no_address { "" } else { "another@example.com" })
+      type_invitation(tab, "Ann", if refusal is :no_address { "" } else { "another@example.com" })
     }
     :renamed_as_ann => tab.type("Your name", "Ann")
     :no_password => tab.type("New password", "a-new-password")
@@ -204,13 +207,13 @@ test "if an overturning stops Same again, she sees that, whether or not she has 
   set_time_limit(2m)
   play(() => {
     (team, (width, height)) = (orderly_book(), each(windows))
-    tab = begun(team.ann, 3)
+    tab = begin_repeat(team.ann, 3)
     tab.resize(width, height)
     tab.paste("Details", "A long story.\n".repeat(40))
-    scroll_to_foot(tab, same_again.record_button, height)
+    scroll_to_foot(tab, repeat_button, height)
     if each(false, true) {
       tab.set_network(:late_request(2s))
-      tab.click(same_again.record_button)
+      tab.click(repeat_button)
     }
 
     overturned(team.admin, 3)
@@ -223,8 +226,13 @@ test "a stop is in sight even if its cause reshapes the form while her ruling is
   set_time_limit(2m)
   play(() => {
     (team, (width, height), is_repeat) = (orderly_book(), each(windows), each(false, true))
-    tab = if is_repeat { begun(team.ann, 2) } else { written(team.ann, width, height) }
-    button = if is_repeat { same_again.record_button } else { record_button }
+    tab = if is_repeat {
+      begin_repeat(team.ann, 2)
+    } else {
+      form_in_window(team.ann, width, height)
+    }
+
+    button = if is_repeat { repeat_button } else { ruling_button }
     tab.resize(width, height)
     scroll_to_foot(tab, button, height)
     tab.set_network(:late_request(2s))

@@ -6,9 +6,9 @@ import ../account
 import ../helpers/accounts { sign_in_by_form }
 import ../helpers/books { crowded_book, orderly_book }
 import ../helpers/requests { revise, ruling }
+import ../helpers/screens { begin_repeat, repeat_button, title_field }
 import ../main { play }
 import ../reviews
-import ./same_again { begun, record_button, title_field }
 
 with scenarios, test_tabs
 
@@ -28,9 +28,9 @@ test "a long response, long factors and a long moderator's name each fit a phone
       Server.account.rename(Edit.of("Bo", "María de los Ángeles Fernández-Villaverde"))
     )
     team.bo.send(Server.reviews.ask(2, "Please look."))
-    tab = begun(team.ann, 4, "Threats in the lounge")
+    tab = begin_repeat(team.ann, 4, "Threats in the lounge")
     tab.resize(each(390, 360), 740)
-    tab.click(record_button)
+    tab.click(repeat_button)
 
     expect tab.texts(css(".list li"))
       == ["Threats in the lounge Case 5 · Ann One-week suspension from all voice channels"]
@@ -102,7 +102,7 @@ test "every screen can be read with the longest names, in one word or in many" {
 
     tab.click("Same again")
     tab.type(title_field, "Insults")
-    tab.click(record_button)
+    tab.click(repeat_button)
     expect_readable(tab, width)
   })
 }

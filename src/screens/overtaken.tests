@@ -1,13 +1,13 @@
 // A ruling is stopped just once if it's harsher, or needs a reason, only because of cases that were
 // saved after it was begun.
-import test_tabs { BrowserTab, css }
+import test_tabs { css }
 import server/scenarios { wait }
 import ../../share/suggested { suggested_guide }
 import ../cases
 import ../helpers/books { Team, empty_book, orderly_book }
 import ../helpers/requests { call_for, marked, overturned, revise, ruling }
+import ../helpers/screens { Whereabouts, fill_in, outcome_on, record, ruling_button, while_away }
 import ../main { play }
-import ./new_edition { Whereabouts }
 
 with scenarios, test_tabs
 
@@ -18,40 +18,28 @@ fn book_of_one() -> Team {
   team
 }
 
-fn write(tab: BrowserTab, response: Str = "One-day mute", reason: Str = "Same as case 1") {
-  tab.type("What was reported?", "Name-calling")
-  tab.click("Harm: Hurtful")
-  tab.click(response)
-  tab.type("Reason", reason)
-}
-
 fn overtake(team: Team, places: Str = "2???", response: Str = "Post removed") {
   _ = team.bo.send(ruling(places, response))
   wait(1s)
-}
-
-// Returns why it was stopped, or else how it was saved.
-fn record(tab: BrowserTab) -> Text {
-  tab.click("Record the ruling")
-  tab.texts(css(".field-error, .verdict, .status")).join(", ")
 }
 
 fn stop_for(number: Int, response: Str) -> Text {
   "Case {number} was saved after you began this. It was at least as bad, and got “{response}”. Check that your reason says why this one calls for more, and record it again."
 }
 
+const like_case_1 = "Same as case 1"
 const saved_as_harsher = "In review, One-day mute Harsher"
 
 test "a reason that was written before a colleague's milder ruling has to be checked" {
   play(() => {
     team = book_of_one()
     tab = team.ann.open_tab("/")
-    write(tab)
+    fill_in(tab, "One-day mute", like_case_1)
     overtake(team)
     expect record(tab) == stop_for(2, "Post removed")
     expect team.ann.send(Server.cases.counts()).total == 2
     expect record(tab) == saved_as_harsher and tab.address() == "/cases/3"
-    expect tab.is_visible("Same as case 1")
+    expect tab.is_visible(like_case_1)
   })
 }
 
@@ -59,7 +47,7 @@ test "being refused for a missing reason counts as the stop" {
   play(() => {
     team = book_of_one()
     tab = team.ann.open_tab("/")
-    write(tab, reason: "")
+    fill_in(tab, "One-day mute")
     overtake(team)
     expect record(tab).starts_with("Case 2 was at least as bad, and got “Post removed”. Write why")
     tab.type("Reason", "They were warned today.")
@@ -76,7 +64,7 @@ test "a ruling that was already harsher, or that isn't harsher now, isn't stoppe
     )
     team = book_of_one()
     tab = team.ann.open_tab("/")
-    write(tab, response)
+    fill_in(tab, response, like_case_1)
     overtake(team, places, bos_response)
     expect record(tab) == expected
   })
@@ -87,27 +75,12 @@ test "a ruling that's begun after a colleague's isn't stopped, even on a screen 
     team = book_of_one()
     tab = team.ann.open_tab("/")
     overtake(team)
-    write(tab)
+    fill_in(tab, "One-day mute", like_case_1)
     expect record(tab) == saved_as_harsher
   })
 }
 
 // ## Wherever its moderator was
-
-// Returns the tab that shows her ruling once she is back.
-fn while_away(team: Team, tab: BrowserTab, whereabouts: Whereabouts, happen: fn()) -> BrowserTab {
-  path = tab.address()
-  match whereabouts {
-    :on_another_screen => tab.click("Case book")
-    :tab_closed => tab.close()
-    :watching | :reloading => {}
-  }
-
-  happen()
-  if whereabouts is :on_another_screen { tab.back() }
-  if whereabouts is :reloading { tab.reload() }
-  if whereabouts is :tab_closed { team.ann.open_tab(path) } else { tab }
-}
 
 test "putting a ruling aside neither skips the stop nor repeats it, and loses nothing" {
   set_time_limit(2m)
@@ -115,16 +88,19 @@ test "putting a ruling aside neither skips the stop nor repeats it, and loses no
     team = book_of_one()
     overturned(team.admin, team.bo.send(ruling("????", "Warning")))
     first = team.ann.open_tab(each("/", "/cases/2/again"))
-    write(first)
-    second = while_away(team, first, each(Whereabouts.all), () => overtake(team))
+    fill_in(first, "One-day mute", like_case_1)
+    second = while_away(team.ann, first, each(Whereabouts.all), () => overtake(team))
     expect second.value("What was reported?") == "Name-calling"
-    expect record(second) == stop_for(3, "Post removed")
 
-    third = while_away(team, second, each(Whereabouts.all), () => overtake(team, "0???", "Warning"))
+    // She leaves as soon as she's stopped.
+    second.click(ruling_button)
+    expect outcome_on(second) == stop_for(3, "Post removed")
+    third =
+      while_away(team.ann, second, each(Whereabouts.all), () => overtake(team, "0???", "Warning"))
     expect record(third) == saved_as_harsher
     saved = team.ann.send(Server.cases.one(5))
     expect saved.summary.title == "Name-calling" and saved.ratings.values() == [12]
-    expect saved.reason == "Same as case 1"
+    expect saved.reason == like_case_1
   })
 }
 
@@ -132,7 +108,7 @@ test "a colleague's ruling that arrives while hers is on its way stops it once" 
   play(() => {
     team = book_of_one()
     tab = team.ann.open_tab("/")
-    write(tab)
+    fill_in(tab, "One-day mute", like_case_1)
     tab.set_network(each(:late_request(2s), :lost_request(1)))
     tab.click("Record the ruling")
     overtake(team)
@@ -148,12 +124,12 @@ test "a stop for something else doesn't count, since it didn't tell her of the c
     team = book_of_one()
     tab = team.ann.open_tab("/")
     if each(true, false) {
-      write(tab, "Ban", reason: "")
+      fill_in(tab, "Ban")
       expect record(tab).starts_with("Case 1 was at least as bad")
-      write(tab)
+      fill_in(tab, "One-day mute", like_case_1)
       overtake(team)
     } else {
-      write(tab)
+      fill_in(tab, "One-day mute", like_case_1)
       overtake(team)
       revise(team.admin, it => it.ladder.truncate(5))
       wait(1s)
@@ -170,8 +146,8 @@ test "a new edition and a new case each stop a ruling that was put aside once" {
   play(() => {
     team = book_of_one()
     first = team.ann.open_tab("/")
-    write(first)
-    tab = while_away(team, first, :tab_closed, () => {
+    fill_in(first, "One-day mute", like_case_1)
+    tab = while_away(team.ann, first, :tab_closed, () => {
       overtake(team)
       revise(team.admin, it => it.ladder.truncate(5))
     })
@@ -187,7 +163,7 @@ test "after a stop, a still newer case stops her only if it alone makes her ruli
   play(() => {
     team = book_of_one()
     tab = team.ann.open_tab("/")
-    write(tab)
+    fill_in(tab, "One-day mute", like_case_1)
     overtake(team)
     expect record(tab) == stop_for(2, "Post removed")
     is_softened = each(false, true)
@@ -203,14 +179,14 @@ test "a ruling that's cleared is begun afresh, whatever she had written or taken
     team = book_of_one()
     tab = team.ann.open_tab("/")
     match each("written", "erased", "unrated") {
-      "written" => write(tab)
+      "written" => fill_in(tab, "One-day mute", like_case_1)
       "erased" => for title in ["Name", ""] { tab.type("What was reported?", title) }
       else => for level in ["Harm: Hurtful", "Harm: Unknown"] { tab.click(level) }
     }
 
     for button in ["Start over", "Clear it"] { tab.click(button) }
     overtake(team)
-    write(tab)
+    fill_in(tab, "One-day mute", like_case_1)
     expect record(tab) == saved_as_harsher
   })
 }
@@ -223,7 +199,7 @@ test "any first edit begins a ruling, and pressing Record on a form with none do
     first_move = each("Harm: Hurtful", "One-day mute", "Record the ruling")
     tab.click(first_move)
     overtake(team, "222?")
-    write(tab)
+    fill_in(tab, "One-day mute", like_case_1)
     expect record(tab)
       == if first_move == "Record the ruling" {
         saved_as_harsher
@@ -237,7 +213,7 @@ test "a draft from a release that didn't note when it was begun is stopped too" 
   play(() => {
     team = book_of_one()
     tab = team.ann.open_tab("/")
-    write(tab)
+    fill_in(tab, "One-day mute", like_case_1)
     wait(5s)
     tab.click("Case book")
     for key in tab.stored_keys(:unsent) {
@@ -265,7 +241,7 @@ test "a ruling is begun by its first edit, and if that's erased, lasts only as l
     is_reloaded = each(false, true)
     if is_reloaded { tab.reload() }
     expect not tab.screen().contains("You typed this earlier")
-    write(tab)
+    fill_in(tab, "One-day mute", like_case_1)
     expect record(tab) == if is_reloaded { saved_as_harsher } else { stop_for(2, "Post removed") }
   })
 }
@@ -288,10 +264,11 @@ test "a reason that was written before an exception that calls for it has to be 
   play(() => {
     team = orderly_book()
     first = team.ann.open_tab("/")
-    write(first, "Post removed", "Same as case 2")
+    fill_in(first, "Post removed", "Same as case 2")
     except_the_child(team)
-    expect record(first) == exception_stop_for(5, "Warning")
-    second = while_away(team, first, each(Whereabouts.all), () => wait(1s))
+    first.click(ruling_button)
+    expect outcome_on(first) == exception_stop_for(5, "Warning")
+    second = while_away(team.ann, first, each(Whereabouts.all), () => wait(1s))
     expect record(second) == saved_in_range and second.address() == "/cases/6"
   })
 }
@@ -300,7 +277,7 @@ test "being refused for a reason that only an exception calls for counts as the 
   play(() => {
     team = orderly_book()
     tab = team.ann.open_tab("/")
-    write(tab, "Post removed", "")
+    fill_in(tab, "Post removed")
     except_the_child(team)
     expect record(tab).starts_with("Case 5, an exception, was at least as bad")
     tab.type("Reason", "An adult.")
@@ -313,7 +290,7 @@ test "an exception that she knew of doesn't stop her, or lift the stop for a new
     team = orderly_book()
     except_the_child(team)
     tab = team.ann.open_tab("/")
-    write(tab, "Post removed", "Same as case 2")
+    fill_in(tab, "Post removed", "Same as case 2")
     if each(false, true) {
       overtake(team, "2???", "Warning")
       expect record(tab) == stop_for(6, "Warning")
@@ -328,7 +305,7 @@ test "a stop for an exception covers that case, and not a precedent that was sav
   play(() => {
     team = book_of_one()
     tab = team.ann.open_tab("/")
-    write(tab, "Post removed")
+    fill_in(tab, "Post removed", like_case_1)
     overtake(team)
     except_the_child(team)
     expect record(tab) == exception_stop_for(3, "Warning")
@@ -347,7 +324,7 @@ test "a stop for an exception covers the exceptions before it, and not a later o
   play(() => {
     team = orderly_book()
     tab = team.ann.open_tab("/")
-    write(tab, "Post removed")
+    fill_in(tab, "Post removed", like_case_1)
     for _ in 5..=6 { except_the_child(team) }
     expect record(tab) == exception_stop_for(6, "Warning")
     overturned(team.admin, 6)
@@ -387,11 +364,11 @@ test "a ruling is stopped just if every case that makes it harsher, or that call
     team = empty_book()
     first = team.ann.open_tab("/")
     save_all(team, earlier)
-    write(first)
+    fill_in(first, "One-day mute", like_case_1)
 
     // The cases that are overturned meanwhile.
     gone: List<Int> = each([], [1], [1, 2], [1, 2, 5])
-    tab = while_away(team, first, whereabouts, () => {
+    tab = while_away(team.ann, first, whereabouts, () => {
       for number in gone.filter(it => it <= 2) { overturned(team.admin, number) }
       save_all(team, later)
       if gone.has(5) { overturned(team.admin, 5) }

@@ -3,8 +3,9 @@ import server/scenarios { wait }
 import ../../share/writing { Statement, Title }
 import ../helpers/books { sample_book }
 import ../helpers/requests { marked, ruling }
+import ../helpers/screens { repeat_button, title_field }
 import ../main { play }
-import ./same_again { raid_book, record_button, title_field }
+import ./same_again { raid_book }
 
 test "no screen is wider than a phone, even with a long link for a title"
     with scenarios, test_tabs {
@@ -63,7 +64,7 @@ test "Same again fits a phone, and the new case's number is in sight with the ne
     // A phone may drop the page while she copies a name from another app.
     wait(5s)
     tab.reload()
-    tab.click(record_button)
+    tab.click(repeat_button)
     wait(1s)
     expect not tab.overflows_horizontally(css("html"))
     (top, bottom) = (tab.bounding_box(css(".shell > header")), tab.bounding_box(css("nav")))

@@ -1,32 +1,20 @@
-import test_tabs { BrowserTab, TabStorageArea, css }
+import test_tabs { BrowserTab, css }
 import server/scenarios { wait }
 import ../cases
 import ../helpers/accounts { sign_in_by_form }
 import ../helpers/books { sample_book }
 import ../helpers/requests { admin_with_guide, overturned, revise, ruling }
+import ../helpers/screens { fill_in, is_on_device, messages_on }
 import ../main { play }
 
 with scenarios, test_tabs
-
-// Fills in a report that's at the second level of every factor.
-pub fn describe(tab: BrowserTab) {
-  tab.type("What was reported?", "Name-calling")
-  for level in [
-    "Harm: Hurtful",
-    "Intent: Careless",
-    "History: Once before",
-    "Targeting: A person",
-  ] {
-    tab.click(level)
-  }
-}
 
 fn range_on(tab: BrowserTab) -> Text { tab.texts(css(".range strong")).join("|") }
 
 test "a moderator rates a report, sees the range, and records a ruling in it" {
   play(() => {
     tab = sample_book().ann.open_tab("/")
-    describe(tab)
+    fill_in(tab, places: "1111")
     tab.type("Details", "In the help channel.")
     expect range_on(tab) == "Post removed to One-day mute"
     expect tab.texts(css(".range li")) == [
@@ -72,7 +60,7 @@ test "the range is put in words, whichever ends it has" {
 test "an unknown factor counts as mildest, and says what finding out could change" {
   play(() => {
     tab = sample_book().ann.open_tab("/")
-    describe(tab)
+    fill_in(tab, places: "1111")
     tab.click("History: Unknown")
     expect range_on(tab) == "Post removed"
     expect tab.texts(css(".doubt"))
@@ -102,8 +90,7 @@ test "if finding out would leave earlier rulings disagreeing, the two responses 
 test "a harsher ruling is recorded only once it has a reason" {
   play(() => {
     tab = sample_book().ann.open_tab("/")
-    describe(tab)
-    tab.click("Ban")
+    fill_in(tab, "Ban", places: "1111")
     expect tab.has_text(css("aside"), "Reason (required)")
     tab.click("Record the ruling")
     expect tab.has_text(css(".field-error"), "Case 3 was at least as bad")
@@ -116,17 +103,11 @@ test "a harsher ruling is recorded only once it has a reason" {
   })
 }
 
-// Every warning and error on the screen.
-pub fn messages_on(tab: BrowserTab) -> List<Text> {
-  tab.texts(css(".alert, .field-error, .form-error, #notices > *"))
-}
-
 test "a missing reason gets one message at a time, which is up to date and speaks of review" {
   play(() => {
     team = sample_book()
     tab = team.ann.open_tab("/")
-    describe(tab)
-    tab.click("Ban")
+    fill_in(tab, "Ban", places: "1111")
     warning: List<Text> = [
       "A case at least as bad got less. Say what makes this one different. It will go for review.",
     ]
@@ -155,8 +136,7 @@ test "a missing reason gets one message at a time, which is up to date and speak
 test "a milder ruling gets a warning, needs no reason, and goes for review" {
   play(() => {
     tab = sample_book().ann.open_tab("/")
-    describe(tab)
-    tab.click("Warning")
+    fill_in(tab, "Warning", places: "1111")
     expect tab.texts(css("aside .alert"))
       == ["A case that was no worse got more. You may go ahead, and it will go for review."]
     expect tab.has_text(css("aside"), "Reason (optional)")
@@ -169,8 +149,7 @@ test "a colleague's ruling counts, even if it overtakes one that's already on it
   play(() => {
     team = sample_book()
     tab = team.ann.open_tab("/")
-    describe(tab)
-    tab.click("One-day mute")
+    fill_in(tab, "One-day mute", places: "1111")
     tab.set_network(:late_request(2s))
     tab.click("Record the ruling")
     _ = team.bo.send(ruling("2111", "Post removed"))
@@ -187,8 +166,7 @@ test "a change to the guide stops a ruling once, and drops a rating that it took
   play(() => {
     admin = admin_with_guide()
     tab = admin.open_tab("/")
-    describe(tab)
-    tab.click("Warning")
+    fill_in(tab, "Warning", places: "1111")
     revise(admin, it => { _ = it.factors[0].levels.remove(1) })
     wait(1s)
     tab.click("Record the ruling")
@@ -203,8 +181,7 @@ test "a change to the guide stops a ruling that was put aside, too" {
   play(() => {
     admin = admin_with_guide()
     tab = admin.open_tab("/")
-    describe(tab)
-    tab.click("Warning")
+    fill_in(tab, "Warning", places: "1111")
     tab.click("Case book")
     revise(admin, it => { _ = it.factors[0].levels.remove(1) })
     for control in ["New ruling", "Continue here"] { tab.click(control) }
@@ -225,8 +202,7 @@ test "a ruling is recorded once, whatever the network does" {
   play(() => {
     admin = admin_with_guide()
     tab = admin.open_tab("/")
-    describe(tab)
-    tab.click("Warning")
+    fill_in(tab, "Warning", places: "1111")
     tab.set_network(each(:lost_request(1), :lost_reply(1), :repeat(5s)))
     tab.click("Record the ruling")
     wait(45s)
@@ -238,8 +214,7 @@ test "a ruling is recorded once, whatever the network does" {
 test "a half-written ruling is still there after a look at the guide, or a reload" {
   play(() => {
     tab = sample_book().ann.open_tab("/")
-    describe(tab)
-    tab.click("Ban")
+    fill_in(tab, "Ban", places: "1111")
     tab.type("Reason", "They were evading a ban.")
     if each(true, false) {
       tab.reload()
@@ -254,20 +229,13 @@ test "a half-written ruling is still there after a look at the guide, or a reloa
   })
 }
 
-pub fn is_on_device(tab: BrowserTab, text: Str) -> Bool {
-  TabStorageArea.all.any(area => {
-    tab.stored_keys(area).any(key => (tab.stored(area, key) else "").contains(text))
-  })
-}
-
 type Ending = record | clear | sign_out | sign_out_in_another_tab
 
 test "a half-written ruling leaves the device when it's recorded or cleared, or at a sign-out" {
   play(() => {
     admin = admin_with_guide()
     tab = admin.open_tab("/")
-    describe(tab)
-    tab.click("Warning")
+    fill_in(tab, "Warning", places: "1111")
     wait(5s)
     expect is_on_device(tab, "Name-calling")
 
@@ -297,7 +265,7 @@ test "a half-written ruling outlasts its tab" {
   play(() => {
     admin = admin_with_guide()
     first = admin.open_tab("/")
-    describe(first)
+    fill_in(first, places: "1111")
     first.close()
     wait(48h, jumps: 4)
     second = admin.open_tab("/")
@@ -309,7 +277,7 @@ test "a half-written ruling outlasts its tab" {
 test "a ruling with no response chosen says so" {
   play(() => {
     tab = admin_with_guide().open_tab("/")
-    describe(tab)
+    fill_in(tab, places: "1111")
     tab.click("Record the ruling")
     expect tab.address() == "/" and tab.texts(css(".field-error")) == ["This is required."]
   })
@@ -318,8 +286,7 @@ test "a ruling with no response chosen says so" {
 test "a slip doesn't record or clear a ruling" {
   play(() => {
     tab = admin_with_guide().open_tab("/")
-    describe(tab)
-    tab.click("Ban")
+    fill_in(tab, "Ban", places: "1111")
     for field in ["What was reported?", "Ban"] { tab.press_in(field, "enter") }
     expect tab.address() == "/"
     tab.click("Start over")
@@ -364,7 +331,7 @@ test "a retired response can't be chosen, and is shown only where it ends the ra
     })
 
     tab = team.ann.open_tab("/")
-    describe(tab)
+    fill_in(tab, places: "1111")
     expect tab.count(css(".ladder li")) == 5 and tab.count(css(".ladder input")) == 4
     expect tab.texts(css(".ladder li"))[2] == "One-day mute (retired) 1 worse case In range"
   })
@@ -374,8 +341,7 @@ test "a ruling whose reply was lost isn't offered again after a reload" {
   play(() => {
     admin = admin_with_guide()
     tab = admin.open_tab("/")
-    describe(tab)
-    tab.click("Warning")
+    fill_in(tab, "Warning", places: "1111")
     tab.set_network(:lost_reply(1))
     tab.click("Record the ruling")
     tab.reload()

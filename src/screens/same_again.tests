@@ -1,19 +1,16 @@
 // Giving a case's ruling again from its screen.
 import test_tabs { BrowserTab, css }
-import server/scenarios { TestClient, wait }
+import server/scenarios { wait }
 import ../../share/guide { Factor, Level }
 import ../cases { Case }
 import ../helpers/books { Team, empty_book }
 import ../helpers/ratings { rated }
 import ../helpers/requests { marked, overturned, revise, ruling }
+import ../helpers/screens { begin_repeat, is_on_device, repeat_button, title_field }
 import ../main { play }
 import ../reviews
-import ./ruling as ruling_scenes { is_on_device }
 
 with scenarios, test_tabs
-
-pub const title_field = "What was reported?"
-pub const record_button = "Record a new case"
 
 // Bo's cases 1 to 4 have each level of harm in turn, and each got the next response up.
 pub fn raid_book() -> Team {
@@ -28,24 +25,16 @@ pub fn raid_book() -> Team {
   team
 }
 
-// Opens "Same again" on a case, and types a title.
-pub fn begun(moderator: TestClient, number: Int, title: Str = "Second account") -> BrowserTab {
-  tab = moderator.open_tab("/cases/{number}")
-  tab.click("Same again")
-  tab.type(title_field, title)
-  tab
-}
-
 fn shown(tab: BrowserTab) -> List<Text> { tab.texts(css("form .ratings > div, .response")) }
 
 test "the new case has the ratings and the response, in her name, and nothing else of the old" {
   play(() => {
     team = raid_book()
-    (before, tab) = (team.case(2), begun(team.ann, 2))
+    (before, tab) = (team.case(2), begin_repeat(team.ann, 2))
     expect shown(tab)
       == ["Harm Hurtful", "Intent Unknown", "History Unknown", "Targeting Unknown", "Post removed"]
     expect tab.value("Details") == "" and not tab.is_visible("Reason")
-    tab.click(record_button)
+    tab.click(repeat_button)
 
     saved = team.case(5)
     expect (saved.summary.title, saved.summary.moderator) == ("Second account", "Ann")
@@ -64,13 +53,13 @@ test "the new case has the ratings and the response, in her name, and nothing el
 test "several are recorded without leaving the screen, and a double click makes one" {
   play(() => {
     team = raid_book()
-    tab = begun(team.ann, 2)
-    tab.click(record_button)
+    tab = begin_repeat(team.ann, 2)
+    tab.click(repeat_button)
     tab.type(title_field, "Third account")
     tab.type("Details", "In the help channel.")
-    tab.click(record_button)
+    tab.click(repeat_button)
     tab.type(title_field, "Fourth account")
-    tab.double_click(record_button)
+    tab.double_click(repeat_button)
     wait(5s)
     expect team.total() == 7 and tab.count(css(".field-error, .form-error")) == 0
     expect tab.is_visible("Recorded “Fourth account” as case 7.")
@@ -86,11 +75,11 @@ test "several are recorded without leaving the screen, and a double click makes 
 test "a title or details that the form would refuse are refused, and the typing stays" {
   play(() => {
     team = raid_book()
-    tab = begun(team.ann, 2)
+    tab = begin_repeat(team.ann, 2)
     tab.type("Details", "In the help channel.")
     for title in ["", "…", "x".repeat(121)] {
       tab.type(title_field, title)
-      tab.click(record_button)
+      tab.click(repeat_button)
       expect tab.count(css(".field-error")) == 1 and team.total() == 4
       expect tab.value(title_field) == title and tab.value("Details") == "In the help channel."
     }
@@ -98,10 +87,10 @@ test "a title or details that the form would refuse are refused, and the typing 
     tab.type(title_field, "x".repeat(120))
     tab.type("Details", "")
     tab.paste("Details", "x".repeat(5001))
-    tab.click(record_button)
+    tab.click(repeat_button)
     expect tab.is_visible("Keep the details to 5,000 characters.") and team.total() == 4
     tab.press_in("Details", "backspace")
-    tab.click(record_button)
+    tab.click(repeat_button)
     expect team.case(5).details.size == 5000
   })
 }
@@ -111,12 +100,12 @@ test "a repeat of an upheld exception is neither, and has its own fit" {
     team = raid_book()
     team.record_the_child()
     marked(team.admin, 5)
-    tab = begun(team.ann, 5)
+    tab = begin_repeat(team.ann, 5)
     expect tab.is_visible(
       "A case that was no worse got more. You may go ahead, and it will go for review."
     )
     expect not tab.is_visible("Reason")
-    tab.click(record_button)
+    tab.click(repeat_button)
     (original, saved) = (team.case(5).summary, team.case(6).summary)
     expect saved.fit is :milder and saved.status is :in_review and not saved.is_exception
     expect original.status is :upheld and original.is_exception
@@ -126,10 +115,10 @@ test "a repeat of an upheld exception is neither, and has its own fit" {
 test "she's told once of an overturning, even while her ruling is on its way, and nothing is saved" {
   play(() => {
     team = raid_book()
-    tab = begun(team.ann, 3)
+    tab = begin_repeat(team.ann, 3)
     if each(false, true) {
       tab.set_network(:late_request(2s))
-      tab.click(record_button)
+      tab.click(repeat_button)
     }
 
     overturned(team.admin, 3)
@@ -139,7 +128,7 @@ test "she's told once of an overturning, even while her ruling is on its way, an
       "Case 3 has been overturned, so its ruling can't be given again. What you've typed here isn't recorded.",
     ]
     expect team.total() == 4 and tab.value(title_field) == "Second account"
-    expect not tab.is_visible(record_button)
+    expect not tab.is_visible(repeat_button)
     tab.click("Close")
     expect tab.is_visible("Rule on it again") and not tab.is_visible("Same again")
   })
@@ -148,18 +137,18 @@ test "she's told once of an overturning, even while her ruling is on its way, an
 test "it isn't offered while the response is retired, and an open one says so" {
   play(() => {
     team = raid_book()
-    (open, closed) = (begun(team.ann, 2), team.bo.open_tab("/cases/2"))
+    (open, closed) = (begin_repeat(team.ann, 2), team.bo.open_tab("/cases/2"))
     revise(team.admin, it => { it.ladder[1].is_retired = true })
     wait(1s)
-    expect not closed.is_visible("Same again") and not open.is_visible(record_button)
+    expect not closed.is_visible("Same again") and not open.is_visible(repeat_button)
     expect open.has_text(css("[role=alert]"), "“Post removed” has been retired")
 
     revise(team.admin, it => { it.ladder[1].is_retired = false })
     wait(1s)
     expect closed.is_visible("Same again")
-    open.click(record_button)
+    open.click(repeat_button)
     expect open.screen().contains("The guide has changed") and team.total() == 4
-    open.click(record_button)
+    open.click(repeat_button)
     expect team.case(5).summary.title == "Second account"
   })
 }
@@ -168,7 +157,7 @@ test "a retired factor is left out, and a new one is unknown, even if they chang
   play(() => {
     team = raid_book()
     _ = team.bo.send(ruling("12??", "Post removed"))
-    early = if each(false, true) { some(begun(team.ann, 5)) } else { none }
+    early = if each(false, true) { some(begin_repeat(team.ann, 5)) } else { none }
     revise(team.admin, it => {
       it.factors[1].is_retired = true
       levels: List<Level> = [Level { id: 51, name: "A few" }, Level { id: 52, name: "Everyone" }]
@@ -176,12 +165,12 @@ test "a retired factor is left out, and a new one is unknown, even if they chang
     })
 
     wait(1s)
-    if early is some(open) { open.click(record_button) }
-    tab = early else begun(team.ann, 5)
+    if early is some(open) { open.click(repeat_button) }
+    tab = early else begin_repeat(team.ann, 5)
     expect team.total() == 5
     expect shown(tab)
       == ["Harm Hurtful", "History Unknown", "Targeting Unknown", "Reach Unknown", "Post removed"]
-    tab.click(record_button)
+    tab.click(repeat_button)
     saved = team.case(6)
     expect saved.edition == 2 and saved.ratings == rated("1???")
     expect saved.summary.response == "Post removed" and saved.summary.fit is :consistent
@@ -193,24 +182,24 @@ type Timing = before_typing | after_typing | on_its_way
 test "a new edition stops her once, whenever it comes after the opening, and not for the next one" {
   play(() => {
     (team, timing) = (raid_book(), each(Timing.all))
-    tab = begun(team.ann, 2, if timing is :before_typing { "" } else { "Second account" })
+    tab = begin_repeat(team.ann, 2, if timing is :before_typing { "" } else { "Second account" })
     if timing is :on_its_way {
       tab.set_network(:late_request(2s))
-      tab.click(record_button)
+      tab.click(repeat_button)
     }
 
     revise(team.admin, it => { it.ladder[1].name = "Post hidden" })
     wait(10s)
     tab.set_network(:ok)
     if timing is :before_typing { tab.type(title_field, "Second account") }
-    if timing is not :on_its_way { tab.click(record_button) }
+    if timing is not :on_its_way { tab.click(repeat_button) }
     expect tab.screen().contains("The guide has changed") and team.total() == 4
     expect shown(tab).last() == "Post hidden"
 
-    tab.click(record_button)
+    tab.click(repeat_button)
     expect team.case(5).summary.response == "Post hidden"
     tab.type(title_field, "Third account")
-    tab.click(record_button)
+    tab.click(repeat_button)
     expect team.total() == 6
   })
 }
@@ -225,7 +214,7 @@ test "a half-written ruling under New ruling is left alone" {
     tab.click("Same again")
     expect tab.value(title_field) == ""
     tab.type(title_field, "Second account")
-    tab.click(record_button)
+    tab.click(repeat_button)
     expect team.case(5).ratings == rated("0???") and team.case(5).summary.response == "Warning"
 
     tab.click("Close")
@@ -239,7 +228,7 @@ type Meanwhile = nothing | new_edition | milder_case
 test "her typing is back after a reload, and she's still stopped for what happened meanwhile" {
   play(() => {
     (team, meanwhile) = (raid_book(), each(Meanwhile.all))
-    tab = begun(team.ann, 2)
+    tab = begin_repeat(team.ann, 2)
     wait(5s)
     match meanwhile {
       :nothing => {}
@@ -252,18 +241,18 @@ test "her typing is back after a reload, and she's still stopped for what happen
       tab.click("Continue here")
       if meanwhile is :milder_case { tab.type("Reason", "Part of a raid.") }
       before = team.total()
-      tab.click(record_button)
+      tab.click(repeat_button)
       expect team.total() == before and tab.screen().contains("you began this")
     }
 
-    tab.click(record_button)
+    tab.click(repeat_button)
     expect team.case(team.total()).summary.title == "Second account"
   })
 }
 
 test "her typing leaves the device when she closes it, or signs out" {
   play(() => {
-    tab = begun(raid_book().ann, 2)
+    tab = begin_repeat(raid_book().ann, 2)
     wait(5s)
     expect is_on_device(tab, "Second account")
     tab.click(each("Close", "Sign out"))
@@ -275,9 +264,9 @@ test "her typing leaves the device when she closes it, or signs out" {
 test "one whose reply was lost is saved once, and isn't offered again after a reload" {
   play(() => {
     team = raid_book()
-    tab = begun(team.ann, 2)
+    tab = begin_repeat(team.ann, 2)
     tab.set_network(:lost_reply(1))
-    tab.click(record_button)
+    tab.click(repeat_button)
     if each(false, true) { tab.reload() }
     wait(45s)
     expect tab.value(title_field) == "" and team.total() == 5

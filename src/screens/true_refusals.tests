@@ -1,27 +1,22 @@
 // What a moderator is told when she's stopped or refused is true.
-import test_tabs { BrowserTab, css }
+import test_tabs
 import server/scenarios { wait }
 import ../helpers/books { Team, orderly_book }
 import ../helpers/requests { admin_with_guide, overturned, revise, ruling }
+import ../helpers/screens {
+  begin_repeat, click_all, fill_in, record, repeat_button, ruling_button, title_field,
+}
 import ../main { play }
-import ./same_again { begun, title_field }
 
 with scenarios, test_tabs
 
-fn choose(tab: BrowserTab, choices: [Str]) {
-  for choice in choices { tab.click(choice) }
+fn button_of(is_repeat: Bool) -> Str {
+  if is_repeat { repeat_button } else { ruling_button }
 }
 
 fn rename_warning(team: Team) {
   revise(team.admin, it => { it.ladder[0].name += "!" })
   wait(1s)
-}
-
-// Presses the first form's button, and returns what she's told.
-fn record(tab: BrowserTab) -> Text {
-  tab.click(css("form button.primary:not([name])"))
-  wait(1s)
-  tab.texts(css(".field-error, .form-error")).join("|")
 }
 
 const guide_changed = "The guide has changed since you began this. Check your ratings and your response, and record it again."
@@ -30,14 +25,14 @@ test "after Start over, a change to the guide stops her only if she has begun th
   play(() => {
     (team, has_begun) = (orderly_book(), each(false, true))
     tab = team.ann.open_tab("/")
-    tab.type(title_field, "Insults")
-    choose(tab, ["Harm: Hurtful", "Post removed", "Start over", "Clear it"])
+    fill_in(tab, "Post removed")
+    click_all(tab, ["Start over", "Clear it"])
     if not has_begun { rename_warning(team) }
     tab.type(title_field, "Insults")
     if has_begun { rename_warning(team) }
-    choose(tab, ["Harm: Hurtful", "Post removed"])
+    click_all(tab, ["Harm: Hurtful", "Post removed"])
     if has_begun { expect record(tab) == guide_changed }
-    expect record(tab) == "" and tab.address() == "/cases/5"
+    expect record(tab).ends_with("Post removed In range") and tab.address() == "/cases/5"
   })
 }
 
@@ -45,13 +40,12 @@ test "Same again sends her to New ruling for a milder response, and the form off
   play(() => {
     team = orderly_book()
     team.record_the_bot()
-    tab = begun(team.ann, 5)
-    expect record(tab)
+    tab = begin_repeat(team.ann, 5)
+    expect record(tab, repeat_button)
       == "Case 1 was at least as bad, and got “Warning”. Write why this one calls for more, or give a milder response under “New ruling”. As it is, it will go for review."
 
     tab.click("New ruling")
-    tab.type(title_field, "Second account")
-    choose(tab, ["Harm: Nuisance", "Ban"])
+    fill_in(tab, "Ban", places: "0???")
     expect record(tab)
       == "Case 1 was at least as bad, and got “Warning”. Write why this one calls for more, or choose a milder response. As it is, it will go for review."
   })
@@ -60,7 +54,7 @@ test "Same again sends her to New ruling for a milder response, and the form off
 test "on both forms, a title is refused for what's wrong with it" {
   play(() => {
     (team, is_repeat) = (orderly_book(), each(false, true))
-    tab = if is_repeat { begun(team.ann, 2) } else { team.ann.open_tab("/") }
+    tab = if is_repeat { begin_repeat(team.ann, 2) } else { team.ann.open_tab("/") }
     if not is_repeat { tab.click("Warning") }
     for (title, why) in [
       ("🤬", "A title needs a letter or a digit."),
@@ -68,7 +62,7 @@ test "on both forms, a title is refused for what's wrong with it" {
       ("x".repeat(121)[..], "Sum up the report in up to 120 characters."),
     ] {
       tab.type(title_field, title)
-      expect record(tab) == why and team.total() == 4
+      expect record(tab, button_of(is_repeat)) == why and team.total() == 4
     }
   })
 }
@@ -89,8 +83,8 @@ fn expect_stop_just_if_due(path: Text, steps: [Step]) {
       :type_title => tab.type(title_field, "Title {at}")
       :rate => tab.click("Intent: Careless")
       :press_record => _ = record(tab)
-      :start_over => choose(tab, ["Start over", "Clear it"])
-      :think_again => choose(tab, ["Start over", "Cancel"])
+      :start_over => click_all(tab, ["Start over", "Clear it"])
+      :think_again => click_all(tab, ["Start over", "Cancel"])
       :new_edition => rename_warning(team)
       :reload => {
         wait(5s)
@@ -103,10 +97,9 @@ fn expect_stop_just_if_due(path: Text, steps: [Step]) {
     is_due = has_begun and (is_due or step is :new_edition)
   }
 
-  tab.type(title_field, "Insults")
-  choose(tab, ["Harm: Hurtful", "Post removed"])
+  fill_in(tab, "Post removed")
   if is_due { expect record(tab) == guide_changed }
-  expect record(tab) == "" and tab.address() == "/cases/5"
+  expect record(tab).ends_with("Post removed In range") and tab.address() == "/cases/5"
 }
 
 test "she's told that the guide has changed just if it has since her ruling's first edit" (
@@ -136,10 +129,10 @@ test "she's pointed to a milder response just if there's one to be had, and to w
     })
 
     is_repeat = each(false, true)
-    tab = if is_repeat { begun(admin, 2) } else { admin.open_tab("/") }
-    if not is_repeat { choose(tab, ["Harm: Hurtful", "One-day mute"]) }
+    tab = if is_repeat { begin_repeat(admin, 2) } else { admin.open_tab("/") }
+    if not is_repeat { click_all(tab, ["Harm: Hurtful", "One-day mute"]) }
     tab.type(title_field, "Insults")
-    (told, has_milder) = (record(tab), retired.size < 2)
+    (told, has_milder) = (record(tab, button_of(is_repeat)), retired.size < 2)
     expect told.contains("Write why this one calls for more")
     expect told.contains("choose a milder response") == (has_milder and not is_repeat)
     expect told.contains("a milder response under “New ruling”") == (has_milder and is_repeat)
@@ -158,7 +151,7 @@ test "whatever is typed, a refusal speaks of its length or of letters just if th
         if is_written and count == 1 { continue }
         tab.type(field, "")
         tab.paste(field, text)
-        told = record(tab)
+        told = record(tab, if path == "/" { ruling_button } else { "Publish" })
         expect told.contains("needs a letter or a digit") == not is_written
         expect told.contains("up to {limit} characters") == is_written
       }
