@@ -35,10 +35,16 @@ pub fn sample_book() -> Team {
 }
 
 // Cases 1 to 4 have each level of harm in turn, and each got the next response up from a warning.
+// All are Ann's. Case 2 also has a reason and details, which "Same again" mustn't copy.
 pub fn orderly_book() -> Team {
   team = empty_book()
-  for harm, response in ["Warning", "Post removed", "One-day mute", "One-week suspension"] {
-    _ = team.ann.send(ruling("{harm}???", response))
+  for call in [
+    ruling("0???", "Warning"),
+    ruling("1???", "Post removed", reason: "Mocked a newcomer", details: "In the lobby."),
+    ruling("2???", "One-day mute"),
+    ruling("3???", "One-week suspension"),
+  ] {
+    _ = team.ann.send(call)
   }
 
   team

@@ -3,10 +3,10 @@ import test_tabs { BrowserTab, css }
 import server/scenarios { wait }
 import ../cases
 import ../editions
+import ../helpers/books { orderly_book }
 import ../helpers/requests { admin_with_guide }
 import ../helpers/screens { begin_repeat, fill_in, repeat_button, title_field }
 import ../main { play }
-import ./same_again { raid_book }
 
 with scenarios, test_tabs
 
@@ -46,7 +46,7 @@ test "Enter records a ruling on its button, and in no field" {
 test "Enter gives a ruling again on its button, and not in its title" {
   set_time_limit(2m)
   play(() => {
-    team = raid_book()
+    team = orderly_book()
     tab = begin_repeat(team.ann, 2)
     expect tab.bounding_box(title_field).height > 0.0  // as above
     tab.press_in(title_field, "enter")

@@ -1,11 +1,10 @@
 import test_tabs { BoundingBox, css }
 import server/scenarios { wait }
 import ../../share/writing { Statement, Title }
-import ../helpers/books { sample_book }
+import ../helpers/books { orderly_book, sample_book }
 import ../helpers/requests { marked, ruling }
 import ../helpers/screens { repeat_button, title_field }
 import ../main { play }
-import ./same_again { raid_book }
 
 test "no screen is wider than a phone, even with a long link for a title"
     with scenarios, test_tabs {
@@ -52,7 +51,7 @@ test "Same again fits a phone, and the new case's number is in sight with the ne
     with scenarios, test_tabs {
   set_time_limit(2m)
   play(() => {
-    team = raid_book()
+    team = orderly_book()
     team.record_the_child()
     tab = team.ann.open_tab("/cases/2")
     tab.resize(360, 740)

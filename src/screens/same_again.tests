@@ -3,7 +3,7 @@ import test_tabs { BrowserTab, css }
 import server/scenarios { wait }
 import ../../share/guide { Factor, Level }
 import ../cases { Case }
-import ../helpers/books { Team, empty_book }
+import ../helpers/books { orderly_book }
 import ../helpers/ratings { rated }
 import ../helpers/requests { marked, overturned, revise, ruling }
 import ../helpers/screens { begin_repeat, is_on_device, repeat_button, title_field }
@@ -12,32 +12,20 @@ import ../reviews
 
 with scenarios, test_tabs
 
-// Bo's cases 1 to 4 have each level of harm in turn, and each got the next response up.
-pub fn raid_book() -> Team {
-  team = empty_book()
-  _ = team.bo.send(ruling("0???", "Warning"))
-  _ = team.bo.send(
-    ruling("1???", "Post removed", "First account", "Mocked a newcomer", details: "In the lobby.")
-  )
-  _ = team.bo.send(ruling("2???", "One-day mute"))
-  _ = team.bo.send(ruling("3???", "One-week suspension"))
-  team.bo.send(Server.reviews.add_note(2, "They apologized."))
-  team
-}
-
 fn shown(tab: BrowserTab) -> List<Text> { tab.texts(css("form .ratings > div, .response")) }
 
-test "the new case has the ratings and the response, in her name, and nothing else of the old" {
+test "the new case has the ratings and the response, in its own moderator's name, and nothing else of the old" {
   play(() => {
-    team = raid_book()
-    (before, tab) = (team.case(2), begin_repeat(team.ann, 2))
+    team = orderly_book()
+    team.bo.send(Server.reviews.add_note(2, "They apologized."))
+    (before, tab) = (team.case(2), begin_repeat(team.bo, 2))
     expect shown(tab)
       == ["Harm Hurtful", "Intent Unknown", "History Unknown", "Targeting Unknown", "Post removed"]
     expect tab.value("Details") == "" and not tab.is_visible("Reason")
     tab.click(repeat_button)
 
     saved = team.case(5)
-    expect (saved.summary.title, saved.summary.moderator) == ("Second account", "Ann")
+    expect (saved.summary.title, saved.summary.moderator) == ("Second account", "Bo")
     expect saved.ratings == rated("1???") and saved.summary.response == "Post removed"
     expect saved.summary.fit is :consistent and saved.summary.status is :standing
     expect saved.details == "" and saved.reason is none and saved.remarks.is_empty()
@@ -52,7 +40,7 @@ test "the new case has the ratings and the response, in her name, and nothing el
 
 test "several are recorded without leaving the screen, and a double click makes one" {
   play(() => {
-    team = raid_book()
+    team = orderly_book()
     tab = begin_repeat(team.ann, 2)
     tab.click(repeat_button)
     tab.type(title_field, "Third account")
@@ -74,7 +62,7 @@ test "several are recorded without leaving the screen, and a double click makes 
 
 test "a title or details that the form would refuse are refused, and the typing stays" {
   play(() => {
-    team = raid_book()
+    team = orderly_book()
     tab = begin_repeat(team.ann, 2)
     tab.type("Details", "In the help channel.")
     for title in ["", "…", "x".repeat(121)] {
@@ -97,7 +85,7 @@ test "a title or details that the form would refuse are refused, and the typing 
 
 test "a repeat of an upheld exception is neither, and has its own fit" {
   play(() => {
-    team = raid_book()
+    team = orderly_book()
     team.record_the_child()
     marked(team.admin, 5)
     tab = begin_repeat(team.ann, 5)
@@ -114,7 +102,7 @@ test "a repeat of an upheld exception is neither, and has its own fit" {
 
 test "she's told once of an overturning, even while her ruling is on its way, and nothing is saved" {
   play(() => {
-    team = raid_book()
+    team = orderly_book()
     tab = begin_repeat(team.ann, 3)
     if each(false, true) {
       tab.set_network(:late_request(2s))
@@ -136,7 +124,7 @@ test "she's told once of an overturning, even while her ruling is on its way, an
 
 test "it isn't offered while the response is retired, and an open one says so" {
   play(() => {
-    team = raid_book()
+    team = orderly_book()
     (open, closed) = (begin_repeat(team.ann, 2), team.bo.open_tab("/cases/2"))
     revise(team.admin, it => { it.ladder[1].is_retired = true })
     wait(1s)
@@ -155,7 +143,7 @@ test "it isn't offered while the response is retired, and an open one says so" {
 
 test "a retired factor is left out, and a new one is unknown, even if they change while it's open" {
   play(() => {
-    team = raid_book()
+    team = orderly_book()
     _ = team.bo.send(ruling("12??", "Post removed"))
     early = if each(false, true) { some(begin_repeat(team.ann, 5)) } else { none }
     revise(team.admin, it => {
@@ -181,7 +169,7 @@ type Timing = before_typing | after_typing | on_its_way
 
 test "a new edition stops her once, whenever it comes after the opening, and not for the next one" {
   play(() => {
-    (team, timing) = (raid_book(), each(Timing.all))
+    (team, timing) = (orderly_book(), each(Timing.all))
     tab = begin_repeat(team.ann, 2, if timing is :before_typing { "" } else { "Second account" })
     if timing is :on_its_way {
       tab.set_network(:late_request(2s))
@@ -206,7 +194,7 @@ test "a new edition stops her once, whenever it comes after the opening, and not
 
 test "a half-written ruling under New ruling is left alone" {
   play(() => {
-    team = raid_book()
+    team = orderly_book()
     tab = team.ann.open_tab("/")
     tab.type(title_field, "A longer story")
     tab.click("Harm: Frightening")
@@ -227,7 +215,7 @@ type Meanwhile = nothing | new_edition | milder_case
 
 test "her typing is back after a reload, and she's still stopped for what happened meanwhile" {
   play(() => {
-    (team, meanwhile) = (raid_book(), each(Meanwhile.all))
+    (team, meanwhile) = (orderly_book(), each(Meanwhile.all))
     tab = begin_repeat(team.ann, 2)
     wait(5s)
     match meanwhile {
@@ -252,7 +240,7 @@ test "her typing is back after a reload, and she's still stopped for what happen
 
 test "her typing leaves the device when she closes it, or signs out" {
   play(() => {
-    tab = begin_repeat(raid_book().ann, 2)
+    tab = begin_repeat(orderly_book().ann, 2)
     wait(5s)
     expect is_on_device(tab, "Second account")
     tab.click(each("Close", "Sign out"))
@@ -263,7 +251,7 @@ test "her typing leaves the device when she closes it, or signs out" {
 
 test "one whose reply was lost is saved once, and isn't offered again after a reload" {
   play(() => {
-    team = raid_book()
+    team = orderly_book()
     tab = begin_repeat(team.ann, 2)
     tab.set_network(:lost_reply(1))
     tab.click(repeat_button)

@@ -1,16 +1,16 @@
 // "Same again" keeps the rules for a ruling that's harsher than an earlier one.
 import test_tabs
 import server/scenarios { wait }
+import ../helpers/books { orderly_book }
 import ../helpers/requests { marked, overturned }
 import ../helpers/screens { begin_repeat, messages_on, repeat_button, title_field }
 import ../main { play }
-import ./same_again { raid_book }
 
 with scenarios, test_tabs
 
 test "a repeat that's harsher than precedent asks for a reason, afresh for each case" {
   play(() => {
-    team = raid_book()
+    team = orderly_book()
     team.record_the_child()
     tab = begin_repeat(team.ann, 2)
     expect tab.is_visible("Reason (required)") and tab.value("Reason") == ""
@@ -38,7 +38,7 @@ test "a repeat that's harsher than precedent asks for a reason, afresh for each 
 
 test "a milder case that's saved after the opening stops her once, exception or not" {
   play(() => {
-    team = raid_book()
+    team = orderly_book()
     tab = begin_repeat(team.ann, 2)
     has_recorded_one = each(false, true)
     if has_recorded_one { tab.click(repeat_button) }
@@ -63,7 +63,7 @@ test "a milder case that's saved after the opening stops her once, exception or 
 
 test "a milder case that overtakes her ruling on its way brings up the field for a reason" {
   play(() => {
-    team = raid_book()
+    team = orderly_book()
     tab = begin_repeat(team.ann, 2)
     tab.set_network(:late_request(2s))
     tab.click(repeat_button)
@@ -79,7 +79,7 @@ test "a milder case that overtakes her ruling on its way brings up the field for
 
 test "once no reason is needed, its field goes, unless she has written in it" {
   play(() => {
-    team = raid_book()
+    team = orderly_book()
     team.record_the_child()
     (tab, has_written) = (begin_repeat(team.ann, 2), each(false, true))
     tab.click(repeat_button)
