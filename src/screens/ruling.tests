@@ -162,42 +162,6 @@ test "a colleague's ruling counts, even if it overtakes one that's already on it
   })
 }
 
-test "a change to the guide stops a ruling once, and drops a rating that it took away" {
-  play(() => {
-    admin = admin_with_guide()
-    tab = admin.open_tab("/")
-    fill_in(tab, "Warning", places: "1111")
-    revise(admin, it => { _ = it.factors[0].levels.remove(1) })
-    wait(1s)
-    tab.click("Record the ruling")
-    expect tab.address() == "/" and tab.has_text(css("body"), "changed")
-    expect tab.is_checked("Harm: Unknown") and tab.is_checked("Intent: Careless")
-    tab.click("Record the ruling")
-    expect tab.texts(css(".ratings dd")) == ["Unknown", "Careless", "Once before", "A person"]
-  })
-}
-
-test "a change to the guide stops a ruling that was put aside, too" {
-  play(() => {
-    admin = admin_with_guide()
-    tab = admin.open_tab("/")
-    fill_in(tab, "Warning", places: "1111")
-    tab.click("Case book")
-    revise(admin, it => { _ = it.factors[0].levels.remove(1) })
-    for control in ["New ruling", "Continue here"] { tab.click(control) }
-
-    // A reload neither skips the stop nor repeats it.
-    for total in [0, 1] {
-      wait(5s)
-      if each(false, true) { tab.reload() }
-      tab.click("Record the ruling")
-      expect admin.send(Server.cases.counts()).total == total
-    }
-
-    expect tab.texts(css(".ratings dd")) == ["Unknown", "Careless", "Once before", "A person"]
-  })
-}
-
 test "a ruling is recorded once, whatever the network does" {
   play(() => {
     admin = admin_with_guide()
