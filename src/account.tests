@@ -159,3 +159,14 @@ test "a name may differ by a digit or an accent, and have signs in it, and so ma
     expect revise(admin, it => { it.ladder[1].name = "Warning+" }) succeeds
   })
 }
+
+test "a name may look like a colleague's, if its letters or their order differ" with scenarios {
+  play(() => {
+    (ann, bo) = (joined("Ann"), joined("Bo"))
+    _ = ann.send(Server.account.rename(Edit.of("Ann", "עדי 12")))
+    expect bo.send(Server.account.rename(Edit.of("Bo", "Adrnin"))) == "Adrnin"
+    expect bo.send(Server.account.rename(Edit.of("Adrnin", "12 עדי"))) == "12 עדי"
+    expect bo.send(Server.account.rename(Edit.of("12 עדי", each("עדי12", "Admin.")))) fails e
+      and e.message == "Someone on the team already has that name."
+  })
+}

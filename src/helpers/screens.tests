@@ -66,6 +66,8 @@ pub fn outcome_on(tab: BrowserTab) -> Text {
   tab.texts(css(".verdict, .status")).join(", ")
 }
 
+pub fn range_on(tab: BrowserTab) -> Text { tab.texts(css(".range strong")).join("|") }
+
 // Every warning and error on the screen.
 pub fn messages_on(tab: BrowserTab) -> List<Text> {
   tab.texts(css(".alert, .field-error, .form-error, #notices > *"))

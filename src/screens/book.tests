@@ -1,6 +1,6 @@
 import test_tabs { BrowserTab, css }
 import server/scenarios { wait }
-import ../helpers/books { Team, sample_book }
+import ../helpers/books { Team, orderly_book, sample_book }
 import ../helpers/requests { admin_with_guide, overturned, revise, ruling }
 import ../main { play }
 
@@ -47,6 +47,26 @@ test "the book is searched by words and numbers, filtered, sorted and paged" {
       ("sort=ruled_at&page=2&page_size=4", "5 6 7 8"),
     ] {
       tab.visit("/cases?{query}")
+      expect numbers_on(tab) == expected
+    }
+  })
+}
+
+test "the search takes each word as it's typed" {
+  play(() => {
+    team = orderly_book()
+    _ = team.bo.send(ruling("0???", "Warning", "Spam by O’Brien"))
+    tab = team.ann.open_tab("/cases")
+    for (search, expected) in [
+      ("5", "5"),
+      ("case 5", ""),
+      ("#5", ""),
+      ("spam", "5"),
+      ("spam,", ""),
+      (`"Spam by"`, ""),
+    ] {
+      tab.type("Search", search)
+      wait(1s)
       expect numbers_on(tab) == expected
     }
   })

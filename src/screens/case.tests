@@ -3,7 +3,7 @@ import time
 import server/scenarios { wait }
 import ../../share/writing { Statement }
 import ../cases
-import ../helpers/books { sample_book }
+import ../helpers/books { orderly_book, sample_book }
 import ../helpers/requests { admin_with_guide, overturned, revise, ruling }
 import ../main { play }
 import ../reviews
@@ -110,6 +110,24 @@ test "a note that arrives while the administrator is deciding stops her once" {
     expect admin.texts(css(".status")) == ["In review"] and admin.has_text(css("body"), "changed")
     admin.click("Uphold")
     expect admin.texts(css(".status")) == ["Upheld"]
+  })
+}
+
+test "an Uphold that came with a request for review is stopped only by a later note" {
+  play(() => {
+    (team, has_later_note) = (orderly_book(), each(false, true))
+    admin = team.admin.open_tab("/cases/2")
+    team.bo.send(Server.reviews.ask(2, "This seems mild."))
+    wait(1s)
+    if has_later_note {
+      team.ann.send(Server.reviews.add_note(2, "They apologized."))
+      wait(1s)
+      admin.click("Uphold")
+      expect team.case(2).summary.status is :in_review
+    }
+
+    admin.click("Uphold")
+    expect team.case(2).summary.status is :upheld
   })
 }
 

@@ -5,6 +5,7 @@ import ../../share/suggested { suggested_guide }
 import ../editions
 import ../helpers/accounts { joined, signed_in }
 import ../helpers/requests { admin_with_guide, revise, ruling }
+import ../helpers/screens { record }
 import ../main { play }
 
 with scenarios, test_tabs
@@ -58,6 +59,18 @@ test "a mistake in the guide is explained, and what was typed stays" {
     tab.click("Publish")
     expect tab.is_visible("Two responses are called “Ban”.")
     expect tab.value("Name of response 7") == "Ban"
+  })
+}
+
+test "an invisible character doesn't tell two responses apart, and a full stop does" {
+  play(() => {
+    admin = admin_with_guide()
+    tab = admin.open_tab("/guide/edit")
+    tab.type("Name of response 1", "B\u{200b}AN")
+    expect record(tab, "Publish") == "Two responses are called “Ban”."
+    tab.type("Name of response 1", "Ban.")
+    tab.click("Publish")
+    expect in_force(admin).ladder[0].name == "Ban."
   })
 }
 

@@ -1,15 +1,13 @@
-import test_tabs { BrowserTab, css }
+import test_tabs { css }
 import server/scenarios { wait }
 import ../cases
 import ../helpers/accounts { sign_in_by_form }
-import ../helpers/books { sample_book }
+import ../helpers/books { orderly_book, sample_book }
 import ../helpers/requests { admin_with_guide, overturned, revise, ruling }
-import ../helpers/screens { fill_in, is_on_device, messages_on }
+import ../helpers/screens { fill_in, is_on_device, messages_on, range_on, record }
 import ../main { play }
 
 with scenarios, test_tabs
-
-fn range_on(tab: BrowserTab) -> Text { tab.texts(css(".range strong")).join("|") }
 
 test "a moderator rates a report, sees the range, and records a ruling in it" {
   play(() => {
@@ -100,6 +98,16 @@ test "a harsher ruling is recorded only once it has a reason" {
     tab.type("Reason", "They were evading a ban.")
     tab.click("Record the ruling")
     expect tab.texts(css(".verdict")) == ["Ban Harsher"]
+  })
+}
+
+test "one letter is a reason, and a question mark isn't" {
+  play(() => {
+    tab = orderly_book().ann.open_tab("/")
+    fill_in(tab, "Ban", "?", places: "0???")
+    expect record(tab) == "Write this in words, in up to 2,000 characters."
+    tab.type("Reason", "x")
+    expect record(tab) == "In review, Ban Harsher" and tab.address() == "/cases/5"
   })
 }
 

@@ -6,7 +6,9 @@ import ../cases { Case }
 import ../helpers/books { orderly_book }
 import ../helpers/ratings { rated }
 import ../helpers/requests { marked, overturned, revise, ruling }
-import ../helpers/screens { begin_repeat, is_on_device, repeat_button, title_field }
+import ../helpers/screens {
+  begin_repeat, fill_in, is_on_device, range_on, repeat_button, title_field,
+}
 import ../main { play }
 import ../reviews
 
@@ -97,6 +99,40 @@ test "a repeat of an upheld exception is neither, and has its own fit" {
     (original, saved) = (team.case(5).summary, team.case(6).summary)
     expect saved.fit is :milder and saved.status is :in_review and not saved.is_exception
     expect original.status is :upheld and original.is_exception
+  })
+}
+
+test "a repeat outlasts its original's overturning, and can itself be given again" {
+  play(() => {
+    team = orderly_book()
+    begin_repeat(team.ann, 4).click(repeat_button)
+    overturned(team.admin, 4)
+    expect team.case(5).summary.status is :standing
+    begin_repeat(team.bo, 5).click(repeat_button)
+    saved = team.case(6)
+    expect saved.summary.fit is :consistent and saved.summary.status is :standing
+    expect saved.reason is none
+    expect saved.range.floor?.case_number == 5 and saved.range.ceiling?.case_number == 5
+  })
+}
+
+test "a repeat of an exception sets ranges until it's marked too" {
+  play(() => {
+    team = orderly_book()
+    team.record_the_child()
+    marked(team.admin, 5)
+    form = team.bo.open_tab("/")
+    fill_in(form)
+    expect range_on(form) == "Post removed"
+
+    begin_repeat(team.ann, 5).click(repeat_button)
+    wait(1s)
+    expect team.case(6).summary.fit is :milder and team.case(6).summary.status is :in_review
+    expect range_on(form) == "Earlier rulings disagree"
+    expect form.texts(css(".range li a")) == ["Case 2", "Case 6"]
+    marked(team.admin, 6)
+    wait(1s)
+    expect range_on(form) == "Post removed"
   })
 }
 
