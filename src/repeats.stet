@@ -3,6 +3,7 @@ import calls
 import server/backend { Tx, User }
 import ../share/direction { isolated }
 import ../share/guide { Factor, Guide, Ratings, Response }
+import ../share/stops { Stop }
 import ./access
 import ./precedent { Ruling }
 import ./rulings { Decision }
@@ -76,7 +77,10 @@ export mutation record(
   (original, guide) = (access.ruling(db, user, number), db.guide())
 
   // Retiring a response makes a new edition too, and she should hear the real cause.
-  if obstacle(guide, original) is some(why) { fail calls.invalid(why).with_code("cannot_repeat") }
+  if obstacle(guide, original) is some(why) {
+    fail calls.invalid(why).with_code(Stop.cannot_repeat.code())
+  }
+
   rulings.check_edition(db, decision)
   if decision.response_id != original.response_id
       or guide.ratings_of(decision.level_ids) != still_rated(guide, original.ratings) {

@@ -5,6 +5,7 @@ import server/private_rows { Private }
 import ../share/direction { isolated }
 import ../share/guide { Guide, Ratings }
 import ../share/range { Objection }
+import ../share/stops { Stop }
 import ../share/writing { Details, Statement, Title }
 import ./access
 import ./precedent { Ruling, exceptions_for, range_for }
@@ -157,16 +158,15 @@ pub fn save(
   number
 }
 
-// The code tells the page which case its moderator has now been told of.
 fn stop_for(objection: Objection, message: Str) -> CallError {
-  kind = if objection.is_exception { "exception_" } else { "" }
-  calls.invalid(message, field: "reason")
-    .with_code("harsher_than_{kind}{objection.bound.case_number}")
+  number = objection.bound.case_number
+  stop: Stop = if objection.is_exception { :exception(number) } else { :precedent(number) }
+  calls.invalid(message, field: "reason").with_code(stop.code())
 }
 
 pub fn check_edition(db: State, decision: Decision) {
   if decision.edition != db.editions.size() {
-    fail calls.invalid(guide_changed).with_code("guide_changed")
+    fail calls.invalid(guide_changed).with_code(Stop.new_edition.code())
   }
 }
 

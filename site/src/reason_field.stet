@@ -2,6 +2,7 @@
 import editing { Draft }
 import notices
 import ../../share/range { Objection, review_outlook }
+import ../../share/stops { Stop }
 import ../../share/writing { Statement }
 import ../../src/guidance { Guidance }
 
@@ -25,7 +26,7 @@ pub view ReasonField(
 
   live needs_reason = @refusal is not none
   live refusals_shown = notices.all.filter(it => {
-    it.code?.starts_with("harsher_than_") == true and @reason.text().is_blank()
+    Stop.from_code(it.code) is some(:precedent(_) | :exception(_)) and @reason.text().is_blank()
   })
 
   // A refusal takes the warning's place, so it has to go once a rating or a colleague outdates it.

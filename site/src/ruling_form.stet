@@ -6,6 +6,7 @@ import notices { Notices }
 import router
 import widgets/dialog
 import widgets/toasts
+import ../../share/stops { Stop }
 import ../../share/writing { Details, Title }
 import ../../src/cases { Case }
 import ../../src/editions { CurrentGuide }
@@ -166,19 +167,14 @@ fn has_edits(draft: Draft<Decision>, overturned: Case?) -> Bool {
 // Now that she has been told, her next try is by the edition on her screen, and knows of the case
 // that stopped her.
 pub fn note_stop(edit draft: Draft<Decision>, error: CallError, shown_edition: Int) {
-  if error.code == "guide_changed" { draft.edition.set(shown_edition) }
-
-  if cited_case(error, "harsher_than_") is some(told) {
-    draft.last_known_case.set(max(told, draft.last_known_case.value() else 0))
+  match Stop.from_code(error.code) {
+    some(:new_edition) => draft.edition.set(shown_edition)
+    some(:precedent(told)) =>
+      draft.last_known_case.set(max(told, draft.last_known_case.value() else 0))
+    some(:exception(told)) =>
+      draft.last_named_exception.set(max(told, draft.last_named_exception.value() else 0))
+    some(:cannot_repeat) | none => {}
   }
-
-  if cited_case(error, "harsher_than_exception_") is some(told) {
-    draft.last_named_exception.set(max(told, draft.last_named_exception.value() else 0))
-  }
-}
-
-fn cited_case(error: CallError, prefix: Str) -> Int? {
-  (try (try error.code).strip_prefix(prefix)).to_int()
 }
 
 // The other attributes go to the title's field.

@@ -4,6 +4,7 @@ import calls
 import drafts
 import editing { Draft }
 import ../../share/direction { isolated }
+import ../../share/stops { Stop }
 import ../../src/guidance
 import ../../src/repeats { Offer }
 import ../../src/rulings { Decision }
@@ -57,7 +58,11 @@ pub view SameAgain(number: Int, offer: Offer, on.close) {
         title = Text(@draft.title.text())
         saved = await Server.repeats.record(number, form) catch error {
           // The obstacle is then already on her screen.
-          if error.code == "cannot_repeat" and @refreshed?.obstacle is not none { return }
+          if Stop.from_code(error.code) is some(:cannot_repeat)
+              and @refreshed?.obstacle is not none {
+            return
+          }
+
           note_stop(edit @draft, error, @refreshed?.edition else offer.edition)
           fail error
         }
