@@ -11,8 +11,8 @@ table heading(relation: Relation) -> Str {
   :milder => "Milder than this one"
 }
 
-// A case whose number is over `known_cases` was saved after the screen was opened.
-pub view EarlierCases(advice: Guidance, ratings: Ratings, known_cases: Int, on.more) {
+// A case whose number is over `just_saved_after` gets the badge "Just saved".
+pub view EarlierCases(advice: Guidance, ratings: Ratings, just_saved_after: Int, on.more) {
   live groups = advice.groups.filter(group => not group.closest.is_empty())
   live has_more = @groups.any(group => total(group) > group.closest.size)
     or advice.exceptions.count > advice.closest_exceptions.size
@@ -43,7 +43,7 @@ pub view EarlierCases(advice: Guidance, ratings: Ratings, known_cases: Int, on.m
             earlier={earlier}
             guide={advice.guide}
             ratings={ratings}
-            is_new={earlier.summary.number > known_cases}
+            is_new={earlier.summary.number > just_saved_after}
           />
         }
       </div>
@@ -56,7 +56,7 @@ pub view EarlierCases(advice: Guidance, ratings: Ratings, known_cases: Int, on.m
             earlier={exception.earlier}
             guide={advice.guide}
             ratings={ratings}
-            is_new={exception.earlier.summary.number > known_cases}
+            is_new={exception.earlier.summary.number > just_saved_after}
           >
             <small>{heading(exception.relation)}</small>
             <Explanation remark={exception.explanation}/>

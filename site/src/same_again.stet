@@ -8,10 +8,11 @@ import ../../share/stops { Stop }
 import ../../src/guidance
 import ../../src/repeats { Offer }
 import ../../src/rulings { Decision }
+import ./beginning { note_stop }
 import ./layout { NoSubmitOnEnter }
 import ./marks { RatingList }
 import ./reason_field { ReasonField }
-import ./ruling_form { ReportFields, note_stop }
+import ./report_fields { ReportFields }
 
 pub const draft_name = "same again"
 const title_id = "same-again-title"

@@ -1,0 +1,1 @@
+textarea { min-height: 4.25rem }
