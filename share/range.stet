@@ -1,6 +1,7 @@
 // The responses that would be consistent with earlier cases.
 import ./direction { isolated }
 import ./guide { Guide }
+import ./origin { Origin }
 
 // One end of a range: a place on the ladder, and the number of the case that put it there.
 pub data Bound { rung: Int, case_number: Int }
@@ -63,29 +64,29 @@ pub fn Objection.grounds(self, guide: Guide) -> Text {
 }
 
 // Why a ruling with no reason is refused. The form shows this in place of its own warning.
-pub fn Objection.refusal(
-  self,
-  guide: Guide,
-  fit: Fit,
-  is_replacement: Bool,
-  is_repeat: Bool,
-) -> Text {
+pub fn Objection.refusal(self, guide: Guide, fit: Fit, origin: Origin) -> Text {
   alternative = if guide.ladder[..@bound.rung + 1].all(response => response.is_retired) {
     ""
-  } else if is_repeat {
+  } else if origin is :repeat {
     ", or give a milder response under “New ruling”"
   } else {
     ", or choose a milder response"
   }
 
-  outlook = review_outlook(fit, is_replacement)
+  outlook = review_outlook(fit, origin)
   "{@grounds(guide)} Write why this one calls for more{alternative}. As it is, it {outlook}."
 }
 
+// Why a ruling that has a reason is stopped, if its moderator didn't know of this case.
+pub fn Objection.news(self, guide: Guide) -> Text {
+  milder = isolated(guide.ladder[@bound.rung].name)
+  "{@subject()} was saved after you began this. It was at least as bad, and got “{milder}”. Check that your reason says why this one calls for more, and record it again."
+}
+
 // Tells a moderator whose ruling needs a reason whether it will go for review. This follows "it".
-pub table review_outlook(fit: Fit, is_replacement: Bool) -> Str {
-  :harsher | _     => "will go for review"
-  :milder  | _     => "will go for review, since a case that was no worse got more"
-  _        | true  => "will go for review"
-  _        | false => "won't go for review"
+pub table review_outlook(fit: Fit, origin: Origin) -> Str {
+  :harsher | _               => "will go for review"
+  :milder  | _               => "will go for review, since a case that was no worse got more"
+  _        | :replacement(_) => "will go for review"
+  _        | :new or :repeat => "won't go for review"
 }

@@ -53,7 +53,7 @@ export mutation record(
 ) -> Int {
   claim succeeds
     == (decision.edition == (old db).editions.size()
-      and is_repeat(old db, number, decision)
+      and can_be_repeated_as(old db, number, decision)
       and rulings.is_acceptable(old db, decision))
   claim if succeeds { not (old db).rulings.has(result) }
   claim if succeeds { rulings.is_saved_as(db, result, decision, none) }
@@ -87,7 +87,7 @@ export mutation record(
     fail calls.invalid("Those aren't the ratings and the response of case {number}.")
   }
 
-  rulings.save(user, edit db, edit tx, none, decision, is_repeat: true)
+  rulings.save(user, edit db, edit tx, :repeat, decision)
 }
 
 // Leaves out the factors that have been retired.
@@ -122,7 +122,7 @@ spec fn are_carried_over(guide: Guide, original: Ratings, ratings: Ratings) -> B
   }
 }
 
-spec fn is_repeat(db: State, number: Int, decision: Decision) -> Bool {
+spec fn can_be_repeated_as(db: State, number: Int, decision: Decision) -> Bool {
   original = db.rulings.get(number) else return false
   guide = db.guide()
   original.status != :overturned

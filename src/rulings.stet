@@ -2,8 +2,8 @@
 import calls { CallError }
 import server/backend { Tx, User }
 import server/private_rows { Private }
-import ../share/direction { isolated }
 import ../share/guide { Guide, Ratings }
+import ../share/origin { Origin }
 import ../share/range { Objection }
 import ../share/stops { Stop }
 import ../share/writing { Details, Statement, Title }
@@ -57,8 +57,6 @@ fn Decision.foresaw(
   })
 }
 
-const guide_changed = "The guide has changed since you began this. Check your ratings and your response, and record it again."
-
 // Returns the case's number. The range is worked out here, in the change that saves the ruling, so
 // it includes whatever colleagues have saved since the moderator's screen was drawn.
 export mutation record(
@@ -99,70 +97,44 @@ export mutation record(
     }
   }
 
-  save(user, edit db, edit tx, replaces, decision)
-}
-
-// `is_repeat` says that it comes from "Same again", which only changes the words of a refusal.
-pub fn save(
-  user: User,
-  edit db: State,
-  edit tx: Tx,
-  replaces: Int?,
-  decision: Decision,
-  is_repeat: Bool = false,
-) -> Int {
-  Decision { edition, title, details, level_ids, response_id, reason, .. } = decision
   check_edition(db, decision)
   if replaces is some(replaced) { check_can_replace(db, user, replaced) }
+  save(user, edit db, edit tx, Origin.new_or_replacing(replaces), decision)
+}
 
+// What every ruling goes through. The caller has checked its edition, and what its origin calls
+// for.
+pub fn save(user: User, edit db: State, edit tx: Tx, origin: Origin, decision: Decision) -> Int {
   guide = db.guide()
-  ratings = guide.ratings_of(level_ids)
-  if ratings.size != level_ids.size or not guide.offers(ratings, response_id) {
-    fail calls.invalid("Choose a response and levels that the guide offers.")
-  }
-
-  (rulings, rung) = (access.rulings(db, user), guide.rung(response_id))
-  (range, exceptions) =
-    (range_for(guide, rulings, ratings), exceptions_for(guide, rulings, ratings))
-  fit = range.fit(rung)
-  if range.objection(exceptions, rung) is some(objection) {
-    if reason is none {
-      fail stop_for(objection, objection.refusal(guide, fit, replaces is not none, is_repeat))
-    }
-
-    if not decision.foresaw(guide, rulings, ratings, objection) {
-      (case, milder) = (objection.subject(), guide.ladder[objection.bound.rung].name)
-      fail stop_for(
-        objection,
-        "{case} was saved after you began this. It was at least as bad, and got “{isolated(milder)}”. Check that your reason says why this one calls for more, and record it again.",
-      )
-    }
-  }
-
+  ratings = offered_ratings(guide, decision)
+  rulings = access.rulings(db, user)
   number = db.rulings.size() + 1
-  db.reports.insert(number, Private(whole_team, Report { title, details, reason }))
-  db.rulings.insert(number, Ruling {
+  range = range_for(guide, rulings, ratings)
+  fit = range.fit(guide.rung(decision.response_id))
+  ruling = Ruling {
     number,
     ratings,
-    response_id,
-    status: if fit.is_departure() or replaces is not none { :in_review } else { :standing },
+    response_id: decision.response_id,
+    status: if fit.is_departure() or origin is :replacement(_) { :in_review } else { :standing },
     moderator_id: tx.user_id,
     ruled_at: tx.now,
-    edition,
+    edition: decision.edition,
     range,
     fit,
-    replaces,
-    exceptions,
-  })
+    replaces: origin.replaces(),
+    exceptions: exceptions_for(guide, rulings, ratings),
+  }
 
+  check_reason(guide, rulings, ruling, origin, decision)
+  Decision { title, details, reason, .. } = decision
+  db.reports.insert(number, Private(whole_team, Report { title, details, reason }))
+  db.rulings.insert(number, ruling)
   number
 }
 
-fn stop_for(objection: Objection, message: Str) -> CallError {
-  number = objection.bound.case_number
-  stop: Stop = if objection.is_exception { :exception(number) } else { :precedent(number) }
-  calls.invalid(message, field: "reason").with_code(stop.code())
-}
+// ## Refusing
+
+const guide_changed = "The guide has changed since you began this. Check your ratings and your response, and record it again."
 
 pub fn check_edition(db: State, decision: Decision) {
   if decision.edition != db.editions.size() {
@@ -178,6 +150,40 @@ fn check_can_replace(db: State, user: User, number: Int) {
   if db.replacement_of(number) is some(replacement) {
     fail calls.invalid("This report has already been ruled on again, as case {replacement}.")
   }
+}
+
+// Refuses unless the guide offers its response and its levels, at most one for each factor.
+fn offered_ratings(guide: Guide, decision: Decision) -> Ratings {
+  ratings = guide.ratings_of(decision.level_ids)
+  if ratings.size != decision.level_ids.size or not guide.offers(ratings, decision.response_id) {
+    fail calls.invalid("Choose a response and levels that the guide offers.")
+  }
+
+  ratings
+}
+
+// If a case at least as bad got less, it takes a reason that was written in the knowledge of one.
+fn check_reason(
+  guide: Guide,
+  rulings: [Ruling],
+  ruling: Ruling,
+  origin: Origin,
+  decision: Decision,
+) {
+  objection = ruling.range.objection(ruling.exceptions, guide.rung(ruling.response_id)) else return
+  if decision.reason is none {
+    fail stop_for(objection, objection.refusal(guide, ruling.fit, origin))
+  }
+
+  if not decision.foresaw(guide, rulings, ruling.ratings, objection) {
+    fail stop_for(objection, objection.news(guide))
+  }
+}
+
+fn stop_for(objection: Objection, message: Str) -> CallError {
+  number = objection.bound.case_number
+  stop: Stop = if objection.is_exception { :exception(number) } else { :precedent(number) }
+  calls.invalid(message, field: "reason").with_code(stop.code())
 }
 
 // ## For the claims

@@ -1,6 +1,7 @@
 // A ruling's reason, and the warning that says when one is needed or the ruling is milder.
 import editing { Draft }
 import notices
+import ../../share/origin { Origin }
 import ../../share/range { Objection, review_outlook }
 import ../../share/stops { Stop }
 import ../../share/writing { Statement }
@@ -10,16 +11,15 @@ import ../../src/guidance { Guidance }
 pub view ReasonField(
   advice: Guidance,
   chosen_id: Int?,
-  is_replacement: Bool,
+  origin: Origin,
   edit reason: Draft<Statement?>,
-  is_repeat: Bool = false,
 ) {
   live chosen_rung = advice.guide.ladder.find_where(it => it.id == chosen_id and not it.is_retired)
 
   // What she'd be told if she recorded this with no reason.
   live refusal = if @chosen_rung is some(rung) {
     objection(advice, rung)
-      ?.refusal(advice.guide, advice.range.fit(rung), is_replacement, is_repeat)
+      ?.refusal(advice.guide, advice.range.fit(rung), origin)
   } else {
     none
   }
@@ -41,10 +41,10 @@ pub view ReasonField(
 
   if @refusals_shown.is_empty()
       and @chosen_rung is some(rung)
-      and warning(advice, rung, is_replacement) is some(words) {
+      and warning(advice, rung, origin) is some(words) {
     <p class="alert" class.warning={@needs_reason} role="status">{words}</p>
   }
-  if is_repeat and not @needs_reason and @reason.text().is_empty() { return }
+  if origin is :repeat and not @needs_reason and @reason.text().is_empty() { return }
   <div>
     <label class="reason">
       if @needs_reason { "Reason (required)" } else { "Reason (optional)" }
@@ -57,7 +57,7 @@ fn objection(advice: Guidance, rung: Int) -> Objection? {
   advice.range.objection(advice.exceptions, rung)
 }
 
-fn warning(advice: Guidance, rung: Int, is_replacement: Bool) -> Text? {
+fn warning(advice: Guidance, rung: Int, origin: Origin) -> Text? {
   fit = advice.range.fit(rung)
   if objection(advice, rung) is some(cause) {
     grounds: Text = if cause.is_exception {
@@ -66,7 +66,7 @@ fn warning(advice: Guidance, rung: Int, is_replacement: Bool) -> Text? {
       "A case at least as bad got less."
     }
 
-    return "{grounds} Say what makes this one different. It {review_outlook(fit, is_replacement)}."
+    return "{grounds} Say what makes this one different. It {review_outlook(fit, origin)}."
   }
 
   if fit is not :milder { return none }

@@ -1,6 +1,7 @@
 // The part of the ruling form where a moderator sees the range, chooses a response and says why.
 import editing { Draft }
 import ../../share/direction { isolated }
+import ../../share/origin { Origin }
 import ../../share/writing { Statement }
 import ../../src/guidance { Guidance }
 import ./range_views { Ladder, RangeSummary }
@@ -8,7 +9,7 @@ import ./reason_field { ReasonField }
 
 pub view ResponsePicker(
   advice: Guidance,
-  is_replacement: Bool,
+  origin: Origin,
   edit response_id: Draft<Int>,
   edit reason: Draft<Statement?>,
 ) {
@@ -56,7 +57,7 @@ pub view ResponsePicker(
   <ReasonField
     advice={advice}
     chosen_id={@chosen_id}
-    is_replacement={is_replacement}
+    origin={origin}
     reason={edit @reason}
   />
 }

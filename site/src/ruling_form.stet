@@ -6,6 +6,7 @@ import notices { Notices }
 import router
 import widgets/dialog
 import widgets/toasts
+import ../../share/origin { Origin }
 import ../../src/cases { Case }
 import ../../src/editions { CurrentGuide }
 import ../../src/guidance
@@ -85,7 +86,7 @@ pub view RulingForm(current: CurrentGuide, case_count: Int, overturned: Case? = 
         if @advice.value is some(shown) {
           <ResponsePicker
             advice={shown}
-            is_replacement={overturned is not none}
+            origin={Origin.new_or_replacing(overturned?.summary.number)}
             response_id={edit @draft.response_id}
             reason={edit @draft.reason}
           />

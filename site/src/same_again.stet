@@ -101,9 +101,8 @@ pub view SameAgain(number: Int, offer: Offer, on.close) {
         <ReasonField
           advice={shown}
           chosen_id={if offer.obstacle is none { some(offer.response.id) } else { none }}
-          is_replacement={false}
+          origin={:repeat}
           reason={edit @draft.reason}
-          is_repeat={true}
         />
       }
       if offer.obstacle is some(obstacle) {
