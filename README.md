@@ -51,7 +51,7 @@ The compiler also checks that reports and notes are opened only by the rules, an
 - They take the word of Stet's libraries for the store, and for who sent a call and in what role.
 - They're about changes. Rows that an earlier release saved aren't checked again.
 - They say nothing of a call that panics, which saves nothing. So "accepted" means that it isn't refused, and that it doesn't crash is only tested.
-- They rest on four checks of text that are only tested: what counts as written, which names can be read, which count as the same, and which mix alphabets. src/names.tests and share/writing.tests try those for names with every character.
+- They rest on four checks of text that are only tested: what counts as written, which names can be read, which count as the same, and which mix alphabets. src/person_names.tests and share/guide.tests try those for names with every character.
 
 ## What's only tested
 - Everything on the page, including that a half-written ruling leaves the device at a sign-out.
@@ -79,7 +79,7 @@ The compiler also checks that reports and notes are opened only by the rules, an
 ## Finding your way
 - share/guide.stet compares two cases, and src/precedent.stet works out the range. src/disagreements.stet finds the rulings that disagree. src/repeats.stet is "Same again", which saves through src/rulings.stet.
 - src/state.stet has the saved data and names its rules, which are in src/rules.stet. src/access.stet says who may do what. The other files in src/ export what the page calls.
-- share/writing.stet has the checks of names and other text, and share/direction.stet keeps typed text from reordering the words around it.
+- share/writing.stet has the kinds of text that people type, src/person_names.stet has the checks of their names, and share/direction.stet keeps typed text from reordering the words around it.
 - site/src/ is the page. src/screens/ has the tests that open it.
 
 The page uses Stet's look, data table, sortable lists, dialogs, menus, toasts and tooltips. The comparison under an earlier case is a plain table and not extra/data_table, since it has a few rows in a fixed order, with nothing to sort, filter or select. The rulings that disagree are a plain list too, as the review queue is: they have one order and grow by 25 at a time, where extra/data_table turns pages or scrolls through all of its rows. "Same again" is a card and not a dialog, which would shut her out of the case and its notes, and closes at a stray tap. It gives the new case's number in place and not in a toast, which has no link and goes away.

@@ -1,7 +1,9 @@
 // The guide is what the administrator defines: the factors that make misconduct more serious, and
 // the ladder of responses. Rulings refer to its parts by id, so they survive a change of wording.
+import unicode
+import ./characters { is_space_or_invisible }
 import ./direction { isolated }
-import ./writing { Hint, Name, name_key }
+import ./writing { Hint, Name }
 
 pub data Level { key id: Int, name: Name }
 
@@ -168,7 +170,7 @@ spec fn Guide.has_distinct_names(self) -> Bool {
     and @factors.all(factor => look_different(factor.levels.map(level => level.name)))
 }
 
-spec fn look_different(names: [Name]) -> Bool { names.all_distinct(name => name_key(name)) }
+spec fn look_different(names: [Name]) -> Bool { names.all_distinct(name => guide_name_key(name)) }
 
 spec fn Guide.has_distinct_ids(self) -> Bool {
   ids = @factors.map(factor => factor.id)
@@ -200,7 +202,18 @@ fn Guide.parts(self) -> List<(Int, Name)> {
 fn repeated(names: [Name]) -> Text? {
   claim (result is none) == look_different(names)
 
-  Text(names[try first_repeat(names.map(name => name_key(name)))])
+  Text(names[try first_repeat(names.map(name => guide_name_key(name)))])
+}
+
+// Names in the guide have the same key if they differ only in case, spacing, typeface or invisible
+// characters.
+fn guide_name_key(name: Str) -> Text {
+  var visible = ""
+  for character in unicode.nfkd(name).chars {
+    if not is_space_or_invisible(character) { visible.push_char(character) }
+  }
+
+  unicode.name_key(visible)
 }
 
 // The position of the first item that's equal to an earlier one.

@@ -5,4 +5,6 @@ pub fn Origin.new_or_replacing(overturned_case: Int?) -> Origin {
   if overturned_case is some(number) { :replacement(number) } else { :new }
 }
 
-pub fn Origin.replaces(self) -> Int? { if self is :replacement(number) { number } else { none } }
+pub fn Origin.replaces(self) -> Int? {
+  if self is :replacement(number) { number } else { none }
+}

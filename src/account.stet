@@ -2,8 +2,8 @@
 import calls { Edit }
 import server/backend { Password, Session, User }
 import ../share/joining { anyone_may_join }
-import ../share/writing { is_legible, mixes_alphabets, person_key, sets_direction }
 import ./account_mail
+import ./person_names { is_legible, mixes_alphabets, person_key, sets_direction }
 import ./roles { Role }
 import ./state { database, State }
 

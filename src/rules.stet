@@ -2,7 +2,7 @@
 import server/private_rows
 import server/saved_state { Tx }
 import ../share/guide { Guide }
-import ../share/writing { is_legible, mixes_alphabets, person_key }
+import ./person_names { is_legible, mixes_alphabets, person_key }
 import ./precedent { Ruling, exceptions_for, range_for }
 import ./roles { Role }
 import ./state { Remark, State, whole_team }

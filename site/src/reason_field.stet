@@ -18,8 +18,7 @@ pub view ReasonField(
 
   // What she'd be told if she recorded this with no reason.
   live refusal = if @chosen_rung is some(rung) {
-    objection(advice, rung)
-      ?.refusal(advice.guide, advice.range.fit(rung), origin)
+    objection(advice, rung)?.refusal(advice.guide, advice.range.fit(rung), origin)
   } else {
     none
   }

@@ -54,12 +54,7 @@ pub view ResponsePicker(
       }
     </Ladder>
   </fieldset>
-  <ReasonField
-    advice={advice}
-    chosen_id={@chosen_id}
-    origin={origin}
-    reason={edit @reason}
-  />
+  <ReasonField advice={advice} chosen_id={@chosen_id} origin={origin} reason={edit @reason}/>
 }
 
 // Counts the comparable cases that got this response, as in "2 worse cases, 1 milder case".
