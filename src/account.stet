@@ -1,8 +1,6 @@
-// Joining, signing in, and a user's own account.
+// Signing in, and a user's own account.
 import calls { Edit }
 import server/backend { Password, Session, User }
-import ../share/joining { anyone_may_join }
-import ./account_mail
 import ./person_names { is_legible, mixes_alphabets, person_key, sets_direction }
 import ./roles { Role }
 import ./state { database, State }
@@ -66,12 +64,10 @@ export mutation rename(user: User, edit db: State, name: Edit<UserName>) -> User
   renamed
 }
 
-// The page calls this twice: the first call mails a code, and the second brings it. Without that, a
-// stranger could take someone's address, and be given their records by staff who go by it. The
-// function that's passed last runs in the transaction that adds the user. It can refuse them or
-// save rows.
+// Every account can read every case, so people only join by invitation. The page never calls this.
+// It's here so that a stranger who does is told why.
 export mutation join(
-  edit session: Session,
+  edit _: Session,
   name: UserName,
   email: Text,
   password: Password,
@@ -79,15 +75,10 @@ export mutation join(
 ) by anyone {
   safe to repeat
 
-  claim fails  // Every account can read every case, so nobody may join by themselves.
+  claim fails
 
-  if not anyone_may_join { fail calls.forbidden("You need an invitation to join.") }
-  account_mail.check_can_send()
-  backend.sign_up_with_code(edit session, email, password, code, database, (draft, user) => {
-    // The proofs of the store's rules only see what's tested inside the transaction.
-    if not anyone_may_join { panic("joining was refused above") }
-    draft.state.names.insert(user.id, name)
-  })
+  _ = (name, email, password, code)  // A call that has these has to reach the refusal.
+  fail calls.forbidden("You need an invitation to join.")
 }
 
 export mutation sign_in(edit session: Session, email: Text, password: Password) by anyone {

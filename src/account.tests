@@ -19,7 +19,6 @@ test "signing in takes the right password, which its owner can change" with scen
   })
 }
 
-// This doesn't read `anyone_may_join`, so that it fails if that is ever turned on.
 test "a stranger can't join, and isn't mailed anything" with scenarios, test_tabs {
   play(() => {
     since = checkpoint()
