@@ -10,12 +10,13 @@ import ./state { State }
 // How an earlier case compares with the report, on every factor.
 pub type Relation = worse | same | milder
 
-pub data Precedent { summary: Summary, ratings: Ratings, details: Text, reason: Text? }
+// A precedent or an exception, as the form lists it.
+pub data EarlierCase { summary: Summary, ratings: Ratings, details: Text, reason: Text? }
 
 // `closest` begins with the cases that bear most on the range. `by_rung` counts all of them.
-pub data Group { key relation: Relation, by_rung: List<Int>, closest: List<Precedent> }
+pub data Group { key relation: Relation, by_rung: List<Int>, closest: List<EarlierCase> }
 
-pub data Exception { earlier: Precedent, relation: Relation, explanation: Remark }
+pub data Exception { earlier: EarlierCase, relation: Relation, explanation: Remark }
 
 // What the range would be if an unknown factor turned out to be at its worst.
 pub data Doubt { key factor_id: Int, range: Range, exceptions: Exceptions }
@@ -43,13 +44,13 @@ export query for_report(user: User, db: State, ratings: Ratings, limit: Size) ->
     related = closest_first(guide, rulings, ratings, relation)
     var by_rung = List.filled(guide.ladder.size, 0)
     for ruling in related { by_rung[guide.rung(ruling.response_id)] += 1 }
-    closest = related[..min(limit, related.size)].map(ruling => precedent_of(db, user, ruling))
+    closest = related[..min(limit, related.size)].map(ruling => earlier_case(db, user, ruling))
     Group { relation, by_rung, closest }
   })
 
   compared = exceptions_closest_first(guide, rulings, ratings)
   closest_exceptions = compared[..min(limit, compared.size)].map(((ruling, relation)) => Exception {
-    earlier: precedent_of(db, user, ruling),
+    earlier: earlier_case(db, user, ruling),
     relation,
     explanation: cases.explanation(db, user, ruling) else panic("it's an exception"),
   })
@@ -105,9 +106,9 @@ fn exceptions_closest_first(
   compared
 }
 
-fn precedent_of(db: State, user: User, ruling: Ruling) -> Precedent {
+fn earlier_case(db: State, user: User, ruling: Ruling) -> EarlierCase {
   report = access.report(db, user, ruling.number)
-  Precedent {
+  EarlierCase {
     summary: cases.summary(db, user, ruling),
     ratings: ruling.ratings,
     details: report.details,

@@ -14,22 +14,10 @@ view CaseBook(
   edit page: Int = 1,
   edit page_size: Int = 25,
 ) at "/cases" in Shell {
-  live query = Query {
-    search: @search,
-    filter: @filter,
-    sort: @sort,
-    page: @page,
-    page_size: @page_size,
-  }
+  live query = query_of(@search, @filter, @sort, @page, @page_size)
 
-  live found = await Server.book.search(Query {
-    search: @search,
-    filter: @filter,
-    sort: @sort,
-    page: @page,
-    page_size: @page_size,
-  })
-
+  // An awaited call can read only the view's parameters, so this can't be given `query`.
+  live found = await Server.book.search(query_of(@search, @filter, @sort, @page, @page_size))
   live overview = await Server.book.overview()
   live columns = columns_for(@overview)
   live table = data_table.table(
@@ -69,6 +57,10 @@ view CaseBook(
       </label>
     }
   </DataTable>
+}
+
+fn query_of(search: Str, filter: Str, sort: Str, page: Int, page_size: Int) -> Query {
+  Query { search, filter, sort, page, page_size }
 }
 
 fn columns_for(overview: Overview) -> List<Column> {

@@ -1,8 +1,8 @@
 // The rulings that disagree with others, beginning with the one that disagrees with most.
 import icons { Icon }
-import ../../share/direction { isolated }
 import ../../src/disagreements { Disputed }
 import ./layout { Shell }
+import ./marks { byline }
 
 view DisagreementsScreen(edit limit: Size = 25) at "/review/disagreements" in Shell {
   live found = await Server.disagreements.most(@limit)
@@ -43,7 +43,7 @@ view Entry(disputed: Disputed) {
   <li>
     <div>
       <a href="/cases/{@summary.number}">{@summary.title}</a>
-      <small>"Case {@summary.number} · {isolated(@summary.moderator)}"</small>
+      <small>{byline(@summary)}</small>
     </div>
     <div class="outcome">
       <strong>{@summary.response}</strong>

@@ -1,9 +1,8 @@
 // The earlier cases that bear on a report, each of which opens to a comparison with it.
-import locale
 import ../../share/direction { isolated }
 import ../../share/guide { Guide, Ratings }
-import ../../src/guidance { Group, Guidance, Precedent, Relation }
-import ./marks { Explanation, Rating }
+import ../../src/guidance { EarlierCase, Group, Guidance, Relation }
+import ./marks { Explanation, Rating, dated_byline }
 
 table heading(relation: Relation) -> Str {
   :worse  => "Worse than this one"
@@ -39,7 +38,7 @@ pub view EarlierCases(advice: Guidance, ratings: Ratings, just_saved_after: Int,
       <div class="group-{group.relation.name}">
         <h3 class="eyebrow">"{heading(group.relation)} ({total(group)})"</h3>
         for earlier in group.closest key earlier.summary.number {
-          <EarlierCase
+          <Entry
             earlier={earlier}
             guide={advice.guide}
             ratings={ratings}
@@ -52,7 +51,7 @@ pub view EarlierCases(advice: Guidance, ratings: Ratings, just_saved_after: Int,
       <div class="group-exceptions">
         <h3 class="eyebrow">"Exceptions, which set no range ({advice.exceptions.count})"</h3>
         for exception in advice.closest_exceptions key exception.earlier.summary.number {
-          <EarlierCase
+          <Entry
             earlier={exception.earlier}
             guide={advice.guide}
             ratings={ratings}
@@ -60,7 +59,7 @@ pub view EarlierCases(advice: Guidance, ratings: Ratings, just_saved_after: Int,
           >
             <small>{heading(exception.relation)}</small>
             <Explanation remark={exception.explanation}/>
-          </EarlierCase>
+          </Entry>
         }
       </div>
     }
@@ -73,8 +72,8 @@ pub view EarlierCases(advice: Guidance, ratings: Ratings, just_saved_after: Int,
 fn total(group: Group) -> Int { group.by_rung.sum() }
 
 // Its children go under the case's title, where they show without opening it.
-view EarlierCase(
-  earlier: Precedent,
+view Entry(
+  earlier: EarlierCase,
   guide: Guide,
   ratings: Ratings,
   is_new: Bool,
@@ -86,9 +85,7 @@ view EarlierCase(
     <summary>
       <span class="about">
         <span class="title">{@summary.title}</span>
-        <small>
-          "Case {@summary.number} · {isolated(@summary.moderator)} · {locale.moment_date(@summary.ruled_at)}"
-        </small>
+        <small>{dated_byline(@summary)}</small>
         children()
       </span>
       <span class="outcome">

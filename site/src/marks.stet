@@ -1,8 +1,16 @@
 // Small marks that several screens use.
+import locale
 import ../../share/direction { isolated }
 import ../../share/guide { Factor, Ratings }
 import ../../share/range { Fit }
-import ../../src/cases { Remark, Status }
+import ../../src/cases { Remark, Status, Summary }
+
+// What goes under a case's title in a list.
+pub fn byline(summary: Summary) -> Text { "Case {summary.number} · {isolated(summary.moderator)}" }
+
+pub fn dated_byline(summary: Summary) -> Text {
+  "{byline(summary)} · {locale.moment_date(summary.ruled_at)}"
+}
 
 // Rising bars that show how far up a factor's levels a rating is. The level's name always goes
 // beside them, so a screen reader skips them.

@@ -1,6 +1,6 @@
 // The rulings that disagree with a case, and those that went by it.
-import ../../share/direction { isolated }
 import ../../src/related { Related, Selection }
+import ./marks { byline }
 
 pub view RelatedCases(cases: Related) {
   if cases.disagreeing.total + cases.citing.total == 0 { return }
@@ -22,7 +22,7 @@ view CaseList(heading: Str, selection: Selection) {
         <li>
           <div>
             <a href="/cases/{case.number}">{case.title}</a>
-            <small>"Case {case.number} · {isolated(case.moderator)}"</small>
+            <small>{byline(case)}</small>
           </div>
           <strong>{case.response}</strong>
         </li>

@@ -1,11 +1,10 @@
 // The rulings that are waiting for an administrator, who decides on each one's own screen.
 import icons { Icon }
-import locale
 import ../../share/direction { isolated }
 import ../../src/cases
 import ../../src/review_queue { Waiting }
 import ./layout { Shell }
-import ./marks { ExceptionBadge }
+import ./marks { ExceptionBadge, dated_byline }
 
 view ReviewScreen() at "/review" in Shell {
   live oldest = await Server.review_queue.oldest()
@@ -44,9 +43,7 @@ view WaitingCase(waiting: Waiting) {
   <li class="card">
     <div class="about">
       <h2><a href="/cases/{@summary.number}">{@summary.title}</a></h2>
-      <small class="muted">
-        "Case {@summary.number} · {isolated(@summary.moderator)} · {locale.moment_date(@summary.ruled_at)}"
-      </small>
+      <small class="muted">{dated_byline(@summary)}</small>
       if waiting.words is some(words) { <blockquote class="written">{words}</blockquote> }
     </div>
     <div class="outcome">
