@@ -11,7 +11,8 @@ fn is_administrator(tx: Tx) -> Bool { tx.role >= Role.administrator.rank() }
 
 // ## The team
 
-// Every account is given its name as it's made, so this also refuses any way for a stranger to join.
+// Every account is given its name as it's made, so this also refuses any way for a stranger to
+// join.
 pub fn team_is_chosen_by_administrators(before: State, after: State, tx: Tx) -> Bool {
   after.names.all_changes(before.names, (_, old_name, new_name) => {
     is_administrator(tx) or (old_name is not none and new_name is not none)

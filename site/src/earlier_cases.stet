@@ -72,13 +72,7 @@ pub view EarlierCases(advice: Guidance, ratings: Ratings, just_saved_after: Int,
 fn total(group: Group) -> Int { group.by_rung.sum() }
 
 // Its children go under the case's title, where they show without opening it.
-view Entry(
-  earlier: EarlierCase,
-  guide: Guide,
-  ratings: Ratings,
-  is_new: Bool,
-  children: view(),
-) {
+view Entry(earlier: EarlierCase, guide: Guide, ratings: Ratings, is_new: Bool, children: view()) {
   live summary = earlier.summary
 
   <details>
